@@ -1,0 +1,13 @@
+// What a node knows about its cluster.
+import json { Json }
+
+// Names one member. Ids are compared byte by byte, so every node has to spell them alike.
+pub type Id = Text
+
+// Only a member that's up is sure to have a vote. One that's joining or leaving may be up in the
+// list that the other side of a split holds, or missing from it.
+pub type Status = joining | up | leaving
+
+pub data Member is Json { status: Status = :up, zone: Text = "" }
+
+pub type Members = Map<Id, Member>
