@@ -26,3 +26,27 @@ test "no votes at all is not a tie" {
   tally = count_members(all_up(""), names("a"))
   expect not tally.is_tie() and not tally.wins_by_name()
 }
+
+// Each member's zone is the first letter of its id.
+fn zoned(ids: Str) -> Members {
+  Map.of(ids.words().list(), id => (Text(id), Member { zone: id.first_bytes(1) }))
+}
+
+test "two small zones outvote a large one" {
+  members = zoned("a1 a2 a3 b1 c1")
+  expect count_zones(members, names("b1 c1")) == Tally { ours: names("b c"), theirs: names("a") }
+  expect count_zones(members, names("a1 a2 a3")) == Tally { ours: names("a"), theirs: names("b c") }
+}
+
+test "a zone that's cut in two goes to its larger part, or else to its lowest id" {
+  members = zoned("a1 a2 a3 b1 b2")
+  expect count_zones(members, names("a2 a3 b2")) == Tally { ours: names("a"), theirs: names("b") }
+  expect count_zones(members, names("a1 b1")) == Tally { ours: names("b"), theirs: names("a") }
+}
+
+test "a zone that's only joining counts against the other side, and not for its own" {
+  var members = zoned("a1 b1 c1")
+  members["c1"].status = :joining
+  expect count_zones(members, names("b1 c1")) == Tally { ours: names("b"), theirs: names("a") }
+  expect count_zones(members, names("a1")) == Tally { ours: names("a"), theirs: names("b c") }
+}
