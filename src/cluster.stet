@@ -11,3 +11,6 @@ pub type Status = joining | up | leaving
 pub data Member is Json { status: Status = :up, zone: Text = "" }
 
 pub type Members = Map<Id, Member>
+
+// Each node's latest report: the members that it can't hear. It's taken to hear all the others.
+pub type Reports = Map<Id, Set<Id>>

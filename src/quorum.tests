@@ -1,8 +1,5 @@
-import ./cluster { Member, Status }
-
-fn all_up(ids: Str) -> Members { Map.of(ids.words().list(), id => (Text(id), Member {})) }
-
-fn names(words: Str) -> Set<Text> { Set.of(words.words().map(word => Text(word))) }
+import ./cluster { Status }
+import ./helpers { all_up, names }
 
 test "the larger side wins, even without the lowest id" {
   expect count_members(all_up("a b c"), names("b c")).wins_by_name()
@@ -27,25 +24,20 @@ test "no votes at all is not a tie" {
   expect not tally.is_tie() and not tally.wins_by_name()
 }
 
-// Each member's zone is the first letter of its id.
-fn zoned(ids: Str) -> Members {
-  Map.of(ids.words().list(), id => (Text(id), Member { zone: id.first_bytes(1) }))
-}
-
 test "two small zones outvote a large one" {
-  members = zoned("a1 a2 a3 b1 c1")
+  members = all_up("a1 a2 a3 b1 c1")
   expect count_zones(members, names("b1 c1")) == Tally { ours: names("b c"), theirs: names("a") }
   expect count_zones(members, names("a1 a2 a3")) == Tally { ours: names("a"), theirs: names("b c") }
 }
 
 test "a zone that's cut in two goes to its larger part, or else to its lowest id" {
-  members = zoned("a1 a2 a3 b1 b2")
+  members = all_up("a1 a2 a3 b1 b2")
   expect count_zones(members, names("a2 a3 b2")) == Tally { ours: names("a"), theirs: names("b") }
   expect count_zones(members, names("a1 b1")) == Tally { ours: names("b"), theirs: names("a") }
 }
 
 test "a zone that's only joining counts against the other side, and not for its own" {
-  var members = zoned("a1 b1 c1")
+  var members = all_up("a1 b1 c1")
   members["c1"].status = :joining
   expect count_zones(members, names("b1 c1")) == Tally { ours: names("b"), theirs: names("a") }
   expect count_zones(members, names("a1")) == Tally { ours: names("a"), theirs: names("b c") }

@@ -1,0 +1,20 @@
+// Short ways to write down a cluster.
+import ./cluster { Id, Member, Members, Reports }
+
+pub fn names(words: Str) -> Set<Text> { Set.of(words.words().map(word => Text(word))) }
+
+// Each member is up, and its zone is the first letter of its id.
+pub fn all_up(ids: Str) -> Members {
+  Map.of(ids.words().list(), id => (Text(id), Member { zone: id.first_bytes(1) }))
+}
+
+// In "a: b c, b:", a can't hear b or c, b hears everyone, and nobody else has reported.
+pub fn reported(text: Str) -> Reports {
+  var reports = Map<Id, Set<Id>>()
+  for report in text.split(',') {
+    (observer, unheard) = report.cut(':')
+    reports[observer.trim()] = names(unheard else panic("a report needs a colon"))
+  }
+
+  reports
+}

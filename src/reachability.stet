@@ -1,0 +1,90 @@
+// Works out from the reports who is on this node's side.
+import ./cluster { Id, Members, Reports }
+
+// Every member is in exactly one of these.
+pub data Sides {
+  // Members that all hear each other.
+  ours: Set<Id>,
+  // Members that are still heard from, but have a broken link with one of ours.
+  singled_out: Set<Id>,
+  // Members that nobody here can hear.
+  lost: Set<Id>,
+}
+
+// Returns the members whose news can get to this node, directly or by way of others. Only their
+// reports can be current, and the rest date from before the split.
+pub fn find_in_touch(me: Str, members: Members, reports: Reports) -> Set<Id> {
+  var unseen = Set.of(members.keys()), found = Set<Id>(), queue: List<Id> = [me]
+  unseen.swap_remove(me)
+  while queue.pop() is some(observer) {
+    decreases queue.size + unseen.size
+
+    found.add(observer)
+    unheard = reports.get(observer) else continue
+    for id in unseen.difference(unheard) {
+      if unseen.swap_remove(id) { queue.push(id) }
+    }
+  }
+
+  found
+}
+
+// Chooses among the members that are in touch a group with no broken link inside it. The choice
+// depends on neither who makes it nor the order of the lists, so they all make the same one.
+pub fn find_sides(in_touch: Set<Id>, members: Members, reports: Reports) -> Sides {
+  require every id in in_touch { reports.has(id) }
+
+  claim are_linked(result.ours, reports)
+
+  var ours = Set<Id>(), unheard_by_ours = Set<Id>()
+  for id in best_connected_first(in_touch, members, reports) {
+    invariant are_linked(ours, reports)
+    invariant every chosen in ours {
+      every other in reports[chosen] { unheard_by_ours.has(other) }
+    }
+
+    unheard = reports[id]
+    if not unheard_by_ours.has(id) and not unheard.has_any(ours) {
+      ours.add(id)
+      unheard_by_ours.add_all(unheard)
+    }
+  }
+
+  Sides {
+    ours,
+    singled_out: in_touch.difference(ours),
+    lost: Set.of(members.keys()).difference(in_touch),
+  }
+}
+
+// Members that are up come first, since the side needs their votes.
+fn best_connected_first(in_touch: Set<Id>, members: Members, reports: Reports) -> List<Id> {
+  claim every id: Id { result.has(id) == in_touch.has(id) }
+
+  broken = count_broken_links(in_touch, reports)
+  in_touch.keys().sorted_by(id => (members.get(id)?.status != :up, broken.get(id) else 0, id[..]))
+}
+
+// Each direction of a link counts against both ends, since a report doesn't say which is at fault.
+fn count_broken_links(in_touch: Set<Id>, reports: Reports) -> Map<Id, Int> {
+  var counts = Map<Id, Int>()
+  for observer, unheard in reports {
+    if not in_touch.has(observer) { continue }
+    for id in unheard {
+      if id != observer and in_touch.has(id) {
+        counts.increment(observer)
+        counts.increment(id)
+      }
+    }
+  }
+
+  counts
+}
+
+// Each of these members has reported, and hears all of the others.
+pub spec fn are_linked(group: Set<Id>, reports: Reports) -> Bool {
+  every observer in group {
+    reports.get(observer) is some(unheard)
+      and every id in group { id == observer or not unheard.has(id) }
+  }
+}
