@@ -1,0 +1,96 @@
+// Decides for one node from a picture that has settled.
+import ./cluster { Id, Members, Reports }
+import ./quorum { Tally, Voters, beats, count_votes, is_count }
+import ./reachability { are_linked, find_in_touch, find_sides }
+import ./verdict { Action, Outcome, Verdict, Vote }
+import ./witness { Answer, Request }
+
+// Who wins when a side has exactly half of the votes: the side with the lowest member id or zone
+// name, or the first to ask a witness.
+pub type TieBreaker = lowest_name | witness
+
+pub fn decide(
+  me: Str,
+  members: Members,
+  reports: Reports,
+  voters: Voters,
+  tie_breaker: TieBreaker,
+  answer: Answer?,
+) -> Verdict {
+  claim if result.action is :stay {
+    result.reason is :voted(vote)
+      and is_won(vote, me, members, reports, voters, tie_breaker, answer)
+  }
+
+  in_touch = find_in_touch(me, members, reports)
+
+  // To leave a silent member out would be unsafe, since it may have every report and stay.
+  silent = in_touch.filter(id => not reports.has(id))
+  if not silent.is_empty() {
+    return Verdict { action: :wait, reason: :missing_reports(silent) }
+  }
+
+  sides = find_sides(in_touch, members, reports)
+  if not sides.ours.has(me) {
+    return Verdict { action: :stop, reason: :singled_out(sides) }
+  }
+
+  tally = count_votes(voters, members, sides.ours)
+  request = Request { ours: sides.ours, theirs: Set.of(members.keys()).difference(sides.ours) }
+  outcome = judge(tally, tie_breaker, request, answer)
+  action: Action = match outcome {
+    :majority | :has_lowest_name | :witness_granted => :stay
+    :minority | :lacks_lowest_name | :witness_refused => :stop
+    :awaiting_witness => :ask_witness(request)
+  }
+
+  Verdict { action, reason: :voted(Vote { sides, voters, tally, outcome }) }
+}
+
+fn judge(tally: Tally, tie_breaker: TieBreaker, request: Request, answer: Answer?) -> Outcome {
+  if tally.is_majority() { return :majority }
+  if not tally.is_tie() { return :minority }
+
+  match tie_breaker {
+    :lowest_name => if tally.wins_by_name() { :has_lowest_name } else { :lacks_lowest_name }
+    :witness => match answer {
+      some(given) if given.request == request => if given.is_granted {
+        :witness_granted
+      } else {
+        :witness_refused
+      }
+      else => :awaiting_witness
+    }
+  }
+}
+
+// This node is in a group whose members all hear each other, and which has won the vote.
+pub spec fn is_won(
+  vote: Vote,
+  me: Str,
+  members: Members,
+  reports: Reports,
+  voters: Voters,
+  tie_breaker: TieBreaker,
+  answer: Answer?,
+) -> Bool {
+  side = vote.sides.ours
+  tally = vote.tally
+  side.has(me)
+    and are_linked(side, reports)
+    and is_count(tally, voters, members, side)
+    and match tie_breaker {
+      :lowest_name => beats(tally.ours.keys(), tally.theirs.keys())
+      :witness => tally.ours.size > tally.theirs.size
+        or (tally.ours.size == tally.theirs.size
+          and tally.ours.size > 0
+          and is_grant_for(answer, side, members))
+    }
+}
+
+pub spec fn is_grant_for(answer: Answer?, side: Set<Id>, members: Members) -> Bool {
+  answer is some(given) and given.is_granted and every id: Id {
+    given.request.ours.has(id) == side.has(id)
+      and given.request.theirs.has(id) == (members.has(id) and not side.has(id))
+  }
+}

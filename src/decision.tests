@@ -1,0 +1,53 @@
+import ./helpers { all_up, names, reported }
+
+fn action_of(
+  me: Str,
+  ids: Str,
+  reports: Str,
+  tie_breaker: TieBreaker = :lowest_name,
+  answer: Answer? = none,
+) -> Action {
+  decide(me, all_up(ids), reported(reports), :members, tie_breaker, answer).action
+}
+
+test "a majority stays and a minority stops, without asking the witness" {
+  tie_breaker = each(TieBreaker.all)
+  expect action_of("b", "a b c", "b: a, c: a", tie_breaker) == :stay
+  expect action_of("a", "a b c", "a: b c", tie_breaker) == :stop
+}
+
+test "of two equal sides, the one with the lowest id stays" {
+  expect action_of("d", "a b c d", "a: b c, d: b c") == :stay
+  expect action_of("b", "a b c d", "b: a d, c: a d") == :stop
+}
+
+test "a tie waits for the witness, and goes by its answer" {
+  request = Request { ours: names("b"), theirs: names("a") }
+  expect action_of("b", "a b", "b: a", :witness) == :ask_witness(request)
+  expect action_of("b", "a b", "b: a", :witness, Answer { request, is_granted: true }) == :stay
+  expect action_of("b", "a b", "b: a", :witness, Answer { request, is_granted: false }) == :stop
+}
+
+test "the other side's grant is no use to this one" {
+  theirs = Answer { request: Request { ours: names("a"), theirs: names("b") }, is_granted: true }
+  expect action_of("b", "a b", "b: a", :witness, theirs) is :ask_witness(_)
+}
+
+test "a node that's singled out stops, though it hears a majority" {
+  expect action_of("c", "a b c", "a:, b: c, c:") == :stop
+  expect action_of(each("a", "b"), "a b c", "a:, b: c, c:") == :stay
+}
+
+test "nothing is decided until every member in touch has reported" {
+  verdict = decide("a", all_up("a b c"), reported("a: c"), :members, :lowest_name, none)
+  expect verdict == Verdict { action: :wait, reason: :missing_reports(names("b")) }
+}
+
+test "of two sides that disagree about who has joined, only one stays" {
+  // Each side would have a majority by the members that it knows to be up.
+  var left = all_up("a b c d e"), right = all_up("a b c d e")
+  for id in ["d", "e"] { left[id].status = :joining }
+  reports = reported("a: c d e, b: c d e, c: a b, d: a b, e: a b")
+  expect decide("a", left, reports, :members, :lowest_name, none).action == :stop
+  expect decide("c", right, reports, :members, :lowest_name, none).action == :stay
+}
