@@ -18,3 +18,6 @@ pub fn reported(text: Str) -> Reports {
 
   reports
 }
+
+// The time that long after a test's start.
+pub fn at(elapsed: Duration) -> MonotonicTime { MonotonicTime.distant_past() + 24h + elapsed }

@@ -9,7 +9,14 @@ pub data Verdict { action: Action, reason: Reason }
 // With `wait` and `ask_witness`, nothing is decided yet.
 pub type Action = stay | stop | wait | ask_witness(Request)
 
-pub type Reason = missing_reports(Set<Id>) | singled_out(Sides) | voted(Vote)
+pub type Reason =
+  | all_reachable
+  | settling(until: MonotonicTime)
+  | missing_reports(Set<Id>)
+  | singled_out(Sides)
+  | voted(Vote)
+  | deadline_passed
+  | not_a_member
 
 pub data Vote { sides: Sides, voters: Voters, tally: Tally, outcome: Outcome }
 

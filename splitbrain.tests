@@ -1,0 +1,126 @@
+import ./src/helpers { all_up, at, names, reported }
+
+const healthy = "a:, b:, c:"
+const c_is_lost = "a: c, b: c"
+
+// What a member of the cluster a, b, c is told.
+fn Resolver.sees(edit self, reports: Str, elapsed: Duration) -> Verdict {
+  @observe(all_up("a b c"), reported(reports), at(elapsed))
+}
+
+test "a healthy node stays at once, even before the others have reported" {
+  var node = Resolver.new("a")
+  expect node.sees(each(healthy, "a:"), 0s) == Verdict { action: :stay, reason: :all_reachable }
+  expect node.deadline is none
+}
+
+test "a node decides when the picture has settled, and the deadline then no longer applies" {
+  var node = Resolver.new("a")
+  expect node.sees(c_is_lost, 0s) == Verdict { action: :wait, reason: :settling(at(10s)) }
+  expect node.sees(c_is_lost, 10s - 1us).action == :wait
+  expect node.sees(c_is_lost, 10s).action == :stay
+  expect node.sees(c_is_lost, 1h).action == :stay
+}
+
+test "a change in reachability restarts the settling period, but not the deadline" {
+  var node = Resolver.new("a")
+  _ = node.sees("a: c, b:", 0s)
+  expect node.sees(c_is_lost, 9s).reason == :settling(at(19s))
+  expect node.sees(c_is_lost, 18s).action == :wait
+  expect node.deadline == at(45s)
+  expect node.sees(c_is_lost, 19s).action == :stay
+}
+
+test "a change in the member list restarts the settling period" {
+  var node = Resolver.new("a"), members = all_up("a b c")
+  _ = node.sees(c_is_lost, 0s)
+  members["b"].status = :leaving
+  expect node.observe(members, reported(c_is_lost), at(9s)).reason == :settling(at(19s))
+}
+
+test "a new order, or news of strangers, is not a change" {
+  var node = Resolver.new("a")
+  _ = node.sees(c_is_lost, 0s)
+  expect node.observe(all_up("c b a"), reported("x: a, b: x c, a: a c"), at(10s)).action == :stay
+}
+
+test "a node whose picture never settles stops at its deadline" {
+  var node = Resolver.new("a")
+  for second in 0..45 {
+    expect node.sees(if second % 2 == 0 { c_is_lost } else { "a: c, b:" }, second * 1s).action
+      == :wait
+  }
+
+  expect node.sees(c_is_lost, 45s) == Verdict { action: :stop, reason: :deadline_passed }
+}
+
+test "a node stops at its deadline if a report never comes, even its own" {
+  var node = Resolver.new("a")
+  (reports, silent) = each(("a: c", "b"), ("b:, c:", "a"))
+  _ = node.sees(reports, 0s)
+  expect node.sees(reports, 44s).reason == :missing_reports(names(silent))
+  expect node.sees(reports, 45s).action == :stop
+}
+
+test "a node that sleeps through its deadline stops, whatever it wakes up to" {
+  var node = Resolver.new("a")
+  _ = node.sees(c_is_lost, 0s)
+  expect node.sees(each(healthy, c_is_lost), 45s).reason == :deadline_passed
+}
+
+test "a split that heals is forgotten, and the next one gets its own deadline" {
+  var node = Resolver.new("c")
+  _ = node.sees("c: a b", 0s)
+  expect node.sees(healthy, 9s).action == :stay
+  expect node.sees("c: a b", 60s).reason == :settling(at(70s))
+  expect node.deadline == at(105s)
+}
+
+test "a node that was told to stop isn't revived when the network heals" {
+  var node = Resolver.new("c")
+  _ = node.sees("c: a b", 0s)
+  stop = node.sees("c: a b", 10s)
+  expect stop.action == :stop and node.sees(healthy, 11s) == stop
+}
+
+test "a node that has been removed from the list stops" {
+  var node = Resolver.new("x")
+  expect node.sees(healthy, 0s) == Verdict { action: :stop, reason: :not_a_member }
+}
+
+// Node b of two, which has lost a and is asking the witness after 10s.
+fn tied_node() -> (Resolver, Request) {
+  var node = Resolver.new("b", Settings { tie_breaker: :witness })
+  _ = node.sees_tie(0s)
+  :ask_witness(request) = node.sees_tie(10s).action else panic("a tie asks the witness")
+  (node, request)
+}
+
+fn Resolver.sees_tie(edit self, elapsed: Duration) -> Verdict {
+  @observe(all_up("a b"), reported("b: a"), at(elapsed))
+}
+
+test "a grant holds, even if an answer to an old request comes after it" {
+  (tied, request) = tied_node()
+  var node = tied
+  node.hear_witness(Answer { request, is_granted: true })
+  node.hear_witness(Answer {
+    request: Request { ..request, theirs: names("x") },
+    is_granted: false,
+  })
+
+  expect node.sees_tie(11s).action == :stay
+}
+
+test "a node stops if the witness doesn't answer in time" {
+  (tied, request) = tied_node()
+  var node = tied
+  expect node.sees_tie(44s).action == :ask_witness(request)
+  node.hear_witness(Answer { request, is_granted: true })
+  expect node.sees_tie(45s).reason == :deadline_passed
+}
+
+test "settings that could never work are refused" {
+  expect Resolver.new("a", Settings { settle_for: -1s }) fails :negative_duration
+  expect Resolver.new("a", Settings { settle_for: 45s }) fails :no_time_to_decide
+}
