@@ -26,6 +26,7 @@ pub type TieBreaker = decision.TieBreaker
 
 pub type Verdict = verdicts.Verdict
 pub type Action = verdicts.Action
+pub type Takeover = verdicts.Takeover
 pub type Reason = verdicts.Reason
 pub type Vote = verdicts.Vote
 pub type Outcome = verdicts.Outcome
@@ -44,6 +45,8 @@ pub data Settings {
   settle_for: Duration = 10s,
   // How long a node may be undecided before it stops.
   decide_within: Duration = 45s,
+  // How much later than this node another may notice a split, plus how long it takes to stop.
+  stop_margin: Duration = 15s,
 }
 
 pub type SettingsError = negative_duration | no_time_to_decide
@@ -71,7 +74,7 @@ pub type Resolver {
 }
 
 pub fn Resolver.new(me: Str, settings: Settings = Settings {}) -> Resolver fails SettingsError {
-  if settings.settle_for < 0s { fail :negative_duration }
+  if settings.settle_for < 0s or settings.stop_margin < 0s { fail :negative_duration }
   if settings.decide_within <= settings.settle_for { fail :no_time_to_decide }
   Resolver { me, settings }
 }
@@ -124,5 +127,18 @@ fn Resolver.judge(self, picture: Picture, now: MonotonicTime) -> Verdict {
     return Verdict { action: :wait, reason: :settling(settled_at) }
   }
 
-  decide(@me, picture.members, picture.reports, @settings.voters, @settings.tie_breaker, @answer)
+  var verdict =
+    decide(@me, picture.members, picture.reports, @settings.voters, @settings.tie_breaker, @answer)
+  if verdict.action is :stay and verdict.reason is :voted(vote) {
+    verdict.takeover = @takeover(vote.sides, now)
+  }
+
+  verdict
+}
+
+// The others may not settle when this side does, so only their deadline is sure to stop them. It's
+// counted from the latest change, which may be the one that cut them off.
+fn Resolver.takeover(self, sides: Sides, now: MonotonicTime) -> Takeover {
+  at = @changed_at + @settings.decide_within + @settings.stop_margin
+  Takeover { from: sides.lost.union(sides.singled_out), at, is_due: now >= at }
 }

@@ -122,5 +122,36 @@ test "a node stops if the witness doesn't answer in time" {
 
 test "settings that could never work are refused" {
   expect Resolver.new("a", Settings { settle_for: -1s }) fails :negative_duration
+  expect Resolver.new("a", Settings { stop_margin: -1s }) fails :negative_duration
   expect Resolver.new("a", Settings { settle_for: 45s }) fails :no_time_to_decide
+}
+
+test "work is taken over once the others' deadline and the margin have passed" {
+  var node = Resolver.new("a")
+  reports = each(c_is_lost, "a:, b: c, c:")
+  expect node.sees(reports, 0s).takeover is none
+  expect node.sees(reports, 10s).takeover
+    == Takeover { from: names("c"), at: at(60s), is_due: false }
+  expect node.sees(reports, 60s - 1us).takeover?.is_due == false
+  expect node.sees(reports, 60s).takeover?.is_due == true
+}
+
+test "a takeover is timed from the latest change, and not from the first" {
+  var node = Resolver.new("a")
+  _ = node.sees("a: b, c: b", 0s)
+  _ = node.sees(c_is_lost, 9s)
+  expect node.sees(c_is_lost, 19s).takeover?.at == at(69s)
+}
+
+test "a takeover is canceled if the split heals first" {
+  var node = Resolver.new("a")
+  _ = node.sees(c_is_lost, 0s)
+  expect node.sees(c_is_lost, 10s).takeover is not none
+  expect node.sees(healthy, 60s).takeover is none
+}
+
+test "a deadline too far off to count never brings a takeover forward" {
+  var node = Resolver.new("a", Settings { decide_within: Duration.from_seconds(Int.max_value()) })
+  _ = node.sees(c_is_lost, 0s)
+  expect node.sees(c_is_lost, 1_000_000h).takeover?.at == MonotonicTime.distant_future()
 }

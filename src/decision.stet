@@ -17,6 +17,7 @@ pub fn decide(
   tie_breaker: TieBreaker,
   answer: Answer?,
 ) -> Verdict {
+  claim result.takeover is none
   claim if result.action is :stay {
     result.reason is :voted(vote)
       and is_won(vote, me, members, reports, voters, tie_breaker, answer)
