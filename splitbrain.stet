@@ -8,8 +8,8 @@ pub module
 must only panic explicitly
 
 import ./src/cluster
-import ./src/decision { decide }
-import ./src/picture { Picture }
+import ./src/decision { decide, is_won }
+import ./src/picture { Picture, is_cut }
 import ./src/quorum
 import ./src/reachability
 import ./src/verdict as verdicts
@@ -70,7 +70,8 @@ pub type Resolver {
   pub readonly deadline: MonotonicTime? = none,
   picture: Picture? = none,
   changed_at: MonotonicTime = MonotonicTime.distant_past(),
-  answer: Answer? = none,
+  // What the witness has said about the present picture.
+  pub readonly answer: Answer? = none,
 }
 
 pub fn Resolver.new(me: Str, settings: Settings = Settings {}) -> Resolver fails SettingsError {
@@ -86,16 +87,47 @@ pub fn Resolver.observe(
   reports: Reports,
   now: MonotonicTime,
 ) -> Verdict {
+  spec was_running = old @verdict?.action != :stop
+
+  claim @me == old @me and @settings == old @settings and identical(@verdict, some(result))
+
+  // A stop is final.
+  claim was_running or identical(self, old self)
+
+  // The deadline is set when the node is first undecided, never moves, and is always kept.
+  claim if result.action is :wait | :ask_witness(_) {
+    @deadline == ((old @deadline) else (now + @settings.decide_within))
+  }
+
+  claim if old @deadline is some(deadline) and now >= deadline { result.action is :stop }
+
+  // Any change restarts the settling period, and nothing is decided from the reports until it ends.
+  claim if was_running { @picture is some(seen) and seen.shows(members, reports) }
+  claim @changed_at == if @picture == old @picture { old @changed_at } else { now }
+  claim if was_running and result.reason is :voted(_) | :singled_out(_) {
+    now >= @changed_at + @settings.settle_for
+  }
+
+  // A node only stays if nothing is wrong, or its side has won.
+  claim if result.action is :stay { @may_stay(result.reason, members, reports) }
+
+  // Only a node that stays takes over work, and only once the others' time has run out.
+  claim if was_running and result.takeover is some(takeover) {
+    result.action is :stay
+      and takeover.at == @changed_at + @settings.decide_within + @settings.stop_margin
+      and takeover.is_due == (now >= takeover.at)
+  }
+
   if @verdict is some(last) and last.action is :stop { return last }
 
   picture = Picture.of(members, reports)
   if @picture != picture {
-    @picture = picture
     @changed_at = now
     @answer = none
   }
 
   verdict = @judge(picture, now)
+  @picture = picture
   @verdict = verdict
   @deadline = match verdict.action {
     :stay | :stop => none
@@ -141,4 +173,20 @@ fn Resolver.judge(self, picture: Picture, now: MonotonicTime) -> Verdict {
 fn Resolver.takeover(self, sides: Sides, now: MonotonicTime) -> Takeover {
   at = @changed_at + @settings.decide_within + @settings.stop_margin
   Takeover { from: sides.lost.union(sides.singled_out), at, is_due: now >= at }
+}
+
+internal spec fn Resolver.may_stay(
+  self,
+  reason: Reason,
+  members: Members,
+  reports: Reports,
+) -> Bool {
+  members.has(@me) and match reason {
+    :all_reachable => reports.has(@me) and every observer: Id {
+      every id: Id { not is_cut(members, reports, observer, id) }
+    }
+    :voted(vote) => (every id in vote.sides.ours { members.has(id) })
+      and is_won(vote, @me, members, reports, @settings.voters, @settings.tie_breaker, @answer)
+    else => false
+  }
 }

@@ -5,17 +5,18 @@ pub data Picture { members: Members, reports: Reports }
 
 // Keeps only what members say about other members, so that noise can't restart the settling period.
 pub fn Picture.of(members: Members, reports: Reports) -> Picture {
-  claim identical(result.members, members)
-  claim every observer: Id {
-    result.reports.has(observer) == (members.has(observer) and reports.has(observer))
-  }
-
-  claim every observer, unheard in result.reports {
-    every id: Id { unheard.has(id) == is_cut(members, reports, observer, id) }
-  }
+  claim result.shows(members, reports)
 
   var kept = Map<Id, Set<Id>>()
   for observer, unheard in reports {
+    invariant every id: Id {
+      kept.has(id) == (members.has(id) and reports.has(id) and not _rest.has(id))
+    }
+
+    invariant every done, cut in kept {
+      every id: Id { cut.has(id) == is_cut(members, reports, done, id) }
+    }
+
     if members.has(observer) {
       kept[observer] = unheard.filter(id => id != observer and members.has(id))
     }
@@ -27,6 +28,16 @@ pub fn Picture.of(members: Members, reports: Reports) -> Picture {
 // A node without a report of its own doesn't know that all is well.
 pub fn Picture.is_healthy(self, me: Str) -> Bool {
   @reports.has(me) and @reports.all((_, unheard) => unheard.is_empty())
+}
+
+pub spec fn Picture.shows(self, members: Members, reports: Reports) -> Bool {
+  identical(@members, members)
+    and (every observer: Id {
+      @reports.has(observer) == (members.has(observer) and reports.has(observer))
+    })
+    and every observer, unheard in @reports {
+      every id: Id { unheard.has(id) == is_cut(members, reports, observer, id) }
+    }
 }
 
 // One member reports that it can't hear another.

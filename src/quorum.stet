@@ -155,15 +155,11 @@ spec fn outside(members: Members, side: Set<Id>, zone: Str) -> [Id] {
   members.keys().filter(id => members.get(id)?.zone == zone and not side.has(id))
 }
 
-// Two lists may differ by members that are joining or leaving. But whoever is up in one has to be
-// in the other, in the same zone.
-pub spec fn lists_agree(a: Members, b: Members) -> Bool {
-  lists_all_up(a, b) and lists_all_up(b, a)
-}
-
-spec fn lists_all_up(list: Members, other: Members) -> Bool {
-  every id, member in other {
-    if member.status == :up { list.get(id)?.zone == member.zone }
+// Each member that's up on this side is in the other side's list too, in the same zone. The lists
+// may differ in any other way.
+pub spec fn is_known_to(members: Members, side: Set<Id>, other_list: Members) -> Bool {
+  every id, member in members {
+    if side.has(id) and member.status == :up { other_list.get(id)?.zone == member.zone }
   }
 }
 

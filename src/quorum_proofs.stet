@@ -10,7 +10,8 @@ pub proof fn one_side_wins_at_most(
   side_b: Set<Id>,
   b: Tally,
 ) {
-  require lists_agree(list_a, list_b), are_apart(side_a, side_b)
+  require is_known_to(list_a, side_a, list_b), is_known_to(list_b, side_b, list_a)
+  require are_apart(side_a, side_b)
   require is_count(a, voters, list_a, side_a), is_count(b, voters, list_b, side_b)
 
   claim not (beats(a.ours.keys(), a.theirs.keys()) and beats(b.ours.keys(), b.theirs.keys()))
@@ -31,6 +32,19 @@ pub proof fn one_side_wins_at_most(
   rivals_never_both_win(a.ours.keys(), a.theirs.keys(), b.ours.keys(), b.theirs.keys())
 }
 
+pub proof fn votes_need_a_member_up(tally: Tally, voters: Voters, members: Members, side: Set<Id>) {
+  require is_count(tally, voters, members, side), tally.ours.size > 0
+
+  claim any id in side { members.get(id)?.status == :up }
+
+  name = tally.ours.keys()[0]
+  prove tally.ours.has(name)
+  if voters == :zones {
+    inside = up_inside(members, side, name)
+    prove inside.size > 0 and inside.has(inside[0])
+  }
+}
+
 proof fn held_zone_counts_against(
   list_a: Members,
   a: Set<Id>,
@@ -38,7 +52,8 @@ proof fn held_zone_counts_against(
   b: Set<Id>,
   zone: Str,
 ) {
-  require lists_agree(list_a, list_b), are_apart(a, b), holds_zone(list_a, a, zone)
+  require is_known_to(list_a, a, list_b), is_known_to(list_b, b, list_a)
+  require are_apart(a, b), holds_zone(list_a, a, zone)
 
   claim not holds_zone(list_b, b, zone) and outside(list_b, b, zone).size > 0
 
