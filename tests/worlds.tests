@@ -1,0 +1,186 @@
+// Tries every way for a small cluster to break, with one resolver on each node.
+import splitbrain {
+  Member, Members, Reports, Resolver, Settings, Status, TieBreaker, Verdict, Voters, Witness,
+}
+import /src/helpers { all_up, at, names }
+
+fn each_strategy() -> Settings {
+  Settings { voters: each(Voters.all), tie_breaker: each(TieBreaker.all) }
+}
+
+// What a node knows: the true report of each node whose news can get to it, and for the others,
+// their old report that all was well.
+fn delivered(me: Str, truth: Reports) -> Reports {
+  var heard = names(me)
+  for _ in 0..truth.size {
+    for id, _ in truth {
+      if heard.any(listener => not truth[listener].has(id)) { heard.add(id) }
+    }
+  }
+
+  Map.of(truth.keys(), id => (id, if heard.has(id) { truth[id] } else { Set<Text>() }))
+}
+
+fn settle(
+  me: Str,
+  members: Members,
+  truth: Reports,
+  settings: Settings,
+  edit witness: Witness,
+) -> Verdict {
+  var node = Resolver.new(me, settings)
+  reports = delivered(me, truth)
+  _ = node.observe(members, reports, at(0s))
+  if node.observe(members, reports, at(10s)).action is :ask_witness(request) {
+    node.hear_witness(witness.answer(request))
+  }
+
+  node.observe(members, reports, at(11s))
+}
+
+// Returns the nodes that stay, having checked that the rest stop and are taken over.
+fn survivors(members: Members, truth: Reports, settings: Settings) -> Set<Text> {
+  var witness = Witness.new()
+  verdicts = Map.of(members.keys(), id => (id, settle(id, members, truth, settings, edit witness)))
+  stopped = Set.of(members.keys().filter(id => verdicts[id].action == :stop))
+  for id, verdict in verdicts {
+    if not stopped.has(id) {
+      expect verdict.action == :stay
+      expect (verdict.takeover?.from else Set<Text>()) == stopped
+    }
+  }
+
+  Set.of(members.keys()).difference(stopped)
+}
+
+fn subset(ids: [Text], mask: Int) -> Set<Text> {
+  var chosen = Set<Text>()
+  for i, id in ids {
+    if ((mask >> i) & 1) == 1 { chosen.add(id) }
+  }
+
+  chosen
+}
+
+fn network(ids: [Text], is_cut: fn(Text, Text) -> Bool) -> Reports {
+  Map.of(ids, a => (a, Set.of(ids.filter(b => a != b and is_cut(a, b)))))
+}
+
+// The voters that are in `left`. A zone is where the better half of its members is.
+fn left_voters(members: Members, left: Set<Text>, voters: Voters) -> Set<Text> {
+  if voters == :members { return left }
+  Set.of(members.values().map(member => member.zone)).filter(zone => {
+    has_better_half(members.keys().filter(id => members[id].zone == zone), left)
+  })
+}
+
+fn has_better_half(all: [Text], side: Set<Text>) -> Bool {
+  twice = 2 * all.count(name => side.has(name))
+  twice > all.size or (twice == all.size and side.has(all.sorted()[0]))
+}
+
+test "when a cluster breaks cleanly in two, exactly the right side stays" {
+  members = all_up(each("b a", "a1 b1 c1", "b2 b1 a2 a1", "a1 a2 a3 b1 c1", "d1 c1 b1 b2 a1 a2"))
+  settings = each_strategy()
+  ids = members.keys()
+  voters = if settings.voters == :members {
+    ids
+  } else {
+    Set.of(members.values().map(member => member.zone)).keys()
+  }
+
+  for mask in 1..(1 << ids.size) - 1 {
+    left = subset(ids, mask)
+    votes = left_voters(members, left, settings.voters)
+
+    // The first member is the first to ask the witness.
+    goes_to_witness = settings.tie_breaker == :witness and 2 * votes.size == voters.size
+    left_wins = if goes_to_witness { left.has(ids[0]) } else { has_better_half(voters, votes) }
+    truth = network(ids, (a, b) => left.has(a) != left.has(b))
+    expect survivors(members, truth, settings)
+      == if left_wins { left } else { Set.of(ids).difference(left) }
+  }
+}
+
+test "whichever links among four nodes break, in either direction, those that stay hear each other" {
+  set_time_limit(120s)
+  members = all_up("a1 a2 b1 c1")
+  settings = each_strategy()
+  ids = members.keys()
+  links = ids.flat_map(a => ids.filter(b => a != b).map(b => "{a} {b}"))
+  for mask in 0..(1 << links.size) {
+    cut = subset(links, mask)
+    truth = network(ids, (a, b) => cut.has("{a} {b}"))
+    staying = survivors(members, truth, settings)
+    expect staying.all(id => not truth[id].has_any(staying))
+  }
+}
+
+test "one node with bad links costs the cluster one node" {
+  members = all_up("a b c d e")
+  ids = members.keys()
+  faulty = ids[each(0..5)]
+  others = ids.filter(id => id != faulty)
+  for mask in 1..256 {
+    (unheard, deaf) = (subset(others, mask % 16), subset(others, mask / 16))
+    truth =
+      network(ids, (a, b) => (a == faulty and unheard.has(b)) or (b == faulty and deaf.has(a)))
+    staying = survivors(members, truth, Settings {})
+    expect staying.size == 4
+
+    // With one bad link, nothing says which end is at fault.
+    if unheard.union(deaf).size > 1 { expect not staying.has(faulty) }
+  }
+}
+
+type Stage = Int where 0 <= it <= 3
+
+// The other side's list may be one stage ahead of its own side's, or one behind.
+data Node { is_left: Bool, zone: Stage, stage: Stage, other_list: Lag }
+type Lag = behind | same | ahead
+
+fn status_at(stage: Int) -> Status? {
+  match stage {
+    0 => :joining
+    1 | 2 => :up
+    3 => :leaving
+    else => none
+  }
+}
+
+test "two sides that disagree about who has joined or left never both stay" (
+  nodes: [Node; 6],
+  voters: Voters,
+  tie_breaker: TieBreaker,
+) {
+  var left = Set<Text>(), left_list = Map<Text, Member>(), right_list = Map<Text, Member>()
+  for i, node in nodes {
+    if node.is_left { left.add("{i}") }
+    other_stage = node.stage + Int(node.other_list) - 1
+    (on_left, on_right) = if node.is_left {
+      (Int(node.stage), other_stage)
+    } else {
+      (other_stage, Int(node.stage))
+    }
+
+    if status_at(on_left) is some(status) {
+      left_list["{i}"] = Member { status, zone: "{node.zone}" }
+    }
+
+    if status_at(on_right) is some(status) {
+      right_list["{i}"] = Member { status, zone: "{node.zone}" }
+    }
+  }
+
+  if left_list.all((_, member) => member.status != :up) { return }
+  ids = ["0", "1", "2", "3", "4", "5"].map(id => Text(id))
+  truth = network(ids, (a, b) => left.has(a) != left.has(b))
+  var witness = Witness.new(), staying_sides = Set<Bool>()
+  for id in ids {
+    members = if left.has(id) { left_list } else { right_list }
+    verdict = settle(id, members, truth, Settings { voters, tie_breaker }, edit witness)
+    if verdict.action == :stay { staying_sides.add(left.has(id)) }
+  }
+
+  expect staying_sides.size <= 1
+}
