@@ -155,3 +155,33 @@ test "a deadline too far off to count never brings a takeover forward" {
   _ = node.sees(c_is_lost, 0s)
   expect node.sees(c_is_lost, 1_000_000h).takeover?.at == MonotonicTime.distant_future()
 }
+
+fn explained(me: Str, ids: Str, reports: Str, settings: Settings = Settings {}) -> Text {
+  var node = Resolver.new(me, settings)
+  _ = node.observe(all_up(ids), reported(reports), at(0s))
+  "{node.observe(all_up(ids), reported(reports), at(10s))}"
+}
+
+test "a verdict explains itself" {
+  expect explained("a", "a b c", healthy) == "stay: no link is reported broken"
+  expect explained("a", "a b c", "a: c") == "wait: there's no report from b"
+  expect explained("a", "c b a", c_is_lost)
+    == "stay: 2 members to 1 is a majority (together: a, b; lost: c)"
+  expect explained("c", "a b c", "c: a b")
+    == "stop: 1 member to 2 is no majority (together: c; lost: a, b)"
+  expect explained("b", "a b", "b: a")
+    == "stop: 1 member to 1 is a tie, lost to the lowest name (together: b; lost: a)"
+  expect explained("c", "a b c", "a:, b: c, c:")
+    == "stop: this node has a broken link with the group that was kept (together: a, b; singled out: c)"
+  expect explained("a1", "a1 b1 b2", "a1: b1 b2", Settings {
+    voters: :zones,
+    tie_breaker: :witness,
+  }) == "ask the witness: 1 zone to 1 is a tie (together: a1; lost: b1, b2)"
+}
+
+test "a verdict says when a takeover is due" {
+  var node = Resolver.new("a")
+  _ = node.sees(c_is_lost, 0s)
+  _ = node.sees(c_is_lost, 10s)
+  expect "{node.sees(c_is_lost, 60s)}".starts_with("stay, and take over from c: 2 members to 1")
+}

@@ -33,3 +33,60 @@ pub type Outcome =
   | awaiting_witness
   | witness_granted
   | witness_refused
+
+// One line for a log. It has no times in it, since a monotonic one means nothing to a reader.
+pub Verdict is Shown {
+  fn text(self) -> Text {
+    action = match @action {
+      :stay => "stay"
+      :stop => "stop"
+      :wait => "wait"
+      :ask_witness(_) => "ask the witness"
+    }
+
+    if @takeover is some(takeover) and takeover.is_due {
+      return "{action}, and take over from {listed(takeover.from)}: {@reason}"
+    }
+
+    "{action}: {@reason}"
+  }
+}
+
+pub Reason is Shown {
+  fn text(self) -> Text {
+    match self {
+      :all_reachable => "no link is reported broken"
+      :settling(_) => "the picture hasn't settled"
+      :missing_reports(ids) => "there's no report from {listed(ids)}"
+      :singled_out(sides) =>
+        "this node has a broken link with the group that was kept ({describe(sides)})"
+      :voted(vote) => explain(vote)
+      :deadline_passed => "the deadline passed with no decision"
+      :not_a_member => "this node isn't in the member list"
+    }
+  }
+}
+
+fn explain(vote: Vote) -> Text {
+  ours = vote.tally.ours.size.with_noun(if vote.voters == :zones { "zone" } else { "member" })
+  "{ours} to {vote.tally.theirs.size} is {result_of(vote.outcome)} ({describe(vote.sides)})"
+}
+
+table result_of(outcome: Outcome) -> Str {
+  :majority          => "a majority"
+  :minority          => "no majority"
+  :has_lowest_name   => "a tie, won by the lowest name"
+  :lacks_lowest_name => "a tie, lost to the lowest name"
+  :awaiting_witness  => "a tie"
+  :witness_granted   => "a tie, which the witness granted"
+  :witness_refused   => "a tie, which the witness refused"
+}
+
+fn describe(sides: Sides) -> Text {
+  var text = "together: {listed(sides.ours)}"
+  if not sides.singled_out.is_empty() { text += "; singled out: {listed(sides.singled_out)}" }
+  if not sides.lost.is_empty() { text += "; lost: {listed(sides.lost)}" }
+  text
+}
+
+fn listed(ids: Set<Id>) -> Text { ids.keys().sorted().join(", ") }
