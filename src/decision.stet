@@ -1,7 +1,7 @@
 // Decides for one node from a picture that has settled.
 import ./cluster { Id, Members, Reports }
 import ./quorum { Tally, Voters, beats, count_votes, is_count }
-import ./reachability { are_linked, find_in_touch, find_sides }
+import ./reachability { Sides, are_linked, find_in_touch, find_sides }
 import ./verdict { Action, Outcome, Verdict, Vote }
 import ./witness { Answer, Request }
 
@@ -31,7 +31,7 @@ pub fn decide(
     return Verdict { action: :wait, reason: :missing_reports(silent) }
   }
 
-  sides = find_sides(in_touch, members, reports)
+  sides = choose_sides(in_touch, members, reports, voters, tie_breaker)
   if not sides.ours.has(me) {
     return Verdict { action: :stop, reason: :singled_out(sides) }
   }
@@ -46,6 +46,36 @@ pub fn decide(
   }
 
   Verdict { action, reason: :voted(Vote { sides, voters, tally, outcome }) }
+}
+
+// The best-connected group may lose a vote that the members it leaves out would win, as when it's
+// one large zone. So they get a turn before everyone stops.
+fn choose_sides(
+  in_touch: Set<Id>,
+  members: Members,
+  reports: Reports,
+  voters: Voters,
+  tie_breaker: TieBreaker,
+) -> Sides {
+  require every id in in_touch { reports.has(id) }
+
+  claim are_linked(result.ours, reports)
+
+  first = find_sides(in_touch, members, reports)
+  if first.singled_out.is_empty()
+      or can_win(count_votes(voters, members, first.ours), tie_breaker) {
+    return first
+  }
+
+  second = find_sides(in_touch, members, reports, favored: first.singled_out)
+  if can_win(count_votes(voters, members, second.ours), tie_breaker) { second } else { first }
+}
+
+fn can_win(tally: Tally, tie_breaker: TieBreaker) -> Bool {
+  match tie_breaker {
+    :lowest_name => tally.wins_by_name()
+    :witness => tally.is_majority() or tally.is_tie()
+  }
 }
 
 fn judge(tally: Tally, tie_breaker: TieBreaker, request: Request, answer: Answer?) -> Outcome {

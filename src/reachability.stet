@@ -31,13 +31,19 @@ pub fn find_in_touch(me: Str, members: Members, reports: Reports) -> Set<Id> {
 
 // Chooses among the members that are in touch a group with no broken link inside it. The choice
 // depends on neither who makes it nor the order of the lists, so they all make the same one.
-pub fn find_sides(in_touch: Set<Id>, members: Members, reports: Reports) -> Sides {
+// Members in `favored` are considered ahead of better-connected ones.
+pub fn find_sides(
+  in_touch: Set<Id>,
+  members: Members,
+  reports: Reports,
+  favored: Set<Id> = Set(),
+) -> Sides {
   require every id in in_touch { reports.has(id) }
 
   claim are_linked(result.ours, reports)
 
   var ours = Set<Id>(), unheard_by_ours = Set<Id>()
-  for id in best_connected_first(in_touch, members, reports) {
+  for id in rank(in_touch, members, reports, favored) {
     invariant are_linked(ours, reports)
     invariant every chosen in ours {
       every other in reports[chosen] { unheard_by_ours.has(other) }
@@ -58,11 +64,13 @@ pub fn find_sides(in_touch: Set<Id>, members: Members, reports: Reports) -> Side
 }
 
 // Members that are up come first, since the side needs their votes.
-fn best_connected_first(in_touch: Set<Id>, members: Members, reports: Reports) -> List<Id> {
+fn rank(in_touch: Set<Id>, members: Members, reports: Reports, favored: Set<Id>) -> List<Id> {
   claim every id: Id { result.has(id) == in_touch.has(id) }
 
   broken = count_broken_links(in_touch, reports)
-  in_touch.keys().sorted_by(id => (members.get(id)?.status != :up, broken.get(id) else 0, id[..]))
+  in_touch.keys().sorted_by(
+    id => (members.get(id)?.status != :up, not favored.has(id), broken.get(id) else 0, id[..])
+  )
 }
 
 // Each direction of a link counts against both ends, since a report doesn't say which is at fault.

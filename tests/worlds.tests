@@ -184,3 +184,19 @@ test "two sides that disagree about who has joined or left never both stay" (
 
   expect staying_sides.size <= 1
 }
+
+test "when one node bridges a split, it stays along with one of the two sides" {
+  members = all_up(each("a1 a2 a3 b1 b2 b3", "a1 a2 a3 a4 b1 c1"))
+  settings = each_strategy()
+  ids = members.keys()
+  for bridge in ids {
+    for mask in 0..(1 << ids.size) {
+      left = subset(ids, mask)
+      truth = network(ids, (a, b) => a != bridge and b != bridge and left.has(a) != left.has(b))
+      staying = survivors(members, truth, settings)
+      expect [true, false].any(
+        is_left => staying == Set.of(ids.filter(id => id == bridge or left.has(id) == is_left))
+      )
+    }
+  }
+}
