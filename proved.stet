@@ -1,7 +1,6 @@
 // Laws about several calls. This file is only here for its proofs, and users can't import it.
 import ./splitbrain { Resolver }
 import ./src/cluster { Id, Members, Reports }
-import ./src/picture { is_cut }
 import ./src/quorum { one_side_wins_at_most, votes_need_a_member_up }
 import ./src/verdict { Reason }
 import ./src/witness { Answer, Request, Witness }
@@ -103,10 +102,6 @@ proof fn stays_within_its_side(node: Resolver, view: View, reason: Reason, left:
       and any id in vote.sides.ours { view.members.get(id)?.status == :up }
   } else {
     every id, _ in view.members { left.has(id) == left.has(node.me) }
-  }
-
-  prove every id, _ in view.members {
-    left.has(id) == left.has(node.me) or is_cut(view.members, view.reports, node.me, id)
   }
 
   if reason is :voted(vote) {

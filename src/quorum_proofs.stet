@@ -23,6 +23,7 @@ pub proof fn one_side_wins_at_most(
     }
   }
 
+  // The same holds the other way round.
   prove every name in b.ours { a.theirs.has(name) } by {
     if voters == :zones {
       held_zone_counts_against(list_b, side_b, list_a, side_a, name)
