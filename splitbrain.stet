@@ -140,6 +140,8 @@ pub fn Resolver.observe(
 // Keeps the witness's answer for the next `observe`. An answer to any request but the one in the
 // latest verdict is out of date, and is ignored.
 pub fn Resolver.hear_witness(edit self, answer: Answer) {
+  claim identical(self, old self) or identical(self, Resolver { ..old self, answer })
+
   if @verdict?.action is some(:ask_witness(request)) and request == answer.request {
     @answer = answer
   }
