@@ -2,12 +2,23 @@
 
 ## Open questions
 - **Is the witness a tie-breaker, or does it judge every split?** Here it only breaks ties, so that its own outage can't stop a side that has a majority.
-- **Should a split that heals have to settle too?** Here it doesn't. A node stays as soon as no link is reported broken, or one flapping node would run the whole cluster into its deadline.
+- **May a node that lost to the witness come back under the same id?** Here its id can never win a tie again. A pardon or an expiry that came during a later split could let both sides stay.
+- **Should a split that heals have to settle too?** Here it doesn't. A node stays as soon as no link is reported broken, and its deadline is dropped, or one flapping node would run the whole cluster into its deadline.
 
 ## Rules that must always hold
 1. Two sides of a split never both stay, even when they're equal, or disagree about who has finished joining or leaving.
-2. A cluster doesn't stop for nothing: when it breaks cleanly in two, and nobody is joining or leaving, one side stays.
-3. Two nodes that can't hear each other, even in one direction, never both stay.
-4. Nothing is decided until the picture has been still for the settling period, and any change in reachability restarts that period.
+2. A cluster doesn't stop for nothing: when it breaks cleanly in two, and nobody is joining or leaving, one side stays, provided that it settles and hears from any witness it needs in time.
+3. Once the reports have spread, two nodes that can't hear each other, even in one direction, never both stay.
+4. Nothing is decided about a split until the picture has been still for the settling period, and any change in reachability restarts that period.
 5. A node that hasn't decided by its deadline stops, and a node that was told to stop is never told anything else.
-6. Nobody takes over a node's work while that node may still be doing it.
+6. Nobody takes over a node's work while that node may still be doing it, provided that `stop_margin` is long enough.
+
+## Other rules
+- The deadline runs from the first undecided call after the node starts or was last told to stay. A call at or after it says to stop, even if the split has healed.
+- A node that isn't in its own member list stops at once.
+- Reports by or about nodes that aren't members are ignored, and so is a node's report of itself.
+- A report from a member that nobody on this side hears is taken to be old. It has no say in the decision, though a change to it restarts the settling period.
+- While any link is broken, a node waits for a report from every member that its side still hears. It always needs its own.
+- The group to keep is picked greedily: members that are up first, then those with the fewest broken links, then the lowest ids. If that group can't win, a second pick favors the members it left out. If neither can win, they all stop, even if some third group could have.
+- Members with no zone are all in one zone, whose name is empty.
+- Settings are refused if a duration is negative, or `decide_within` isn't longer than `settle_for`.

@@ -1,2 +1,70 @@
 # splitbrain
-Decides, on each side of a network partition, which members of a cluster stay up.
+Decides, on each side of a network partition, which members of a cluster stay up. Each node gives its `Resolver` the member list, everyone's reachability reports and the time. It gets back a verdict, the reasoning, and the earliest time for taking over others' work. The package does no input or output, so detecting failures, spreading the reports and stopping the node are up to you.
+
+Add it with `stet add DIR local/splitbrain`, where DIR is this folder.
+
+```stet
+import local/splitbrain { Member, Members, Reports, Resolver }
+
+fn main() {
+  var members = Members(), reports = Reports()
+  for id in ["a", "b", "c"] { members[id] = Member {} }
+
+  // A report lists the members that its node can't hear.
+  reports["a"] = Set.of(["c"])
+  reports["b"] = Set.of(["c"])
+
+  var resolver = Resolver.new("a")
+  start = Clock.monotonic()
+  for elapsed in [0s, 10s, 60s] {
+    Console.print("{resolver.observe(members, reports, start + elapsed)}")
+  }
+}
+```
+```
+wait: the picture hasn't settled
+stay: 2 members to 1 is a majority (together: a, b; lost: c)
+stay, and take over from c: 2 members to 1 is a majority (together: a, b; lost: c)
+```
+demo/main.stet has a whole node's loop, with zones and a witness.
+
+## Verdicts
+Call `observe` about once a second, and act on the latest verdict.
+
+| `verdict.action` | What to do |
+|-|-|
+| `:stay` | Carry on. If `verdict.takeover` is there and `is_due`, take over the work of its members, and then remove them from the list. Its `at` is the earliest time, and a change can postpone or cancel it. |
+| `:wait` | Nothing is decided. Start no new work that needs one owner, and put off changes to the member list, since each restarts the settling period. |
+| `:ask_witness(request)` | Wait, and send the request to the witness. Pass its answer to `hear_witness`. Asking twice is harmless. |
+| `:stop` | Stop the node. This is final. |
+
+`verdict.reason` has the reasoning as data: who is together, singled out or lost, and the votes.
+
+## Settings
+Every node needs the same `Settings`, as in `Resolver.new("a", Settings { voters: :zones })`.
+
+| Setting | Default | Meaning |
+|-|-|-|
+| `voters` | `:members` | A side needs a majority of these. With `:zones`, each zone has one vote, which goes to the side with most of its members, or with half and their lowest id. |
+| `tie_breaker` | `:lowest_name` | A side with exactly half wins if it has the lowest member id or zone name. With `:witness`, it wins if it asks first. |
+| `settle_for` | 10s | How long the picture must be still. Make it longer than the spread of times at which nodes notice one fault. |
+| `decide_within` | 45s | A node that's undecided for this long stops. Leave room for a few settling periods. |
+| `stop_margin` | 15s | How much later than this node another may learn of a fault, plus the gap between calls, the time to stop, and clock drift. A takeover comes `decide_within + stop_margin` after the latest change. |
+
+- **Joining and leaving.** Such a member counts against a side that has lost it, and never for its own. That's safe when the sides' lists differ, but it can stop both sides of a close split. Mark a member `:up` only once every node lists it, and remove one only once every node has it as `:leaving`, or its takeover is due.
+- **One-way and partial links.** The resolver keeps a group whose members all hear each other, and singles out the rest, who stop. Each node has to watch every other, and pass on the reports that it gets.
+- **The witness** runs at a third site. Call `witness.answer(request)`, save the witness, and only then reply. `Witness`, `Request` and `Answer` can all be written as JSON. The losers' ids go in `witness.barred` for good, and a side with one of them never wins a tie. So give a node a new id each time it starts, and restart one that's barred but still running.
+- **A frozen process can't stop itself.** If a node may pause for longer than `stop_margin`, have your storage reject a former owner's writes too.
+
+## What's proved
+- In a clean split, once a node on each side reports the whole other side unheard, at most one of the two is told to stay, with members or zones, equal sides included. That holds when the lists differ too, if some member is up, and each side's members that are up are in the other's list, in the same zone. With a witness, both could only stay by holding rival grants, and a `Witness` never gives those.
+- A node is only told to stay if no link is reported broken, or it's in a group that all hear each other and has won the vote.
+- A change in the members or their reports restarts the settling period, and no vote is taken, and nobody is singled out, until it ends.
+- An undecided node's deadline never moves, and the first call at or after it says to stop. A stop is final.
+- Only a node that stays gets a takeover, and it's due exactly `decide_within + stop_margin` after the latest change.
+
+## What's only tested
+- The right side does stay, in every two-way split of several clusters of up to six members that are all up.
+- Nodes that stay hear each other, and take over from exactly those that stop, for every way that the links among four nodes can break.
+- Nobody's work is taken while it's still running, in simulated clusters with slow detectors, crashes, changing links and witness outages.
+- A call's time grows with the number of broken links. For 2,000 members it takes under 1 ms when they're healthy, and about 0.1 s when they're split in half (test/large.stet).
