@@ -118,6 +118,15 @@ pub fn Resolver.observe(
       and takeover.is_due == (now >= takeover.at)
   }
 
+  // The winners take over from every member outside their group, and from nobody in it.
+  claim if result.action is :stay and result.reason is :voted(vote) {
+    result.takeover is some(takeover) and every id: Id {
+      takeover.from.has(id) == (members.has(id) and not vote.sides.ours.has(id))
+    }
+  }
+
+  claim if was_running and result.takeover is not none { result.reason is :voted(_) }
+
   if @verdict is some(last) and last.action is :stop { return last }
 
   picture = Picture.of(members, reports)

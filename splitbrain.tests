@@ -136,6 +136,14 @@ test "work is taken over once the others' deadline and the margin have passed" {
   expect node.sees(reports, 60s).takeover?.is_due == true
 }
 
+test "work is taken from a lost member that's joining or leaving, and not from one that's here" {
+  var node = Resolver.new("a"), members = all_up("a b c here lost")
+  for id in ["here", "lost"] { members[id].status = each(Status.joining, Status.leaving) }
+  reports = reported("a: lost, b: lost, c: lost, here: lost")
+  _ = node.observe(members, reports, at(0s))
+  expect node.observe(members, reports, at(10s)).takeover?.from == names("lost")
+}
+
 test "a takeover is timed from the latest change, and not from the first" {
   var node = Resolver.new("a")
   _ = node.sees("a: b, c: b", 0s)

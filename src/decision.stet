@@ -23,6 +23,13 @@ pub fn decide(
       and is_won(vote, me, members, reports, voters, tie_breaker, answer)
   }
 
+  claim if members.has(me) and result.reason is :voted(vote) {
+    every id: Id {
+      (vote.sides.lost.has(id) or vote.sides.singled_out.has(id))
+        == (members.has(id) and not vote.sides.ours.has(id))
+    }
+  }
+
   in_touch = find_in_touch(me, members, reports)
 
   // To leave a silent member out would be unsafe, since it may have every report and stay.
@@ -59,7 +66,7 @@ fn choose_sides(
 ) -> Sides {
   require every id in in_touch { reports.has(id) }
 
-  claim are_linked(result.ours, reports)
+  claim are_linked(result.ours, reports) and result.divide(members, in_touch)
 
   first = find_sides(in_touch, members, reports)
   if first.singled_out.is_empty()

@@ -11,13 +11,25 @@ pub data Sides {
   lost: Set<Id>,
 }
 
+pub spec fn Sides.divide(self, members: Members, in_touch: Set<Id>) -> Bool {
+  (every id in @ours { in_touch.has(id) }) and every id: Id {
+    @singled_out.has(id) == (in_touch.has(id) and not @ours.has(id))
+      and @lost.has(id) == (members.has(id) and not in_touch.has(id))
+  }
+}
+
 // Returns the members whose news can get to this node, directly or by way of others. Only their
 // reports can be current, and the rest date from before the split.
 pub fn find_in_touch(me: Str, members: Members, reports: Reports) -> Set<Id> {
+  claim every id in result { id == me or members.has(id) }
+
   var unseen = Set.of(members.keys()), found = Set<Id>(), queue: List<Id> = [me]
   unseen.swap_remove(me)
   while queue.pop() is some(observer) {
     decreases queue.size + unseen.size
+    invariant every id in unseen { members.has(id) }
+    invariant every id in queue { id == me or members.has(id) }
+    invariant every id in found { id == me or members.has(id) }
 
     found.add(observer)
     unheard = reports.get(observer) else continue
@@ -40,11 +52,11 @@ pub fn find_sides(
 ) -> Sides {
   require every id in in_touch { reports.has(id) }
 
-  claim are_linked(result.ours, reports)
+  claim are_linked(result.ours, reports) and result.divide(members, in_touch)
 
   var ours = Set<Id>(), unheard_by_ours = Set<Id>()
   for id in rank(in_touch, members, reports, favored) {
-    invariant are_linked(ours, reports)
+    invariant are_linked(ours, reports) and every chosen in ours { in_touch.has(chosen) }
     invariant every chosen in ours {
       every other in reports[chosen] { unheard_by_ours.has(other) }
     }
