@@ -108,6 +108,9 @@ pub fn Resolver.observe(
     now >= @changed_at + @settings.settle_for
   }
 
+  // The witness's answer lasts exactly as long as the picture that it was about.
+  claim identical(@answer, if @picture == old @picture { old @answer } else { none })
+
   // A node only stays if nothing is wrong, or its side has won.
   claim if result.action is :stay { @may_stay(result.reason, members, reports) }
 
@@ -149,7 +152,9 @@ pub fn Resolver.observe(
 // Keeps the witness's answer for the next `observe`. An answer to any request but the one in the
 // latest verdict is out of date, and is ignored.
 pub fn Resolver.hear_witness(edit self, answer: Answer) {
-  claim identical(self, old self) or identical(self, Resolver { ..old self, answer })
+  spec is_awaited = old @verdict?.action is some(:ask_witness(asked)) and asked == answer.request
+
+  claim identical(self, if is_awaited { Resolver { ..old self, answer } } else { old self })
 
   if @verdict?.action is some(:ask_witness(request)) and request == answer.request {
     @answer = answer

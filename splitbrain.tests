@@ -112,6 +112,25 @@ test "a grant holds, even if an answer to an old request comes after it" {
   expect node.sees_tie(11s).action == :stay
 }
 
+test "a grant is forgotten when the picture changes, even if the same tie comes back" {
+  (tied, request) = tied_node()
+  var node = tied
+  node.hear_witness(Answer { request, is_granted: true })
+  expect node.sees_tie(11s).action == :stay
+  expect node.observe(all_up("a b"), reported("a:, b:"), at(12s)).action == :stay
+  _ = node.sees_tie(13s)
+  expect node.sees_tie(23s).action == :ask_witness(request)
+}
+
+test "an answer that arrives while a new picture settles is ignored" {
+  (tied, request) = tied_node()
+  var node = tied
+  _ = node.observe(all_up("a b"), reported("a: b, b: a"), at(11s))
+  node.hear_witness(Answer { request, is_granted: each(true, false) })
+  expect node.observe(all_up("a b"), reported("a: b, b: a"), at(21s)).action
+    == :ask_witness(request)
+}
+
 test "a node stops if the witness doesn't answer in time" {
   (tied, request) = tied_node()
   var node = tied
