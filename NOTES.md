@@ -2,7 +2,7 @@
 
 ## Open questions
 - **Is the witness a tie-breaker, or does it judge every split?** Here it only breaks ties, so that its own outage can't stop a side that has a majority.
-- **May a node that lost to the witness come back under the same id?** Here its id can never win a tie again. A pardon or an expiry that came during a later split could let both sides stay.
+- **May a node that lost to the witness come back under the same id?** Here its side loses any tie to a side with no past losers, and a tie that comes again always goes the same way. A pardon or an expiry that came during a later split could let both sides stay.
 - **Should a split that heals have to settle too?** Here it doesn't. A node stays as soon as no link is reported broken, and its deadline is dropped, or one flapping node would run the whole cluster into its deadline.
 
 ## Rules that must always hold
@@ -20,5 +20,7 @@
 - A report from a member that nobody on this side hears is taken to be old. It has no say in the decision, though a change to it restarts the settling period.
 - While any link is broken, a node waits for a report from every member that its side still hears. It always needs its own.
 - The group to keep is picked greedily: members that are up first, then those with the fewest broken links, then the lowest ids. If that group can't win, a second pick favors the members it left out. If neither can win, they all stop, even if some third group could have.
+- If both sides of a tie have members that lost an earlier one, the first to ask the witness wins.
+- A saved witness that lacks its `grants`, or has rival ones, doesn't load.
 - Members with no zone are all in one zone, whose name is empty.
 - Settings are refused if a duration is negative, or `decide_within` isn't longer than `settle_for`.

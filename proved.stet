@@ -1,16 +1,16 @@
 // Laws about several calls. This file is only here for its proofs, and users can't import it.
 import ./splitbrain { Resolver }
 import ./src/cluster { Id, Members, Reports }
-import ./src/quorum { one_side_wins_at_most, votes_need_a_member_up }
+import ./src/quorum { are_apart, one_side_wins_at_most, votes_need_a_member_up }
 import ./src/verdict { Reason }
-import ./src/witness { Answer, Request, Witness }
+import ./src/witness { Answer, Request, Witness, are_rivals }
 
 // What a node passes to `observe`.
 pub data View { members: Members, reports: Reports, now: MonotonicTime }
 
 // The cluster has split into `left` and the rest, with node a on the left and b on the right.
 // Whatever they were told before, and whatever anyone else reports, they don't both stay, unless
-// they hold rival grants. The next law says that a witness never gives those.
+// they hold rival grants. `witness_grants_one_side` says that a witness never gives those.
 pub fn one_side_stays_at_most(
   edit a: Resolver,
   view_a: View,
@@ -59,12 +59,7 @@ spec fn are_rival_grants(a: Answer?, b: Answer?) -> Bool {
     and b is some(second)
     and first.is_granted
     and second.is_granted
-    and opposes(first.request, second.request)
-    and opposes(second.request, first.request)
-}
-
-spec fn opposes(first: Request, second: Request) -> Bool {
-  any id in first.theirs { second.ours.has(id) }
+    and are_rivals(first.request, second.request)
 }
 
 proof fn both_need_grants(
@@ -109,23 +104,71 @@ proof fn stays_within_its_side(node: Resolver, view: View, reason: Reason, left:
   }
 }
 
-// A witness never grants a side that has a member which it once granted a request against.
+// A witness never grants both sides of a tie, whatever it's asked in between.
 pub fn witness_grants_one_side(
   edit witness: Witness,
   first: Request,
   between: [Request],
   last: Request,
 ) -> Bool {
-  proved require opposes(first, last)
+  proved require are_rivals(first, last)
 
   claim result
 
   if not witness.answer(first).is_granted { return true }
   for request in between {
-    invariant every id in first.theirs { witness.barred.has(id) }
+    invariant witness.grants.has(first)
 
     _ = witness.answer(request)
   }
 
   not witness.answer(last).is_granted
+}
+
+// Nor does it refuse both, whatever it was asked before.
+pub fn witness_grants_some_side(edit witness: Witness, left: Set<Id>, right: Set<Id>) -> Bool {
+  proved require not left.is_empty() and not right.is_empty() and are_apart(left, right)
+
+  claim result
+
+  from_left = Request { ours: left, theirs: right }
+  from_right = Request { ours: right, theirs: left }
+  proof one_would_be_granted(witness, from_left, from_right)
+  witness.answer(from_left).is_granted or witness.answer(from_right).is_granted
+}
+
+// If each side had a rival among the grants, those two would be rivals of each other.
+proof fn one_would_be_granted(witness: Witness, left: Request, right: Request) {
+  require identical(left.ours, right.theirs), identical(left.theirs, right.ours)
+  require not left.ours.is_empty(), not right.ours.is_empty(), are_apart(left.ours, right.ours)
+
+  claim witness.would_grant(left) or witness.would_grant(right)
+
+  prove left.ours.has(left.ours.keys()[0]) and right.ours.has(right.ours.keys()[0])
+  prove not are_rivals(left, left) and not are_rivals(right, right)
+  prove every first in witness.grants {
+    every second in witness.grants {
+      if are_rivals(left, first) and are_rivals(right, second) { are_rivals(first, second) }
+    }
+  }
+}
+
+// Each member of the winning side gets the grant, however late it asks.
+pub fn witness_keeps_its_word(edit witness: Witness, tie: Request, between: [Request]) -> Bool {
+  proved require not tie.theirs.is_empty()
+
+  claim result
+
+  if not witness.answer(tie).is_granted { return true }
+  for request in between {
+    invariant witness.grants.has(tie)
+
+    _ = witness.answer(request)
+  }
+
+  prove tie.theirs.has(tie.theirs.keys()[0])
+  prove every id in tie.theirs { witness.barred.has(id) }
+  prove every grant in witness.grants { not are_rivals(tie, grant) }
+  prove not are_rivals(tie, tie)
+  witness.answer(tie).is_granted
 }

@@ -44,7 +44,7 @@ pub fn decide(
   }
 
   tally = count_votes(voters, members, sides.ours)
-  request = Request { ours: sides.ours, theirs: Set.of(members.keys()).difference(sides.ours) }
+  request = request_for(sides.ours, members)
   outcome = judge(tally, tie_breaker, request, answer)
   action: Action = match outcome {
     :majority | :has_lowest_name | :witness_granted => :stay
@@ -76,6 +76,17 @@ fn choose_sides(
 
   second = find_sides(in_touch, members, reports, favored: first.singled_out)
   if can_win(count_votes(voters, members, second.ours), tie_breaker) { second } else { first }
+}
+
+// It leaves out the side's members that are joining or leaving. The other side may not list them,
+// and the witness wouldn't see that the two requests are rivals.
+fn request_for(side: Set<Id>, members: Members) -> Request {
+  claim is_request_for(result, side, members)
+
+  Request {
+    ours: side.filter(id => members.get(id)?.status == :up),
+    theirs: Set.of(members.keys()).difference(side),
+  }
 }
 
 fn can_win(tally: Tally, tie_breaker: TieBreaker) -> Bool {
@@ -127,8 +138,12 @@ pub spec fn is_won(
 }
 
 pub spec fn is_grant_for(answer: Answer?, side: Set<Id>, members: Members) -> Bool {
-  answer is some(given) and given.is_granted and every id: Id {
-    given.request.ours.has(id) == side.has(id)
-      and given.request.theirs.has(id) == (members.has(id) and not side.has(id))
+  answer is some(given) and given.is_granted and is_request_for(given.request, side, members)
+}
+
+pub spec fn is_request_for(request: Request, side: Set<Id>, members: Members) -> Bool {
+  every id: Id {
+    request.ours.has(id) == (side.has(id) and members.get(id)?.status == :up)
+      and request.theirs.has(id) == (members.has(id) and not side.has(id))
   }
 }

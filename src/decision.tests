@@ -1,4 +1,6 @@
+import ./cluster { Status }
 import ./helpers { all_up, names, reported }
+import ./witness { Witness }
 
 fn action_of(
   me: Str,
@@ -31,6 +33,15 @@ test "a tie waits for the witness, and goes by its answer" {
 test "the other side's grant is no use to this one" {
   theirs = Answer { request: Request { ours: names("a"), theirs: names("b") }, is_granted: true }
   expect action_of("b", "a b", "b: a", :witness, theirs) is :ask_witness(_)
+}
+
+test "a member that only one side lists doesn't get both sides a grant" {
+  var left = all_up("a b x"), witness = Witness.new()
+  left["x"].status = each(Status.joining, Status.leaving)
+  :ask_witness(first) = decide("a", left, reported("a: b, x: b"), :members, :witness, none).action
+    else panic("it's a tie")
+  :ask_witness(second) = action_of("b", "a b", "b: a", :witness) else panic("it's a tie")
+  expect witness.answer(first).is_granted and not witness.answer(second).is_granted
 }
 
 test "a node that's singled out stops, though it hears a majority" {

@@ -178,6 +178,22 @@ test "halves that ask the witness at the same time get one winner, and none if i
     == names(if world.is_witness_up { "a1 b1 c1" } else { "" })
 }
 
+test "a tie that follows a healed one still gets a winner" {
+  // The second half is slow to notice, so it hasn't asked by the time that the split heals.
+  var world = World.new(Settings { tie_breaker: :witness }, [0, 0, 0, 5, 5, 5])
+  world.suffer(:split([true, true, true, false, false, false]))
+  world.run(12)
+  world.suffer(:heal)
+  world.run(60)
+  expect world.witness.barred == names("b2 c1 d1")
+  expect world.ids_where(i => world.is_working(i)) == Set.of(ids)
+
+  world.suffer(:split([true, false, true, false, true, false]))
+  world.run(120)
+  expect world.ids_where(i => world.is_working(i)) == names("a1 b1 c1")
+  expect world.taken_over == names("a2 b2 d1")
+}
+
 test "a cluster that removes its lost members can go on shrinking" {
   var world = World.new(Settings {}, [0, 5, 1, 4, 2, 3])
   for i in reverse 1..6 {
