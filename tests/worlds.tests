@@ -102,10 +102,7 @@ test "when a cluster breaks cleanly in two, exactly the right side stays" {
   }
 }
 
-test "whichever links among four nodes break, in either direction, those that stay hear each other" {
-  set_time_limit(120s)
-  members = all_up("a1 a2 b1 c1")
-  settings = each_strategy()
+fn expect_survivors_hear_each_other(members: Members, settings: Settings) {
   ids = members.keys()
   links = ids.flat_map(a => ids.filter(b => a != b).map(b => "{a} {b}"))
   for mask in 0..(1 << links.size) {
@@ -114,6 +111,43 @@ test "whichever links among four nodes break, in either direction, those that st
     staying = survivors(members, truth, settings)
     expect staying.all(id => not truth[id].has_any(staying))
   }
+}
+
+test "whichever links among four nodes break, in either direction, those that stay hear each other" {
+  set_time_limit(120s)
+  expect_survivors_hear_each_other(all_up("a1 a2 b1 c1"), each_strategy())
+}
+
+test "the same holds while one of the four is joining and another is leaving" {
+  set_time_limit(120s)
+  var members = all_up("a1 a2 b1 c1")
+  members["a1"].status = :joining
+  members["b1"].status = :leaving
+  expect_survivors_hear_each_other(members, each_strategy())
+}
+
+test "the same holds for three nodes, whichever of them are joining or leaving" {
+  var members = all_up("a1 a2 b1")
+  for id in members.keys() { members[id].status = each(Status.all) }
+  expect_survivors_hear_each_other(members, each_strategy())
+}
+
+type Index = Int where 0 <= it <= 8
+type Zone = Int where 0 <= it <= 3
+
+test "the same holds for nine nodes, with a few links broken and a few members joining or leaving" (
+  zones: [Zone; 9],
+  changing: [(Index, Status); 3],
+  cuts: [(Index, Index); 10],
+  voters: Voters,
+  tie_breaker: TieBreaker,
+) {
+  var members = Members()
+  for i, zone in zones { members["{i}"] = Member { zone: "{zone}" } }
+  for (i, status) in changing { members["{i}"].status = status }
+  truth = network(members.keys(), (a, b) => cuts.any(cut => "{cut.0}" == a and "{cut.1}" == b))
+  staying = survivors(members, truth, Settings { voters, tie_breaker })
+  expect staying.all(id => not truth[id].has_any(staying))
 }
 
 test "one node with bad links costs the cluster one node" {
