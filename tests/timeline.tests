@@ -1,28 +1,38 @@
-// Runs a whole cluster second by second while its network changes. Nodes notice faults at different
-// speeds, news spreads one hop a second, and a node goes on working for a while after it's told to
-// stop.
-import splitbrain { Answer, Members, Reports, Resolver, Settings, TieBreaker, Voters, Witness }
+// Runs a whole cluster second by second while its network and its members change. Nodes notice
+// faults at different speeds, news spreads one hop a second, and a node goes on working for a while
+// after it's told to stop.
+import splitbrain {
+  Answer, Member, Members, Reports, Resolver, Settings, TieBreaker, Voters, Witness,
+}
 import /src/helpers { all_up, at, names }
 
-const ids: List<Text> = ["a1", "a2", "b1", "b2", "c1", "d1"]
+// Each host begins with one node of the same name.
+const hosts: List<Text> = ["a1", "a2", "b1", "b2", "c1", "d1"]
 const seconds_to_stop = 3
 
-type Index = Int where 0 <= it <= 5
+type Host = Int where 0 <= it <= 5
 type Lag = Int where 0 <= it <= 5
 type Pause = Int where 0 <= it <= 70
 
 type Fault =
   | split([Bool; 6])
-  | cut(Index, Index)
-  | mend(Index, Index)
+  | cut(Host, Host)
+  | mend(Host, Host)
   | heal
-  | crash(Index)
+  | crash(Host)
   | toggle_witness
+
+// A node that joins copies the list of its host's latest node, which may have stopped long ago.
+type Event = suffer(Fault) | join(Host) | leave(Host)
 
 type Node {
   resolver: Resolver,
+  host: Host,
   lag: Lag,
   members: Members,
+  removed: Set<Text> = Set(),
+  // Whom it could hear in each of the last few seconds. Its detector only knows of the oldest.
+  history: Deque<Set<Text>> = Deque(),
   reports: Reports = Map(),
   reported_at: Map<Text, Int> = Map(),
   reply: Answer? = none,
@@ -32,10 +42,8 @@ type Node {
 type World {
   nodes: List<Node>,
   second: Int = 0,
-  // The first of each pair can't hear the second.
+  // The first host of each pair can't hear the second.
   cuts: Set<(Int, Int)> = Set(),
-  // For each second so far, whom each node couldn't hear.
-  history: List<List<Set<Text>>> = [],
   witness: Witness = Witness.new(),
   is_witness_up: Bool = true,
   taken_over: Set<Text> = Set(),
@@ -43,55 +51,84 @@ type World {
 
 fn World.new(settings: Settings, lags: [Lag]) -> World {
   var nodes = List<Node>()
-  for i, id in ids {
+  for host, id in hosts {
     nodes.push(Node {
       resolver: Resolver.new(id, settings),
-      lag: lags[i],
-      members: all_up(ids.join(" ")),
+      host,
+      lag: lags[host],
+      members: all_up(hosts.join(" ")),
     })
   }
 
   World { nodes }
 }
 
-fn World.is_working(self, i: Int) -> Bool { @nodes[i].stops_at.map(end => @second < end) else true }
+fn World.is_running(self, node: Node) -> Bool { node.stops_at.map(end => @second < end) else true }
 
-fn World.hears(self, i: Int, other: Int) -> Bool {
-  i == other or (@is_working(other) and not @cuts.has((i, other)))
+fn World.hears(self, node: Node, other: Node) -> Bool {
+  @is_running(other) and (node.host == other.host or not @cuts.has((node.host, other.host)))
 }
 
-fn World.ids_where(self, test: fn(Int) -> Bool) -> Set<Text> {
+fn World.ids_where(self, test: fn(Node) -> Bool) -> Set<Text> {
   var found = Set<Text>()
-  for i, id in ids {
-    if test(i) { found.add(id) }
+  for node in @nodes {
+    if test(node) { found.add(node.resolver.me) }
   }
 
   found
 }
 
+fn World.running(self) -> Set<Text> { @ids_where(node => @is_running(node)) }
+
+fn World.latest_on(self, host: Host) -> Int {
+  @nodes.find_last_where(node => node.host == host) else panic("each host has a node")
+}
+
 fn World.suffer(edit self, fault: Fault) {
   match fault {
-    :split(is_left) => for i in 0..ids.size {
-      for other in 0..ids.size {
-        if is_left[i] != is_left[other] { @cuts.add((i, other)) }
+    :split(is_left) => for host in 0..hosts.size {
+      for other in 0..hosts.size {
+        if is_left[host] != is_left[other] { @cuts.add((host, other)) }
       }
     }
-    :cut(i, other) => _ = @cuts.add((i, other))
-    :mend(i, other) => _ = @cuts.swap_remove((i, other))
+    :cut(host, other) => _ = @cuts.add((host, other))
+    :mend(host, other) => _ = @cuts.swap_remove((host, other))
     :heal => @cuts.clear()
-    :crash(i) => if @is_working(i) { @nodes[i].stops_at = @second }
+    :crash(host) => for edit node in @nodes {
+      if node.host == host { node.stops_at = min(node.stops_at else @second, @second) }
+    }
     :toggle_witness => @is_witness_up = not @is_witness_up
   }
 }
 
+fn World.join(edit self, host: Host) {
+  last = copy @nodes[@latest_on(host)]
+  id = "{hosts[host]}.{@nodes.size}"
+
+  // Earlier attempts to join are forgotten, or the cluster would count them all as lost members.
+  var members = last.members.filter((_, member) => member.status != :joining)
+  members[id] = Member { status: :joining, zone: id.first_bytes(1) }
+  resolver = Resolver.new(id, last.resolver.settings)
+  @nodes.push(Node { resolver, host, lag: last.lag, members, removed: last.removed })
+}
+
+// The last member that's up doesn't leave, since nobody would have a vote.
+fn World.leave(edit self, host: Host) {
+  up = @ids_where(node => @is_running(node) and node.is_up())
+  edit node = @nodes[@latest_on(host)]
+  if up.size > 1 and up.has(node.resolver.me) { node.members[node.resolver.me].status = :leaving }
+}
+
+fn Node.is_up(self) -> Bool { @members.get(@resolver.me)?.status == :up }
+
 fn World.run(edit self, seconds: Int) {
   for _ in 0..seconds {
-    @history.push(List.filled_by(ids.size, i => @ids_where(other => not @hears(i, other))))
     before = copy @nodes
-    for i in 0..ids.size {
-      if @nodes[i].stops_at is not none { continue }
-      for other, peer in before {
-        if @hears(i, other) { @nodes[i].learn_from(peer) }
+    for i, node in before {
+      if node.stops_at is not none { continue }
+      @nodes[i].history.push_back(@ids_where(other => @hears(node, other)))
+      for peer in before {
+        if @hears(node, peer) { @nodes[i].learn_from(peer) }
       }
 
       @step(i)
@@ -102,7 +139,12 @@ fn World.run(edit self, seconds: Int) {
 }
 
 fn Node.learn_from(edit self, peer: Node) {
-  @members.retain((id, _) => peer.members.has(id))
+  for id, member in peer.members {
+    edit known = @members.get_or_insert(id, member)
+    if Int(known.status) < Int(member.status) { known.status = member.status }
+  }
+
+  @remove(peer.removed)
   for id, second in peer.reported_at {
     if second > (@reported_at.get(id) else -1) {
       @reported_at[id] = second
@@ -111,11 +153,17 @@ fn Node.learn_from(edit self, peer: Node) {
   }
 }
 
+fn Node.remove(edit self, ids: Set<Text>) {
+  @removed.add_all(ids)
+  @members.retain((id, _) => not @removed.has(id))
+}
+
 fn World.step(edit self, i: Int) {
-  working = @ids_where(other => @is_working(other))
+  running = @running()
   edit node = @nodes[i]
-  node.reports[ids[i]] = @history[max(@second - node.lag, 0)][i]
-  node.reported_at[ids[i]] = @second
+  if node.history.size > node.lag + 1 { _ = node.history.pop_front() }
+  node.reports[node.resolver.me] = Set.of(node.members.keys()).difference(node.history[0])
+  node.reported_at[node.resolver.me] = @second
   if node.reply.take() is some(answer) { node.resolver.hear_witness(answer) }
 
   verdict = node.resolver.observe(node.members, node.reports, at(@second * 1s))
@@ -126,9 +174,42 @@ fn World.step(edit self, i: Int) {
   }
 
   if verdict.takeover is some(takeover) and takeover.is_due {
-    expect not takeover.from.has_any(working)
+    expect not takeover.from.has_any(running)
     @taken_over.add_all(takeover.from)
-    node.members.retain((id, _) => not takeover.from.has(id))
+    node.remove(takeover.from)
+  }
+
+  if verdict.action == :stay { @advance_members(i) }
+}
+
+// Finishes joining and leaving as early as the README allows.
+fn World.advance_members(edit self, i: Int) {
+  for id, member in copy @nodes[i].members {
+    if member.status == :joining and @all_running(node => node.members.has(id)) {
+      @nodes[i].members[id].status = :up
+    }
+
+    if member.status == :leaving
+        and @all_running(node => node.removed.has(id) or node.members.get(id)?.status == :leaving) {
+      @nodes[i].remove(names(id))
+    }
+  }
+}
+
+fn World.all_running(self, test: fn(Node) -> Bool) -> Bool {
+  @nodes.all(node => not @is_running(node) or test(node))
+}
+
+// A node that has asked to join, but that nobody has heard, is in no list but its own.
+fn World.expect_one_group_at_most(self) {
+  up = @ids_where(node => @is_running(node) and node.is_up())
+  for node in @nodes {
+    if @is_running(node) {
+      listed = Set.of(node.members.keys())
+      expect node.resolver.verdict?.reason == :all_reachable
+      expect listed.has_all(up)
+      expect @ids_where(other => @hears(node, other)).has_all(listed)
+    }
   }
 }
 
@@ -145,13 +226,59 @@ test "no work is taken from a node that's still doing it, and one group at most 
   }
 
   world.run(180)
-  for i, node in world.nodes {
-    if world.is_working(i) {
-      expect node.resolver.verdict?.reason == :all_reachable
-      expect world.ids_where(other => world.hears(i, other))
-        == world.ids_where(other => world.is_working(other))
+  world.expect_one_group_at_most()
+  expect world.all_running(node => node.is_up())
+}
+
+test "the same holds while members join and leave, and come back under new ids" (
+  voters: Voters,
+  tie_breaker: TieBreaker,
+  lags: [Lag; 6],
+  events: [(Event, Pause); 10],
+) {
+  set_time_limit(120s)
+  var world = World.new(Settings { voters, tie_breaker }, lags)
+  for (event, pause) in events {
+    match event {
+      :suffer(fault) => world.suffer(fault)
+      :join(host) => world.join(host)
+      :leave(host) => world.leave(host)
     }
+
+    world.run(pause)
   }
+
+  world.run(180)
+  world.expect_one_group_at_most()
+}
+
+test "members join and leave a healthy cluster, and nobody else stops" {
+  var world = World.new(Settings {}, [0, 5, 1, 4, 2, 3])
+  world.run(5)
+  world.join(0)
+  world.leave(5)
+  world.run(120)
+  expect world.running() == names("a1 a1.6 a2 b1 b2 c1")
+  expect world.all_running(node => node.is_up() and node.members.size == 6)
+  expect world.taken_over.is_empty()
+}
+
+test "nodes that come back under new ids while they're cut off have no vote, and can join later" {
+  var world = World.new(Settings { tie_breaker: each(TieBreaker.all) }, [0, 5, 1, 4, 2, 3])
+  world.run(5)
+  world.suffer(:split([true, true, true, true, false, false]))
+  for _ in 0..4 {
+    world.run(30)
+    for host in 4..6 { world.join(host) }
+  }
+
+  world.run(30)
+  expect world.running() == names("a1 a2 b1 b2") and world.taken_over == names("c1 d1")
+
+  world.suffer(:heal)
+  world.join(4)
+  world.run(120)
+  expect world.running() == names("a1 a2 b1 b2 c1.14")
 }
 
 test "a side that settles at once waits for a side that never does" {
@@ -174,8 +301,7 @@ test "halves that ask the witness at the same time get one winner, and none if i
   world.is_witness_up = each(true, false)
   world.suffer(:split([true, false, true, false, true, false]))
   world.run(120)
-  expect world.ids_where(i => world.is_working(i))
-    == names(if world.is_witness_up { "a1 b1 c1" } else { "" })
+  expect world.running() == names(if world.is_witness_up { "a1 b1 c1" } else { "" })
 }
 
 test "a tie that follows a healed one still gets a winner" {
@@ -186,20 +312,20 @@ test "a tie that follows a healed one still gets a winner" {
   world.suffer(:heal)
   world.run(60)
   expect world.witness.barred == names("b2 c1 d1")
-  expect world.ids_where(i => world.is_working(i)) == Set.of(ids)
+  expect world.running() == Set.of(hosts)
 
   world.suffer(:split([true, false, true, false, true, false]))
   world.run(120)
-  expect world.ids_where(i => world.is_working(i)) == names("a1 b1 c1")
+  expect world.running() == names("a1 b1 c1")
   expect world.taken_over == names("a2 b2 d1")
 }
 
 test "a cluster that removes its lost members can go on shrinking" {
   var world = World.new(Settings {}, [0, 5, 1, 4, 2, 3])
-  for i in reverse 1..6 {
-    world.suffer(:crash(i))
+  for host in reverse 1..6 {
+    world.suffer(:crash(host))
     world.run(90)
   }
 
-  expect world.is_working(0) and world.taken_over == names("a2 b1 b2 c1 d1")
+  expect world.running() == names("a1") and world.taken_over == names("a2 b1 b2 c1 d1")
 }
