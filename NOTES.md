@@ -19,6 +19,7 @@
 - Reports by or about nodes that aren't members are ignored, and so is a node's report of itself.
 - A report from a member that nobody on this side hears is taken to be old. It has no say in the decision, though a change to it restarts the settling period.
 - While any link is broken, a node waits for a report from every member that its side still hears. It always needs its own.
+- A node that has just started waits for those reports even if no link is reported broken.
 - The group to keep is picked greedily: members that are up first, then those with the fewest broken links, then the lowest ids. If that group can't win, a second pick favors the members it left out. If neither can win, they all stop, even if some third group could have.
 - If both sides of a tie have members that lost an earlier one, the first to ask the witness wins.
 - A saved witness that lacks its `grants`, or has rival ones, doesn't load.

@@ -54,6 +54,7 @@ Every node needs the same `Settings`, as in `Resolver.new("a", Settings { voters
 - **Joining and leaving.** Such a member counts against a side that has lost it, and never for its own. That's safe when the sides' lists differ, but it can stop both sides of a close split. Mark a member `:up` only once every node lists it, and remove one only once every node has it as `:leaving`, or its takeover is due.
 - **One-way and partial links.** The resolver keeps a group whose members all hear each other, and singles out the rest, who stop. Each node has to watch every other, and pass on the reports that it gets.
 - **The witness** runs at a third site. Call `witness.answer(request)`, save the witness, and only then reply. `Witness`, `Request` and `Answer` can all be written as JSON. It keeps each grant for good, and puts the losers' ids in `witness.barred`. A side with one of them loses a tie to a side with none, even to one that has died. So give a node a new id each time it starts, and restart one that's barred but still running.
+- **Starting again.** A new resolver says to wait until it has a report from each member that it hears, so start no work before its first `:stay`. Until a node has heard from a member, have it report that member as unheard. If you ever remove members, a node has to come back under a new id, as `:joining`. Otherwise nodes that come back with an old list could outvote the cluster that removed them.
 - **A frozen process can't stop itself.** If a node may pause for longer than `stop_margin`, have your storage reject a former owner's writes too.
 
 ## What's proved

@@ -68,6 +68,8 @@ pub type Resolver {
   pub readonly verdict: Verdict? = none,
   // While the node is undecided, this is when it will stop.
   pub readonly deadline: MonotonicTime? = none,
+  // Whether it has ever been told to stay.
+  has_stayed: Bool = false,
   picture: Picture? = none,
   changed_at: MonotonicTime = MonotonicTime.distant_past(),
   // What the witness has said about the present picture.
@@ -75,6 +77,14 @@ pub type Resolver {
 }
 
 pub fn Resolver.new(me: Str, settings: Settings = Settings {}) -> Resolver fails SettingsError {
+  claim if succeeds {
+    result.me == me
+      and result.settings == settings
+      and result.verdict is none
+      and result.deadline is none
+      and not result.has_stayed
+  }
+
   if settings.settle_for < 0s or settings.stop_margin < 0s { fail :negative_duration }
   if settings.decide_within <= settings.settle_for { fail :no_time_to_decide }
   Resolver { me, settings }
@@ -114,6 +124,12 @@ pub fn Resolver.observe(
   // A node only stays if nothing is wrong, or its side has won.
   claim if result.action is :stay { @may_stay(result.reason, members, reports) }
 
+  // A node that has just started doesn't take silence for good news.
+  claim @has_stayed == (old @has_stayed or result.action is :stay)
+  claim if result.action is :stay and result.reason is :all_reachable and not old @has_stayed {
+    every id, _ in members { reports.has(id) }
+  }
+
   // Only a node that stays takes over work, and only once the others' time has run out.
   claim if was_running and result.takeover is some(takeover) {
     result.action is :stay
@@ -141,6 +157,7 @@ pub fn Resolver.observe(
   verdict = @judge(picture, now)
   @picture = picture
   @verdict = verdict
+  if verdict.action is :stay { @has_stayed = true }
   @deadline = match verdict.action {
     :stay | :stop => none
     :wait | :ask_witness(_) => @deadline else (now + @settings.decide_within)
@@ -168,7 +185,11 @@ fn Resolver.judge(self, picture: Picture, now: MonotonicTime) -> Verdict {
   }
 
   if not picture.members.has(@me) { return Verdict { action: :stop, reason: :not_a_member } }
-  if picture.is_healthy(@me) { return Verdict { action: :stay, reason: :all_reachable } }
+
+  // A node that has just started may be cut off already, with its work about to be taken over.
+  if picture.is_healthy(@me) and (@has_stayed or picture.is_complete()) {
+    return Verdict { action: :stay, reason: :all_reachable }
+  }
 
   settled_at = @changed_at + @settings.settle_for
   if now < settled_at {

@@ -8,10 +8,19 @@ fn Resolver.sees(edit self, reports: Str, elapsed: Duration) -> Verdict {
   @observe(all_up("a b c"), reported(reports), at(elapsed))
 }
 
-test "a healthy node stays at once, even before the others have reported" {
+test "a healthy node stays at once, and goes on staying while a report is missing" {
   var node = Resolver.new("a")
-  expect node.sees(each(healthy, "a:"), 0s) == Verdict { action: :stay, reason: :all_reachable }
+  expect node.sees(healthy, 0s) == Verdict { action: :stay, reason: :all_reachable }
+  expect node.sees("a:", 1s) == Verdict { action: :stay, reason: :all_reachable }
   expect node.deadline is none
+}
+
+test "a node that has just started waits until the others have reported" {
+  var node = Resolver.new("a")
+  expect node.sees("a:", 0s).action == :wait
+  expect node.sees("a:, b:", 1s).action == :wait
+  expect node.sees("a:, b:", 11s).reason == :missing_reports(names("c"))
+  expect node.sees(healthy, 12s).action == :stay
 }
 
 test "a node decides when the picture has settled, and the deadline then no longer applies" {

@@ -30,6 +30,8 @@ pub fn Picture.is_healthy(self, me: Str) -> Bool {
   @reports.has(me) and @reports.all((_, unheard) => unheard.is_empty())
 }
 
+pub fn Picture.is_complete(self) -> Bool { @members.all((id, _) => @reports.has(id)) }
+
 pub spec fn Picture.shows(self, members: Members, reports: Reports) -> Bool {
   identical(@members, members)
     and (every observer: Id {

@@ -36,6 +36,8 @@ type Node {
   reports: Reports = Map(),
   reported_at: Map<Text, Int> = Map(),
   reply: Answer? = none,
+  // A node that was started again only takes up its old work once it's told to stay.
+  has_work: Bool = true,
   stops_at: Int? = none,
 }
 
@@ -47,6 +49,8 @@ type World {
   witness: Witness = Witness.new(),
   is_witness_up: Bool = true,
   taken_over: Set<Text> = Set(),
+  // If so, a member stays in the list after its work is taken over.
+  is_list_fixed: Bool = false,
 }
 
 fn World.new(settings: Settings, lags: [Lag]) -> World {
@@ -112,6 +116,14 @@ fn World.join(edit self, host: Host) {
   @nodes.push(Node { resolver, host, lag: last.lag, members, removed: last.removed })
 }
 
+// Starts a stopped node again under the same id. It only remembers the member list.
+fn World.restart(edit self, host: Host) {
+  last = copy @nodes[host]
+  if @is_running(last) { return }
+  resolver = Resolver.new(last.resolver.me, last.resolver.settings)
+  @nodes[host] = Node { resolver, host, lag: last.lag, members: last.members, has_work: false }
+}
+
 // The last member that's up doesn't leave, since nobody would have a vote.
 fn World.leave(edit self, host: Host) {
   up = @ids_where(node => @is_running(node) and node.is_up())
@@ -127,8 +139,10 @@ fn World.run(edit self, seconds: Int) {
     for i, node in before {
       if node.stops_at is not none { continue }
       @nodes[i].history.push_back(@ids_where(other => @hears(node, other)))
+
+      // A node that has just started hears heartbeats before it gets any reports.
       for peer in before {
-        if @hears(node, peer) { @nodes[i].learn_from(peer) }
+        if node.resolver.verdict is not none and @hears(node, peer) { @nodes[i].learn_from(peer) }
       }
 
       @step(i)
@@ -159,7 +173,7 @@ fn Node.remove(edit self, ids: Set<Text>) {
 }
 
 fn World.step(edit self, i: Int) {
-  running = @running()
+  working = @ids_where(node => @is_running(node) and node.has_work)
   edit node = @nodes[i]
   if node.history.size > node.lag + 1 { _ = node.history.pop_front() }
   node.reports[node.resolver.me] = Set.of(node.members.keys()).difference(node.history[0])
@@ -170,13 +184,14 @@ fn World.step(edit self, i: Int) {
   match verdict.action {
     :stop => node.stops_at = @second + seconds_to_stop
     :ask_witness(request) => if @is_witness_up { node.reply = @witness.answer(request) }
-    :stay | :wait => {}
+    :stay => node.has_work = true
+    :wait => {}
   }
 
   if verdict.takeover is some(takeover) and takeover.is_due {
-    expect not takeover.from.has_any(running)
+    expect not takeover.from.has_any(working)
     @taken_over.add_all(takeover.from)
-    node.remove(takeover.from)
+    if not @is_list_fixed { node.remove(takeover.from) }
   }
 
   if verdict.action == :stay { @advance_members(i) }
@@ -250,6 +265,45 @@ test "the same holds while members join and leave, and come back under new ids" 
 
   world.run(180)
   world.expect_one_group_at_most()
+}
+
+test "the same holds in a fixed list, whose members come back under their old ids" (
+  voters: Voters,
+  tie_breaker: TieBreaker,
+  lags: [Lag; 6],
+  faults: [(Fault, Pause, [Bool; 6]); 8],
+) {
+  set_time_limit(120s)
+  var world = World.new(Settings { voters, tie_breaker }, lags)
+  world.is_list_fixed = true
+  for (fault, pause, restarts) in faults {
+    world.suffer(fault)
+    world.run(pause)
+    for host in 0..6 {
+      if restarts[host] { world.restart(host) }
+    }
+  }
+
+  world.run(180)
+  for node in world.nodes {
+    if world.is_running(node) {
+      expect node.resolver.verdict?.action == :stay
+      expect world.ids_where(other => world.hears(node, other)) == world.running()
+    }
+  }
+}
+
+test "a node that nobody hears does no work, however often it's started again" {
+  var world = World.new(Settings {}, [0, 5, 1, 4, 2, 3])
+  world.is_list_fixed = true
+  world.run(5)
+  for host in 0..5 { world.suffer(:cut(host, 5)) }
+  for _ in 0..120 {
+    world.run(1)
+    world.restart(5)
+  }
+
+  expect world.taken_over == names("d1") and not world.nodes[5].has_work
 }
 
 test "members join and leave a healthy cluster, and nobody else stops" {
