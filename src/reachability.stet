@@ -21,7 +21,7 @@ pub spec fn Sides.divide(self, members: Members, in_touch: Set<Id>) -> Bool {
 // Returns the members whose news can get to this node, directly or by way of others. Only their
 // reports can be current, and the rest date from before the split.
 pub fn find_in_touch(me: Str, members: Members, reports: Reports) -> Set<Id> {
-  claim every id in result { id == me or members.has(id) }
+  claim is_in_touch(result, me, members, reports)
 
   var unseen = Set.of(members.keys()), found = Set<Id>(), queue: List<Id> = [me]
   unseen.swap_remove(me)
@@ -30,10 +30,40 @@ pub fn find_in_touch(me: Str, members: Members, reports: Reports) -> Set<Id> {
     invariant every id in unseen { members.has(id) }
     invariant every id in queue { id == me or members.has(id) }
     invariant every id in found { id == me or members.has(id) }
+    invariant every id: Id {
+      if id == me or members.has(id) { unseen.has(id) or found.has(id) or queue.has(id) }
+    }
+
+    invariant not unseen.has(me)
+    invariant every done in found {
+      if reports.get(done) is some(cut) {
+        every id in unseen { cut.has(id) }
+      }
+    }
+
+    invariant every group: Set<Id> {
+      if group.has(me) and is_closed(group, members, reports) {
+        (every id in found { group.has(id) }) and every id in queue { group.has(id) }
+      }
+    }
 
     found.add(observer)
     unheard = reports.get(observer) else continue
-    for id in unseen.difference(unheard) {
+    spec unseen_before = unseen
+    spec queue_before = queue
+    heard = unseen.difference(unheard)
+    for id in heard {
+      invariant every other: Id {
+        unseen.has(other) == (unseen_before.has(other) and (unheard.has(other) or _rest.has(other)))
+      }
+
+      invariant every other in queue {
+        queue_before.has(other) or (unseen_before.has(other) and not unheard.has(other))
+      }
+
+      invariant every other in queue_before { queue.has(other) }
+      invariant every other in unseen_before { unseen.has(other) or queue.has(other) }
+
       if unseen.swap_remove(id) { queue.push(id) }
     }
   }
@@ -106,5 +136,26 @@ pub spec fn are_linked(group: Set<Id>, reports: Reports) -> Bool {
   every observer in group {
     reports.get(observer) is some(unheard)
       and every id in group { id == observer or not unheard.has(id) }
+  }
+}
+
+// `found` is the smallest group around this node that hears nobody outside itself.
+pub spec fn is_in_touch(found: Set<Id>, me: Str, members: Members, reports: Reports) -> Bool {
+  found.has(me)
+    and (every id in found { id == me or members.has(id) })
+    and is_closed(found, members, reports)
+    and every group: Set<Id> {
+      if group.has(me) and is_closed(group, members, reports) {
+        every id in found { group.has(id) }
+      }
+    }
+}
+
+// Each report from this group names every member outside it.
+pub spec fn is_closed(group: Set<Id>, members: Members, reports: Reports) -> Bool {
+  every observer in group {
+    if reports.get(observer) is some(unheard) {
+      every id, _ in members { group.has(id) or unheard.has(id) }
+    }
   }
 }
