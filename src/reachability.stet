@@ -1,4 +1,6 @@
 // Works out from the reports who is on this node's side.
+part reachability_proofs
+
 import ./cluster { Id, Members, Reports }
 
 // Every member is in exactly one of these.
@@ -82,13 +84,30 @@ pub fn find_sides(
 ) -> Sides {
   require every id in in_touch { reports.has(id) }
 
-  claim are_linked(result.ours, reports) and result.divide(members, in_touch)
+  claim result.divide(members, in_touch)
+  claim is_pick(result.ours, in_touch, members, reports, favored)
 
   var ours = Set<Id>(), unheard_by_ours = Set<Id>()
-  for id in rank(in_touch, members, reports, favored) {
+  ranked = rank(in_touch, members, reports, favored)
+  for at, id in ranked {
+    invariant every chosen in ours { ranked[..at].has(chosen) }
+    invariant every other in unheard_by_ours {
+      any chosen in ours { reports[chosen].has(other) }
+    }
+
+    invariant every done in ranked[..at] {
+      ours.has(done)
+        or any chosen in ours { displaces(chosen, done, in_touch, members, reports, favored) }
+    }
+
     invariant are_linked(ours, reports) and every chosen in ours { in_touch.has(chosen) }
     invariant every chosen in ours {
       every other in reports[chosen] { unheard_by_ours.has(other) }
+    }
+
+    prove every chosen in ours {
+      rank_of(chosen, in_touch, members, reports, favored)
+        < rank_of(id, in_touch, members, reports, favored)
     }
 
     unheard = reports[id]
@@ -108,6 +127,12 @@ pub fn find_sides(
 // Members that are up come first, since the side needs their votes.
 fn rank(in_touch: Set<Id>, members: Members, reports: Reports, favored: Set<Id>) -> List<Id> {
   claim every id: Id { result.has(id) == in_touch.has(id) }
+  claim every j in 0..result.size {
+    every i in 0..j {
+      rank_of(result[i], in_touch, members, reports, favored)
+        < rank_of(result[j], in_touch, members, reports, favored)
+    }
+  }
 
   broken = count_broken_links(in_touch, reports)
   in_touch.keys().sorted_by(
@@ -117,18 +142,119 @@ fn rank(in_touch: Set<Id>, members: Members, reports: Reports, favored: Set<Id>)
 
 // Each direction of a link counts against both ends, since a report doesn't say which is at fault.
 fn count_broken_links(in_touch: Set<Id>, reports: Reports) -> Map<Id, Int> {
+  claim every id in in_touch {
+    (result.get(id) else 0) == broken_links(id, in_touch, reports)
+  }
+
   var counts = Map<Id, Int>()
+  spec var observers: [Id] = []
   for observer, unheard in reports {
+    invariant observers.all_distinct(id => id) and observers.size + _rest.size() <= reports.size
+    invariant every id: Id {
+      observers.has(id) == (in_touch.has(id) and reports.has(id) and not _rest.has(id))
+    }
+
+    invariant every id in in_touch {
+      (counts.get(id) else 0)
+        == count_deaf_to(id, observers, reports)
+          + if observers.has(id) { count_unheard_by(id, in_touch.keys(), reports) } else { 0 }
+    }
+
     if not in_touch.has(observer) { continue }
+    spec earlier = counts
+    spec var ends: [Id] = []
+    prove every id in in_touch { (earlier.get(id) else 0) <= reports.size + in_touch.size }
     for id in unheard {
+      invariant ends.all_distinct(end => end) and ends.size + _rest.size() <= unheard.size
+      invariant every end: Id {
+        ends.has(end)
+          == (end != observer and in_touch.has(end) and unheard.has(end) and not _rest.has(end))
+      }
+
+      invariant every end in in_touch {
+        (counts.get(end) else 0)
+          == (earlier.get(end) else 0)
+            + if end == observer { ends.size } else { Int(ends.has(end)) }
+      }
+
       if id != observer and in_touch.has(id) {
         counts.increment(observer)
         counts.increment(id)
+        spec ends = ends + [id]
       }
     }
+
+    proof same_count(ends, _ => true, in_touch.keys(), id => cannot_hear(reports, observer, id))
+    spec observers = observers + [observer]
+  }
+
+  prove every id in in_touch {
+    count_deaf_to(id, observers, reports) == count_deaf_to(id, in_touch.keys(), reports)
+  } by {
+    same_count(
+      observers,
+      other => cannot_hear(reports, other, id),
+      in_touch.keys(),
+      other => cannot_hear(reports, other, id),
+    )
   }
 
   counts
+}
+
+// The claims above are written in terms of these definitions.
+
+pub spec fn cannot_hear(reports: Reports, observer: Str, id: Str) -> Bool {
+  id != observer and reports.get(observer) is some(unheard) and unheard.has(id)
+}
+
+spec fn count_deaf_to(id: Str, group: [Id], reports: Reports) -> Int {
+  group.count(other => cannot_hear(reports, other, id))
+}
+
+spec fn count_unheard_by(id: Str, group: [Id], reports: Reports) -> Int {
+  group.count(other => cannot_hear(reports, id, other))
+}
+
+spec fn broken_links(id: Str, group: Set<Id>, reports: Reports) -> Int {
+  count_deaf_to(id, group.keys(), reports) + count_unheard_by(id, group.keys(), reports)
+}
+
+spec fn rank_of(
+  id: Id,
+  in_touch: Set<Id>,
+  members: Members,
+  reports: Reports,
+  favored: Set<Id>,
+) -> (Bool, Bool, Int, Id) {
+  (members.get(id)?.status != :up, not favored.has(id), broken_links(id, in_touch, reports), id)
+}
+
+spec fn displaces(
+  chosen: Id,
+  id: Id,
+  in_touch: Set<Id>,
+  members: Members,
+  reports: Reports,
+  favored: Set<Id>,
+) -> Bool {
+  (cannot_hear(reports, chosen, id) or cannot_hear(reports, id, chosen))
+    and rank_of(chosen, in_touch, members, reports, favored)
+      < rank_of(id, in_touch, members, reports, favored)
+}
+
+// A member is only left out for a broken link with one that ranks ahead of it and is kept.
+pub spec fn is_pick(
+  ours: Set<Id>,
+  in_touch: Set<Id>,
+  members: Members,
+  reports: Reports,
+  favored: Set<Id>,
+) -> Bool {
+  are_linked(ours, reports) and (every id in ours { in_touch.has(id) }) and every id in in_touch {
+    ours.has(id)
+      or any chosen in ours { displaces(chosen, id, in_touch, members, reports, favored) }
+  }
 }
 
 // Each of these members has reported, and hears all of the others.
