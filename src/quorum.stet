@@ -1,7 +1,7 @@
 // Counts the votes for and against one side of a split.
 part quorum_proofs
 
-import ./cluster { Id, Members }
+import ./cluster { Id, Members, are_same }
 
 // What has a vote. With `zones`, each zone has one whatever its size, and its members decide whose
 // it is.

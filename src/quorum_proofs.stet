@@ -96,3 +96,40 @@ proof fn same_names_same_result(
 spec fn is_subset(part: [Text], whole: [Text]) -> Bool {
   part.all_distinct(name => name) and every name in part { whole.has(name) }
 }
+
+// The count depends on neither the order of the list nor that of the side.
+pub proof fn counts_match(
+  voters: Voters,
+  list_a: Members,
+  side_a: Set<Id>,
+  a: Tally,
+  list_b: Members,
+  side_b: Set<Id>,
+) {
+  require list_a == list_b, are_same(side_a, side_b)
+  require is_count(a, voters, list_a, side_a)
+
+  claim is_count(a, voters, list_b, side_b)
+
+  prove every zone: Text {
+    holds_zone(list_a, side_a, zone) == holds_zone(list_b, side_b, zone)
+      and outside(list_a, side_a, zone).size == outside(list_b, side_b, zone).size
+  } by {
+    same_names_same_result(
+      up_inside(list_a, side_a, zone),
+      outside(list_a, side_a, zone),
+      up_inside(list_b, side_b, zone),
+      outside(list_b, side_b, zone),
+    )
+  }
+}
+
+pub proof fn count_is_unique(voters: Voters, members: Members, side: Set<Id>, a: Tally, b: Tally) {
+  require is_count(a, voters, members, side), is_count(b, voters, members, side)
+
+  claim a.ours.size == b.ours.size and a.theirs.size == b.theirs.size
+  claim beats(a.ours.keys(), a.theirs.keys()) == beats(b.ours.keys(), b.theirs.keys())
+
+  same_names_same_result(a.ours.keys(), a.theirs.keys(), b.ours.keys(), b.theirs.keys())
+  same_names_same_result(a.theirs.keys(), a.ours.keys(), b.theirs.keys(), b.ours.keys())
+}

@@ -1,7 +1,7 @@
 // Works out from the reports who is on this node's side.
 part reachability_proofs
 
-import ./cluster { Id, Members, Reports }
+import ./cluster { Id, Members, Reports, are_same }
 
 // Every member is in exactly one of these.
 pub data Sides {
@@ -44,7 +44,7 @@ pub fn find_in_touch(me: Str, members: Members, reports: Reports) -> Set<Id> {
     }
 
     invariant every group: Set<Id> {
-      if group.has(me) and is_closed(group, members, reports) {
+      if group.has(me) and is_closed_among(group, found, members, reports) {
         (every id in found { group.has(id) }) and every id in queue { group.has(id) }
       }
     }
@@ -271,7 +271,7 @@ pub spec fn is_in_touch(found: Set<Id>, me: Str, members: Members, reports: Repo
     and (every id in found { id == me or members.has(id) })
     and is_closed(found, members, reports)
     and every group: Set<Id> {
-      if group.has(me) and is_closed(group, members, reports) {
+      if group.has(me) and is_closed_among(group, found, members, reports) {
         every id in found { group.has(id) }
       }
     }
@@ -281,6 +281,20 @@ pub spec fn is_in_touch(found: Set<Id>, me: Str, members: Members, reports: Repo
 pub spec fn is_closed(group: Set<Id>, members: Members, reports: Reports) -> Bool {
   every observer in group {
     if reports.get(observer) is some(unheard) {
+      every id, _ in members { group.has(id) or unheard.has(id) }
+    }
+  }
+}
+
+// The same, but only for those of its reports that come from `observers`.
+spec fn is_closed_among(
+  group: Set<Id>,
+  observers: Set<Id>,
+  members: Members,
+  reports: Reports,
+) -> Bool {
+  every observer in observers {
+    if group.has(observer) and reports.get(observer) is some(unheard) {
       every id, _ in members { group.has(id) or unheard.has(id) }
     }
   }
