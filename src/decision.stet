@@ -1,7 +1,14 @@
 // Decides for one node from a picture that has settled.
-import ./cluster { Id, Members, Reports }
-import ./quorum { Tally, Voters, beats, count_votes, is_count }
-import ./reachability { Sides, are_linked, find_in_touch, find_sides }
+part decision_proofs
+
+import ./cluster { Id, Members, Reports, are_same }
+import ./quorum {
+  Tally, Voters, are_apart, beats, count_is_unique, count_votes, counts_match, is_count,
+}
+import ./reachability {
+  Sides, agree_on, agreement_passes_on, are_linked, cannot_hear, find_in_touch, find_sides,
+  has_spread, in_touch_is_true, in_touch_match, is_in_touch, is_pick, picks_match,
+}
 import ./verdict { Action, Outcome, Verdict, Vote }
 import ./witness { Answer, Request }
 
@@ -28,6 +35,10 @@ pub fn decide(
       (vote.sides.lost.has(id) or vote.sides.singled_out.has(id))
         == (members.has(id) and not vote.sides.ours.has(id))
     }
+  }
+
+  claim if result.reason is :voted(vote) {
+    is_kept(vote.sides.ours, me, members, reports, voters, tie_breaker)
   }
 
   in_touch = find_in_touch(me, members, reports)
@@ -67,15 +78,22 @@ fn choose_sides(
   require every id in in_touch { reports.has(id) }
 
   claim are_linked(result.ours, reports) and result.divide(members, in_touch)
+  claim is_choice(result.ours, in_touch, members, reports, voters, tie_breaker)
 
   first = find_sides(in_touch, members, reports)
-  if first.singled_out.is_empty()
-      or can_win(count_votes(voters, members, first.ours), tie_breaker) {
+  if first.singled_out.is_empty() or can_win(first.ours, members, voters, tie_breaker) {
+    prove is_choice_after(first, first.ours, in_touch, members, reports, voters, tie_breaker)
     return first
   }
 
   second = find_sides(in_touch, members, reports, favored: first.singled_out)
-  if can_win(count_votes(voters, members, second.ours), tie_breaker) { second } else { first }
+  if can_win(second.ours, members, voters, tie_breaker) {
+    prove is_choice_after(first, second.ours, in_touch, members, reports, voters, tie_breaker)
+    return second
+  }
+
+  prove is_choice_after(first, first.ours, in_touch, members, reports, voters, tie_breaker)
+  first
 }
 
 // It leaves out the side's members that are joining or leaving. The other side may not list them,
@@ -89,7 +107,11 @@ fn request_for(side: Set<Id>, members: Members) -> Request {
   }
 }
 
-fn can_win(tally: Tally, tie_breaker: TieBreaker) -> Bool {
+fn can_win(side: Set<Id>, members: Members, voters: Voters, tie_breaker: TieBreaker) -> Bool {
+  claim result == has_the_votes(side, members, voters, tie_breaker)
+
+  tally = count_votes(voters, members, side)
+  proof any_count_decides(tally, side, members, voters, tie_breaker)
   match tie_breaker {
     :lowest_name => tally.wins_by_name()
     :witness => tally.is_majority() or tally.is_tie()
@@ -145,5 +167,76 @@ pub spec fn is_request_for(request: Request, side: Set<Id>, members: Members) ->
   every id: Id {
     request.ours.has(id) == (side.has(id) and members.get(id)?.status == :up)
       and request.theirs.has(id) == (members.has(id) and not side.has(id))
+  }
+}
+
+// Of the members that are in touch with this node, `ours` is the group that's kept.
+pub spec fn is_kept(
+  ours: Set<Id>,
+  me: Str,
+  members: Members,
+  reports: Reports,
+  voters: Voters,
+  tie_breaker: TieBreaker,
+) -> Bool {
+  any in_touch: Set<Id> {
+    is_in_touch(in_touch, me, members, reports)
+      and is_choice(ours, in_touch, members, reports, voters, tie_breaker)
+  }
+}
+
+spec fn is_choice(
+  ours: Set<Id>,
+  in_touch: Set<Id>,
+  members: Members,
+  reports: Reports,
+  voters: Voters,
+  tie_breaker: TieBreaker,
+) -> Bool {
+  any first: Sides {
+    is_choice_after(first, ours, in_touch, members, reports, voters, tie_breaker)
+  }
+}
+
+// `first` is the first pick. It stands, unless it lacks the votes and the second pick has them.
+spec fn is_choice_after(
+  first: Sides,
+  ours: Set<Id>,
+  in_touch: Set<Id>,
+  members: Members,
+  reports: Reports,
+  voters: Voters,
+  tie_breaker: TieBreaker,
+) -> Bool {
+  first.divide(members, in_touch)
+    and is_pick(first.ours, in_touch, members, reports, Set())
+    and if first.singled_out.is_empty() or has_the_votes(first.ours, members, voters, tie_breaker) {
+      are_same(ours, first.ours)
+    } else {
+      any second: Set<Id> {
+        is_pick(second, in_touch, members, reports, first.singled_out)
+          and are_same(
+            ours,
+            if has_the_votes(second, members, voters, tie_breaker) { second } else { first.ours },
+          )
+      }
+    }
+}
+
+spec fn has_the_votes(
+  side: Set<Id>,
+  members: Members,
+  voters: Voters,
+  tie_breaker: TieBreaker,
+) -> Bool {
+  any tally: Tally {
+    is_count(tally, voters, members, side) and is_enough(tally, tie_breaker)
+  }
+}
+
+spec fn is_enough(tally: Tally, tie_breaker: TieBreaker) -> Bool {
+  match tie_breaker {
+    :lowest_name => beats(tally.ours.keys(), tally.theirs.keys())
+    :witness => tally.ours.size >= tally.theirs.size and tally.ours.size > 0
   }
 }

@@ -75,6 +75,40 @@ pub proof fn in_touch_is_true(
   }
 }
 
+// Two nodes that are in touch with each other are in touch with the same members.
+pub proof fn in_touch_match(
+  truth: Reports,
+  a: Id,
+  near_a: Set<Id>,
+  list_a: Members,
+  b: Id,
+  near_b: Set<Id>,
+  list_b: Members,
+) {
+  require is_in_touch(near_a, a, list_a, truth), is_in_touch(near_b, b, list_b, truth)
+  require list_a == list_b, near_a.has(b), near_b.has(a)
+
+  claim are_same(near_a, near_b)
+
+  prove is_closed_among(near_b, near_a, list_a, truth)
+    and is_closed_among(near_a, near_b, list_b, truth)
+}
+
+pub proof fn agreement_passes_on(
+  group_a: Set<Id>,
+  list_a: Members,
+  a: Reports,
+  group_b: Set<Id>,
+  list_b: Members,
+  b: Reports,
+  truth: Reports,
+) {
+  require are_same(group_a, group_b), list_a == list_b
+  require agree_on(group_a, list_a, a, truth), agree_on(group_b, list_b, b, truth)
+
+  claim agree_on(group_a, list_a, a, b)
+}
+
 proof fn closed_in_both(group: Set<Id>, members: Members, a: Reports, b: Reports) {
   require is_closed(group, members, a),
     agree_on(group, members, a, b) or agree_on(group, members, b, a)

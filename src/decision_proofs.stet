@@ -1,0 +1,184 @@
+// Why two nodes keep either the same group, or groups that have nobody in common.
+part of decision
+
+// A member of both groups hears both nodes, so the same members are in touch with each.
+pub proof fn groups_match_or_are_apart(
+  truth: Reports,
+  voters: Voters,
+  tie_breaker: TieBreaker,
+  a: Id,
+  ours_a: Set<Id>,
+  list_a: Members,
+  reports_a: Reports,
+  b: Id,
+  ours_b: Set<Id>,
+  list_b: Members,
+  reports_b: Reports,
+) {
+  require list_a == list_b, list_a.has(a), list_b.has(b), ours_a.has(a), ours_b.has(b)
+  require is_kept(ours_a, a, list_a, reports_a, voters, tie_breaker),
+    has_spread(a, list_a, reports_a, truth)
+  require is_kept(ours_b, b, list_b, reports_b, voters, tie_breaker),
+    has_spread(b, list_b, reports_b, truth)
+
+  claim are_same(ours_a, ours_b) or are_apart(ours_a, ours_b)
+
+  prove every near_a: Set<Id> {
+    every near_b: Set<Id> {
+      if is_in_touch(near_a, a, list_a, reports_a)
+          and is_choice(ours_a, near_a, list_a, reports_a, voters, tie_breaker)
+          and is_in_touch(near_b, b, list_b, reports_b)
+          and is_choice(ours_b, near_b, list_b, reports_b, voters, tie_breaker)
+          and not are_apart(ours_a, ours_b) {
+        are_same(ours_a, ours_b)
+      }
+    }
+  } by {
+    in_touch_is_true(near_a, a, list_a, reports_a, truth)
+    in_touch_is_true(near_b, b, list_b, reports_b, truth)
+    choice_is_a_pick(ours_a, near_a, list_a, reports_a, voters, tie_breaker)
+    choice_is_a_pick(ours_b, near_b, list_b, reports_b, voters, tie_breaker)
+    prove every id in ours_a {
+      not cannot_hear(reports_a, id, a) and not cannot_hear(truth, id, a)
+    }
+
+    prove every id in ours_b {
+      not cannot_hear(reports_b, id, b) and not cannot_hear(truth, id, b)
+    }
+
+    prove near_a.has(b) and near_b.has(a)
+    in_touch_match(truth, a, near_a, list_a, b, near_b, list_b)
+    prove every id in near_a { list_a.has(id) }
+    prove every id: Id { list_a.has(id) == list_b.has(id) }
+    agreement_passes_on(near_a, list_a, reports_a, near_b, list_b, reports_b, truth)
+    choices_match(
+      voters, tie_breaker, ours_a, near_a, list_a, reports_a, ours_b, near_b, list_b, reports_b,
+    )
+  }
+}
+
+proof fn choices_match(
+  voters: Voters,
+  tie_breaker: TieBreaker,
+  ours_a: Set<Id>,
+  near_a: Set<Id>,
+  list_a: Members,
+  reports_a: Reports,
+  ours_b: Set<Id>,
+  near_b: Set<Id>,
+  list_b: Members,
+  reports_b: Reports,
+) {
+  require is_choice(ours_a, near_a, list_a, reports_a, voters, tie_breaker)
+  require is_choice(ours_b, near_b, list_b, reports_b, voters, tie_breaker)
+  require are_same(near_a, near_b), list_a == list_b, every id in near_a { list_a.has(id) }
+  require agree_on(near_a, list_a, reports_a, reports_b)
+
+  claim are_same(ours_a, ours_b)
+
+  prove every first_a: Sides {
+    every first_b: Sides {
+      if is_choice_after(first_a, ours_a, near_a, list_a, reports_a, voters, tie_breaker)
+          and is_choice_after(first_b, ours_b, near_b, list_b, reports_b, voters, tie_breaker) {
+        are_same(ours_a, ours_b)
+      }
+    }
+  } by {
+    picks_match(
+      first_a.ours,
+      near_a,
+      list_a,
+      reports_a,
+      Set(),
+      first_b.ours,
+      near_b,
+      list_b,
+      reports_b,
+      Set(),
+    )
+    votes_match(voters, tie_breaker, first_a.ours, list_a, first_b.ours, list_b)
+    prove are_same(first_a.singled_out, first_b.singled_out)
+    pigeonhole(first_a.singled_out.keys(), id => id, first_b.singled_out.keys())
+    pigeonhole(first_b.singled_out.keys(), id => id, first_a.singled_out.keys())
+    prove every second_a: Set<Id> {
+      every second_b: Set<Id> {
+        if is_pick(second_a, near_a, list_a, reports_a, first_a.singled_out)
+            and is_pick(second_b, near_b, list_b, reports_b, first_b.singled_out) {
+          are_same(second_a, second_b)
+            and has_the_votes(second_a, list_a, voters, tie_breaker)
+              == has_the_votes(second_b, list_b, voters, tie_breaker)
+        }
+      }
+    } by {
+      picks_match(
+        second_a, near_a, list_a, reports_a, first_a.singled_out, second_b, near_b, list_b,
+        reports_b, first_b.singled_out,
+      )
+      votes_match(voters, tie_breaker, second_a, list_a, second_b, list_b)
+    }
+  }
+}
+
+proof fn choice_is_a_pick(
+  ours: Set<Id>,
+  near: Set<Id>,
+  members: Members,
+  reports: Reports,
+  voters: Voters,
+  tie_breaker: TieBreaker,
+) {
+  require is_choice(ours, near, members, reports, voters, tie_breaker)
+
+  claim are_linked(ours, reports) and every id in ours { near.has(id) }
+  claim every id in near {
+    ours.has(id) or any chosen in ours {
+      cannot_hear(reports, chosen, id) or cannot_hear(reports, id, chosen)
+    }
+  }
+}
+
+proof fn votes_match(
+  voters: Voters,
+  tie_breaker: TieBreaker,
+  side_a: Set<Id>,
+  list_a: Members,
+  side_b: Set<Id>,
+  list_b: Members,
+) {
+  require are_same(side_a, side_b), list_a == list_b
+
+  claim has_the_votes(side_a, list_a, voters, tie_breaker)
+    == has_the_votes(side_b, list_b, voters, tie_breaker)
+
+  prove every tally: Tally {
+    if is_count(tally, voters, list_a, side_a) { is_count(tally, voters, list_b, side_b) }
+  } by {
+    counts_match(voters, list_a, side_a, tally, list_b, side_b)
+  }
+
+  prove every tally: Tally {
+    if is_count(tally, voters, list_b, side_b) { is_count(tally, voters, list_a, side_a) }
+  } by {
+    counts_match(voters, list_b, side_b, tally, list_a, side_a)
+  }
+}
+
+proof fn any_count_decides(
+  tally: Tally,
+  side: Set<Id>,
+  members: Members,
+  voters: Voters,
+  tie_breaker: TieBreaker,
+) {
+  require is_count(tally, voters, members, side)
+
+  claim has_the_votes(side, members, voters, tie_breaker) == is_enough(tally, tie_breaker)
+
+  prove every other: Tally {
+    if is_count(other, voters, members, side) {
+      is_enough(other, tie_breaker) == is_enough(tally, tie_breaker)
+    }
+  } by {
+    count_is_unique(voters, members, side, tally, other)
+  }
+}
