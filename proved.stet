@@ -1,8 +1,11 @@
 // Laws about several calls. This file is only here for its proofs, and users can't import it.
 import ./splitbrain { Resolver }
 import ./src/cluster { Id, Members, Reports }
+import ./src/decision { all_are_kept, groups_match_or_are_apart, is_whole, requests_are_rivals }
+import ./src/picture { Picture, is_cut }
 import ./src/quorum { are_apart, one_side_wins_at_most, votes_need_a_member_up }
-import ./src/verdict { Reason }
+import ./src/reachability { agree_on, cannot_hear, has_spread, is_closed }
+import ./src/verdict { Reason, Verdict }
 import ./src/witness { Answer, Request, Witness, are_rivals }
 
 // What a node passes to `observe`.
@@ -101,6 +104,128 @@ proof fn stays_within_its_side(node: Resolver, view: View, reason: Reason, left:
 
   if reason is :voted(vote) {
     votes_need_a_member_up(vote.tally, node.settings.voters, view.members, vote.sides.ours)
+  }
+}
+
+// `truth` has each node's present report, with any links broken in either direction. Once those
+// have spread, two nodes with the same list only both stay if they hear each other, and then
+// neither takes over from the other. Again the exception is for rival grants.
+pub fn survivors_hear_each_other(
+  edit a: Resolver,
+  view_a: View,
+  edit b: Resolver,
+  view_b: View,
+  truth: Reports,
+) -> Bool {
+  proved require a.settings == b.settings and view_a.members == view_b.members
+  proved require has_spread(a.me, view_a.members, view_a.reports, truth)
+  proved require has_spread(b.me, view_b.members, view_b.reports, truth)
+
+  claim result or (a.settings.tie_breaker == :witness and are_rival_grants(a.answer, b.answer))
+
+  verdict_a = a.observe(view_a.members, view_a.reports, view_a.now)
+  verdict_b = b.observe(view_b.members, view_b.reports, view_b.now)
+  if verdict_a.action != :stay or verdict_b.action != :stay { return true }
+
+  proof stay_together(a, view_a, verdict_a.reason, b, view_b, verdict_b.reason, truth)
+  gets_along(a.me, verdict_a, b.me, truth)
+}
+
+// The law holds for any a and b, so it covers the other direction too.
+fn gets_along(me: Str, verdict: Verdict, other: Str, truth: Reports) -> Bool {
+  is_heard = me == other or truth.get(me)?.has(other) == false
+  is_heard and verdict.takeover?.from.has(other) != true
+}
+
+proof fn stay_together(
+  a: Resolver,
+  view_a: View,
+  reason_a: Reason,
+  b: Resolver,
+  view_b: View,
+  reason_b: Reason,
+  truth: Reports,
+) {
+  require a.settings == b.settings and view_a.members == view_b.members
+  require has_spread(a.me, view_a.members, view_a.reports, truth)
+  require has_spread(b.me, view_b.members, view_b.reports, truth)
+  require a.may_stay(reason_a, view_a.members, view_a.reports)
+  require b.may_stay(reason_b, view_b.members, view_b.reports)
+
+  claim (truth.has(a.me)
+      and not cannot_hear(truth, a.me, b.me)
+      and if reason_a is :voted(vote) { vote.sides.ours.has(b.me) })
+    or (a.settings.tie_breaker == :witness and are_rival_grants(a.answer, b.answer))
+
+  voters = a.settings.voters
+  tie_breaker = a.settings.tie_breaker
+  prove every id: Id { view_a.members.has(id) == view_b.members.has(id) }
+  prove truth.has(a.me)
+    and cannot_hear(truth, a.me, b.me) == cannot_hear(view_a.reports, a.me, b.me)
+  if reason_a is :voted(vote_a) and a.picture is some(seen_a) {
+    picture_has_spread(seen_a, a.me, view_a, truth)
+    if reason_b is :voted(vote_b) and b.picture is some(seen_b) {
+      picture_has_spread(seen_b, b.me, view_b, truth)
+      groups_match_or_are_apart(
+        truth, voters, tie_breaker, a.me, vote_a.sides.ours, view_a.members, seen_a.reports, b.me,
+        vote_b.sides.ours, view_b.members, seen_b.reports,
+      )
+      if are_apart(vote_a.sides.ours, vote_b.sides.ours) {
+        one_side_wins_at_most(
+          voters, view_a.members, vote_a.sides.ours, vote_a.tally, view_b.members,
+          vote_b.sides.ours, vote_b.tally,
+        )
+        prove tie_breaker == :witness
+        if a.answer is some(first) and b.answer is some(second) {
+          requests_are_rivals(
+            first.request, vote_a.sides.ours, view_a.members, second.request, vote_b.sides.ours,
+            view_b.members,
+          )
+        }
+      }
+    } else {
+      healthy_means_whole(b.me, view_b, truth)
+      all_are_kept(
+        vote_a.sides.ours, a.me, view_a.members, seen_a.reports, truth, voters, tie_breaker,
+      )
+    }
+  } else {
+    prove not is_cut(view_a.members, view_a.reports, a.me, b.me)
+  }
+}
+
+proof fn picture_has_spread(seen: Picture, me: Id, view: View, truth: Reports) {
+  require seen.shows(view.members, view.reports), has_spread(me, view.members, view.reports, truth)
+
+  claim has_spread(me, view.members, seen.reports, truth)
+
+  prove every sources: Set<Id> {
+    if (every id in sources { view.members.has(id) })
+        and agree_on(sources, view.members, view.reports, truth) {
+      agree_on(sources, view.members, seen.reports, truth)
+    }
+  }
+}
+
+// A node that hears everyone has everyone's true report.
+proof fn healthy_means_whole(me: Id, view: View, truth: Reports) {
+  require has_spread(me, view.members, view.reports, truth)
+  require every observer: Id {
+    every id: Id { not is_cut(view.members, view.reports, observer, id) }
+  }
+
+  claim is_whole(view.members, truth)
+
+  prove is_whole(view.members, view.reports)
+  prove every sources: Set<Id> {
+    if sources.has(me)
+        and view.members.has(me)
+        and is_closed(sources, view.members, truth)
+        and agree_on(sources, view.members, view.reports, truth) {
+      is_whole(view.members, truth)
+    }
+  } by {
+    prove every id, _ in view.members { not cannot_hear(truth, me, id) and sources.has(id) }
   }
 }
 

@@ -8,7 +8,7 @@ pub module
 must only panic explicitly
 
 import ./src/cluster
-import ./src/decision { decide, is_won }
+import ./src/decision { decide, is_kept, is_won }
 import ./src/picture { Picture, is_cut }
 import ./src/quorum
 import ./src/reachability
@@ -70,7 +70,7 @@ pub type Resolver {
   pub readonly deadline: MonotonicTime? = none,
   // Whether it has ever been told to stay.
   has_stayed: Bool = false,
-  picture: Picture? = none,
+  internal readonly picture: Picture? = none,
   changed_at: MonotonicTime = MonotonicTime.distant_past(),
   // What the witness has said about the present picture.
   pub readonly answer: Answer? = none,
@@ -224,6 +224,11 @@ internal spec fn Resolver.may_stay(
     }
     :voted(vote) => (every id in vote.sides.ours { members.has(id) })
       and is_won(vote, @me, members, reports, @settings.voters, @settings.tie_breaker, @answer)
+      and @picture is some(seen)
+      and seen.shows(members, reports)
+      and is_kept(
+        vote.sides.ours, @me, members, seen.reports, @settings.voters, @settings.tie_breaker,
+      )
     else => false
   }
 }

@@ -10,7 +10,7 @@ import ./reachability {
   has_spread, in_touch_is_true, in_touch_match, is_in_touch, is_pick, picks_match,
 }
 import ./verdict { Action, Outcome, Verdict, Vote }
-import ./witness { Answer, Request }
+import ./witness { Answer, Request, are_rivals }
 
 // Who wins when a side has exactly half of the votes: the side with the lowest member id or zone
 // name, or the first to ask a witness.

@@ -182,3 +182,55 @@ proof fn any_count_decides(
     count_is_unique(voters, members, side, tally, other)
   }
 }
+
+// If no link is broken, nobody is left out.
+pub proof fn all_are_kept(
+  ours: Set<Id>,
+  me: Id,
+  members: Members,
+  reports: Reports,
+  truth: Reports,
+  voters: Voters,
+  tie_breaker: TieBreaker,
+) {
+  require members.has(me), is_kept(ours, me, members, reports, voters, tie_breaker)
+  require has_spread(me, members, reports, truth), is_whole(members, truth)
+
+  claim every id, _ in members { ours.has(id) }
+
+  prove every near: Set<Id> {
+    if is_in_touch(near, me, members, reports)
+        and is_choice(ours, near, members, reports, voters, tie_breaker) {
+      every id, _ in members { ours.has(id) }
+    }
+  } by {
+    in_touch_is_true(near, me, members, reports, truth)
+    choice_is_a_pick(ours, near, members, reports, voters, tie_breaker)
+    prove every id, _ in members { not cannot_hear(truth, me, id) and near.has(id) }
+    prove every observer in near {
+      every id in near { not cannot_hear(reports, observer, id) }
+    }
+  }
+}
+
+pub spec fn is_whole(members: Members, reports: Reports) -> Bool {
+  every observer, _ in members {
+    every id, _ in members { not cannot_hear(reports, observer, id) }
+  }
+}
+
+pub proof fn requests_are_rivals(
+  a: Request,
+  side_a: Set<Id>,
+  list_a: Members,
+  b: Request,
+  side_b: Set<Id>,
+  list_b: Members,
+) {
+  require is_request_for(a, side_a, list_a), is_request_for(b, side_b, list_b)
+  require are_apart(side_a, side_b), list_a == list_b
+
+  claim are_rivals(a, b)
+
+  prove every id: Id { list_a.has(id) == list_b.has(id) }
+}

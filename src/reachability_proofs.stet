@@ -32,6 +32,7 @@ pub spec fn agree_on(group: Set<Id>, members: Members, a: Reports, b: Reports) -
 pub spec fn has_spread(me: Str, members: Members, reports: Reports, truth: Reports) -> Bool {
   any sources: Set<Id> {
     sources.has(me)
+      and (every id in sources { members.has(id) })
       and is_closed(sources, members, truth)
       and agree_on(sources, members, reports, truth)
   }
