@@ -33,6 +33,89 @@ pub proof fn one_side_wins_at_most(
   rivals_never_both_win(a.ours.keys(), a.theirs.keys(), b.ours.keys(), b.theirs.keys())
 }
 
+// When everyone is up and on one of two sides, each vote against one side is the other's.
+pub proof fn one_side_wins_at_least(
+  voters: Voters,
+  list_a: Members,
+  side_a: Set<Id>,
+  a: Tally,
+  list_b: Members,
+  side_b: Set<Id>,
+  b: Tally,
+) {
+  require list_a == list_b, are_halves(side_a, side_b, list_a)
+  require is_count(a, voters, list_a, side_a), is_count(b, voters, list_b, side_b)
+
+  claim beats(a.ours.keys(), a.theirs.keys()) or beats(b.ours.keys(), b.theirs.keys())
+  claim a.ours.size == b.theirs.size and b.ours.size == a.theirs.size
+
+  counts_match(voters, list_b, side_b, b, list_a, side_b)
+  one_side_wins_at_most(voters, list_a, side_a, a, list_a, side_b, b)
+  prove every name: Text {
+    a.theirs.has(name) == b.ours.has(name)
+      and b.theirs.has(name) == a.ours.has(name)
+      and not (a.ours.has(name) and b.ours.has(name))
+  } by {
+    if voters == :zones { zone_goes_to_one_half(list_a, side_a, side_b, name) }
+  }
+
+  someone = side_a.keys()[0]
+  prove side_a.has(someone)
+  if voters == :zones and list_a.get(someone) is some(member) {
+    prove outside(list_a, side_b, member.zone).has(someone)
+    prove b.ours.has(member.zone) or b.theirs.has(member.zone)
+  }
+
+  prove a.ours.size + b.ours.size > 0
+  one_rival_wins(a.ours.keys(), a.theirs.keys(), b.ours.keys(), b.theirs.keys())
+}
+
+// Every member is up and in exactly one of the two, and neither is empty.
+pub spec fn are_halves(a: Set<Id>, b: Set<Id>, members: Members) -> Bool {
+  a.size > 0 and b.size > 0 and are_apart(a, b) and every id: Id {
+    members.has(id) == (a.has(id) or b.has(id))
+      and members.has(id) == (members.get(id)?.status == :up)
+  }
+}
+
+proof fn zone_goes_to_one_half(members: Members, a: Set<Id>, b: Set<Id>, zone: Str) {
+  require are_halves(a, b, members)
+
+  claim holds_zone(members, a, zone)
+    == (not holds_zone(members, b, zone) and outside(members, b, zone).size > 0)
+  claim holds_zone(members, b, zone)
+    == (not holds_zone(members, a, zone) and outside(members, a, zone).size > 0)
+
+  for_a = up_inside(members, a, zone)
+  for_b = up_inside(members, b, zone)
+  against_a = outside(members, a, zone)
+  against_b = outside(members, b, zone)
+  same_names_same_result(for_a, against_a, against_b, for_b)
+  rivals_never_both_win(for_a, against_a, for_b, against_b)
+  one_rival_wins(for_a, against_a, for_b, against_b)
+}
+
+proof fn one_rival_wins(for_a: [Text], against_a: [Text], for_b: [Text], against_b: [Text]) {
+  require is_subset(against_a, for_b), is_subset(against_b, for_a)
+  require every name in for_a { not for_b.has(name) }
+
+  claim against_a.size <= for_b.size and against_b.size <= for_a.size
+  claim for_a.size + for_b.size == 0 or beats(for_a, against_a) or beats(for_b, against_b)
+
+  pigeonhole(against_a, name => name, for_b)
+  pigeonhole(against_b, name => name, for_a)
+  if for_a.min() is some(lowest_a) and for_b.min() is some(lowest_b) {
+    prove for_a.has(lowest_a) and for_b.has(lowest_b) and lowest_a != lowest_b
+    prove if lowest_a < lowest_b {
+      every name in against_a { lowest_a < name }
+    }
+
+    prove if lowest_b < lowest_a {
+      every name in against_b { lowest_b < name }
+    }
+  }
+}
+
 pub proof fn votes_need_a_member_up(tally: Tally, voters: Voters, members: Members, side: Set<Id>) {
   require is_count(tally, voters, members, side), tally.ours.size > 0
 
