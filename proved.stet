@@ -1,10 +1,16 @@
 // Laws about several calls. This file is only here for its proofs, and users can't import it.
 import ./splitbrain { Resolver }
 import ./src/cluster { Id, Members, Reports }
-import ./src/decision { all_are_kept, groups_match_or_are_apart, is_whole, requests_are_rivals }
+import ./src/decision {
+  all_are_kept, groups_match_or_are_apart, is_up_to_witness, is_whole, requests_are_rivals,
+  whole_side_votes,
+}
 import ./src/picture { Picture, is_cut }
-import ./src/quorum { are_apart, one_side_wins_at_most, votes_need_a_member_up }
-import ./src/reachability { agree_on, cannot_hear, has_spread, is_closed }
+import ./src/quorum {
+  are_apart, are_halves, counts_match, one_side_wins_at_least, one_side_wins_at_most,
+  votes_need_a_member_up,
+}
+import ./src/reachability { agree_on, cannot_hear, has_spread, is_closed, is_cut_off }
 import ./src/verdict { Reason, Verdict }
 import ./src/witness { Answer, Request, Witness, are_rivals }
 
@@ -226,6 +232,99 @@ proof fn healthy_means_whole(me: Id, view: View, truth: Reports) {
     }
   } by {
     prove every id, _ in view.members { not cannot_hear(truth, me, id) and sources.has(id) }
+  }
+}
+
+// The cluster has split cleanly into `left` and `right`, and everyone is up. Once the reports have
+// spread and settled, one of a and b stays, or else they have a tie that's up to the witness.
+// `witness_grants_some_side` says that it doesn't refuse both.
+pub fn one_side_stays_at_least(
+  edit a: Resolver,
+  view_a: View,
+  left: Set<Id>,
+  edit b: Resolver,
+  view_b: View,
+  right: Set<Id>,
+  truth: Reports,
+) -> ProofOnly<Bool> {
+  proved require a.settings == b.settings and view_a.members == view_b.members
+  proved require are_halves(left, right, view_a.members)
+  proved require is_on(left, a.me, view_a, truth) and is_on(right, b.me, view_b, truth)
+  proved require is_in_time(a, view_a.now) and is_in_time(b, view_b.now)
+
+  claim result
+
+  verdict_a = a.observe(view_a.members, view_a.reports, view_a.now)
+  verdict_b = b.observe(view_b.members, view_b.reports, view_b.now)
+  if is_settling(a, view_a.now) or is_settling(b, view_b.now) { return proof_only(true) }
+  if verdict_a.action == :stay or verdict_b.action == :stay { return proof_only(true) }
+
+  proof both_need_the_witness(a, view_a, verdict_a, left, b, view_b, verdict_b, right, truth)
+  proof_only(
+    a.settings.tie_breaker == :witness
+      and is_up_to_witness(verdict_a.action, left, view_a.members, a.answer)
+      and is_up_to_witness(verdict_b.action, right, view_b.members, b.answer)
+  )
+}
+
+spec fn is_on(side: Set<Id>, me: Str, view: View, truth: Reports) -> Bool {
+  side.has(me)
+    and is_cut_off(side, view.members, truth)
+    and has_spread(me, view.members, view.reports, truth)
+}
+
+spec fn is_in_time(node: Resolver, now: MonotonicTime) -> Bool {
+  node.verdict?.action != :stop and if node.deadline is some(deadline) { now < deadline }
+}
+
+fn is_settling(node: Resolver, now: MonotonicTime) -> Bool {
+  now < node.changed_at + node.settings.settle_for
+}
+
+proof fn both_need_the_witness(
+  a: Resolver,
+  view_a: View,
+  verdict_a: Verdict,
+  left: Set<Id>,
+  b: Resolver,
+  view_b: View,
+  verdict_b: Verdict,
+  right: Set<Id>,
+  truth: Reports,
+) {
+  require a.settings == b.settings,
+    view_a.members == view_b.members,
+    are_halves(left, right, view_a.members)
+  require is_on(left, a.me, view_a, truth),
+    a.may_not_stay(verdict_a, view_a.members, view_a.reports)
+  require is_on(right, b.me, view_b, truth),
+    b.may_not_stay(verdict_b, view_b.members, view_b.reports)
+
+  claim a.settings.tie_breaker == :witness
+    and is_up_to_witness(verdict_a.action, left, view_a.members, a.answer)
+    and is_up_to_witness(verdict_b.action, right, view_b.members, b.answer)
+
+  voters = a.settings.voters
+  tie_breaker = a.settings.tie_breaker
+  if a.picture is some(seen_a) and b.picture is some(seen_b) {
+    picture_has_spread(seen_a, a.me, view_a, truth)
+    picture_has_spread(seen_b, b.me, view_b, truth)
+    whole_side_votes(
+      verdict_a, a.me, left, view_a.members, seen_a.reports, truth, voters, tie_breaker, a.answer,
+    )
+    whole_side_votes(
+      verdict_b, b.me, right, view_b.members, seen_b.reports, truth, voters, tie_breaker, b.answer,
+    )
+    if verdict_a.reason is :voted(vote_a) and verdict_b.reason is :voted(vote_b) {
+      counts_match(voters, view_a.members, vote_a.sides.ours, vote_a.tally, view_a.members, left)
+      counts_match(voters, view_b.members, vote_b.sides.ours, vote_b.tally, view_b.members, right)
+      one_side_wins_at_least(
+        voters, view_a.members, left, vote_a.tally, view_b.members, right, vote_b.tally,
+      )
+      prove tie_breaker == :witness
+      prove is_up_to_witness(verdict_a.action, vote_a.sides.ours, view_a.members, a.answer)
+      prove is_up_to_witness(verdict_b.action, vote_b.sides.ours, view_b.members, b.answer)
+    }
   }
 }
 

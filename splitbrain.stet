@@ -8,7 +8,7 @@ pub module
 must only panic explicitly
 
 import ./src/cluster
-import ./src/decision { decide, is_kept, is_won }
+import ./src/decision { decide, has_cause, is_kept, is_won }
 import ./src/picture { Picture, is_cut }
 import ./src/quorum
 import ./src/reachability
@@ -71,7 +71,7 @@ pub type Resolver {
   // Whether it has ever been told to stay.
   has_stayed: Bool = false,
   internal readonly picture: Picture? = none,
-  changed_at: MonotonicTime = MonotonicTime.distant_past(),
+  internal readonly changed_at: MonotonicTime = MonotonicTime.distant_past(),
   // What the witness has said about the present picture.
   pub readonly answer: Answer? = none,
 }
@@ -98,6 +98,7 @@ pub fn Resolver.observe(
   now: MonotonicTime,
 ) -> Verdict {
   spec was_running = old @verdict?.action != :stop
+  spec is_late = old @deadline is some(deadline) and now >= deadline
 
   claim @me == old @me and @settings == old @settings and identical(@verdict, some(result))
 
@@ -109,7 +110,8 @@ pub fn Resolver.observe(
     @deadline == ((old @deadline) else (now + @settings.decide_within))
   }
 
-  claim if old @deadline is some(deadline) and now >= deadline { result.action is :stop }
+  claim if is_late { result.action is :stop }
+  claim if result.action is :stay { @deadline is none }
 
   // Any change restarts the settling period, and nothing is decided from the reports until it ends.
   claim if was_running { @picture is some(seen) and seen.shows(members, reports) }
@@ -123,6 +125,15 @@ pub fn Resolver.observe(
 
   // A node only stays if nothing is wrong, or its side has won.
   claim if result.action is :stay { @may_stay(result.reason, members, reports) }
+
+  // A member that's in time stays, unless it's settling or the reports give it cause not to.
+  claim if was_running and not is_late and members.has(@me) and result.action is not :stay {
+    if now < @changed_at + @settings.settle_for {
+      result.action is :wait
+    } else {
+      @may_not_stay(result, members, reports)
+    }
+  }
 
   // A node that has just started doesn't take silence for good news.
   claim @has_stayed == (old @has_stayed or result.action is :stay)
@@ -231,4 +242,17 @@ internal spec fn Resolver.may_stay(
       )
     else => false
   }
+}
+
+internal spec fn Resolver.may_not_stay(
+  self,
+  verdict: Verdict,
+  members: Members,
+  reports: Reports,
+) -> Bool {
+  @picture is some(seen)
+    and seen.shows(members, reports)
+    and has_cause(
+      verdict, @me, members, seen.reports, @settings.voters, @settings.tie_breaker, @answer,
+    )
 }

@@ -7,7 +7,8 @@ import ./quorum {
 }
 import ./reachability {
   Sides, agree_on, agreement_passes_on, are_linked, cannot_hear, find_in_touch, find_sides,
-  has_spread, in_touch_is_true, in_touch_match, is_in_touch, is_pick, picks_match,
+  has_spread, in_touch_is_the_side, in_touch_is_true, is_cut_off, in_touch_match, is_in_touch,
+  is_pick, picks_match,
 }
 import ./verdict { Action, Outcome, Verdict, Vote }
 import ./witness { Answer, Request, are_rivals }
@@ -40,6 +41,9 @@ pub fn decide(
   claim if result.reason is :voted(vote) {
     is_kept(vote.sides.ours, me, members, reports, voters, tie_breaker)
   }
+
+  claim result.action is :stay
+    or has_cause(result, me, members, reports, voters, tie_breaker, answer)
 
   in_touch = find_in_touch(me, members, reports)
 
@@ -167,6 +171,48 @@ pub spec fn is_request_for(request: Request, side: Set<Id>, members: Members) ->
   every id: Id {
     request.ours.has(id) == (side.has(id) and members.get(id)?.status == :up)
       and request.theirs.has(id) == (members.has(id) and not side.has(id))
+  }
+}
+
+// These are the only grounds for not staying, once the picture has settled.
+pub spec fn has_cause(
+  verdict: Verdict,
+  me: Str,
+  members: Members,
+  reports: Reports,
+  voters: Voters,
+  tie_breaker: TieBreaker,
+  answer: Answer?,
+) -> Bool {
+  match verdict.reason {
+    :missing_reports(_) => any in_touch: Set<Id> {
+      is_in_touch(in_touch, me, members, reports) and any id in in_touch { not reports.has(id) }
+    }
+    :singled_out(sides) =>
+      is_kept(sides.ours, me, members, reports, voters, tie_breaker) and not sides.ours.has(me)
+    :voted(vote) => is_kept(vote.sides.ours, me, members, reports, voters, tie_breaker)
+      and is_count(vote.tally, voters, members, vote.sides.ours)
+      and (not is_enough(vote.tally, tie_breaker)
+        or (tie_breaker == :witness
+          and vote.tally.ours.size == vote.tally.theirs.size
+          and is_up_to_witness(verdict.action, vote.sides.ours, members, answer)))
+    else => false
+  }
+}
+
+// The side has yet to hear from the witness, or has been refused.
+pub spec fn is_up_to_witness(
+  action: Action,
+  side: Set<Id>,
+  members: Members,
+  answer: Answer?,
+) -> Bool {
+  match action {
+    :ask_witness(request) => is_request_for(request, side, members) and answer?.request != request
+    :stop => answer is some(given)
+      and not given.is_granted
+      and is_request_for(given.request, side, members)
+    :stay | :wait => false
   }
 }
 

@@ -234,3 +234,76 @@ pub proof fn requests_are_rivals(
 
   prove every id: Id { list_a.has(id) == list_b.has(id) }
 }
+
+// In a clean split a node has every report that it needs, and votes with its whole side.
+pub proof fn whole_side_votes(
+  verdict: Verdict,
+  me: Id,
+  side: Set<Id>,
+  members: Members,
+  reports: Reports,
+  truth: Reports,
+  voters: Voters,
+  tie_breaker: TieBreaker,
+  answer: Answer?,
+) {
+  require has_cause(verdict, me, members, reports, voters, tie_breaker, answer)
+  require side.has(me), is_cut_off(side, members, truth), has_spread(me, members, reports, truth)
+
+  claim verdict.reason is :voted(vote) and are_same(vote.sides.ours, side)
+
+  prove every near: Set<Id> {
+    if is_in_touch(near, me, members, reports) {
+      are_same(near, side) and agree_on(near, members, reports, truth)
+    }
+  } by {
+    in_touch_is_true(near, me, members, reports, truth)
+    in_touch_is_the_side(near, side, me, members, truth)
+  }
+
+  if verdict.reason is :singled_out(sides) {
+    side_is_kept(sides.ours, side, me, members, reports, truth, voters, tie_breaker)
+  }
+
+  if verdict.reason is :voted(vote) {
+    side_is_kept(vote.sides.ours, side, me, members, reports, truth, voters, tie_breaker)
+  }
+}
+
+proof fn side_is_kept(
+  ours: Set<Id>,
+  side: Set<Id>,
+  me: Id,
+  members: Members,
+  reports: Reports,
+  truth: Reports,
+  voters: Voters,
+  tie_breaker: TieBreaker,
+) {
+  require is_kept(ours, me, members, reports, voters, tie_breaker)
+  require side.has(me), is_cut_off(side, members, truth), has_spread(me, members, reports, truth)
+
+  claim are_same(ours, side)
+
+  prove every near: Set<Id> {
+    if is_in_touch(near, me, members, reports)
+        and is_choice(ours, near, members, reports, voters, tie_breaker) {
+      are_same(ours, side)
+    }
+  } by {
+    in_touch_is_true(near, me, members, reports, truth)
+    in_touch_is_the_side(near, side, me, members, truth)
+    choice_is_a_pick(ours, near, members, reports, voters, tie_breaker)
+    prove every id in near { ours.has(id) } by {
+      prove every chosen in ours {
+        near.has(chosen)
+          and side.has(chosen)
+          and side.has(id)
+          and members.has(id)
+          and members.has(chosen)
+          and not cannot_hear(reports, chosen, id)
+          and not cannot_hear(reports, id, chosen)
+      }
+    }
+  }
+}

@@ -213,3 +213,29 @@ proof fn links_match(
     other => cannot_hear(b, id, other),
   )
 }
+
+// Every member of `side` hears the rest of it, and nobody else.
+pub spec fn is_cut_off(side: Set<Id>, members: Members, truth: Reports) -> Bool {
+  every observer in side {
+    members.has(observer)
+      and every id, _ in members { cannot_hear(truth, observer, id) != side.has(id) }
+  }
+}
+
+pub proof fn in_touch_is_the_side(
+  near: Set<Id>,
+  side: Set<Id>,
+  me: Id,
+  members: Members,
+  truth: Reports,
+) {
+  require is_in_touch(near, me, members, truth),
+    truth.has(me),
+    side.has(me),
+    is_cut_off(side, members, truth)
+
+  claim are_same(near, side)
+
+  prove is_closed_among(side, near, members, truth)
+  prove every id in side { members.has(id) and not cannot_hear(truth, me, id) }
+}
