@@ -204,13 +204,6 @@ proof fn picture_has_spread(seen: Picture, me: Id, view: View, truth: Reports) {
   require seen.shows(view.members, view.reports), has_spread(me, view.members, view.reports, truth)
 
   claim has_spread(me, view.members, seen.reports, truth)
-
-  prove every sources: Set<Id> {
-    if (every id in sources { view.members.has(id) })
-        and agree_on(sources, view.members, view.reports, truth) {
-      agree_on(sources, view.members, seen.reports, truth)
-    }
-  }
 }
 
 // A node that hears everyone has everyone's true report.
@@ -221,18 +214,6 @@ proof fn healthy_means_whole(me: Id, view: View, truth: Reports) {
   }
 
   claim is_whole(view.members, truth)
-
-  prove is_whole(view.members, view.reports)
-  prove every sources: Set<Id> {
-    if sources.has(me)
-        and view.members.has(me)
-        and is_closed(sources, view.members, truth)
-        and agree_on(sources, view.members, view.reports, truth) {
-      is_whole(view.members, truth)
-    }
-  } by {
-    prove every id, _ in view.members { not cannot_hear(truth, me, id) and sources.has(id) }
-  }
 }
 
 // The cluster has split cleanly into `left` and `right`, and everyone is up. Once the reports have
@@ -307,7 +288,10 @@ proof fn both_need_the_witness(
   voters = a.settings.voters
   tie_breaker = a.settings.tie_breaker
   if a.picture is some(seen_a) and b.picture is some(seen_b) {
+    // Each node votes with the whole of its side.
     picture_has_spread(seen_a, a.me, view_a, truth)
+
+    // The same goes for b.
     picture_has_spread(seen_b, b.me, view_b, truth)
     whole_side_votes(
       verdict_a, a.me, left, view_a.members, seen_a.reports, truth, voters, tie_breaker, a.answer,
@@ -321,9 +305,6 @@ proof fn both_need_the_witness(
       one_side_wins_at_least(
         voters, view_a.members, left, vote_a.tally, view_b.members, right, vote_b.tally,
       )
-      prove tie_breaker == :witness
-      prove is_up_to_witness(verdict_a.action, vote_a.sides.ours, view_a.members, a.answer)
-      prove is_up_to_witness(verdict_b.action, vote_b.sides.ours, view_b.members, b.answer)
     }
   }
 }
@@ -369,12 +350,6 @@ proof fn one_would_be_granted(witness: Witness, left: Request, right: Request) {
   claim witness.would_grant(left) or witness.would_grant(right)
 
   prove left.ours.has(left.ours.keys()[0]) and right.ours.has(right.ours.keys()[0])
-  prove not are_rivals(left, left) and not are_rivals(right, right)
-  prove every first in witness.grants {
-    every second in witness.grants {
-      if are_rivals(left, first) and are_rivals(right, second) { are_rivals(first, second) }
-    }
-  }
 }
 
 // Each member of the winning side gets the grant, however late it asks.
@@ -391,8 +366,6 @@ pub fn witness_keeps_its_word(edit witness: Witness, tie: Request, between: [Req
   }
 
   prove tie.theirs.has(tie.theirs.keys()[0])
-  prove every id in tie.theirs { witness.barred.has(id) }
   prove every grant in witness.grants { not are_rivals(tie, grant) }
-  prove not are_rivals(tie, tie)
   witness.answer(tie).is_granted
 }

@@ -86,18 +86,11 @@ fn choose_sides(
 
   first = find_sides(in_touch, members, reports)
   if first.singled_out.is_empty() or can_win(first.ours, members, voters, tie_breaker) {
-    prove is_choice_after(first, first.ours, in_touch, members, reports, voters, tie_breaker)
     return first
   }
 
   second = find_sides(in_touch, members, reports, favored: first.singled_out)
-  if can_win(second.ours, members, voters, tie_breaker) {
-    prove is_choice_after(first, second.ours, in_touch, members, reports, voters, tie_breaker)
-    return second
-  }
-
-  prove is_choice_after(first, first.ours, in_touch, members, reports, voters, tie_breaker)
-  first
+  if can_win(second.ours, members, voters, tie_breaker) { second } else { first }
 }
 
 // It leaves out the side's members that are joining or leaving. The other side may not list them,

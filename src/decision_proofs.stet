@@ -1,7 +1,6 @@
 // Why two nodes keep either the same group, or groups that have nobody in common.
 part of decision
 
-// A member of both groups hears both nodes, so the same members are in touch with each.
 pub proof fn groups_match_or_are_apart(
   truth: Reports,
   voters: Voters,
@@ -34,27 +33,56 @@ pub proof fn groups_match_or_are_apart(
       }
     }
   } by {
-    in_touch_is_true(near_a, a, list_a, reports_a, truth)
-    in_touch_is_true(near_b, b, list_b, reports_b, truth)
-    choice_is_a_pick(ours_a, near_a, list_a, reports_a, voters, tie_breaker)
-    choice_is_a_pick(ours_b, near_b, list_b, reports_b, voters, tie_breaker)
-    prove every id in ours_a {
-      not cannot_hear(reports_a, id, a) and not cannot_hear(truth, id, a)
-    }
-
-    prove every id in ours_b {
-      not cannot_hear(reports_b, id, b) and not cannot_hear(truth, id, b)
-    }
-
-    prove near_a.has(b) and near_b.has(a)
-    in_touch_match(truth, a, near_a, list_a, b, near_b, list_b)
-    prove every id in near_a { list_a.has(id) }
-    prove every id: Id { list_a.has(id) == list_b.has(id) }
-    agreement_passes_on(near_a, list_a, reports_a, near_b, list_b, reports_b, truth)
-    choices_match(
-      voters, tie_breaker, ours_a, near_a, list_a, reports_a, ours_b, near_b, list_b, reports_b,
+    overlapping_choices_match(
+      truth, voters, tie_breaker, a, ours_a, near_a, list_a, reports_a, b, ours_b, near_b, list_b,
+      reports_b,
     )
   }
+}
+
+// A member of both groups hears both nodes, so the same members are in touch with each.
+proof fn overlapping_choices_match(
+  truth: Reports,
+  voters: Voters,
+  tie_breaker: TieBreaker,
+  a: Id,
+  ours_a: Set<Id>,
+  near_a: Set<Id>,
+  list_a: Members,
+  reports_a: Reports,
+  b: Id,
+  ours_b: Set<Id>,
+  near_b: Set<Id>,
+  list_b: Members,
+  reports_b: Reports,
+) {
+  require list_a == list_b, list_a.has(a), list_b.has(b), ours_a.has(a), ours_b.has(b)
+  require is_in_touch(near_a, a, list_a, reports_a), has_spread(a, list_a, reports_a, truth)
+  require is_in_touch(near_b, b, list_b, reports_b), has_spread(b, list_b, reports_b, truth)
+  require is_choice(ours_a, near_a, list_a, reports_a, voters, tie_breaker)
+  require is_choice(ours_b, near_b, list_b, reports_b, voters, tie_breaker)
+  require not are_apart(ours_a, ours_b)
+
+  claim are_same(ours_a, ours_b)
+
+  in_touch_is_true(near_a, a, list_a, reports_a, truth)
+  in_touch_is_true(near_b, b, list_b, reports_b, truth)
+  choice_is_a_pick(ours_a, near_a, list_a, reports_a, voters, tie_breaker)
+  choice_is_a_pick(ours_b, near_b, list_b, reports_b, voters, tie_breaker)
+  prove every id in ours_a {
+    not cannot_hear(reports_a, id, a) and not cannot_hear(truth, id, a)
+  }
+
+  prove every id in ours_b {
+    not cannot_hear(reports_b, id, b) and not cannot_hear(truth, id, b)
+  }
+
+  prove near_a.has(b) and near_b.has(a)
+  in_touch_match(truth, a, near_a, list_a, b, near_b, list_b)
+  agreement_passes_on(near_a, list_a, reports_a, near_b, list_b, reports_b, truth)
+  choices_match(
+    voters, tie_breaker, ours_a, near_a, list_a, reports_a, ours_b, near_b, list_b, reports_b,
+  )
 }
 
 proof fn choices_match(
@@ -231,8 +259,6 @@ pub proof fn requests_are_rivals(
   require are_apart(side_a, side_b), list_a == list_b
 
   claim are_rivals(a, b)
-
-  prove every id: Id { list_a.has(id) == list_b.has(id) }
 }
 
 // In a clean split a node has every report that it needs, and votes with its whole side.

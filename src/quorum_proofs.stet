@@ -90,7 +90,6 @@ proof fn zone_goes_to_one_half(members: Members, a: Set<Id>, b: Set<Id>, zone: S
   for_b = up_inside(members, b, zone)
   against_a = outside(members, a, zone)
   against_b = outside(members, b, zone)
-  same_names_same_result(for_a, against_a, against_b, for_b)
   rivals_never_both_win(for_a, against_a, for_b, against_b)
   one_rival_wins(for_a, against_a, for_b, against_b)
 }
@@ -105,11 +104,11 @@ proof fn one_rival_wins(for_a: [Text], against_a: [Text], for_b: [Text], against
   pigeonhole(against_a, name => name, for_b)
   pigeonhole(against_b, name => name, for_a)
   if for_a.min() is some(lowest_a) and for_b.min() is some(lowest_b) {
-    prove for_a.has(lowest_a) and for_b.has(lowest_b) and lowest_a != lowest_b
     prove if lowest_a < lowest_b {
       every name in against_a { lowest_a < name }
     }
 
+    // The same holds the other way round.
     prove if lowest_b < lowest_a {
       every name in against_b { lowest_b < name }
     }
@@ -214,5 +213,4 @@ pub proof fn count_is_unique(voters: Voters, members: Members, side: Set<Id>, a:
   claim beats(a.ours.keys(), a.theirs.keys()) == beats(b.ours.keys(), b.theirs.keys())
 
   same_names_same_result(a.ours.keys(), a.theirs.keys(), b.ours.keys(), b.theirs.keys())
-  same_names_same_result(a.theirs.keys(), a.ours.keys(), b.theirs.keys(), b.ours.keys())
 }

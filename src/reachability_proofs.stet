@@ -13,7 +13,6 @@ proof fn same_count(xs: [Id], f: fn(Id) -> Bool, ys: [Id], g: fn(Id) -> Bool) {
 
   claim xs.count(f) == ys.count(g)
 
-  filter_is(xs, f)
   filter_is(ys, g)
   pigeonhole(xs.filter(f), id => id, ys.filter(g))
   pigeonhole(ys.filter(g), id => id, xs.filter(f))
@@ -58,20 +57,11 @@ pub proof fn in_touch_is_true(
     }
   } by {
     closed_in_both(sources, members, truth, reports)
-    prove is_closed_among(sources, found, members, reports)
-    prove every id in found { sources.has(id) }
   }
 
-  closed_in_both(found, members, reports, truth)
   prove every group: Set<Id> {
     if is_closed_among(group, found, members, truth) {
       is_closed_among(group, found, members, reports)
-    }
-  } by {
-    prove every observer in found {
-      every id, _ in members {
-        not group.has(observer) or group.has(id) or cannot_hear(truth, observer, id)
-      }
     }
   }
 }
@@ -90,9 +80,6 @@ pub proof fn in_touch_match(
   require list_a == list_b, near_a.has(b), near_b.has(a)
 
   claim are_same(near_a, near_b)
-
-  prove is_closed_among(near_b, near_a, list_a, truth)
-    and is_closed_among(near_a, near_b, list_b, truth)
 }
 
 pub proof fn agreement_passes_on(
@@ -115,10 +102,6 @@ proof fn closed_in_both(group: Set<Id>, members: Members, a: Reports, b: Reports
     agree_on(group, members, a, b) or agree_on(group, members, b, a)
 
   claim is_closed(group, members, b)
-
-  prove every observer in group {
-    every id, _ in members { group.has(id) or cannot_hear(a, observer, id) }
-  }
 }
 
 // A pick depends on neither the order of the lists nor the reports from outside.
@@ -235,7 +218,4 @@ pub proof fn in_touch_is_the_side(
     is_cut_off(side, members, truth)
 
   claim are_same(near, side)
-
-  prove is_closed_among(side, near, members, truth)
-  prove every id in side { members.has(id) and not cannot_hear(truth, me, id) }
 }
