@@ -41,6 +41,9 @@ test "a member that only one side lists doesn't get both sides a grant" {
   :ask_witness(first) = decide("a", left, reported("a: b, x: b"), :members, :witness, none).action
     else panic("it's a tie")
   :ask_witness(second) = action_of("b", "a b", "b: a", :witness) else panic("it's a tie")
+
+  // If both have lost before, the witness can only go by the requests being rivals.
+  _ = witness.answer(Request { ours: names("z"), theirs: names(each("y", "a b")) })
   expect witness.answer(first).is_granted and not witness.answer(second).is_granted
 }
 
