@@ -1,6 +1,8 @@
 # Notes
 
 ## Open questions
+- **Should rule 3 hold while member lists differ?** Here it needs the list to have spread along with the reports. If a and b can't hear each other, c hears both, and only b's list has a as joining, then a and b each stay with c. To rule that out, a report would have to say which list it goes with.
+- **May a node come back under its old id in a cluster that removes members?** Here it may not, and the resolver can't tell if it does. A new resolver doesn't know that its id was told to stop, so nodes that come back with an old list could outvote those that removed them, against rules 1 and 6. With a list that never changes, the old id is safe.
 - **Is the witness a tie-breaker, or does it judge every split?** Here it only breaks ties, so that its own outage can't stop a side that has a majority.
 - **May a node that lost to the witness come back under the same id?** Here its side loses any tie to a side with no past losers, and a tie that comes again always goes the same way. A pardon or an expiry that came during a later split could let both sides stay.
 - **Should a split that heals have to settle too?** Here it doesn't. A node stays as soon as no link is reported broken, and its deadline is dropped, or one flapping node would run the whole cluster into its deadline.

@@ -52,20 +52,29 @@ Every node needs the same `Settings`, as in `Resolver.new("a", Settings { voters
 | `stop_margin` | 15s | How much later than this node another may learn of a fault, plus the gap between calls, the time to stop, and clock drift. A takeover comes `decide_within + stop_margin` after the latest change. |
 
 - **Joining and leaving.** Such a member counts against a side that has lost it, and never for its own. That's safe when the sides' lists differ, but it can stop both sides of a close split. Mark a member `:up` only once every node lists it, and remove one only once every node has it as `:leaving`, or its takeover is due.
-- **One-way and partial links.** The resolver keeps a group whose members all hear each other, and singles out the rest, who stop. Each node has to watch every other, and pass on the reports that it gets.
+- **One-way and partial links.** The resolver keeps a group whose members all hear each other, and singles out the rest, who stop. Each node has to watch every other, and pass on the reports that it gets. Pass on changes to the member list with them, since two nodes with different lists may keep different groups until the lists match.
 - **The witness** runs at a third site. Call `witness.answer(request)`, save the witness, and only then reply. `Witness`, `Request` and `Answer` can all be written as JSON. It keeps each grant for good, and puts the losers' ids in `witness.barred`. A side with one of them loses a tie to a side with none, even to one that has died. So give a node a new id each time it starts, and restart one that's barred but still running.
 - **Starting again.** A new resolver says to wait until it has a report from each member that it hears, so start no work before its first `:stay`. Until a node has heard from a member, have it report that member as unheard. If you ever remove members, a node has to come back under a new id, as `:joining`. Otherwise nodes that come back with an old list could outvote the cluster that removed them.
 - **A frozen process can't stop itself.** If a node may pause for longer than `stop_margin`, have your storage reject a former owner's writes too.
 
 ## What's proved
-- In a clean split, once a node on each side reports the whole other side unheard, at most one of the two is told to stay, with members or zones, equal sides included. That holds when the lists differ too, if some member is up, and each side's members that are up are in the other's list, in the same zone. With a witness, both could only stay by holding rival grants, and a `Witness` never gives those.
-- A node is only told to stay if no link is reported broken, or it's in a group that all hear each other and has won the vote.
-- A change in the members or their reports restarts the settling period, and no vote is taken, and nobody is singled out, until it ends.
+These hold for any number of members, with either kind of voter and tie-breaker, if every node has the same settings. The rules about several nodes are in proved.stet.
+- **At most one side stays.** In a clean split, once a node on each side reports the whole other side unheard, at most one of the two is told to stay, equal sides included. That holds when the lists differ too, if some member is up, and each side's members that are up are in the other's list, in the same zone.
+- **One side does stay.** Say that the cluster splits cleanly in two, everyone is up and has the same list, and the reports have spread and settled before the deadline. Then of any two nodes on opposite sides, one is told to stay, or they have a tie that's up to the witness. In that case a node that holds its side's grant stays.
+- **Nodes that stay hear each other,** however links are broken, and whoever is joining or leaving. Neither is told to take over from the other. That's proved for two nodes that have the same member list, once each has the true report of every member whose news can get to it. It isn't so while their lists differ.
+- **The witness grants exactly one side of a tie,** whatever ties came before, and grants that side again whenever it asks. The rules above count on that, so there has to be one witness, which loses nothing that it saved.
+- A node is only told to stay if no link is reported broken, or it's in a group that all hear each other and has won the vote. A new node is only told that no link is broken once every member has reported.
+- A change in the members or their reports restarts the settling period and drops the witness's answer. No vote is taken, and nobody is singled out, until the period ends.
 - An undecided node's deadline never moves, and the first call at or after it says to stop. A stop is final.
-- Only a node that stays gets a takeover, and it's due exactly `decide_within + stop_margin` after the latest change.
+- A node gets a takeover exactly when it stays by a vote. It names every member outside the node's group and nobody else, and it's due exactly `decide_within + stop_margin` after the latest change.
+
+Nothing is proved about your detector, your clocks, or how you spread reports and change the list, and the resolver can't check them.
 
 ## What's only tested
-- The right side does stay, in every two-way split of several clusters of up to six members that are all up.
-- Nodes that stay hear each other, and take over from exactly those that stop, for every way that the links among four nodes can break.
-- Nobody's work is taken while it's still running, in simulated clusters with slow detectors, crashes, changing links and witness outages.
+- Nobody's work is taken while it's still running. The proofs say who is named and when, but not that the node has stopped by then. It's tested in simulated clusters with slow detectors, crashes, changing links and witness outages, in which members join, leave and start again while they're cut off.
+- Those clusters end up as one group at most, though their lists differ while a change spreads.
+- The side that stays is the right one, in every two-way split of several clusters of up to six members that are all up.
+- The members that are taken over are exactly those that stop, for every way that the links among three or four nodes can break, and for samples of nine. Some of them are joining or leaving.
+- One node with bad links costs only one node, and a node that bridges a split stays with one side. A tangled network can still stop everyone.
+- A healthy node stays without waiting to settle, and a witness is the same after it's saved and loaded. Loading checks that its grants are consistent.
 - A call's time grows with the number of broken links. For 2,000 members it takes under 1 ms when they're healthy, and about 0.1 s when they're split in half (test/large.stet).
