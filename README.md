@@ -62,7 +62,7 @@ These hold for any number of members, with either kind of voter and tie-breaker,
 - **At most one side stays.** In a clean split, once a node on each side reports the whole other side unheard, at most one of the two is told to stay, equal sides included. That holds when the lists differ too, if some member is up, and each side's members that are up are in the other's list, in the same zone.
 - **One side does stay.** Say that the cluster splits cleanly in two, everyone is up and has the same list, and the reports have spread and settled before the deadline. Then of any two nodes on opposite sides, one is told to stay, or they have a tie that's up to the witness. In that case a node that holds its side's grant stays.
 - **Nodes that stay hear each other,** however links are broken, and whoever is joining or leaving. Neither is told to take over from the other. That's proved for two nodes that have the same member list, once each has the true report of every member whose news can get to it. It isn't so while their lists differ.
-- **The witness grants exactly one side of a tie,** whatever ties came before, and grants that side again whenever it asks. The rules above count on that, so there has to be one witness, which loses nothing that it saved.
+- **The witness never grants both sides of a tie.** If their requests name the same members, it does grant one, whatever ties came before, and grants that side again whenever it asks. The rules above count on that, so there has to be one witness, which loses nothing that it saved.
 - A node is only told to stay if no link is reported broken, or it's in a group that all hear each other and has won the vote. A new node is only told that no link is broken once every member has reported.
 - A change in the members or their reports restarts the settling period and drops the witness's answer. No vote is taken, and nobody is singled out, until the period ends.
 - An undecided node's deadline never moves, and the first call at or after it says to stop. A stop is final.
