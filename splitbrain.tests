@@ -186,6 +186,19 @@ test "a takeover is canceled if the split heals first" {
   expect node.sees(healthy, 60s).takeover is none
 }
 
+test "a node that only hears the winners for a moment at a time stops before they take its work" {
+  var winner = Resolver.new("a"), loser = Resolver.new("c")
+  _ = loser.sees(healthy, 0s)
+  for second in 1..=61 {
+    // Heartbeats get through to c now and then, but its reports of a and b date from before.
+    _ = loser.sees(if second % 8 == 0 { healthy } else { "a:, b:, c: a b" }, second * 1s)
+    _ = winner.sees(c_is_lost, second * 1s)
+  }
+
+  expect winner.verdict?.takeover?.is_due == true
+  expect loser.verdict?.action == :stop
+}
+
 test "a deadline too far off to count never brings a takeover forward" {
   var node = Resolver.new("a", Settings { decide_within: Duration.from_seconds(Int.max_value()) })
   _ = node.sees(c_is_lost, 0s)
