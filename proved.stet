@@ -4,8 +4,8 @@ part proofs/laws
 import ./splitbrain { Resolver }
 import ./src/cluster { Id, Members, Reports }
 import ./src/decision {
-  all_are_kept, groups_match_or_are_apart, is_up_to_witness, is_whole, requests_are_rivals,
-  whole_side_votes,
+  all_are_kept, groups_match_or_are_apart, has_the_votes, is_up_to_witness, is_whole,
+  requests_are_rivals, whole_side_votes,
 }
 import ./src/picture { Picture, is_cut }
 import ./src/quorum {
@@ -147,6 +147,36 @@ spec fn is_in_time(node: Resolver, now: MonotonicTime) -> Bool {
 
 fn is_settling(node: Resolver, now: MonotonicTime) -> Bool {
   now < node.changed_at + node.settings.settle_for
+}
+
+// A node can't hear `winners`, who have the votes, and so may be timing a takeover of its work.
+// Whatever reports it's given for the next settling period, it isn't told that all is well, which
+// would drop its deadline.
+pub fn a_glimpse_saves_nobody(
+  edit node: Resolver,
+  cut_off: View,
+  winners: Set<Id>,
+  later: [View],
+) -> Bool {
+  proved require node.verdict?.action != :stop and not winners.has(node.me)
+  proved require has_the_votes(
+    winners, cut_off.members, node.settings.voters, node.settings.tie_breaker,
+  )
+  proved require every id in winners { is_cut(cut_off.members, cut_off.reports, node.me, id) }
+  proved require every view in later {
+    identical(view.members, cut_off.members)
+      and cut_off.now <= view.now < cut_off.now + node.settings.settle_for
+  }
+
+  claim result
+
+  _ = node.observe(cut_off.members, cut_off.reports, cut_off.now)
+  for view in later {
+    verdict = node.observe(view.members, view.reports, view.now)
+    if verdict.action == :stay and verdict.reason == :all_reachable { return false }
+  }
+
+  true
 }
 
 // A witness never grants both sides of a tie, whatever it's asked in between.

@@ -262,7 +262,7 @@ spec fn is_choice_after(
     }
 }
 
-spec fn has_the_votes(
+pub spec fn has_the_votes(
   side: Set<Id>,
   members: Members,
   voters: Voters,

@@ -33,6 +33,8 @@ type Node {
   removed: Set<Text> = Set(),
   // Whom it could hear in each of the last few seconds. Its detector only knows of the oldest.
   history: Deque<Set<Text>> = Deque(),
+  // For how many seconds in a row it has really been able to hear each node.
+  heard_for: Map<Text, Int> = Map(),
   reports: Reports = Map(),
   reported_at: Map<Text, Int> = Map(),
   reply: Answer? = none,
@@ -47,6 +49,8 @@ type World {
   // The first host of each pair can't hear the second.
   cuts: Set<(Int, Int)> = Set(),
   witness: Witness = Witness.new(),
+  // For this many seconds after a link comes up, it carries heartbeats but no news.
+  warm_up: Lag = 0,
   is_witness_up: Bool = true,
   taken_over: Set<Text> = Set(),
   // If so, a member stays in the list after its work is taken over.
@@ -138,11 +142,15 @@ fn World.run(edit self, seconds: Int) {
     before = copy @nodes
     for i, node in before {
       if node.stops_at is not none { continue }
-      @nodes[i].history.push_back(@ids_where(other => @hears(node, other)))
+      heard = @ids_where(other => @hears(node, other))
+      heard_for = Map.of(heard.keys(), id => (id, (node.heard_for.get(id) else 0) + 1))
+      @nodes[i].history.push_back(heard)
+      @nodes[i].heard_for = heard_for
 
       // A node that has just started hears heartbeats before it gets any reports.
       for peer in before {
-        if node.resolver.verdict is not none and @hears(node, peer) { @nodes[i].learn_from(peer) }
+        is_warm = @hears(node, peer) and heard_for[peer.resolver.me] > @warm_up
+        if node.resolver.verdict is not none and is_warm { @nodes[i].learn_from(peer) }
       }
 
       @step(i)
@@ -290,6 +298,55 @@ test "the same holds in a fixed list, whose members come back under their old id
       expect node.resolver.verdict?.action == :stay
       expect world.ids_where(other => world.hears(node, other)) == world.running()
     }
+  }
+}
+
+type Link = sound | broken | flapping
+type Spell = Int where 1 <= it <= 12
+
+// For 90 seconds or so, the flapping links all go down and come up together.
+fn World.flap(edit self, down_for: Spell, up_for: Spell, link_from: fn(Int, Int) -> Link) {
+  for _ in 0..90.ceil_div(down_for + up_for) {
+    for is_down in [true, false] {
+      @cuts.clear()
+      for speaker in 0..hosts.size {
+        for listener in 0..hosts.size {
+          link = link_from(speaker, listener)
+          if link == :broken or (link == :flapping and is_down) { @cuts.add((listener, speaker)) }
+        }
+      }
+
+      @run(if is_down { down_for } else { up_for })
+    }
+  }
+}
+
+test "the same holds while links flap, and heartbeats get through before reports do" (
+  voters: Voters,
+  tie_breaker: TieBreaker,
+  lags: [Lag; 6],
+  warm_up: Lag,
+  is_left: [Bool; 6],
+  odd_links: [(Host, Host, Link); 2],
+  down_for: Spell,
+  up_for: Spell,
+) {
+  set_time_limit(120s)
+  for from_left in Link.all {
+    var world = World.new(Settings { voters, tie_breaker }, lags)
+    world.warm_up = warm_up
+    world.run(10)
+    world.flap(down_for, up_for, (speaker, listener) => {
+      if odd_links.first_where(odd => odd.0 == speaker and odd.1 == listener) is some(odd) {
+        return odd.2
+      }
+
+      if is_left[speaker] == is_left[listener] { return :sound }
+      if is_left[speaker] { from_left } else { :flapping }
+    })
+
+    world.run(180)
+    world.expect_one_group_at_most()
   }
 }
 
