@@ -5,7 +5,7 @@
 - **May a node come back under its old id in a cluster that removes members?** Here it may not, and the resolver can't tell if it does. A new resolver doesn't know that its id was told to stop, so nodes that come back with an old list could outvote those that removed them, against rules 1 and 6. With a list that never changes, the old id is safe.
 - **Is the witness a tie-breaker, or does it judge every split?** Here it only breaks ties, so that its own outage can't stop a side that has a majority.
 - **May a node that lost to the witness come back under the same id?** Here its side loses any tie to a side with no past losers, and a tie that comes again always goes the same way. A pardon or an expiry that came during a later split could let both sides stay.
-- **Should a split that heals have to settle too?** Here it doesn't. A node stays as soon as no link is reported broken, and its deadline is dropped, or one flapping node would run the whole cluster into its deadline.
+- **Should every split that heals have to settle?** Here only a node that may have been outvoted waits. The rest stay as soon as no link is reported broken, or one flapping node would run the whole cluster into its deadline. That leaves a hole in rule 6: if the link from c to a flaps, and b is never shown its brief recoveries, b takes over from c while c goes on staying. It also has a price: two halves with a witness both stop if the link between them flaps until the deadline, or heals within `settle_for` of it.
 
 ## Rules that must always hold
 1. Two sides of a split never both stay, even when they're equal, or disagree about who has finished joining or leaving.
@@ -13,7 +13,7 @@
 3. Once the reports have spread, two nodes that can't hear each other, even in one direction, never both stay.
 4. Nothing is decided about a split until the picture has been still for the settling period, and any change in reachability restarts that period.
 5. A node that hasn't decided by its deadline stops, and a node that was told to stop is never told anything else.
-6. Nobody takes over a node's work while that node may still be doing it, provided that `stop_margin` is long enough.
+6. Nobody takes over a node's work while that node may still be doing it, provided that `stop_margin` is long enough and every change in a report is passed on.
 
 ## Other rules
 - The deadline runs from the first undecided call after the node starts or was last told to stay. A call at or after it says to stop, even if the split has healed.
@@ -22,6 +22,7 @@
 - A report from a member that nobody on this side hears is taken to be old. It has no say in the decision, though a change to it restarts the settling period.
 - While any link is broken, a node waits for a report from every member that its side still hears. It always needs its own.
 - A node that has just started waits for those reports even if no link is reported broken.
+- When a node hears a member again, it doubts that member for `settle_for`. While it doubts anyone, it's only told that all is well if the rest would win a vote with no witness.
 - The group to keep is picked greedily: members that are up first, then those with the fewest broken links, then the lowest ids. If that group can't win, a second pick favors the members it left out. If neither can win, they all stop, even if some third group could have.
 - If both sides of a tie have members that lost an earlier one, the first to ask the witness wins.
 - A saved witness that lacks its `grants`, or has rival ones, doesn't load.

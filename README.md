@@ -47,14 +47,15 @@ Every node needs the same `Settings`, as in `Resolver.new("a", Settings { voters
 |-|-|-|
 | `voters` | `:members` | A side needs a majority of these. With `:zones`, each zone has one vote, which goes to the side with most of its members, or with half and their lowest id. |
 | `tie_breaker` | `:lowest_name` | A side with exactly half wins if it has the lowest member id or zone name. With `:witness`, it wins if it asks first. |
-| `settle_for` | 10s | How long the picture must be still. Make it longer than the spread of times at which nodes notice one fault. |
+| `settle_for` | 10s | How long the picture must be still. Make it longer than the spread of times at which nodes notice one fault, plus the time that a report takes to get around. |
 | `decide_within` | 45s | A node that's undecided for this long stops. Leave room for a few settling periods. |
 | `stop_margin` | 15s | How much later than this node another may learn of a fault, plus the gap between calls, the time to stop, and clock drift. A takeover comes `decide_within + stop_margin` after the latest change. |
 
 - **Joining and leaving.** Such a member counts against a side that has lost it, and never for its own. That's safe when the sides' lists differ, but it can stop both sides of a close split. Mark a member `:up` only once every node lists it, and remove one only once every node has it as `:leaving`, or its takeover is due.
 - **One-way and partial links.** The resolver keeps a group whose members all hear each other, and singles out the rest, who stop. Each node has to watch every other, and pass on the reports that it gets. Pass on changes to the member list with them, since two nodes with different lists may keep different groups until the lists match.
+- **Links that flap.** A node that has been cut off from a side that could win waits for `settle_for` after it hears them again, since its reports of them may be old. Its deadline keeps running. Let each change in a report reach every node's `observe`, and don't skip to the latest. A node that missed a brief recovery could take over from one that saw it and stayed.
 - **The witness** runs at a third site. Call `witness.answer(request)`, save the witness, and only then reply. `Witness`, `Request` and `Answer` can all be written as JSON. It keeps each grant for good, and puts the losers' ids in `witness.barred`. A side with one of them loses a tie to a side with none, even to one that has died. So give a node a new id each time it starts, and restart one that's barred but still running.
-- **Starting again.** A new resolver says to wait until it has a report from each member that it hears, so start no work before its first `:stay`. Until a node has heard from a member, have it report that member as unheard. If you ever remove members, a node has to come back under a new id, as `:joining`. Otherwise nodes that come back with an old list could outvote the cluster that removed them.
+- **Starting again.** A new resolver says to wait until it has a report from each member that it hears, so start no work before its first `:stay`. Until a node has heard from a member, have it report that member as unheard, and make its first call before it has heard anyone. The reports that it's first handed may be old, and it only doubts members that it has reported. If you ever remove members, a node has to come back under a new id, as `:joining`. Otherwise nodes that come back with an old list could outvote the cluster that removed them.
 - **A frozen process can't stop itself.** If a node may pause for longer than `stop_margin`, have your storage reject a former owner's writes too.
 
 ## What's proved
@@ -64,6 +65,7 @@ These hold for any number of members, with either kind of voter and tie-breaker,
 - **Nodes that stay hear each other,** however links are broken, and whoever is joining or leaving. Neither is told to take over from the other. That's proved for two nodes that have the same member list, once each has the true report of every member whose news can get to it. It isn't so while their lists differ.
 - **The witness never grants both sides of a tie.** If their requests name the same members, it does grant one, whatever ties came before, and grants that side again whenever it asks. The rules above count on that, so there has to be one witness, which loses nothing that it saved.
 - A node is only told to stay if no link is reported broken, or it's in a group that all hear each other and has won the vote. A new node is only told that no link is broken once every member has reported.
+- A node that can't hear a group that has the votes isn't told that no link is broken for the next `settle_for`, whatever reports it gets. That's proved for a member list that doesn't change meanwhile.
 - A change in the members or their reports restarts the settling period and drops the witness's answer. No vote is taken, and nobody is singled out, until the period ends.
 - An undecided node's deadline never moves, and the first call at or after it says to stop. A stop is final.
 - A node gets a takeover exactly when it stays by a vote. It names every member outside the node's group and nobody else, and it's due exactly `decide_within + stop_margin` after the latest change.
@@ -71,10 +73,11 @@ These hold for any number of members, with either kind of voter and tie-breaker,
 Nothing is proved about your detector, your clocks, or how you spread reports and change the list, and the resolver can't check them.
 
 ## What's only tested
-- Nobody's work is taken while it's still running. The proofs say who is named and when, but not that the node has stopped by then. It's tested in simulated clusters with slow detectors, crashes, changing links and witness outages, in which members join, leave and start again while they're cut off.
+- Nobody's work is taken while it's still running. The proofs say who is named and when, but not that the node has stopped by then. It's tested in simulated clusters with slow detectors, crashes, changing and flapping links, late reports and witness outages, in which members join, leave and start again while they're cut off.
 - Those clusters end up as one group at most, though their lists differ while a change spreads.
 - The side that stays is the right one, in every two-way split of several clusters of up to six members that are all up.
 - The members that are taken over are exactly those that stop, for every way that the links among three or four nodes can break, and for samples of nine. Some of them are joining or leaving.
 - One node with bad links costs only one node, and a node that bridges a split stays with one side. A tangled network can still stop everyone.
+- A node that keeps dropping out stops, and the others carry on, if they all see it recover in between.
 - A healthy node stays without waiting to settle, and a witness is the same after it's saved and loaded. Loading checks that its grants are consistent.
 - A call's time grows with the number of broken links. For 2,000 members it takes under 1 ms when they're healthy, and about 0.1 s when they're split in half (test/large.stet).

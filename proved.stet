@@ -172,6 +172,10 @@ pub fn a_glimpse_saves_nobody(
 
   _ = node.observe(cut_off.members, cut_off.reports, cut_off.now)
   for view in later {
+    invariant node.me == old node.me and node.settings == old node.settings
+    invariant node.verdict?.action == :stop
+      or every id in winners { node.doubts(id, cut_off.now + node.settings.settle_for) }
+
     verdict = node.observe(view.members, view.reports, view.now)
     if verdict.action == :stay and verdict.reason == :all_reachable { return false }
   }

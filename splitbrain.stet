@@ -8,7 +8,7 @@ pub module
 must only panic explicitly
 
 import ./src/cluster
-import ./src/decision { decide, has_cause, is_kept, is_won }
+import ./src/decision { decide, has_cause, has_the_votes, is_kept, is_won, wins_outright }
 import ./src/picture { Picture, is_cut }
 import ./src/quorum
 import ./src/reachability
@@ -72,6 +72,9 @@ pub type Resolver {
   has_stayed: Bool = false,
   internal readonly picture: Picture? = none,
   internal readonly changed_at: MonotonicTime = MonotonicTime.distant_past(),
+  // The members that it has lately been unable to hear, and when their reports count as current
+  // again. Heartbeats may get through before reports do.
+  internal readonly doubted_until: Map<Id, MonotonicTime> = Map(),
   // What the witness has said about the present picture.
   pub readonly answer: Answer? = none,
 }
@@ -141,6 +144,10 @@ pub fn Resolver.observe(
     every id, _ in members { reports.has(id) }
   }
 
+  // Nor does any node go by the good news of members that it has only just begun to hear again.
+  claim if was_running { (old self).doubts_last_in(@doubted_until, members, now) }
+  claim if result.action is :stay and result.reason is :all_reachable { @may_trust(members) }
+
   // Only a node that stays takes over work, and only once the others' time has run out.
   claim if was_running and result.takeover is some(takeover) {
     result.action is :stay
@@ -159,6 +166,7 @@ pub fn Resolver.observe(
 
   if @verdict is some(last) and last.action is :stop { return last }
 
+  @doubted_until = @doubts_at(members, now)
   picture = Picture.of(members, reports)
   if @picture != picture {
     @changed_at = now
@@ -189,6 +197,39 @@ pub fn Resolver.hear_witness(edit self, answer: Answer) {
   }
 }
 
+// This goes by the last call's picture, since a member may have been unheard until just now.
+fn Resolver.doubts_at(self, members: Members, now: MonotonicTime) -> Map<Id, MonotonicTime> {
+  claim @doubts_last_in(result, members, now)
+
+  var doubts = @doubted_until
+  if @picture is some(last) and last.reports.get(@me) is some(unheard) {
+    for id in unheard {
+      invariant every other: Id {
+        doubts.get(other)
+          == if unheard.has(other) and not _rest.has(other) {
+            some(now + @settings.settle_for)
+          } else {
+            @doubted_until.get(other)
+          }
+      }
+
+      doubts[id] = now + @settings.settle_for
+    }
+  }
+
+  doubts.filter((id, until) => members.has(id) and now < until)
+}
+
+// Any group that could be taking over this node's work has a member among those that it trusts, and
+// that member's reports would say so.
+fn Resolver.trusts_enough(self, members: Members) -> Bool {
+  claim if result { @may_trust(members) }
+
+  if @doubted_until.is_empty() { return true }
+  trusted = Set.of(members.keys()).filter(id => not @doubted_until.has(id))
+  wins_outright(trusted, members, @settings.voters, @settings.tie_breaker)
+}
+
 fn Resolver.judge(self, picture: Picture, now: MonotonicTime) -> Verdict {
   // This comes before any good news, since the others count on this node having stopped by now.
   if @deadline is some(deadline) and now >= deadline {
@@ -197,8 +238,11 @@ fn Resolver.judge(self, picture: Picture, now: MonotonicTime) -> Verdict {
 
   if not picture.members.has(@me) { return Verdict { action: :stop, reason: :not_a_member } }
 
-  // A node that has just started may be cut off already, with its work about to be taken over.
-  if picture.is_healthy(@me) and (@has_stayed or picture.is_complete()) {
+  // A node that has just started may be cut off already, with its work about to be taken over. So
+  // may one that has only just begun to hear the others again.
+  if picture.is_healthy(@me)
+      and (@has_stayed or picture.is_complete())
+      and @trusts_enough(picture.members) {
     return Verdict { action: :stay, reason: :all_reachable }
   }
 
@@ -221,6 +265,37 @@ fn Resolver.judge(self, picture: Picture, now: MonotonicTime) -> Verdict {
 fn Resolver.takeover(self, sides: Sides, now: MonotonicTime) -> Takeover {
   at = @changed_at + @settings.decide_within + @settings.stop_margin
   Takeover { from: sides.lost.union(sides.singled_out), at, is_due: now >= at }
+}
+
+// The members that it doubts have no group among them that could win.
+internal spec fn Resolver.may_trust(self, members: Members) -> Bool {
+  every group: Set<Id> {
+    if every id in group { @doubted_until.has(id) } {
+      not has_the_votes(group, members, @settings.voters, @settings.tie_breaker)
+    }
+  }
+}
+
+// The node can't hear this member, or will doubt it until that time at least.
+internal spec fn Resolver.doubts(self, id: Id, until: MonotonicTime) -> Bool {
+  (@picture is some(seen) and seen.reports.get(@me) is some(unheard) and unheard.has(id))
+    or (@doubted_until.get(id) is some(end) and end >= until)
+}
+
+// No doubt about a member is dropped before its settling period has run.
+spec fn Resolver.doubts_last_in(
+  self,
+  later: Map<Id, MonotonicTime>,
+  members: Members,
+  now: MonotonicTime,
+) -> Bool {
+  every id: Id {
+    every until: MonotonicTime {
+      if members.has(id) and now < until <= now + @settings.settle_for and @doubts(id, until) {
+        later.get(id) is some(end) and end >= until
+      }
+    }
+  }
 }
 
 internal spec fn Resolver.may_stay(

@@ -80,9 +80,37 @@ test "a node that sleeps through its deadline stops, whatever it wakes up to" {
 test "a split that heals is forgotten, and the next one gets its own deadline" {
   var node = Resolver.new("c")
   _ = node.sees("c: a b", 0s)
-  expect node.sees(healthy, 9s).action == :stay
+  expect node.sees(healthy, 9s).reason == :settling(at(19s))
+  expect node.sees(healthy, 19s - 1us).action == :wait
+  expect node.sees(healthy, 19s).action == :stay
   expect node.sees("c: a b", 60s).reason == :settling(at(70s))
   expect node.deadline == at(105s)
+}
+
+test "a node that has heard a majority all along stays as soon as a split heals" {
+  var node = Resolver.new("a", Settings { tie_breaker: each(TieBreaker.all) })
+  _ = node.sees(c_is_lost, 0s)
+  expect node.sees(healthy, 1s).action == :stay and node.deadline is none
+}
+
+test "half of the cluster is only enough for that if it has the lowest name" {
+  (me, cut, tie_breaker, action) = each(
+    ("a", "a: b", TieBreaker.lowest_name, Action.stay),
+    ("b", "b: a", TieBreaker.lowest_name, Action.wait),
+    ("a", "a: b", TieBreaker.witness, Action.wait),
+  )
+  var node = Resolver.new(me, Settings { tie_breaker })
+  _ = node.observe(all_up("a b"), reported(cut), at(0s))
+  expect node.observe(all_up("a b"), reported("a:, b:"), at(1s)).action == action
+}
+
+test "members that went unheard in turn are each doubted for a settling period" {
+  var node = Resolver.new("c")
+  _ = node.sees("a:, b:, c: a", 0s)
+  _ = node.sees("a:, b:, c: b", 1s)
+  expect node.sees(healthy, 5s).action == :wait
+  expect node.sees(healthy, 10s).action == :wait
+  expect node.sees(healthy, 11s).action == :stay
 }
 
 test "a node that was told to stop isn't revived when the network heals" {
@@ -126,9 +154,10 @@ test "a grant is forgotten when the picture changes, even if the same tie comes 
   var node = tied
   node.hear_witness(Answer { request, is_granted: true })
   expect node.sees_tie(11s).action == :stay
-  expect node.observe(all_up("a b"), reported("a:, b:"), at(12s)).action == :stay
-  _ = node.sees_tie(13s)
-  expect node.sees_tie(23s).action == :ask_witness(request)
+  _ = node.observe(all_up("a b"), reported("a:, b:"), at(12s))
+  expect node.observe(all_up("a b"), reported("a:, b:"), at(22s)).action == :stay
+  _ = node.sees_tie(23s)
+  expect node.sees_tie(33s).action == :ask_witness(request)
 }
 
 test "an answer that arrives while a new picture settles is ignored" {

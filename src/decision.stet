@@ -4,6 +4,7 @@ part decision_proofs
 import ./cluster { Id, Members, Reports, are_same }
 import ./quorum {
   Tally, Voters, are_apart, beats, count_is_unique, count_votes, counts_match, is_count,
+  one_side_wins_at_most,
 }
 import ./reachability {
   Sides, agree_on, agreement_passes_on, are_linked, cannot_hear, find_in_touch, find_sides,
@@ -112,6 +113,39 @@ fn can_win(side: Set<Id>, members: Members, voters: Voters, tie_breaker: TieBrea
   match tie_breaker {
     :lowest_name => tally.wins_by_name()
     :witness => tally.is_majority() or tally.is_tie()
+  }
+}
+
+// Whether the side would win with no help from a witness. No group outside it can then win.
+pub fn wins_outright(
+  side: Set<Id>,
+  members: Members,
+  voters: Voters,
+  tie_breaker: TieBreaker,
+) -> Bool {
+  claim if result {
+    every group: Set<Id> {
+      if are_apart(side, group) { not has_the_votes(group, members, voters, tie_breaker) }
+    }
+  }
+
+  tally = count_votes(voters, members, side)
+  prove every group: Set<Id> {
+    every other: Tally {
+      if are_apart(side, group) and is_count(other, voters, members, group) {
+        tally.ours.size <= other.theirs.size
+          and other.ours.size <= tally.theirs.size
+          and not (beats(tally.ours.keys(), tally.theirs.keys())
+            and beats(other.ours.keys(), other.theirs.keys()))
+      }
+    }
+  } by {
+    one_side_wins_at_most(voters, members, side, tally, members, group, other)
+  }
+
+  match tie_breaker {
+    :lowest_name => tally.wins_by_name()
+    :witness => tally.is_majority()
   }
 }
 

@@ -350,6 +350,20 @@ test "the same holds while links flap, and heartbeats get through before reports
   }
 }
 
+test "a node that keeps dropping out and coming back costs the cluster no other node" {
+  settings = Settings { voters: each(Voters.all), tie_breaker: each(TieBreaker.all) }
+  var world = World.new(settings, [0, 1, 2, 0, 1, 2])
+  faulty = each(0..6)
+  world.run(10)
+  world.flap(3, 8, (speaker, listener) => {
+    if speaker == faulty or listener == faulty { :flapping } else { :sound }
+  })
+
+  world.run(60)
+  expect world.taken_over == names(hosts[faulty])
+  expect world.running() == Set.of(hosts).difference(world.taken_over)
+}
+
 test "a node that nobody hears does no work, however often it's started again" {
   var world = World.new(Settings {}, [0, 5, 1, 4, 2, 3])
   world.is_list_fixed = true
