@@ -228,6 +228,12 @@ test "a node that only hears the winners for a moment at a time stops before the
   expect loser.verdict?.action == :stop
 }
 
+test "a node that starts again during such a moment isn't told to take up its work" {
+  // Its reports of a and b come from d, which is cut off too, and date from before.
+  var node = Resolver.new("c")
+  expect node.observe(all_up("a b c d"), reported("a:, b:, c:, d:"), at(0s)).action == :wait
+}
+
 test "a deadline too far off to count never brings a takeover forward" {
   var node = Resolver.new("a", Settings { decide_within: Duration.from_seconds(Int.max_value()) })
   _ = node.sees(c_is_lost, 0s)
