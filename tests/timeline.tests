@@ -304,9 +304,15 @@ test "the same holds in a fixed list, whose members come back under their old id
 type Link = sound | broken | flapping
 type Spell = Int where 1 <= it <= 12
 
-// For 90 seconds or so, the flapping links all go down and come up together.
-fn World.flap(edit self, down_for: Spell, up_for: Spell, link_from: fn(Int, Int) -> Link) {
-  for _ in 0..90.ceil_div(down_for + up_for) {
+// For about that many seconds, the flapping links all go down and come up together.
+fn World.flap(
+  edit self,
+  seconds: Int,
+  down_for: Spell,
+  up_for: Spell,
+  link_from: fn(Int, Int) -> Link,
+) {
+  for _ in 0..seconds.ceil_div(down_for + up_for) {
     for is_down in [true, false] {
       @cuts.clear()
       for speaker in 0..hosts.size {
@@ -336,7 +342,7 @@ test "the same holds while links flap, and heartbeats get through before reports
     var world = World.new(Settings { voters, tie_breaker }, lags)
     world.warm_up = warm_up
     world.run(10)
-    world.flap(down_for, up_for, (speaker, listener) => {
+    world.flap(90, down_for, up_for, (speaker, listener) => {
       if odd_links.first_where(odd => odd.0 == speaker and odd.1 == listener) is some(odd) {
         return odd.2
       }
@@ -350,12 +356,40 @@ test "the same holds while links flap, and heartbeats get through before reports
   }
 }
 
+type Glimpse = Int where 1 <= it <= 4
+
+test "no work is taken from a node that starts again while only heartbeats get through to its side" (
+  voters: Voters,
+  tie_breaker: TieBreaker,
+  lags: [Lag; 6],
+  far_side: [Host; 3],
+  starts_after: Pause,
+  down_for: Spell,
+  up_for: Glimpse,
+) {
+  set_time_limit(120s)
+  var world = World.new(Settings { voters, tie_breaker }, lags)
+  world.is_list_fixed = true
+  world.run(10)
+  world.warm_up = 5
+  for seconds in [Int(starts_after), 70] {
+    world.flap(seconds, down_for, up_for, (speaker, listener) => {
+      if far_side.has(speaker) == far_side.has(listener) { return :sound }
+      if far_side.has(speaker) { :broken } else { :flapping }
+    })
+
+    world.suffer(:crash(far_side[0]))
+    world.restart(far_side[0])
+    world.run(1)
+  }
+}
+
 test "a node that keeps dropping out and coming back costs the cluster no other node" {
   settings = Settings { voters: each(Voters.all), tie_breaker: each(TieBreaker.all) }
   var world = World.new(settings, [0, 1, 2, 0, 1, 2])
   faulty = each(0..6)
   world.run(10)
-  world.flap(3, 8, (speaker, listener) => {
+  world.flap(90, 3, 8, (speaker, listener) => {
     if speaker == faulty or listener == faulty { :flapping } else { :sound }
   })
 
