@@ -22,7 +22,7 @@
 - A report from a member that nobody on this side hears is taken to be old. It has no say in the decision, though a change to it restarts the settling period.
 - While any link is broken, a node waits for a report from every member that its side still hears. It always needs its own.
 - A node that has just started waits for those reports even if no link is reported broken.
-- When a node hears a member again, it doubts that member for `settle_for`. While it doubts anyone, it's only told that all is well if the rest would win a vote with no witness.
+- When a node hears a member again, it doubts that member for `settle_for`, and a node that has just started, or had no report of its own, doubts them all. While it doubts anyone, it's only told that all is well if the rest would win a vote with no witness.
 - The group to keep is picked greedily: members that are up first, then those with the fewest broken links, then the lowest ids. If that group can't win, a second pick favors the members it left out. If neither can win, they all stop, even if some third group could have.
 - If both sides of a tie have members that lost an earlier one, the first to ask the witness wins.
 - A saved witness that lacks its `grants`, or has rival ones, doesn't load.

@@ -55,7 +55,7 @@ Every node needs the same `Settings`, as in `Resolver.new("a", Settings { voters
 - **One-way and partial links.** The resolver keeps a group whose members all hear each other, and singles out the rest, who stop. Each node has to watch every other, and pass on the reports that it gets. Pass on changes to the member list with them, since two nodes with different lists may keep different groups until the lists match.
 - **Links that flap.** A node that has been cut off from a side that could win waits for `settle_for` after it hears them again, since its reports of them may be old. Its deadline keeps running. Let each change in a report reach every node's `observe`, and don't skip to the latest. A node that missed a brief recovery could take over from one that saw it and stayed.
 - **The witness** runs at a third site. Call `witness.answer(request)`, save the witness, and only then reply. `Witness`, `Request` and `Answer` can all be written as JSON. It keeps each grant for good, and puts the losers' ids in `witness.barred`. A side with one of them loses a tie to a side with none, even to one that has died. So give a node a new id each time it starts, and restart one that's barred but still running.
-- **Starting again.** A new resolver says to wait until it has a report from each member that it hears, so start no work before its first `:stay`. Until a node has heard from a member, have it report that member as unheard, and make its first call before it has heard anyone. The reports that it's first handed may be old, and it only doubts members that it has reported. If you ever remove members, a node has to come back under a new id, as `:joining`. Otherwise nodes that come back with an old list could outvote the cluster that removed them.
+- **Starting again.** A new resolver says to wait until it has a report from each member that it hears, and has heard enough of them for `settle_for`, since its first reports may be old. So start no work before its first `:stay`. Until a node has heard from a member, have it report that member as unheard. If you ever remove members, a node has to come back under a new id, as `:joining`. Otherwise nodes that come back with an old list could outvote the cluster that removed them.
 - **A frozen process can't stop itself.** If a node may pause for longer than `stop_margin`, have your storage reject a former owner's writes too.
 
 ## What's proved
@@ -65,7 +65,7 @@ These hold for any number of members, with either kind of voter and tie-breaker,
 - **Nodes that stay hear each other,** however links are broken, and whoever is joining or leaving. Neither is told to take over from the other. That's proved for two nodes that have the same member list, once each has the true report of every member whose news can get to it. It isn't so while their lists differ.
 - **The witness never grants both sides of a tie.** If their requests name the same members, it does grant one, whatever ties came before, and grants that side again whenever it asks. The rules above count on that, so there has to be one witness, which loses nothing that it saved.
 - A node is only told to stay if no link is reported broken, or it's in a group that all hear each other and has won the vote. A new node is only told that no link is broken once every member has reported.
-- A node that can't hear a group that has the votes isn't told that no link is broken for the next `settle_for`, whatever reports it gets. That's proved for a member list that doesn't change meanwhile.
+- If a group of other members has the votes, a node that can't hear them, or has just started, isn't told that no link is broken for the next `settle_for`, whatever reports it gets. That's proved for a member list that doesn't change meanwhile.
 - A change in the members or their reports restarts the settling period and drops the witness's answer. No vote is taken, and nobody is singled out, until the period ends.
 - An undecided node's deadline never moves, and the first call at or after it says to stop. A stop is final.
 - A node gets a takeover exactly when it stays by a vote. It names every member outside the node's group and nobody else, and it's due exactly `decide_within + stop_margin` after the latest change.
@@ -79,5 +79,5 @@ Nothing is proved about your detector, your clocks, or how you spread reports an
 - The members that are taken over are exactly those that stop, for every way that the links among three or four nodes can break, and for samples of nine. Some of them are joining or leaving.
 - One node with bad links costs only one node, and a node that bridges a split stays with one side. A tangled network can still stop everyone.
 - A node that keeps dropping out stops, and the others carry on, if they all see it recover in between.
-- A healthy node stays without waiting to settle, and a witness is the same after it's saved and loaded. Loading checks that its grants are consistent.
+- A running node in a healthy cluster stays without waiting to settle, and a witness is the same after it's saved and loaded. Loading checks that its grants are consistent.
 - A call's time grows with the number of broken links. For 2,000 members it takes under 1 ms when they're healthy, and about 0.1 s when they're split in half (test/large.stet).

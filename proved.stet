@@ -149,38 +149,43 @@ fn is_settling(node: Resolver, now: MonotonicTime) -> Bool {
   now < node.changed_at + node.settings.settle_for
 }
 
-// A node can't hear `winners`, who have the votes, and so may be timing a takeover of its work.
-// Whatever reports it's given for the next settling period, it isn't told that all is well, which
-// would drop its deadline.
+// A node has just started, or can't hear `winners`, who have the votes and so may be timing a
+// takeover of its work. Whatever reports it's given for the next settling period, it isn't told
+// that all is well, which would drop its deadline.
 pub fn a_glimpse_saves_nobody(
   edit node: Resolver,
-  cut_off: View,
+  first: View,
   winners: Set<Id>,
   later: [View],
 ) -> Bool {
-  proved require node.verdict?.action != :stop and not winners.has(node.me)
+  proved require node.verdict?.action != :stop and first.now < first.now + node.settings.settle_for
+  proved require every id in winners { first.members.has(id) and id != node.me }
   proved require has_the_votes(
-    winners, cut_off.members, node.settings.voters, node.settings.tie_breaker,
+    winners, first.members, node.settings.voters, node.settings.tie_breaker,
   )
-  proved require every id in winners { is_cut(cut_off.members, cut_off.reports, node.me, id) }
+  proved require node.picture is none
+    or every id in winners { is_cut(first.members, first.reports, node.me, id) }
   proved require every view in later {
-    identical(view.members, cut_off.members)
-      and cut_off.now <= view.now < cut_off.now + node.settings.settle_for
+    identical(view.members, first.members)
+      and first.now <= view.now < first.now + node.settings.settle_for
   }
 
   claim result
 
-  _ = node.observe(cut_off.members, cut_off.reports, cut_off.now)
+  if is_all_well(node.observe(first.members, first.reports, first.now)) { return false }
   for view in later {
     invariant node.me == old node.me and node.settings == old node.settings
     invariant node.verdict?.action == :stop
-      or every id in winners { node.doubts(id, cut_off.now + node.settings.settle_for) }
+      or every id in winners { node.doubts(id, first.now + node.settings.settle_for) }
 
-    verdict = node.observe(view.members, view.reports, view.now)
-    if verdict.action == :stay and verdict.reason == :all_reachable { return false }
+    if is_all_well(node.observe(view.members, view.reports, view.now)) { return false }
   }
 
   true
+}
+
+fn is_all_well(verdict: Verdict) -> Bool {
+  verdict.action == :stay and verdict.reason == :all_reachable
 }
 
 // A witness never grants both sides of a tie, whatever it's asked in between.

@@ -85,6 +85,7 @@ pub fn Resolver.new(me: Str, settings: Settings = Settings {}) -> Resolver fails
       and result.settings == settings
       and result.verdict is none
       and result.deadline is none
+      and result.picture is none
       and not result.has_stayed
   }
 
@@ -144,7 +145,7 @@ pub fn Resolver.observe(
     every id, _ in members { reports.has(id) }
   }
 
-  // Nor does any node go by the good news of members that it has only just begun to hear again.
+  // Nor does any node go by the good news of members that it has only just begun to hear.
   claim if was_running { (old self).doubts_last_in(@doubted_until, members, now) }
   claim if result.action is :stay and result.reason is :all_reachable { @may_trust(members) }
 
@@ -197,24 +198,24 @@ pub fn Resolver.hear_witness(edit self, answer: Answer) {
   }
 }
 
-// This goes by the last call's picture, since a member may have been unheard until just now.
+// This goes by the last call's report, since a member may have been unheard until just now. A node
+// that had none, as when it has just started, is taken to have heard nobody.
 fn Resolver.doubts_at(self, members: Members, now: MonotonicTime) -> Map<Id, MonotonicTime> {
   claim @doubts_last_in(result, members, now)
 
   var doubts = @doubted_until
-  if @picture is some(last) and last.reports.get(@me) is some(unheard) {
-    for id in unheard {
-      invariant every other: Id {
-        doubts.get(other)
-          == if unheard.has(other) and not _rest.has(other) {
-            some(now + @settings.settle_for)
-          } else {
-            @doubted_until.get(other)
-          }
-      }
-
-      doubts[id] = now + @settings.settle_for
+  unheard = @picture?.reports.get(@me)
+  for id, _ in members {
+    invariant every other: Id {
+      doubts.get(other)
+        == if members.has(other) and not _rest.has(other) and @did_not_hear(other) {
+          some(now + @settings.settle_for)
+        } else {
+          @doubted_until.get(other)
+        }
     }
+
+    if id != @me and unheard?.has(id) != false { doubts[id] = now + @settings.settle_for }
   }
 
   doubts.filter((id, until) => members.has(id) and now < until)
@@ -238,8 +239,8 @@ fn Resolver.judge(self, picture: Picture, now: MonotonicTime) -> Verdict {
 
   if not picture.members.has(@me) { return Verdict { action: :stop, reason: :not_a_member } }
 
-  // A node that has just started may be cut off already, with its work about to be taken over. So
-  // may one that has only just begun to hear the others again.
+  // A node that has just started, or just begun to hear the others again, may be cut off all the
+  // same, with its work about to be taken over.
   if picture.is_healthy(@me)
       and (@has_stayed or picture.is_complete())
       and @trusts_enough(picture.members) {
@@ -276,10 +277,14 @@ internal spec fn Resolver.may_trust(self, members: Members) -> Bool {
   }
 }
 
-// The node can't hear this member, or will doubt it until that time at least.
+// The node will doubt this member until that time at least, or didn't hear it at the last call.
 internal spec fn Resolver.doubts(self, id: Id, until: MonotonicTime) -> Bool {
-  (@picture is some(seen) and seen.reports.get(@me) is some(unheard) and unheard.has(id))
-    or (@doubted_until.get(id) is some(end) and end >= until)
+  @did_not_hear(id) or (@doubted_until.get(id) is some(end) and end >= until)
+}
+
+spec fn Resolver.did_not_hear(self, id: Id) -> Bool {
+  id != @me
+    and if @picture is some(seen) and seen.reports.get(@me) is some(unheard) { unheard.has(id) }
 }
 
 // No doubt about a member is dropped before its settling period has run.

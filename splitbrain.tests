@@ -8,11 +8,28 @@ fn Resolver.sees(edit self, reports: Str, elapsed: Duration) -> Verdict {
   @observe(all_up("a b c"), reported(reports), at(elapsed))
 }
 
+// A node whose cluster has been healthy for a while when the test's clock starts.
+fn running(me: Str, ids: Str = "a b c", settings: Settings = Settings {}) -> Resolver {
+  var node = Resolver.new(me, settings)
+  reports = Map.of(names(ids).keys(), id => (id, Set<Id>()))
+  for elapsed in [-20s, -10s] { _ = node.observe(all_up(ids), reports, at(elapsed)) }
+  expect node.verdict?.action == :stay
+  node
+}
+
 test "a healthy node stays at once, and goes on staying while a report is missing" {
-  var node = Resolver.new("a")
+  var node = running("a")
   expect node.sees(healthy, 0s) == Verdict { action: :stay, reason: :all_reachable }
   expect node.sees("a:", 1s) == Verdict { action: :stay, reason: :all_reachable }
   expect node.deadline is none
+}
+
+test "a node that has just started stays after a settling period, or at once if it's alone" {
+  var node = Resolver.new("a"), alone = Resolver.new("a")
+  expect node.sees(healthy, 0s).reason == :settling(at(10s))
+  expect node.sees(healthy, 10s - 1us).action == :wait
+  expect node.sees(healthy, 10s) == Verdict { action: :stay, reason: :all_reachable }
+  expect alone.observe(all_up("a"), reported("a:"), at(0s)).action == :stay
 }
 
 test "a node that has just started waits until the others have reported" {
@@ -78,7 +95,7 @@ test "a node that sleeps through its deadline stops, whatever it wakes up to" {
 }
 
 test "a split that heals is forgotten, and the next one gets its own deadline" {
-  var node = Resolver.new("c")
+  var node = running("c")
   _ = node.sees("c: a b", 0s)
   expect node.sees(healthy, 9s).reason == :settling(at(19s))
   expect node.sees(healthy, 19s - 1us).action == :wait
@@ -88,7 +105,7 @@ test "a split that heals is forgotten, and the next one gets its own deadline" {
 }
 
 test "a node that has heard a majority all along stays as soon as a split heals" {
-  var node = Resolver.new("a", Settings { tie_breaker: each(TieBreaker.all) })
+  var node = running("a", "a b c", Settings { tie_breaker: each(TieBreaker.all) })
   _ = node.sees(c_is_lost, 0s)
   expect node.sees(healthy, 1s).action == :stay and node.deadline is none
 }
@@ -99,13 +116,13 @@ test "half of the cluster is only enough for that if it has the lowest name" {
     ("b", "b: a", TieBreaker.lowest_name, Action.wait),
     ("a", "a: b", TieBreaker.witness, Action.wait),
   )
-  var node = Resolver.new(me, Settings { tie_breaker })
+  var node = running(me, "a b", Settings { tie_breaker })
   _ = node.observe(all_up("a b"), reported(cut), at(0s))
   expect node.observe(all_up("a b"), reported("a:, b:"), at(1s)).action == action
 }
 
 test "members that went unheard in turn are each doubted for a settling period" {
-  var node = Resolver.new("c")
+  var node = running("c")
   _ = node.sees("a:, b:, c: a", 0s)
   _ = node.sees("a:, b:, c: b", 1s)
   expect node.sees(healthy, 5s).action == :wait
@@ -216,8 +233,7 @@ test "a takeover is canceled if the split heals first" {
 }
 
 test "a node that only hears the winners for a moment at a time stops before they take its work" {
-  var winner = Resolver.new("a"), loser = Resolver.new("c")
-  _ = loser.sees(healthy, 0s)
+  var winner = running("a"), loser = running("c")
   for second in 1..=61 {
     // Heartbeats get through to c now and then, but its reports of a and b date from before.
     _ = loser.sees(if second % 8 == 0 { healthy } else { "a:, b:, c: a b" }, second * 1s)

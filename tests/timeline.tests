@@ -341,7 +341,7 @@ test "the same holds while links flap, and heartbeats get through before reports
   for from_left in Link.all {
     var world = World.new(Settings { voters, tie_breaker }, lags)
     world.warm_up = warm_up
-    world.run(10)
+    world.run(15)
     world.flap(90, down_for, up_for, (speaker, listener) => {
       if odd_links.first_where(odd => odd.0 == speaker and odd.1 == listener) is some(odd) {
         return odd.2
@@ -370,7 +370,7 @@ test "no work is taken from a node that starts again while only heartbeats get t
   set_time_limit(120s)
   var world = World.new(Settings { voters, tie_breaker }, lags)
   world.is_list_fixed = true
-  world.run(10)
+  world.run(15)
   world.warm_up = 5
   for seconds in [Int(starts_after), 70] {
     world.flap(seconds, down_for, up_for, (speaker, listener) => {
@@ -388,7 +388,7 @@ test "a node that keeps dropping out and coming back costs the cluster no other 
   settings = Settings { voters: each(Voters.all), tie_breaker: each(TieBreaker.all) }
   var world = World.new(settings, [0, 1, 2, 0, 1, 2])
   faulty = each(0..6)
-  world.run(10)
+  world.run(15)
   world.flap(90, 3, 8, (speaker, listener) => {
     if speaker == faulty or listener == faulty { :flapping } else { :sound }
   })
