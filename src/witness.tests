@@ -77,6 +77,18 @@ test "a witness that's saved and loaded remembers its grants" {
   expect not loaded.allows("b d", "a c")
 }
 
+test "any witness, request and answer are the same after they're written and read" (
+  requests: [Request; 4],
+) {
+  var witness = Witness.new()
+  for request in requests {
+    answer = witness.answer(json.decode<Request>(json.encode(request)))
+    expect answer.request == request
+    expect json.decode<Answer>(json.encode(answer)) == answer
+    expect json.decode<Witness>(json.encode(witness)) == witness
+  }
+}
+
 test "a file that has lost its grants, or has rival ones, doesn't load" {
   grants = each("", `,"grants":[{"ours":["a"],"theirs":["b"]},{"ours":["b"],"theirs":["a"]}]`)
   expect json.try_decode<Witness>(`{"barred":["a","b"]` + grants + "}") is none
