@@ -1,8 +1,9 @@
 # Notes
 
 ## Open questions
-- **Should rule 3 hold while member lists differ?** Here it needs the list to have spread along with the reports. If a and b can't hear each other, c hears both, and only b's list has a as joining, then a and b each stay with c. To rule that out, a report would have to say which list it goes with.
+- **Should rule 3 hold while member lists differ?** Here it needs the list to have spread along with the reports. If a and b can't hear each other, c hears both, and only b's list has a as joining, then a and b each stay with c. A report also seems to hear any node that its own list lacks. So a joining node that hears the cluster, but that nobody has heard, is told to stay for good, and a dead member that one node has removed can look alive to another, and get it singled out. To rule those out, a report would have to say which list it goes with.
 - **May a node come back under its old id in a cluster that removes members?** Here it may not, and the resolver can't tell if it does. A new resolver doesn't know that its id was told to stop, so nodes that come back with an old list could outvote those that removed them, against rules 1 and 6. With a list that never changes, the old id is safe.
+- **Should lost members that are joining be able to stop a side that has everyone who is up?** Here they can: three that are up stop if they lose four joiners, and one that's up stops if it loses a joiner with a lower id. The other side may have marked them as up. They could be left out of the count only if marking a member as up took a majority of those that already are.
 - **Is the witness a tie-breaker, or does it judge every split?** Here it only breaks ties, so that its own outage can't stop a side that has a majority.
 - **May a node that lost to the witness come back under the same id?** Here its side loses any tie to a side with no past losers, and a tie that comes again always goes the same way. A pardon or an expiry that came during a later split could let both sides stay.
 - **Should every split that heals have to settle?** Here only a node that may have been outvoted waits. The rest stay as soon as no link is reported broken, or one flapping node would run the whole cluster into its deadline. That leaves a hole in rule 6: if the link from c to a flaps, and b is never shown its brief recoveries, b takes over from c while c goes on staying. It also has a price: two halves with a witness both stop if the link between them flaps until the deadline, or heals within `settle_for` of it.
@@ -10,7 +11,7 @@
 ## Rules that must always hold
 1. Two sides of a split never both stay, even when they're equal, or disagree about who has finished joining or leaving.
 2. A cluster doesn't stop for nothing: when it breaks cleanly in two, and nobody is joining or leaving, one side stays, provided that it settles and hears from any witness it needs in time.
-3. Once the reports have spread, two nodes that can't hear each other, even in one direction, never both stay.
+3. Once the reports and the member list have spread, two nodes that can't hear each other, even in one direction, never both stay.
 4. Nothing is decided about a split until the picture has been still for the settling period, and any change in reachability restarts that period.
 5. A node that hasn't decided by its deadline stops, and a node that was told to stop is never told anything else.
 6. Nobody takes over a node's work while that node may still be doing it, provided that `stop_margin` is long enough and every change in a report is passed on.

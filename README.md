@@ -51,7 +51,8 @@ Every node needs the same `Settings`, as in `Resolver.new("a", Settings { voters
 | `decide_within` | 45s | A node that's undecided for this long stops. Leave room for a few settling periods. |
 | `stop_margin` | 15s | How much later than this node another may learn of a fault, plus the gap between calls, the time to stop, and clock drift. A takeover comes `decide_within + stop_margin` after the latest change. |
 
-- **Joining and leaving.** Such a member counts against a side that has lost it, and never for its own. That's safe when the sides' lists differ, but it can stop both sides of a close split. Mark a member `:up` only once every node lists it, and remove one only once every node has it as `:leaving`, or its takeover is due.
+- **Joining and leaving.** Such a member counts against a side that has lost it, and never for its own. That's safe when the sides' lists differ, but it can stop both sides, so add only a few members at a time. Mark a member `:up` only once every node lists it, and give it no work before then, since a node that nobody lists can be told to stay. Remove one only once every node has it as `:leaving`, or its takeover is due. Go on reporting it as unheard until every node has removed it, or it looks alive to those that haven't.
+- **Zones.** Never change a member's zone, since two sides that disagree about it can both stay. Have it leave, and join under a new id.
 - **One-way and partial links.** The resolver keeps a group whose members all hear each other, and singles out the rest, who stop. Each node has to watch every other, and pass on the reports that it gets. Pass on changes to the member list with them, since two nodes with different lists may keep different groups until the lists match.
 - **Links that flap.** A node that has been cut off from a side that could win waits for `settle_for` after it hears them again, since its reports of them may be old. Its deadline keeps running. Let each change in a report reach every node's `observe`, and don't skip to the latest. A node that missed a brief recovery could take over from one that saw it and stayed.
 - **The witness** runs at a third site. Call `witness.answer(request)`, save the witness, and only then reply. `Witness`, `Request` and `Answer` can all be written as JSON. It keeps each grant for good, and puts the losers' ids in `witness.barred`. A side with one of them loses a tie to a side with none, even to one that has died. So give a node a new id each time it starts, and restart one that's barred but still running.
@@ -73,11 +74,11 @@ These hold for any number of members, with either kind of voter and tie-breaker,
 Nothing is proved about your detector, your clocks, or how you spread reports and change the list, and the resolver can't check them.
 
 ## What's only tested
-- Nobody's work is taken while it's still running. The proofs say who is named and when, but not that the node has stopped by then. It's tested in simulated clusters with slow detectors, crashes, changing and flapping links, late reports and witness outages, in which members join, leave and start again while they're cut off.
-- Those clusters end up as one group at most, though their lists differ while a change spreads.
+- Nobody's work is taken while it's still running. The proofs say who is named and when, but not that the node has stopped by then. It's tested in simulated clusters with slow detectors, crashes, changing and flapping links, late reports and witness outages, in which members join, leave and start again while they're cut off. Their news spreads one hop a second.
+- Those clusters end up as one group at most, though their lists differ while a change spreads. That leaves out a joining node that nobody has heard.
 - The side that stays is the right one, in every two-way split of several clusters of up to six members that are all up.
 - The members that are taken over are exactly those that stop, for every way that the links among three or four nodes can break, and for samples of nine. Some of them are joining or leaving.
-- One node with bad links costs only one node, and a node that bridges a split stays with one side. A tangled network can still stop everyone.
+- With a vote for each of five members, one node with bad links costs only one node. With zones it can cost more, if its zone's vote is needed. A node that bridges a split stays with one side. A tangled network can still stop everyone.
 - A node that keeps dropping out stops, and the others carry on, if they all see it recover in between.
 - A running node in a healthy cluster stays without waiting to settle, and a witness is the same after it's saved and loaded. Loading checks that its grants are consistent.
-- A call's time grows with the number of broken links. For 2,000 members it takes under 1 ms when they're healthy, and about 0.1 s when they're split in half (test/large.stet).
+- A call's time grows with the number of members and broken links, and for a vote by zone, with members times zones. For 2,000 members it takes under 1 ms when they're healthy, and about 0.1 s when they're split in half (test/large.stet).
