@@ -1,0 +1,100 @@
+// Follows small clusters whose nodes skip reports, or have different lists. Every second, each
+// node makes a report, the reports get around, and then each node is called.
+import splitbrain { Action, Members, Reports, Resolver, Takeover, Verdict }
+import /src/helpers { all_up, at, names }
+
+type Node { resolver: Resolver, members: Members, reports: Reports = Map() }
+
+type Cluster {
+  // The nodes that are running. One that's told to stop falls silent at once.
+  nodes: Map<Text, Node> = Map(),
+  verdicts: Map<Text, Verdict> = Map(),
+  // When the next round of calls is made.
+  second: Int = -20,
+  // The first node of each pair can't hear the second.
+  cuts: Set<(Text, Text)> = Set(),
+  // The first node of each pair doesn't get the reports that the second makes.
+  skips: Set<(Text, Text)> = Set(),
+}
+
+// It has been healthy for 20 s when the clock starts.
+fn Cluster.new(ids: Str) -> Cluster {
+  var cluster = Cluster {}
+  for id in names(ids) { cluster.start(id, all_up(ids)) }
+  cluster.run_to(-1)
+  expect cluster.told_to(:stay) == names(ids)
+  cluster
+}
+
+fn Cluster.start(edit self, id: Str, members: Members) {
+  @nodes[id] = Node { resolver: Resolver.new(id), members }
+}
+
+// In "a b, c a", the pairs are a and b, and c and a.
+fn pairs(text: Str) -> Set<(Text, Text)> {
+  Set.of(text.split(',').filter_map(pair => {
+    [first, second] = pair.words().list() else return none
+    some((Text(first), Text(second)))
+  }))
+}
+
+fn Cluster.told_to(self, action: Action) -> Set<Text> {
+  Set.of(@verdicts.keys().filter(id => @verdicts[id].action == action))
+}
+
+// The last calls are made at `end`. No takeover may ever be due from a node that's running.
+fn Cluster.run_to(edit self, end: Int) {
+  while @second <= end {
+    now = at(@second * 1s)
+    running = Set.of(@nodes.keys())
+    for id in running {
+      heard = running.filter(other => not @cuts.has((id, other)))
+      report = Set.of(@nodes[id].members.keys()).difference(heard)
+      for listener in running {
+        if not @skips.has((listener, id)) { @nodes[listener].reports[id] = report }
+      }
+    }
+
+    for id, edit node in @nodes {
+      verdict = node.resolver.observe(node.members, node.reports, now)
+      if verdict.takeover is some(takeover) and takeover.is_due {
+        expect not takeover.from.has_any(running)
+        node.members.retain((member, _) => not takeover.from.has(member))
+      }
+
+      @verdicts[id] = verdict
+    }
+
+    @nodes.retain((_, node) => node.resolver.verdict?.action != :stop)
+    @second += 1
+  }
+}
+
+test "no work is taken from a node whose brief recoveries another node is never shown" {
+  var cluster = Cluster("a b c")
+  for second in 0..=200 {
+    is_up = second % 8 == 7
+    cluster.cuts = pairs(if is_up { "" } else { "c a" })
+    cluster.skips = pairs(if is_up { "b c" } else { "" })
+    cluster.run_to(second)
+  }
+}
+
+test "a change that was undone restarts the settling period where a later report arrives" {
+  var cluster = Cluster("a b c")
+  cluster.cuts = pairs("c a")
+  cluster.run_to(4)
+  cluster.cuts = pairs("")
+  cluster.skips = pairs("b c")
+  cluster.run_to(5)
+  cluster.cuts = pairs("c a")
+  cluster.skips = pairs("")
+  cluster.run_to(15)
+  expect cluster.verdicts["b"].action == :wait
+
+  cluster.run_to(16)
+  verdict = cluster.verdicts["b"]
+  expect verdict.action == :stay
+  expect verdict.reason is :voted(vote) and vote.sides.singled_out == names("c")
+  expect verdict.takeover == Takeover { from: names("c"), at: at(66s), is_due: false }
+}
