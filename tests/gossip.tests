@@ -70,6 +70,8 @@ fn Cluster.run_to(edit self, end: Int) {
   }
 }
 
+fn Cluster.run_for(edit self, seconds: Int) { @run_to(@second + seconds - 1) }
+
 test "no work is taken from a node whose brief recoveries another node is never shown" {
   var cluster = Cluster("a b c")
   for second in 0..=200 {
@@ -97,4 +99,38 @@ test "a change that was undone restarts the settling period where a later report
   expect verdict.action == :stay
   expect verdict.reason is :voted(vote) and vote.sides.singled_out == names("c")
   expect verdict.takeover == Takeover { from: names("c"), at: at(66s), is_due: false }
+}
+
+const four: List<Text> = ["a", "b", "c", "d"]
+
+type Index = Int where 0 <= it <= 3
+type Spell = Int where 1 <= it <= 8
+
+fn pairs_at(indexes: [(Index, Index)]) -> Set<(Text, Text)> {
+  Set.of(indexes.filter(pair => pair.0 != pair.1).map(pair => (four[pair.0], four[pair.1])))
+}
+
+test "no work is taken from a running node, whichever links flap and whoever skips reports" (
+  usual_cuts: [(Index, Index); 2],
+  usual_for: Spell,
+  brief_cut: (Index, Index)?,
+  brief_for: Spell,
+  skipping: [Bool; 4],
+) {
+  var cluster = Cluster("a b c d")
+  var skips = List<(Index, Index)>()
+  for listener in 0..4 {
+    for speaker in 0..4 {
+      if skipping[listener] { skips.push((listener, speaker)) }
+    }
+  }
+
+  while cluster.second < 130 {
+    cluster.cuts = pairs_at(usual_cuts)
+    cluster.skips = Set()
+    cluster.run_for(usual_for)
+    cluster.cuts = if brief_cut is some(cut) { pairs_at([cut]) } else { Set() }
+    cluster.skips = pairs_at(skips)
+    cluster.run_for(brief_for)
+  }
 }
