@@ -6,15 +6,14 @@
 - **Should lost members that are joining be able to stop a side that has everyone who is up?** Here they can: three that are up stop if they lose four joiners, and one that's up stops if it loses a joiner with a lower id. The other side may have marked them as up. They could be left out of the count only if marking a member as up took a majority of those that already are.
 - **Is the witness a tie-breaker, or does it judge every split?** Here it only breaks ties, so that its own outage can't stop a side that has a majority.
 - **May a node that lost to the witness come back under the same id?** Here its side loses any tie to a side with no past losers, and a tie that comes again always goes the same way. A pardon or an expiry that came during a later split could let both sides stay.
-- **Should every split that heals have to settle?** Here only a node that may have been outvoted waits. The rest stay as soon as no link is reported broken, or one flapping node would run the whole cluster into its deadline. That leaves a hole in rule 6: if the link from c to a flaps, and b is never shown its brief recoveries, b takes over from c while c goes on staying. It also has a price: two halves with a witness both stop if the link between them flaps until the deadline, or heals within `settle_for` of it.
 
 ## Rules that must always hold
 1. Two sides of a split never both stay, even when they're equal, or disagree about who has finished joining or leaving.
 2. A cluster doesn't stop for nothing: when it breaks cleanly in two, and nobody is joining or leaving, one side stays, provided that it settles and hears from any witness it needs in time.
 3. Once the reports and the member list have spread, two nodes that can't hear each other, even in one direction, never both stay.
-4. Nothing is decided about a split until the picture has been still for the settling period, and any change in reachability restarts that period.
+4. Nothing is decided about a split until the picture has been still for the settling period, and a change in whom a node hears restarts that period wherever a later report of that node arrives, even if it was undone in between. A report that's made again with nothing changed restarts nothing.
 5. A node that hasn't decided by its deadline stops, and a node that was told to stop is never told anything else.
-6. Nobody takes over a node's work while that node may still be doing it, provided that `stop_margin` is long enough and every change in a report is passed on.
+6. Nobody takes over a node's work while that node may still be doing it, even if only each node's latest report gets around, provided that `stop_margin` is long enough.
 
 ## Other rules
 - The deadline runs from the first undecided call after the node starts or was last told to stay. A call at or after it says to stop, even if the split has healed.
@@ -22,8 +21,10 @@
 - Reports by or about nodes that aren't members are ignored, and so is a node's report of itself.
 - A report from a member that nobody on this side hears is taken to be old. It has no say in the decision, though a change to it restarts the settling period.
 - While any link is broken, a node waits for a report from every member that its side still hears. It always needs its own.
+- The first report that a node makes after it starts again counts as a change.
 - A node that has just started waits for those reports even if no link is reported broken.
 - When a node hears a member again, it doubts that member for `settle_for`, and a node that has just started, or had no report of its own, doubts them all. While it doubts anyone, it's only told that all is well if the rest would win a vote with no witness.
+- A node that kept a majority stays as soon as a split heals. Only one that may have been outvoted has to let it settle.
 - The group to keep is picked greedily: members that are up first, then those with the fewest broken links, then the lowest ids. If that group can't win, a second pick favors the members it left out. If neither can win, they all stop, even if some third group could have.
 - If both sides of a tie have members that lost an earlier one, the first to ask the witness wins.
 - A saved witness that lacks its `grants`, or has rival ones, doesn't load.

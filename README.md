@@ -10,14 +10,15 @@ fn main() {
   var members = Members(), reports = Reports()
   for id in ["a", "b", "c"] { members[id] = Member {} }
 
-  // A report lists the members that its node can't hear.
-  reports["a"] = Set.of(["c"])
-  reports["b"] = Set.of(["c"])
-
-  var resolver = Resolver.new("a")
+  // Each node has a resolver of its own. Here b's report would come over the network, as JSON.
+  var a = Resolver.new("a"), b = Resolver.new("b")
   start = Clock.monotonic()
   for elapsed in [0s, 10s, 60s] {
-    Console.print("{resolver.observe(members, reports, start + elapsed)}")
+    now = start + elapsed
+    unheard: Set<Text> = Set.of(["c"])
+    reports["a"] = a.report(members, unheard, now)
+    reports["b"] = b.report(members, unheard, now)
+    Console.print("{a.observe(members, reports, now)}")
   }
 }
 ```
@@ -27,6 +28,9 @@ stay: 2 members to 1 is a majority (together: a, b; lost: c)
 stay, and take over from c: 2 members to 1 is a majority (together: a, b; lost: c)
 ```
 demo/main.stet has a whole node's loop, with zones and a witness.
+
+## Reports
+Before each `observe`, call `resolver.report(members, unheard, now)`, where `unheard` has the members that the node can't hear. Put the `Report` among the node's own `reports`, and send it to the others, with `json.encode` and `json.decode<Report>`. Make all of a node's reports with its one resolver, which counts the changes in them. Only each node's latest report has to get around, and it's up to you to keep an older one from replacing it.
 
 ## Verdicts
 Call `observe` about once a second, and act on the latest verdict.
@@ -54,7 +58,7 @@ Every node needs the same `Settings`, as in `Resolver.new("a", Settings { voters
 - **Joining and leaving.** Such a member counts against a side that has lost it, and never for its own. That's safe when the sides' lists differ, but it can stop both sides, so add only a few members at a time. Mark a member `:up` only once every node lists it, and give it no work before then, since a node that nobody lists can be told to stay. Remove one only once every node has it as `:leaving`, or its takeover is due. Go on reporting it as unheard until every node has removed it, or it looks alive to those that haven't.
 - **Zones.** Never change a member's zone, since two sides that disagree about it can both stay. Have it leave, and join under a new id.
 - **One-way and partial links.** The resolver keeps a group whose members all hear each other, and singles out the rest, who stop. Each node has to watch every other, and pass on the reports that it gets. Pass on changes to the member list with them, since two nodes with different lists may keep different groups until the lists match.
-- **Links that flap.** A node that has been cut off from a side that could win waits for `settle_for` after it hears them again, since its reports of them may be old. Its deadline keeps running. Let each change in a report reach every node's `observe`, and don't skip to the latest. A node that missed a brief recovery could take over from one that saw it and stayed.
+- **Links that flap.** A node that has been cut off from a side that could win waits for `settle_for` after it hears them again, since its reports of them may be old. Its deadline keeps running. A node that kept a majority stays as soon as it sees a split heal, so one flapping node doesn't stop the rest. But a node that's never shown the recoveries never settles, and stops at its deadline, which can stop others in turn. Two halves with a witness both stop if the link between them flaps until the deadline, or heals within `settle_for` of it.
 - **The witness** runs at a third site. Call `witness.answer(request)`, save the witness, and only then reply. `Witness`, `Request` and `Answer` can all be written as JSON. It keeps each grant for good, and puts the losers' ids in `witness.barred`. A side with one of them loses a tie to a side with none, even to one that has died. So give a node a new id each time it starts, and restart one that's barred but still running.
 - **Starting again.** A new resolver says to wait until it has a report from each member that it hears, and has heard enough of them for `settle_for`, since its first reports may be old. So start no work before its first `:stay`. Until a node has heard from a member, have it report that member as unheard. If you ever remove members, a node has to come back under a new id, as `:joining`. Otherwise nodes that come back with an old list could outvote the cluster that removed them.
 - **A frozen process can't stop itself.** If a node may pause for longer than `stop_margin`, have your storage reject a former owner's writes too.

@@ -2,7 +2,7 @@
 part proofs/laws
 
 import ./splitbrain { Resolver }
-import ./src/cluster { Id, Members, Reports }
+import ./src/cluster { Cuts, Id, Members }
 import ./src/decision {
   all_are_kept, groups_match_or_are_apart, has_the_votes, is_up_to_witness, is_whole,
   requests_are_rivals, whole_side_votes,
@@ -13,11 +13,14 @@ import ./src/quorum {
   votes_need_a_member_up,
 }
 import ./src/reachability { agree_on, cannot_hear, has_spread, is_closed, is_cut_off }
+import ./src/report { Reports }
 import ./src/verdict { Reason, Verdict }
 import ./src/witness { Answer, Request, Witness, are_rivals }
 
 // What a node passes to `observe`.
 pub data View { members: Members, reports: Reports, now: MonotonicTime }
+
+spec fn View.cuts(self) -> Cuts { Picture.of(@members, @reports).reports }
 
 // The cluster has split into `left` and the rest, with node a on the left and b on the right.
 // Whatever they were told before, and whatever anyone else reports, they don't both stay, unless
@@ -61,8 +64,8 @@ spec fn has_a_member_up(members: Members) -> Bool {
 
 // The node's own report names every member across the split.
 spec fn sees_split(me: Str, view: View, left: Set<Id>) -> Bool {
-  view.reports.get(me) is some(unheard)
-    and every id, _ in view.members { left.has(id) == left.has(me) or unheard.has(id) }
+  view.reports.get(me) is some(report)
+    and every id, _ in view.members { left.has(id) == left.has(me) or report.unheard.has(id) }
 }
 
 spec fn are_rival_grants(a: Answer?, b: Answer?) -> Bool {
@@ -81,11 +84,11 @@ pub fn survivors_hear_each_other(
   view_a: View,
   edit b: Resolver,
   view_b: View,
-  truth: Reports,
+  truth: Cuts,
 ) -> Bool {
   proved require a.settings == b.settings and view_a.members == view_b.members
-  proved require has_spread(a.me, view_a.members, view_a.reports, truth)
-  proved require has_spread(b.me, view_b.members, view_b.reports, truth)
+  proved require has_spread(a.me, view_a.members, view_a.cuts(), truth)
+  proved require has_spread(b.me, view_b.members, view_b.cuts(), truth)
 
   claim result or (a.settings.tie_breaker == :witness and are_rival_grants(a.answer, b.answer))
 
@@ -98,7 +101,7 @@ pub fn survivors_hear_each_other(
 }
 
 // The law holds for any a and b, so it covers the other direction too.
-fn gets_along(me: Str, verdict: Verdict, other: Str, truth: Reports) -> Bool {
+fn gets_along(me: Str, verdict: Verdict, other: Str, truth: Cuts) -> Bool {
   is_heard = me == other or truth.get(me)?.has(other) == false
   is_heard and verdict.takeover?.from.has(other) != true
 }
@@ -113,7 +116,7 @@ pub fn one_side_stays_at_least(
   edit b: Resolver,
   view_b: View,
   right: Set<Id>,
-  truth: Reports,
+  truth: Cuts,
 ) -> ProofOnly<Bool> {
   proved require a.settings == b.settings and view_a.members == view_b.members
   proved require are_halves(left, right, view_a.members)
@@ -135,10 +138,10 @@ pub fn one_side_stays_at_least(
   )
 }
 
-spec fn is_on(side: Set<Id>, me: Str, view: View, truth: Reports) -> Bool {
+spec fn is_on(side: Set<Id>, me: Str, view: View, truth: Cuts) -> Bool {
   side.has(me)
     and is_cut_off(side, view.members, truth)
-    and has_spread(me, view.members, view.reports, truth)
+    and has_spread(me, view.members, view.cuts(), truth)
 }
 
 spec fn is_in_time(node: Resolver, now: MonotonicTime) -> Bool {

@@ -12,14 +12,19 @@ import ./src/decision { decide, has_cause, has_the_votes, is_kept, is_won, wins_
 import ./src/picture { Picture, is_cut }
 import ./src/quorum
 import ./src/reachability
+import ./src/report as reporting
 import ./src/verdict as verdicts
 import ./src/witness
+
+pub type Stamp = reporting.Stamp
 
 pub type Id = cluster.Id
 pub type Status = cluster.Status
 pub type Member = cluster.Member
 pub type Members = cluster.Members
-pub type Reports = cluster.Reports
+
+pub type Report = reporting.Report
+pub type Reports = reporting.Reports
 
 pub type Voters = quorum.Voters
 pub type TieBreaker = decision.TieBreaker
@@ -68,6 +73,8 @@ pub type Resolver {
   pub readonly verdict: Verdict? = none,
   // While the node is undecided, this is when it will stop.
   pub readonly deadline: MonotonicTime? = none,
+  // The report that it made last.
+  internal readonly last_report: Report? = none,
   // Whether it has ever been told to stay.
   has_stayed: Bool = false,
   internal readonly picture: Picture? = none,
@@ -92,6 +99,20 @@ pub fn Resolver.new(me: Str, settings: Settings = Settings {}) -> Resolver fails
   if settings.settle_for < 0s or settings.stop_margin < 0s { fail :negative_duration }
   if settings.decide_within <= settings.settle_for { fail :no_time_to_decide }
   Resolver { me, settings }
+}
+
+// Makes this node's report, given the members that it can't hear. Make one before each `observe`,
+// put it among the node's own reports, and send it to the others.
+pub fn Resolver.report(
+  edit self,
+  members: Members,
+  unheard: Set<Id>,
+  now: MonotonicTime,
+) -> Report {
+  silent = unheard.filter(id => id != @me and members.has(id))
+  report = if @last_report is some(last) { last.next(silent) } else { Report.first(silent, now) }
+  @last_report = report
+  report
 }
 
 // Says what this node should do now. Call it about once a second, even if nothing has changed.
@@ -314,9 +335,9 @@ internal spec fn Resolver.may_stay(
       every id: Id { not is_cut(members, reports, observer, id) }
     }
     :voted(vote) => (every id in vote.sides.ours { members.has(id) })
-      and is_won(vote, @me, members, reports, @settings.voters, @settings.tie_breaker, @answer)
       and @picture is some(seen)
       and seen.shows(members, reports)
+      and is_won(vote, @me, members, seen.reports, @settings.voters, @settings.tie_breaker, @answer)
       and is_kept(
         vote.sides.ours, @me, members, seen.reports, @settings.voters, @settings.tie_breaker,
       )

@@ -1,17 +1,22 @@
-import ./src/helpers { all_up, at, names, reported }
+import json
+import ./src/helpers { all_up, at, cuts, names, reports_of }
 
 const healthy = "a:, b:, c:"
 const c_is_lost = "a: c, b: c"
 
+fn Resolver.sees_in(edit self, members: Members, reports: Str, elapsed: Duration) -> Verdict {
+  @observe(members, reports_of(cuts(reports), members), at(elapsed))
+}
+
 // What a member of the cluster a, b, c is told.
 fn Resolver.sees(edit self, reports: Str, elapsed: Duration) -> Verdict {
-  @observe(all_up("a b c"), reported(reports), at(elapsed))
+  @sees_in(all_up("a b c"), reports, elapsed)
 }
 
 // A node whose cluster has been healthy for a while when the test's clock starts.
 fn running(me: Str, ids: Str = "a b c", settings: Settings = Settings {}) -> Resolver {
   var node = Resolver.new(me, settings)
-  reports = Map.of(names(ids).keys(), id => (id, Set<Id>()))
+  reports = reports_of(Map.of(names(ids).keys(), id => (id, Set<Id>())), all_up(ids))
   for elapsed in [-20s, -10s] { _ = node.observe(all_up(ids), reports, at(elapsed)) }
   expect node.verdict?.action == :stay
   node
@@ -29,7 +34,7 @@ test "a node that has just started stays after a settling period, or at once if 
   expect node.sees(healthy, 0s).reason == :settling(at(10s))
   expect node.sees(healthy, 10s - 1us).action == :wait
   expect node.sees(healthy, 10s) == Verdict { action: :stay, reason: :all_reachable }
-  expect alone.observe(all_up("a"), reported("a:"), at(0s)).action == :stay
+  expect alone.sees_in(all_up("a"), "a:", 0s).action == :stay
 }
 
 test "a node that has just started waits until the others have reported" {
@@ -61,13 +66,47 @@ test "a change in the member list restarts the settling period" {
   var node = Resolver.new("a"), members = all_up("a b c")
   _ = node.sees(c_is_lost, 0s)
   members["b"].status = :leaving
-  expect node.observe(members, reported(c_is_lost), at(9s)).reason == :settling(at(19s))
+  expect node.sees_in(members, c_is_lost, 9s).reason == :settling(at(19s))
+}
+
+test "a report that's made again restarts nothing, and a change that's undone at once does" {
+  var node = Resolver.new("a"), speaker = Resolver.new("b")
+  members = all_up("a b c")
+  var reports = reports_of(cuts("a: c"), members)
+  reports["b"] = speaker.report(members, names("c"), at(0s))
+  _ = node.observe(members, reports, at(0s))
+  reports["b"] = speaker.report(members, names("x c b"), at(10s))
+  expect node.observe(members, reports, at(10s)).action == :stay
+
+  _ = speaker.report(members, names(""), at(11s))
+  reports["b"] = speaker.report(members, names("c"), at(11s))
+  expect node.observe(members, reports, at(11s)).reason == :settling(at(21s))
+}
+
+test "a change isn't hidden by its node's starting again" {
+  var node = Resolver.new("a")
+  members = all_up("a b c")
+  var reports = reports_of(cuts("a: c"), members)
+  for start in [0s, 20s] {
+    var speaker = Resolver.new("b")
+    _ = speaker.report(members, names(""), at(start))
+    reports["b"] = speaker.report(members, names("c"), at(start + 1s))
+    expect node.observe(members, reports, at(start + 1s)).reason == :settling(at(start + 11s))
+  }
+}
+
+test "a report survives being written as JSON" (members: Members, unheard: [Set<Id>; 2]) {
+  var node = Resolver.new("a")
+  for ids in unheard {
+    report = node.report(members, ids.union(Set.of(members.keys().first_items(1))), at(0s))
+    expect json.decode<Report>(json.encode(report)) == report
+  }
 }
 
 test "a new order, or news of strangers, is not a change" {
   var node = Resolver.new("a")
   _ = node.sees(c_is_lost, 0s)
-  expect node.observe(all_up("c b a"), reported("x: a, b: x c, a: a c"), at(10s)).action == :stay
+  expect node.sees_in(all_up("c b a"), "x: a, b: x c, a: a c", 10s).action == :stay
 }
 
 test "a node whose picture never settles stops at its deadline" {
@@ -117,8 +156,8 @@ test "half of the cluster is only enough for that if it has the lowest name" {
     ("a", "a: b", TieBreaker.witness, Action.wait),
   )
   var node = running(me, "a b", Settings { tie_breaker })
-  _ = node.observe(all_up("a b"), reported(cut), at(0s))
-  expect node.observe(all_up("a b"), reported("a:, b:"), at(1s)).action == action
+  _ = node.sees_in(all_up("a b"), cut, 0s)
+  expect node.sees_in(all_up("a b"), "a:, b:", 1s).action == action
 }
 
 test "members that went unheard in turn are each doubted for a settling period" {
@@ -151,7 +190,7 @@ fn tied_node() -> (Resolver, Request) {
 }
 
 fn Resolver.sees_tie(edit self, elapsed: Duration) -> Verdict {
-  @observe(all_up("a b"), reported("b: a"), at(elapsed))
+  @sees_in(all_up("a b"), "b: a", elapsed)
 }
 
 test "a grant holds, even if an answer to an old request comes after it" {
@@ -171,8 +210,8 @@ test "a grant is forgotten when the picture changes, even if the same tie comes 
   var node = tied
   node.hear_witness(Answer { request, is_granted: true })
   expect node.sees_tie(11s).action == :stay
-  _ = node.observe(all_up("a b"), reported("a:, b:"), at(12s))
-  expect node.observe(all_up("a b"), reported("a:, b:"), at(22s)).action == :stay
+  _ = node.sees_in(all_up("a b"), "a:, b:", 12s)
+  expect node.sees_in(all_up("a b"), "a:, b:", 22s).action == :stay
   _ = node.sees_tie(23s)
   expect node.sees_tie(33s).action == :ask_witness(request)
 }
@@ -180,10 +219,9 @@ test "a grant is forgotten when the picture changes, even if the same tie comes 
 test "an answer that arrives while a new picture settles is ignored" {
   (tied, request) = tied_node()
   var node = tied
-  _ = node.observe(all_up("a b"), reported("a: b, b: a"), at(11s))
+  _ = node.sees_in(all_up("a b"), "a: b, b: a", 11s)
   node.hear_witness(Answer { request, is_granted: each(true, false) })
-  expect node.observe(all_up("a b"), reported("a: b, b: a"), at(21s)).action
-    == :ask_witness(request)
+  expect node.sees_in(all_up("a b"), "a: b, b: a", 21s).action == :ask_witness(request)
 }
 
 test "a node stops if the witness doesn't answer in time" {
@@ -213,7 +251,7 @@ test "work is taken over once the others' deadline and the margin have passed" {
 test "work is taken from a lost member that's joining or leaving, and not from one that's here" {
   var node = Resolver.new("a"), members = all_up("a b c here lost")
   for id in ["here", "lost"] { members[id].status = each(Status.joining, Status.leaving) }
-  reports = reported("a: lost, b: lost, c: lost, here: lost")
+  reports = reports_of(cuts("a: lost, b: lost, c: lost, here: lost"), members)
   _ = node.observe(members, reports, at(0s))
   expect node.observe(members, reports, at(10s)).takeover?.from == names("lost")
 }
@@ -247,7 +285,7 @@ test "a node that only hears the winners for a moment at a time stops before the
 test "a node that starts again during such a moment isn't told to take up its work" {
   // Its reports of a and b come from d, which is cut off too, and date from before.
   var node = Resolver.new("c")
-  expect node.observe(all_up("a b c d"), reported("a:, b:, c:, d:"), at(0s)).action == :wait
+  expect node.sees_in(all_up("a b c d"), "a:, b:, c:, d:", 0s).action == :wait
 }
 
 test "a deadline too far off to count never brings a takeover forward" {
@@ -258,8 +296,8 @@ test "a deadline too far off to count never brings a takeover forward" {
 
 fn explained(me: Str, ids: Str, reports: Str, settings: Settings = Settings {}) -> Text {
   var node = Resolver.new(me, settings)
-  _ = node.observe(all_up(ids), reported(reports), at(0s))
-  "{node.observe(all_up(ids), reported(reports), at(10s))}"
+  _ = node.sees_in(all_up(ids), reports, 0s)
+  "{node.sees_in(all_up(ids), reports, 10s)}"
 }
 
 test "a verdict explains itself" {

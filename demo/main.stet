@@ -1,11 +1,29 @@
 // Two data centers lose the link between them, and a witness at a third site breaks the tie. The
-// network and the clock are made up, so this runs at once. `Node.tick` is what a real node does.
-import splitbrain { Member, Members, Reports, Resolver, Settings, Witness }
+// network and the clock are made up, so this runs at once. Node's methods are what a real one does.
+import json
+import splitbrain { Member, Members, Report, Reports, Resolver, Settings, Witness }
 
-type Node { resolver: Resolver, members: Members, is_running: Bool = true }
+type Node {
+  resolver: Resolver,
+  members: Members,
+  reports: Reports = Map(),
+  is_running: Bool = true,
+}
 
-fn Node.tick(edit self, reports: Reports, edit witness: Witness, now: MonotonicTime) {
-  verdict = @resolver.observe(@members, reports, now)
+// Makes a report from what the node's failure detector says, and returns the JSON to send.
+fn Node.speak(edit self, unheard: Set<Text>, now: MonotonicTime) -> Text {
+  report = @resolver.report(@members, unheard, now)
+  @reports[@resolver.me] = report
+  json.encode(report)
+}
+
+// Only each node's latest report is needed.
+fn Node.listen(edit self, speaker: Str, message: Str) {
+  @reports[speaker] = json.decode<Report>(message)
+}
+
+fn Node.tick(edit self, edit witness: Witness, now: MonotonicTime) {
+  verdict = @resolver.observe(@members, @reports, now)
   match verdict.action {
     :stay | :wait => {}
     :stop => @is_running = false
@@ -20,9 +38,16 @@ fn Node.tick(edit self, reports: Reports, edit witness: Witness, now: MonotonicT
 }
 
 // A node only gets fresh reports from its own side. The others' still say that all is well.
-fn reports_in(zone: Str, cluster: Members, is_split: Bool) -> Reports {
-  far = Set.of(cluster.keys().filter(id => is_split and cluster[id].zone != zone))
-  Map.of(cluster.keys(), id => (id, if far.has(id) { Set<Text>() } else { far }))
+fn gossip(edit nodes: List<Node>, cluster: Members, is_split: Bool, now: MonotonicTime) {
+  for i in 0..nodes.size {
+    if not nodes[i].is_running { continue }
+    me = copy nodes[i].resolver.me
+    far = Set.of(cluster.keys().filter(id => is_split and cluster[id].zone != cluster[me].zone))
+    message = nodes[i].speak(far, now)
+    for edit node in nodes {
+      if not far.has(node.resolver.me) { node.listen(me, message) }
+    }
+  }
 }
 
 fn main() {
@@ -39,15 +64,13 @@ fn main() {
   var witness = Witness.new()
   start = Clock.monotonic()
   for second in 0..70 {
+    now = start + second * 1s
+    gossip(edit nodes, cluster, second >= 5, now)
     for edit node in nodes {
       if not node.is_running { continue }
       me = copy node.resolver.me
       before = copy node.resolver.verdict
-      node.tick(
-        reports_in(cluster[me].zone, cluster, second >= 5),
-        edit witness,
-        start + second * 1s,
-      )
+      node.tick(edit witness, now)
       if node.resolver.verdict is some(verdict) and before != verdict {
         Console.print("{second.zero_pad(2)}s {me}  {verdict}")
       }

@@ -50,11 +50,11 @@ proof fn stay_together(
   b: Resolver,
   view_b: View,
   reason_b: Reason,
-  truth: Reports,
+  truth: Cuts,
 ) {
   require a.settings == b.settings and view_a.members == view_b.members
-  require has_spread(a.me, view_a.members, view_a.reports, truth)
-  require has_spread(b.me, view_b.members, view_b.reports, truth)
+  require has_spread(a.me, view_a.members, view_a.cuts(), truth)
+  require has_spread(b.me, view_b.members, view_b.cuts(), truth)
   require a.may_stay(reason_a, view_a.members, view_a.reports)
   require b.may_stay(reason_b, view_b.members, view_b.reports)
 
@@ -66,8 +66,7 @@ proof fn stay_together(
   voters = a.settings.voters
   tie_breaker = a.settings.tie_breaker
   prove every id: Id { view_a.members.has(id) == view_b.members.has(id) }
-  prove truth.has(a.me)
-    and cannot_hear(truth, a.me, b.me) == cannot_hear(view_a.reports, a.me, b.me)
+  prove truth.has(a.me) and cannot_hear(truth, a.me, b.me) == cannot_hear(view_a.cuts(), a.me, b.me)
   if reason_a is :voted(vote_a) and a.picture is some(seen_a) {
     picture_has_spread(seen_a, a.me, view_a, truth)
     if reason_b is :voted(vote_b) and b.picture is some(seen_b) {
@@ -100,15 +99,15 @@ proof fn stay_together(
   }
 }
 
-proof fn picture_has_spread(seen: Picture, me: Id, view: View, truth: Reports) {
-  require seen.shows(view.members, view.reports), has_spread(me, view.members, view.reports, truth)
+proof fn picture_has_spread(seen: Picture, me: Id, view: View, truth: Cuts) {
+  require seen.shows(view.members, view.reports), has_spread(me, view.members, view.cuts(), truth)
 
   claim has_spread(me, view.members, seen.reports, truth)
 }
 
 // A node that hears everyone has everyone's true report.
-proof fn healthy_means_whole(me: Id, view: View, truth: Reports) {
-  require has_spread(me, view.members, view.reports, truth)
+proof fn healthy_means_whole(me: Id, view: View, truth: Cuts) {
+  require has_spread(me, view.members, view.cuts(), truth)
   require every observer: Id {
     every id: Id { not is_cut(view.members, view.reports, observer, id) }
   }
@@ -125,7 +124,7 @@ proof fn both_need_the_witness(
   view_b: View,
   verdict_b: Verdict,
   right: Set<Id>,
-  truth: Reports,
+  truth: Cuts,
 ) {
   require a.settings == b.settings,
     view_a.members == view_b.members,

@@ -12,8 +12,8 @@ pub data Member is Json { status: Status = :up, zone: Text = "" }
 
 pub type Members = Map<Id, Member>
 
-// Each node's latest report: the members that it can't hear. It's taken to hear all the others.
-pub type Reports = Map<Id, Set<Id>>
+// For each member that has reported, those that it can't hear. It hears all the other members.
+pub type Cuts = Map<Id, Set<Id>>
 
 pub spec fn are_same(a: Set<Id>, b: Set<Id>) -> Bool {
   every id: Id { a.has(id) == b.has(id) }

@@ -1,7 +1,7 @@
 // Decides for one node from a picture that has settled.
 part decision_proofs
 
-import ./cluster { Id, Members, Reports, are_same }
+import ./cluster { Cuts, Id, Members, are_same }
 import ./quorum {
   Tally, Voters, are_apart, beats, count_is_unique, count_votes, counts_match, is_count,
   one_side_wins_at_most,
@@ -21,7 +21,7 @@ pub type TieBreaker = lowest_name | witness
 pub fn decide(
   me: Str,
   members: Members,
-  reports: Reports,
+  reports: Cuts,
   voters: Voters,
   tie_breaker: TieBreaker,
   answer: Answer?,
@@ -76,7 +76,7 @@ pub fn decide(
 fn choose_sides(
   in_touch: Set<Id>,
   members: Members,
-  reports: Reports,
+  reports: Cuts,
   voters: Voters,
   tie_breaker: TieBreaker,
 ) -> Sides {
@@ -171,7 +171,7 @@ pub spec fn is_won(
   vote: Vote,
   me: Str,
   members: Members,
-  reports: Reports,
+  reports: Cuts,
   voters: Voters,
   tie_breaker: TieBreaker,
   answer: Answer?,
@@ -206,7 +206,7 @@ pub spec fn has_cause(
   verdict: Verdict,
   me: Str,
   members: Members,
-  reports: Reports,
+  reports: Cuts,
   voters: Voters,
   tie_breaker: TieBreaker,
   answer: Answer?,
@@ -248,7 +248,7 @@ pub spec fn is_kept(
   ours: Set<Id>,
   me: Str,
   members: Members,
-  reports: Reports,
+  reports: Cuts,
   voters: Voters,
   tie_breaker: TieBreaker,
 ) -> Bool {
@@ -262,7 +262,7 @@ spec fn is_choice(
   ours: Set<Id>,
   in_touch: Set<Id>,
   members: Members,
-  reports: Reports,
+  reports: Cuts,
   voters: Voters,
   tie_breaker: TieBreaker,
 ) -> Bool {
@@ -277,7 +277,7 @@ spec fn is_choice_after(
   ours: Set<Id>,
   in_touch: Set<Id>,
   members: Members,
-  reports: Reports,
+  reports: Cuts,
   voters: Voters,
   tie_breaker: TieBreaker,
 ) -> Bool {

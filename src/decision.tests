@@ -1,5 +1,5 @@
 import ./cluster { Status }
-import ./helpers { all_up, names, reported }
+import ./helpers { all_up, cuts, names }
 import ./witness { Witness }
 
 fn action_of(
@@ -9,7 +9,7 @@ fn action_of(
   tie_breaker: TieBreaker = :lowest_name,
   answer: Answer? = none,
 ) -> Action {
-  decide(me, all_up(ids), reported(reports), :members, tie_breaker, answer).action
+  decide(me, all_up(ids), cuts(reports), :members, tie_breaker, answer).action
 }
 
 test "a majority stays and a minority stops, without asking the witness" {
@@ -38,8 +38,8 @@ test "the other side's grant is no use to this one" {
 test "a member that only one side lists doesn't get both sides a grant" {
   var left = all_up("a b x"), witness = Witness.new()
   left["x"].status = each(Status.joining, Status.leaving)
-  :ask_witness(first) = decide("a", left, reported("a: b, x: b"), :members, :witness, none).action
-    else panic("it's a tie")
+  :ask_witness(first) =
+    decide("a", left, cuts("a: b, x: b"), :members, :witness, none).action else panic("it's a tie")
   :ask_witness(second) = action_of("b", "a b", "b: a", :witness) else panic("it's a tie")
 
   // If both have lost before, the witness can only go by the requests being rivals.
@@ -52,8 +52,8 @@ test "a node that's singled out stops, though it hears a majority" {
   expect action_of(each("a", "b"), "a b c", "a:, b: c, c:") == :stay
 }
 
-test "nothing is decided until every member in touch has reported" {
-  verdict = decide("a", all_up("a b c"), reported("a: c"), :members, :lowest_name, none)
+test "nothing is decided until every member in touch has cuts" {
+  verdict = decide("a", all_up("a b c"), cuts("a: c"), :members, :lowest_name, none)
   expect verdict == Verdict { action: :wait, reason: :missing_reports(names("b")) }
 }
 
@@ -61,7 +61,7 @@ test "of two sides that disagree about who has joined, only one stays" {
   // Each side would have a majority by the members that it knows to be up.
   var left = all_up("a b c d e"), right = all_up("a b c d e")
   for id in ["d", "e"] { left[id].status = :joining }
-  reports = reported("a: c d e, b: c d e, c: a b, d: a b, e: a b")
+  reports = cuts("a: c d e, b: c d e, c: a b, d: a b, e: a b")
   expect decide("a", left, reports, :members, :lowest_name, none).action == :stop
   expect decide("c", right, reports, :members, :lowest_name, none).action == :stay
 }

@@ -2,17 +2,17 @@
 part of decision
 
 pub proof fn groups_match_or_are_apart(
-  truth: Reports,
+  truth: Cuts,
   voters: Voters,
   tie_breaker: TieBreaker,
   a: Id,
   ours_a: Set<Id>,
   list_a: Members,
-  reports_a: Reports,
+  reports_a: Cuts,
   b: Id,
   ours_b: Set<Id>,
   list_b: Members,
-  reports_b: Reports,
+  reports_b: Cuts,
 ) {
   require list_a == list_b, list_a.has(a), list_b.has(b), ours_a.has(a), ours_b.has(b)
   require is_kept(ours_a, a, list_a, reports_a, voters, tie_breaker),
@@ -42,19 +42,19 @@ pub proof fn groups_match_or_are_apart(
 
 // A member of both groups hears both nodes, so the same members are in touch with each.
 proof fn overlapping_choices_match(
-  truth: Reports,
+  truth: Cuts,
   voters: Voters,
   tie_breaker: TieBreaker,
   a: Id,
   ours_a: Set<Id>,
   near_a: Set<Id>,
   list_a: Members,
-  reports_a: Reports,
+  reports_a: Cuts,
   b: Id,
   ours_b: Set<Id>,
   near_b: Set<Id>,
   list_b: Members,
-  reports_b: Reports,
+  reports_b: Cuts,
 ) {
   require list_a == list_b, list_a.has(a), list_b.has(b), ours_a.has(a), ours_b.has(b)
   require is_in_touch(near_a, a, list_a, reports_a), has_spread(a, list_a, reports_a, truth)
@@ -91,11 +91,11 @@ proof fn choices_match(
   ours_a: Set<Id>,
   near_a: Set<Id>,
   list_a: Members,
-  reports_a: Reports,
+  reports_a: Cuts,
   ours_b: Set<Id>,
   near_b: Set<Id>,
   list_b: Members,
-  reports_b: Reports,
+  reports_b: Cuts,
 ) {
   require is_choice(ours_a, near_a, list_a, reports_a, voters, tie_breaker)
   require is_choice(ours_b, near_b, list_b, reports_b, voters, tie_breaker)
@@ -151,7 +151,7 @@ proof fn choice_is_a_pick(
   ours: Set<Id>,
   near: Set<Id>,
   members: Members,
-  reports: Reports,
+  reports: Cuts,
   voters: Voters,
   tie_breaker: TieBreaker,
 ) {
@@ -216,8 +216,8 @@ pub proof fn all_are_kept(
   ours: Set<Id>,
   me: Id,
   members: Members,
-  reports: Reports,
-  truth: Reports,
+  reports: Cuts,
+  truth: Cuts,
   voters: Voters,
   tie_breaker: TieBreaker,
 ) {
@@ -241,7 +241,7 @@ pub proof fn all_are_kept(
   }
 }
 
-pub spec fn is_whole(members: Members, reports: Reports) -> Bool {
+pub spec fn is_whole(members: Members, reports: Cuts) -> Bool {
   every observer, _ in members {
     every id, _ in members { not cannot_hear(reports, observer, id) }
   }
@@ -267,8 +267,8 @@ pub proof fn whole_side_votes(
   me: Id,
   side: Set<Id>,
   members: Members,
-  reports: Reports,
-  truth: Reports,
+  reports: Cuts,
+  truth: Cuts,
   voters: Voters,
   tie_breaker: TieBreaker,
   answer: Answer?,
@@ -301,8 +301,8 @@ proof fn side_is_kept(
   side: Set<Id>,
   me: Id,
   members: Members,
-  reports: Reports,
-  truth: Reports,
+  reports: Cuts,
+  truth: Cuts,
   voters: Voters,
   tie_breaker: TieBreaker,
 ) {

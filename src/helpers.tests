@@ -1,5 +1,6 @@
 // Short ways to write down a cluster.
-import ./cluster { Id, Member, Members, Reports }
+import ./cluster { Cuts, Id, Member, Members }
+import ./report { Report, Reports }
 
 pub fn names(words: Str) -> Set<Text> { Set.of(words.words().map(word => Text(word))) }
 
@@ -9,7 +10,7 @@ pub fn all_up(ids: Str) -> Members {
 }
 
 // In "a: b c, b:", a can't hear b or c, b hears everyone, and nobody else has reported.
-pub fn reported(text: Str) -> Reports {
+pub fn cuts(text: Str) -> Cuts {
   var reports = Map<Id, Set<Id>>()
   for report in text.split(',') {
     (observer, unheard) = report.cut(':')
@@ -17,6 +18,11 @@ pub fn reported(text: Str) -> Reports {
   }
 
   reports
+}
+
+// The reports of nodes that all have this list. They all have the same stamp.
+pub fn reports_of(unheard: Cuts, _members: Members) -> Reports {
+  Map.of(unheard.keys(), id => (id, Report.first(unheard[id], at(0s))))
 }
 
 // The time that long after a test's start.

@@ -1,14 +1,16 @@
 // What has to hold still before a node decides.
-import ./cluster { Id, Members, Reports }
+import ./cluster { Cuts, Id, Members }
+import ./report { Reports, Stamp }
 
-pub data Picture { members: Members, reports: Reports }
+// The stamps show a change that was undone before its report arrived.
+pub data Picture { members: Members, reports: Cuts, stamps: Map<Id, Stamp> }
 
 // Keeps only what members say about other members, so that noise can't restart the settling period.
 pub fn Picture.of(members: Members, reports: Reports) -> Picture {
   claim result.shows(members, reports)
 
-  var kept = Map<Id, Set<Id>>()
-  for observer, unheard in reports {
+  var kept = Map<Id, Set<Id>>(), stamps = Map<Id, Stamp>()
+  for observer, report in reports {
     invariant every id: Id {
       kept.has(id) == (members.has(id) and reports.has(id) and not _rest.has(id))
     }
@@ -17,12 +19,17 @@ pub fn Picture.of(members: Members, reports: Reports) -> Picture {
       every id: Id { cut.has(id) == is_cut(members, reports, done, id) }
     }
 
+    invariant every id: Id {
+      stamps.get(id) == if kept.has(id) { reports.get(id)?.stamp } else { none }
+    }
+
     if members.has(observer) {
-      kept[observer] = unheard.filter(id => id != observer and members.has(id))
+      kept[observer] = report.unheard.filter(id => id != observer and members.has(id))
+      stamps[observer] = report.stamp
     }
   }
 
-  Picture { members, reports: kept }
+  Picture { members, reports: kept, stamps }
 }
 
 // A node without a report of its own doesn't know that all is well.
@@ -37,6 +44,10 @@ pub spec fn Picture.shows(self, members: Members, reports: Reports) -> Bool {
     and (every observer: Id {
       @reports.has(observer) == (members.has(observer) and reports.has(observer))
     })
+    and (every observer: Id {
+      @stamps.get(observer)
+        == if members.has(observer) { reports.get(observer)?.stamp } else { none }
+    })
     and every observer, unheard in @reports {
       every id: Id { unheard.has(id) == is_cut(members, reports, observer, id) }
     }
@@ -47,6 +58,6 @@ pub spec fn is_cut(members: Members, reports: Reports, observer: Str, id: Str) -
   members.has(observer)
     and members.has(id)
     and id != observer
-    and reports.get(observer) is some(unheard)
-    and unheard.has(id)
+    and reports.get(observer) is some(report)
+    and report.unheard.has(id)
 }

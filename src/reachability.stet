@@ -1,7 +1,7 @@
 // Works out from the reports who is on this node's side.
 part reachability_proofs
 
-import ./cluster { Id, Members, Reports, are_same }
+import ./cluster { Cuts, Id, Members, are_same }
 
 // Every member is in exactly one of these.
 pub data Sides {
@@ -22,7 +22,7 @@ pub spec fn Sides.divide(self, members: Members, in_touch: Set<Id>) -> Bool {
 
 // Returns the members whose news can get to this node, directly or by way of others. Only their
 // reports can be current, and the rest date from before the split.
-pub fn find_in_touch(me: Str, members: Members, reports: Reports) -> Set<Id> {
+pub fn find_in_touch(me: Str, members: Members, reports: Cuts) -> Set<Id> {
   claim is_in_touch(result, me, members, reports)
 
   var unseen = Set.of(members.keys()), found = Set<Id>(), queue: List<Id> = [me]
@@ -79,7 +79,7 @@ pub fn find_in_touch(me: Str, members: Members, reports: Reports) -> Set<Id> {
 pub fn find_sides(
   in_touch: Set<Id>,
   members: Members,
-  reports: Reports,
+  reports: Cuts,
   favored: Set<Id> = Set(),
 ) -> Sides {
   require every id in in_touch { reports.has(id) }
@@ -125,7 +125,7 @@ pub fn find_sides(
 }
 
 // Members that are up come first, since the side needs their votes.
-fn rank(in_touch: Set<Id>, members: Members, reports: Reports, favored: Set<Id>) -> List<Id> {
+fn rank(in_touch: Set<Id>, members: Members, reports: Cuts, favored: Set<Id>) -> List<Id> {
   claim every id: Id { result.has(id) == in_touch.has(id) }
   claim every j in 0..result.size {
     every i in 0..j {
@@ -141,7 +141,7 @@ fn rank(in_touch: Set<Id>, members: Members, reports: Reports, favored: Set<Id>)
 }
 
 // Each direction of a link counts against both ends, since a report doesn't say which is at fault.
-fn count_broken_links(in_touch: Set<Id>, reports: Reports) -> Map<Id, Int> {
+fn count_broken_links(in_touch: Set<Id>, reports: Cuts) -> Map<Id, Int> {
   claim every id in in_touch {
     (result.get(id) else 0) == broken_links(id, in_touch, reports)
   }
@@ -204,19 +204,19 @@ fn count_broken_links(in_touch: Set<Id>, reports: Reports) -> Map<Id, Int> {
 
 // The claims above are written in terms of these definitions.
 
-pub spec fn cannot_hear(reports: Reports, observer: Str, id: Str) -> Bool {
+pub spec fn cannot_hear(reports: Cuts, observer: Str, id: Str) -> Bool {
   id != observer and reports.get(observer) is some(unheard) and unheard.has(id)
 }
 
-spec fn count_deaf_to(id: Str, group: [Id], reports: Reports) -> Int {
+spec fn count_deaf_to(id: Str, group: [Id], reports: Cuts) -> Int {
   group.count(other => cannot_hear(reports, other, id))
 }
 
-spec fn count_unheard_by(id: Str, group: [Id], reports: Reports) -> Int {
+spec fn count_unheard_by(id: Str, group: [Id], reports: Cuts) -> Int {
   group.count(other => cannot_hear(reports, id, other))
 }
 
-spec fn broken_links(id: Str, group: Set<Id>, reports: Reports) -> Int {
+spec fn broken_links(id: Str, group: Set<Id>, reports: Cuts) -> Int {
   count_deaf_to(id, group.keys(), reports) + count_unheard_by(id, group.keys(), reports)
 }
 
@@ -224,7 +224,7 @@ spec fn rank_of(
   id: Id,
   in_touch: Set<Id>,
   members: Members,
-  reports: Reports,
+  reports: Cuts,
   favored: Set<Id>,
 ) -> (Bool, Bool, Int, Id) {
   (members.get(id)?.status != :up, not favored.has(id), broken_links(id, in_touch, reports), id)
@@ -235,7 +235,7 @@ spec fn displaces(
   id: Id,
   in_touch: Set<Id>,
   members: Members,
-  reports: Reports,
+  reports: Cuts,
   favored: Set<Id>,
 ) -> Bool {
   (cannot_hear(reports, chosen, id) or cannot_hear(reports, id, chosen))
@@ -248,7 +248,7 @@ pub spec fn is_pick(
   ours: Set<Id>,
   in_touch: Set<Id>,
   members: Members,
-  reports: Reports,
+  reports: Cuts,
   favored: Set<Id>,
 ) -> Bool {
   are_linked(ours, reports) and (every id in ours { in_touch.has(id) }) and every id in in_touch {
@@ -258,7 +258,7 @@ pub spec fn is_pick(
 }
 
 // Each of these members has reported, and hears all of the others.
-pub spec fn are_linked(group: Set<Id>, reports: Reports) -> Bool {
+pub spec fn are_linked(group: Set<Id>, reports: Cuts) -> Bool {
   every observer in group {
     reports.get(observer) is some(unheard)
       and every id in group { id == observer or not unheard.has(id) }
@@ -266,7 +266,7 @@ pub spec fn are_linked(group: Set<Id>, reports: Reports) -> Bool {
 }
 
 // `found` is the smallest group around this node that hears nobody outside itself.
-pub spec fn is_in_touch(found: Set<Id>, me: Str, members: Members, reports: Reports) -> Bool {
+pub spec fn is_in_touch(found: Set<Id>, me: Str, members: Members, reports: Cuts) -> Bool {
   found.has(me)
     and (every id in found { id == me or members.has(id) })
     and is_closed(found, members, reports)
@@ -278,7 +278,7 @@ pub spec fn is_in_touch(found: Set<Id>, me: Str, members: Members, reports: Repo
 }
 
 // Each report from this group names every member outside it.
-pub spec fn is_closed(group: Set<Id>, members: Members, reports: Reports) -> Bool {
+pub spec fn is_closed(group: Set<Id>, members: Members, reports: Cuts) -> Bool {
   every observer in group {
     if reports.get(observer) is some(unheard) {
       every id, _ in members { group.has(id) or unheard.has(id) }
@@ -291,7 +291,7 @@ spec fn is_closed_among(
   group: Set<Id>,
   observers: Set<Id>,
   members: Members,
-  reports: Reports,
+  reports: Cuts,
 ) -> Bool {
   every observer in observers {
     if group.has(observer) and reports.get(observer) is some(unheard) {

@@ -1,7 +1,7 @@
-import ./helpers { all_up, names, reported }
+import ./helpers { all_up, cuts, names }
 
 fn seen_by(me: Str, members: Members, text: Str) -> Sides {
-  reports = reported(text)
+  reports = cuts(text)
   find_sides(find_in_touch(me, members, reports), members, reports)
 }
 
@@ -43,7 +43,7 @@ test "a bridge between two groups goes with the larger" {
 }
 
 test "a member without a report is in touch, but vouches for nobody" {
-  expect find_in_touch("a", all_up("a b c"), reported("a: c")) == names("a b")
+  expect find_in_touch("a", all_up("a b c"), cuts("a: c")) == names("a b")
 }
 
 test "strangers, and a node's report of itself, count for nothing" {

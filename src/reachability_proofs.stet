@@ -19,7 +19,7 @@ proof fn same_count(xs: [Id], f: fn(Id) -> Bool, ys: [Id], g: fn(Id) -> Bool) {
 }
 
 // The two lists of reports say the same, as far as this group's own reports go.
-pub spec fn agree_on(group: Set<Id>, members: Members, a: Reports, b: Reports) -> Bool {
+pub spec fn agree_on(group: Set<Id>, members: Members, a: Cuts, b: Cuts) -> Bool {
   every observer in group {
     a.has(observer)
       and b.has(observer)
@@ -28,7 +28,7 @@ pub spec fn agree_on(group: Set<Id>, members: Members, a: Reports, b: Reports) -
 }
 
 // The node has the true report of everyone whose news can get to it. Its others may say anything.
-pub spec fn has_spread(me: Str, members: Members, reports: Reports, truth: Reports) -> Bool {
+pub spec fn has_spread(me: Str, members: Members, reports: Cuts, truth: Cuts) -> Bool {
   any sources: Set<Id> {
     sources.has(me)
       and (every id in sources { members.has(id) })
@@ -42,8 +42,8 @@ pub proof fn in_touch_is_true(
   found: Set<Id>,
   me: Str,
   members: Members,
-  reports: Reports,
-  truth: Reports,
+  reports: Cuts,
+  truth: Cuts,
 ) {
   require is_in_touch(found, me, members, reports), has_spread(me, members, reports, truth)
 
@@ -68,7 +68,7 @@ pub proof fn in_touch_is_true(
 
 // Two nodes that are in touch with each other are in touch with the same members.
 pub proof fn in_touch_match(
-  truth: Reports,
+  truth: Cuts,
   a: Id,
   near_a: Set<Id>,
   list_a: Members,
@@ -85,11 +85,11 @@ pub proof fn in_touch_match(
 pub proof fn agreement_passes_on(
   group_a: Set<Id>,
   list_a: Members,
-  a: Reports,
+  a: Cuts,
   group_b: Set<Id>,
   list_b: Members,
-  b: Reports,
-  truth: Reports,
+  b: Cuts,
+  truth: Cuts,
 ) {
   require are_same(group_a, group_b), list_a == list_b
   require agree_on(group_a, list_a, a, truth), agree_on(group_b, list_b, b, truth)
@@ -97,7 +97,7 @@ pub proof fn agreement_passes_on(
   claim agree_on(group_a, list_a, a, b)
 }
 
-proof fn closed_in_both(group: Set<Id>, members: Members, a: Reports, b: Reports) {
+proof fn closed_in_both(group: Set<Id>, members: Members, a: Cuts, b: Cuts) {
   require is_closed(group, members, a),
     agree_on(group, members, a, b) or agree_on(group, members, b, a)
 
@@ -109,12 +109,12 @@ pub proof fn picks_match(
   ours_a: Set<Id>,
   in_touch_a: Set<Id>,
   list_a: Members,
-  reports_a: Reports,
+  reports_a: Cuts,
   favored_a: Set<Id>,
   ours_b: Set<Id>,
   in_touch_b: Set<Id>,
   list_b: Members,
-  reports_b: Reports,
+  reports_b: Cuts,
   favored_b: Set<Id>,
 ) {
   require is_pick(ours_a, in_touch_a, list_a, reports_a, favored_a)
@@ -169,9 +169,9 @@ proof fn links_match(
   id: Id,
   members: Members,
   group_a: Set<Id>,
-  a: Reports,
+  a: Cuts,
   group_b: Set<Id>,
-  b: Reports,
+  b: Cuts,
 ) {
   require are_same(group_a, group_b), group_a.has(id), agree_on(group_a, members, a, b)
   require every other in group_a { members.has(other) }
@@ -198,7 +198,7 @@ proof fn links_match(
 }
 
 // Every member of `side` hears the rest of it, and nobody else.
-pub spec fn is_cut_off(side: Set<Id>, members: Members, truth: Reports) -> Bool {
+pub spec fn is_cut_off(side: Set<Id>, members: Members, truth: Cuts) -> Bool {
   every observer in side {
     members.has(observer)
       and every id, _ in members { cannot_hear(truth, observer, id) != side.has(id) }
@@ -210,7 +210,7 @@ pub proof fn in_touch_is_the_side(
   side: Set<Id>,
   me: Id,
   members: Members,
-  truth: Reports,
+  truth: Cuts,
 ) {
   require is_in_touch(near, me, members, truth),
     truth.has(me),

@@ -8,9 +8,15 @@ data WrongVerdict { expected_to_stay: Text }
 
 fn id_of(n: Int) -> Text { "node-{n.zero_pad(4)}" }
 
-fn check(title: Str, members: Members, reports: Reports, voters: Voters, lost: Int) {
+fn check(title: Str, members: Members, unheard: Map<Text, Set<Text>>, voters: Voters, lost: Int) {
   var node = Resolver.new(id_of(0), Settings { voters })
   start = Clock.monotonic()
+  var reports = Reports()
+  for id, ids in unheard {
+    var speaker = Resolver.new(id)
+    reports[id] = speaker.report(members, ids, start)
+  }
+
   _ = node.observe(members, reports, start)
   began = Clock.monotonic()
   verdict = node.observe(members, reports, start + 10s)

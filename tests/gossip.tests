@@ -49,7 +49,8 @@ fn Cluster.run_to(edit self, end: Int) {
     running = Set.of(@nodes.keys())
     for id in running {
       heard = running.filter(other => not @cuts.has((id, other)))
-      report = Set.of(@nodes[id].members.keys()).difference(heard)
+      members = copy @nodes[id].members
+      report = @nodes[id].resolver.report(members, Set.of(members.keys()).difference(heard), now)
       for listener in running {
         if not @skips.has((listener, id)) { @nodes[listener].reports[id] = report }
       }

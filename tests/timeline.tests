@@ -184,7 +184,9 @@ fn World.step(edit self, i: Int) {
   working = @ids_where(node => @is_running(node) and node.has_work)
   edit node = @nodes[i]
   if node.history.size > node.lag + 1 { _ = node.history.pop_front() }
-  node.reports[node.resolver.me] = Set.of(node.members.keys()).difference(node.history[0])
+  unheard = Set.of(node.members.keys()).difference(node.history[0])
+  report = node.resolver.report(node.members, unheard, at(@second * 1s))
+  node.reports[node.resolver.me] = report
   node.reported_at[node.resolver.me] = @second
   if node.reply.take() is some(answer) { node.resolver.hear_witness(answer) }
 

@@ -1,8 +1,9 @@
 // Tries every way for a small cluster to break, with one resolver on each node.
 import splitbrain {
-  Member, Members, Reports, Resolver, Settings, Status, TieBreaker, Verdict, Voters, Witness,
+  Member, Members, Resolver, Settings, Status, TieBreaker, Verdict, Voters, Witness,
 }
-import /src/helpers { all_up, at, names }
+import /src/cluster { Cuts }
+import /src/helpers { all_up, at, names, reports_of }
 
 fn each_strategy() -> Settings {
   Settings { voters: each(Voters.all), tie_breaker: each(TieBreaker.all) }
@@ -10,7 +11,7 @@ fn each_strategy() -> Settings {
 
 // What a node knows: the true report of each node whose news can get to it, and for the others,
 // their old report that all was well.
-fn delivered(me: Str, truth: Reports) -> Reports {
+fn delivered(me: Str, truth: Cuts) -> Cuts {
   var heard = names(me)
   for _ in 0..truth.size {
     for id, _ in truth {
@@ -24,12 +25,12 @@ fn delivered(me: Str, truth: Reports) -> Reports {
 fn settle(
   me: Str,
   members: Members,
-  truth: Reports,
+  truth: Cuts,
   settings: Settings,
   edit witness: Witness,
 ) -> Verdict {
   var node = Resolver.new(me, settings)
-  reports = delivered(me, truth)
+  reports = reports_of(delivered(me, truth), members)
   _ = node.observe(members, reports, at(0s))
   if node.observe(members, reports, at(10s)).action is :ask_witness(request) {
     node.hear_witness(witness.answer(request))
@@ -39,7 +40,7 @@ fn settle(
 }
 
 // Returns the nodes that stay, having checked that the rest stop and are taken over.
-fn survivors(members: Members, truth: Reports, settings: Settings) -> Set<Text> {
+fn survivors(members: Members, truth: Cuts, settings: Settings) -> Set<Text> {
   var witness = Witness.new()
   verdicts = Map.of(members.keys(), id => (id, settle(id, members, truth, settings, edit witness)))
   stopped = Set.of(members.keys().filter(id => verdicts[id].action == :stop))
@@ -62,7 +63,7 @@ fn subset(ids: [Text], mask: Int) -> Set<Text> {
   chosen
 }
 
-fn network(ids: [Text], is_cut: fn(Text, Text) -> Bool) -> Reports {
+fn network(ids: [Text], is_cut: fn(Text, Text) -> Bool) -> Cuts {
   Map.of(ids, a => (a, Set.of(ids.filter(b => a != b and is_cut(a, b)))))
 }
 
