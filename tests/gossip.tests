@@ -1,6 +1,6 @@
 // Follows small clusters whose nodes skip reports, or have different lists. Every second, each
 // node makes a report, the reports get around, and then each node is called.
-import splitbrain { Action, Members, Reports, Resolver, Takeover, Verdict }
+import splitbrain { Action, Members, Reports, Resolver, Status, Takeover, Verdict }
 import /src/helpers { all_up, at, names }
 
 type Node { resolver: Resolver, members: Members, reports: Reports = Map() }
@@ -133,5 +133,49 @@ test "no work is taken from a running node, whichever links flap and whoever ski
     cluster.cuts = if brief_cut is some(cut) { pairs_at([cut]) } else { Set() }
     cluster.skips = pairs_at(skips)
     cluster.run_for(brief_for)
+  }
+}
+
+test "a crash costs no other node, though the others remove the member at different times" {
+  var cluster = Cluster("a b c")
+  cluster.nodes.swap_remove("a")
+  cluster.skips = pairs("c b")
+  cluster.run_to(1)
+  cluster.skips = pairs("")
+  for second in 12..=130 {
+    cluster.run_to(second)
+    expect cluster.verdicts["b"].action == :stay and cluster.verdicts["c"].action == :stay
+    expect cluster.nodes["b"].members.has("a") == (second < 60)
+    expect cluster.nodes["c"].members.has("a") == (second < 62)
+  }
+}
+
+fn all_up_but(ids: Str, id: Str, status: Status) -> Members {
+  var members = all_up(ids)
+  members[id].status = status
+  members
+}
+
+test "a joiner that nobody lists is never told to stay, and the others always are" {
+  var cluster = Cluster("a b c")
+  cluster.start("x", all_up_but("a b c x", "x", :joining))
+  for second in 0..=100 {
+    cluster.run_to(second)
+    expect cluster.told_to(:stay) == names("a b c")
+    if second >= 45 { expect cluster.told_to(:stop) == names("x") }
+  }
+}
+
+test "a joiner that's listed by one node after another stops nobody" {
+  var cluster = Cluster("a b c")
+  cluster.start("x", all_up_but("a b c x", "x", :joining))
+  for id in ["a", "b", "c"] {
+    cluster.nodes[id].members = all_up_but("a b c x", "x", :joining)
+    cluster.run_for(2)
+  }
+
+  for second in 15..=100 {
+    cluster.run_to(second)
+    expect cluster.told_to(:stay) == names("a b c x")
   }
 }
