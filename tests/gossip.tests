@@ -1,6 +1,6 @@
 // Follows small clusters whose nodes skip reports, or have different lists. Every second, each
 // node makes a report, the reports get around, and then each node is called.
-import splitbrain { Action, Members, Reports, Resolver, Status, Takeover, Verdict }
+import splitbrain { Action, Member, Members, Reports, Resolver, Status, Takeover, Verdict }
 import /src/helpers { all_up, at, names }
 
 type Node { resolver: Resolver, members: Members, reports: Reports = Map() }
@@ -177,5 +177,49 @@ test "a joiner that's listed by one node after another stops nobody" {
   for second in 15..=100 {
     cluster.run_to(second)
     expect cluster.told_to(:stay) == names("a b c x")
+  }
+}
+
+// Each list has a member at one of two neighboring stages of its life.
+table Change | before: Status? | after: Status? {
+  steady     | :up             | :up
+  listed     | none            | :joining
+  marked_up  | :joining        | :up
+  quitting   | :up             | :leaving
+  removed    | :leaving        | none
+}
+
+// `has_seen` says which of the changes have reached this list.
+fn list_after(changes: [Change; 4], has_seen: [Bool; 4]) -> Members {
+  var members = Members()
+  for i, change in changes {
+    status = if has_seen[i] { change.after } else { change.before }
+    if status is some(known) { members[four[i]] = Member { status: known } }
+  }
+
+  members
+}
+
+// A node doesn't hear a member that its own list lacks.
+fn Cluster.hears(self, id: Str, other: Str) -> Bool {
+  @nodes.get(id)?.members.has(other) == true and not @cuts.has((id, other))
+}
+
+test "whatever the lists say, a node only stays with members that really hear each other" (
+  cuts: [(Index, Index); 2],
+  changes: [Change; 4],
+  has_seen: [[Bool; 4]; 4],
+) {
+  var cluster = Cluster("a b c d")
+  cluster.cuts = pairs_at(cuts)
+  for i, id in four { cluster.nodes[id].members = list_after(changes, has_seen[i]) }
+  for second in 0..50 {
+    before = copy cluster
+    cluster.run_to(second)
+    for id in cluster.told_to(:stay) {
+      left_out = cluster.verdicts[id].takeover?.from else Set<Text>()
+      kept = Set.of(before.nodes[id].members.keys()).difference(left_out)
+      expect kept.all(one => kept.all(other => before.hears(one, other)))
+    }
   }
 }
