@@ -17,6 +17,7 @@
 
 ## Other rules
 - The deadline runs from the first undecided call after the node starts or was last told to stay. A call at or after it says to stop, even if the split has healed.
+- A node doesn't hear a member that its own list lacks. So its removal of a member that it already couldn't hear is no change for the others, and nor is its listing of one that it can't hear yet.
 - A node that isn't in its own member list stops at once.
 - Reports by or about nodes that aren't members are ignored, and so is a node's report of itself.
 - A report from a member that nobody on this side hears is taken to be old. It has no say in the decision, though a change to it restarts the settling period.

@@ -30,7 +30,7 @@ stay, and take over from c: 2 members to 1 is a majority (together: a, b; lost: 
 demo/main.stet has a whole node's loop, with zones and a witness.
 
 ## Reports
-Before each `observe`, call `resolver.report(members, unheard, now)`, where `unheard` has the members that the node can't hear. Put the `Report` among the node's own `reports`, and send it to the others, with `json.encode` and `json.decode<Report>`. Make all of a node's reports with its one resolver, which counts the changes in them. Only each node's latest report has to get around, and it's up to you to keep an older one from replacing it.
+Before each `observe`, call `resolver.report(members, unheard, now)`, where `unheard` has the members that the node can't hear. Put the `Report` among the node's own `reports`, and send it to the others, with `json.encode` and `json.decode<Report>`. Make all of a node's reports with its one resolver, which counts the changes in them. A report carries its node's list, and a node doesn't hear a member that its list lacks, so you needn't report one that you've removed. Only each node's latest report has to get around, and it's up to you to keep an older one from replacing it.
 
 ## Verdicts
 Call `observe` about once a second, and act on the latest verdict.
@@ -55,7 +55,7 @@ Every node needs the same `Settings`, as in `Resolver.new("a", Settings { voters
 | `decide_within` | 45s | A node that's undecided for this long stops. Leave room for a few settling periods. |
 | `stop_margin` | 15s | How much later than this node another may learn of a fault, plus the gap between calls, the time to stop, and clock drift. A takeover comes `decide_within + stop_margin` after the latest change. |
 
-- **Joining and leaving.** Such a member counts against a side that has lost it, and never for its own. That's safe when the sides' lists differ, but it can stop both sides, so add only a few members at a time. Mark a member `:up` only once every node lists it, and give it no work before then, since a node that nobody lists can be told to stay. Remove one only once every node has it as `:leaving`, or its takeover is due. Go on reporting it as unheard until every node has removed it, or it looks alive to those that haven't.
+- **Joining and leaving.** Such a member counts against a side that has lost it, and never for its own. That's safe when the sides' lists differ, but it can stop both sides, so add only a few members at a time. Mark a member `:up` only once every node lists it, and give it no work before then. Remove one only once every node has it as `:leaving`, or its takeover is due.
 - **Zones.** Never change a member's zone, since two sides that disagree about it can both stay. Have it leave, and join under a new id.
 - **One-way and partial links.** The resolver keeps a group whose members all hear each other, and singles out the rest, who stop. Each node has to watch every other, and pass on the reports that it gets. Pass on changes to the member list with them, since two nodes with different lists may keep different groups until the lists match.
 - **Links that flap.** A node that has been cut off from a side that could win waits for `settle_for` after it hears them again, since its reports of them may be old. Its deadline keeps running. A node that kept a majority stays as soon as it sees a split heal, so one flapping node doesn't stop the rest. But a node that's never shown the recoveries never settles, and stops at its deadline, which can stop others in turn. Two halves with a witness both stop if the link between them flaps until the deadline, or heals within `settle_for` of it.

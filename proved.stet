@@ -65,7 +65,7 @@ spec fn has_a_member_up(members: Members) -> Bool {
 // The node's own report names every member across the split.
 spec fn sees_split(me: Str, view: View, left: Set<Id>) -> Bool {
   view.reports.get(me) is some(report)
-    and every id, _ in view.members { left.has(id) == left.has(me) or report.unheard.has(id) }
+    and every id, _ in view.members { left.has(id) == left.has(me) or not report.hears(id) }
 }
 
 spec fn are_rival_grants(a: Answer?, b: Answer?) -> Bool {

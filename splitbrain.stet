@@ -110,7 +110,12 @@ pub fn Resolver.report(
   now: MonotonicTime,
 ) -> Report {
   silent = unheard.filter(id => id != @me and members.has(id))
-  report = if @last_report is some(last) { last.next(silent) } else { Report.first(silent, now) }
+  report = if @last_report is some(last) {
+    last.next(members, silent)
+  } else {
+    Report.first(members, silent, now)
+  }
+
   @last_report = report
   report
 }

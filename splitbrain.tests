@@ -83,6 +83,23 @@ test "a report that's made again restarts nothing, and a change that's undone at
   expect node.observe(members, reports, at(11s)).reason == :settling(at(21s))
 }
 
+test "a change to another's list only restarts the settling period if it changes whom that hears" {
+  var node = Resolver.new("a"), speaker = Resolver.new("b")
+  members = all_up("a b c")
+  var reports = reports_of(cuts("a: c"), members), leaving = members
+  leaving["a"].status = :leaving
+  reports["b"] = speaker.report(members, names("c"), at(0s))
+  _ = node.observe(members, reports, at(0s))
+  for list in [all_up("a b"), all_up("a b c x"), leaving] {
+    reports["b"] = speaker.report(list, names("c x"), at(10s))
+    expect node.observe(members, reports, at(10s)).takeover?.at == at(60s)
+  }
+
+  _ = speaker.report(all_up(each("b c", "a b c x")), names("c"), at(11s))
+  reports["b"] = speaker.report(members, names("c"), at(12s))
+  expect node.observe(members, reports, at(12s)).reason == :settling(at(22s))
+}
+
 test "a change isn't hidden by its node's starting again" {
   var node = Resolver.new("a")
   members = all_up("a b c")

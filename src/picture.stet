@@ -9,6 +9,7 @@ pub data Picture { members: Members, reports: Cuts, stamps: Map<Id, Stamp> }
 pub fn Picture.of(members: Members, reports: Reports) -> Picture {
   claim result.shows(members, reports)
 
+  ids = Set.of(members.keys())
   var kept = Map<Id, Set<Id>>(), stamps = Map<Id, Stamp>()
   for observer, report in reports {
     invariant every id: Id {
@@ -24,7 +25,7 @@ pub fn Picture.of(members: Members, reports: Reports) -> Picture {
     }
 
     if members.has(observer) {
-      kept[observer] = report.unheard.filter(id => id != observer and members.has(id))
+      kept[observer] = ids.filter(id => id != observer and not report.hears(id))
       stamps[observer] = report.stamp
     }
   }
@@ -53,11 +54,11 @@ pub spec fn Picture.shows(self, members: Members, reports: Reports) -> Bool {
     }
 }
 
-// One member reports that it can't hear another.
+// One member's report shows that it can't hear another.
 pub spec fn is_cut(members: Members, reports: Reports, observer: Str, id: Str) -> Bool {
   members.has(observer)
     and members.has(id)
     and id != observer
     and reports.get(observer) is some(report)
-    and report.unheard.has(id)
+    and not report.hears(id)
 }

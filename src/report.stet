@@ -1,9 +1,13 @@
 // What each node tells the others.
 import json { Json }
-import ./cluster { Id }
+import ./cluster { Id, Members }
 
-// The members that a node can't hear.
-pub type Report { pub readonly unheard: Set<Id>, pub readonly stamp: Stamp }
+// A node's member list, and those in it that the node can't hear.
+pub type Report {
+  pub readonly members: Members,
+  pub readonly unheard: Set<Id>,
+  pub readonly stamp: Stamp,
+}
 
 pub Report is Json
 pub Report is Equal
@@ -15,14 +19,21 @@ pub data Stamp { started: Text, changes: Int }
 // Each node's latest report.
 pub type Reports = Map<Id, Report>
 
-pub fn Report.first(unheard: Set<Id>, now: MonotonicTime) -> Report {
+pub fn Report.first(members: Members, unheard: Set<Id>, now: MonotonicTime) -> Report {
   // It's text because some readers of JSON would round so large a number.
   started = "{(now - MonotonicTime.distant_past()).micros()}"
-  Report { unheard, stamp: Stamp { started, changes: 0 } }
+  Report { members, unheard, stamp: Stamp { started, changes: 0 } }
 }
 
-pub fn Report.next(self, unheard: Set<Id>) -> Report {
-  var next = Report { unheard, stamp: @stamp }
-  if unheard != @unheard { next.stamp.changes += 1 }
+pub fn Report.next(self, members: Members, unheard: Set<Id>) -> Report {
+  var next = Report { members, unheard, stamp: @stamp }
+  if not (@hears_all_of(next) and next.hears_all_of(self)) { next.stamp.changes += 1 }
   next
+}
+
+// A node doesn't hear a member that its own list lacks.
+pub fn Report.hears(self, id: Str) -> Bool { @members.has(id) and not @unheard.has(id) }
+
+fn Report.hears_all_of(self, other: Report) -> Bool {
+  other.members.all((id, _) => other.unheard.has(id) or @hears(id))
 }

@@ -219,7 +219,7 @@ test "whatever the lists say, a node only stays with members that really hear ea
     for id in cluster.told_to(:stay) {
       left_out = cluster.verdicts[id].takeover?.from else Set<Text>()
       kept = Set.of(before.nodes[id].members.keys()).difference(left_out)
-      expect kept.all(one => kept.all(other => before.hears(one, other)))
+      expect kept.all(one => kept.all(other => one == other or before.hears(one, other)))
     }
   }
 }
