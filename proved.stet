@@ -20,7 +20,7 @@ import ./src/witness { Answer, Request, Witness, are_rivals }
 // What a node passes to `observe`.
 pub data View { members: Members, reports: Reports, now: MonotonicTime }
 
-spec fn View.cuts(self) -> Cuts { Picture.of(@members, @reports).reports }
+spec fn View.cuts(self) -> Cuts { Picture.of(@members, @reports).cuts }
 
 // The cluster has split into `left` and the rest, with node a on the left and b on the right.
 // Whatever they were told before, and whatever anyone else reports, they don't both stay, unless

@@ -230,7 +230,7 @@ fn Resolver.doubts_at(self, members: Members, now: MonotonicTime) -> Map<Id, Mon
   claim @doubts_last_in(result, members, now)
 
   var doubts = @doubted_until
-  unheard = @picture?.reports.get(@me)
+  unheard = @picture?.cuts.get(@me)
   for id, _ in members {
     invariant every other: Id {
       doubts.get(other)
@@ -279,7 +279,7 @@ fn Resolver.judge(self, picture: Picture, now: MonotonicTime) -> Verdict {
   }
 
   var verdict =
-    decide(@me, picture.members, picture.reports, @settings.voters, @settings.tie_breaker, @answer)
+    decide(@me, picture.members, picture.cuts, @settings.voters, @settings.tie_breaker, @answer)
   if verdict.action is :stay and verdict.reason is :voted(vote) {
     verdict.takeover = @takeover(vote.sides, now)
   }
@@ -310,7 +310,7 @@ internal spec fn Resolver.doubts(self, id: Id, until: MonotonicTime) -> Bool {
 
 spec fn Resolver.did_not_hear(self, id: Id) -> Bool {
   id != @me
-    and if @picture is some(seen) and seen.reports.get(@me) is some(unheard) { unheard.has(id) }
+    and if @picture is some(seen) and seen.cuts.get(@me) is some(unheard) { unheard.has(id) }
 }
 
 // No doubt about a member is dropped before its settling period has run.
@@ -342,10 +342,8 @@ internal spec fn Resolver.may_stay(
     :voted(vote) => (every id in vote.sides.ours { members.has(id) })
       and @picture is some(seen)
       and seen.shows(members, reports)
-      and is_won(vote, @me, members, seen.reports, @settings.voters, @settings.tie_breaker, @answer)
-      and is_kept(
-        vote.sides.ours, @me, members, seen.reports, @settings.voters, @settings.tie_breaker,
-      )
+      and is_won(vote, @me, members, seen.cuts, @settings.voters, @settings.tie_breaker, @answer)
+      and is_kept(vote.sides.ours, @me, members, seen.cuts, @settings.voters, @settings.tie_breaker)
     else => false
   }
 }
@@ -359,6 +357,6 @@ internal spec fn Resolver.may_not_stay(
   @picture is some(seen)
     and seen.shows(members, reports)
     and has_cause(
-      verdict, @me, members, seen.reports, @settings.voters, @settings.tie_breaker, @answer,
+      verdict, @me, members, seen.cuts, @settings.voters, @settings.tie_breaker, @answer,
     )
 }

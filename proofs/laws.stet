@@ -72,8 +72,8 @@ proof fn stay_together(
     if reason_b is :voted(vote_b) and b.picture is some(seen_b) {
       picture_has_spread(seen_b, b.me, view_b, truth)
       groups_match_or_are_apart(
-        truth, voters, tie_breaker, a.me, vote_a.sides.ours, view_a.members, seen_a.reports, b.me,
-        vote_b.sides.ours, view_b.members, seen_b.reports,
+        truth, voters, tie_breaker, a.me, vote_a.sides.ours, view_a.members, seen_a.cuts, b.me,
+        vote_b.sides.ours, view_b.members, seen_b.cuts,
       )
       if are_apart(vote_a.sides.ours, vote_b.sides.ours) {
         one_side_wins_at_most(
@@ -90,9 +90,7 @@ proof fn stay_together(
       }
     } else {
       healthy_means_whole(b.me, view_b, truth)
-      all_are_kept(
-        vote_a.sides.ours, a.me, view_a.members, seen_a.reports, truth, voters, tie_breaker,
-      )
+      all_are_kept(vote_a.sides.ours, a.me, view_a.members, seen_a.cuts, truth, voters, tie_breaker)
     }
   } else {
     prove not is_cut(view_a.members, view_a.reports, a.me, b.me)
@@ -102,7 +100,7 @@ proof fn stay_together(
 proof fn picture_has_spread(seen: Picture, me: Id, view: View, truth: Cuts) {
   require seen.shows(view.members, view.reports), has_spread(me, view.members, view.cuts(), truth)
 
-  claim has_spread(me, view.members, seen.reports, truth)
+  claim has_spread(me, view.members, seen.cuts, truth)
 }
 
 // A node that hears everyone has everyone's true report.
@@ -147,10 +145,10 @@ proof fn both_need_the_witness(
     // The same goes for b.
     picture_has_spread(seen_b, b.me, view_b, truth)
     whole_side_votes(
-      verdict_a, a.me, left, view_a.members, seen_a.reports, truth, voters, tie_breaker, a.answer,
+      verdict_a, a.me, left, view_a.members, seen_a.cuts, truth, voters, tie_breaker, a.answer,
     )
     whole_side_votes(
-      verdict_b, b.me, right, view_b.members, seen_b.reports, truth, voters, tie_breaker, b.answer,
+      verdict_b, b.me, right, view_b.members, seen_b.cuts, truth, voters, tie_breaker, b.answer,
     )
     if verdict_a.reason is :voted(vote_a) and verdict_b.reason is :voted(vote_b) {
       counts_match(voters, view_a.members, vote_a.sides.ours, vote_a.tally, view_a.members, left)

@@ -21,15 +21,14 @@ pub type TieBreaker = lowest_name | witness
 pub fn decide(
   me: Str,
   members: Members,
-  reports: Cuts,
+  cuts: Cuts,
   voters: Voters,
   tie_breaker: TieBreaker,
   answer: Answer?,
 ) -> Verdict {
   claim result.takeover is none
   claim if result.action is :stay {
-    result.reason is :voted(vote)
-      and is_won(vote, me, members, reports, voters, tie_breaker, answer)
+    result.reason is :voted(vote) and is_won(vote, me, members, cuts, voters, tie_breaker, answer)
   }
 
   claim if members.has(me) and result.reason is :voted(vote) {
@@ -40,21 +39,20 @@ pub fn decide(
   }
 
   claim if result.reason is :voted(vote) {
-    is_kept(vote.sides.ours, me, members, reports, voters, tie_breaker)
+    is_kept(vote.sides.ours, me, members, cuts, voters, tie_breaker)
   }
 
-  claim result.action is :stay
-    or has_cause(result, me, members, reports, voters, tie_breaker, answer)
+  claim result.action is :stay or has_cause(result, me, members, cuts, voters, tie_breaker, answer)
 
-  in_touch = find_in_touch(me, members, reports)
+  in_touch = find_in_touch(me, members, cuts)
 
   // To leave a silent member out would be unsafe, since it may have every report and stay.
-  silent = in_touch.filter(id => not reports.has(id))
+  silent = in_touch.filter(id => not cuts.has(id))
   if not silent.is_empty() {
     return Verdict { action: :wait, reason: :missing_reports(silent) }
   }
 
-  sides = choose_sides(in_touch, members, reports, voters, tie_breaker)
+  sides = choose_sides(in_touch, members, cuts, voters, tie_breaker)
   if not sides.ours.has(me) {
     return Verdict { action: :stop, reason: :singled_out(sides) }
   }
@@ -76,21 +74,21 @@ pub fn decide(
 fn choose_sides(
   in_touch: Set<Id>,
   members: Members,
-  reports: Cuts,
+  cuts: Cuts,
   voters: Voters,
   tie_breaker: TieBreaker,
 ) -> Sides {
-  require every id in in_touch { reports.has(id) }
+  require every id in in_touch { cuts.has(id) }
 
-  claim are_linked(result.ours, reports) and result.divide(members, in_touch)
-  claim is_choice(result.ours, in_touch, members, reports, voters, tie_breaker)
+  claim are_linked(result.ours, cuts) and result.divide(members, in_touch)
+  claim is_choice(result.ours, in_touch, members, cuts, voters, tie_breaker)
 
-  first = find_sides(in_touch, members, reports)
+  first = find_sides(in_touch, members, cuts)
   if first.singled_out.is_empty() or can_win(first.ours, members, voters, tie_breaker) {
     return first
   }
 
-  second = find_sides(in_touch, members, reports, favored: first.singled_out)
+  second = find_sides(in_touch, members, cuts, favored: first.singled_out)
   if can_win(second.ours, members, voters, tie_breaker) { second } else { first }
 }
 
@@ -171,7 +169,7 @@ pub spec fn is_won(
   vote: Vote,
   me: Str,
   members: Members,
-  reports: Cuts,
+  cuts: Cuts,
   voters: Voters,
   tie_breaker: TieBreaker,
   answer: Answer?,
@@ -179,7 +177,7 @@ pub spec fn is_won(
   side = vote.sides.ours
   tally = vote.tally
   side.has(me)
-    and are_linked(side, reports)
+    and are_linked(side, cuts)
     and is_count(tally, voters, members, side)
     and match tie_breaker {
       :lowest_name => beats(tally.ours.keys(), tally.theirs.keys())
@@ -206,18 +204,18 @@ pub spec fn has_cause(
   verdict: Verdict,
   me: Str,
   members: Members,
-  reports: Cuts,
+  cuts: Cuts,
   voters: Voters,
   tie_breaker: TieBreaker,
   answer: Answer?,
 ) -> Bool {
   match verdict.reason {
     :missing_reports(_) => any in_touch: Set<Id> {
-      is_in_touch(in_touch, me, members, reports) and any id in in_touch { not reports.has(id) }
+      is_in_touch(in_touch, me, members, cuts) and any id in in_touch { not cuts.has(id) }
     }
     :singled_out(sides) =>
-      is_kept(sides.ours, me, members, reports, voters, tie_breaker) and not sides.ours.has(me)
-    :voted(vote) => is_kept(vote.sides.ours, me, members, reports, voters, tie_breaker)
+      is_kept(sides.ours, me, members, cuts, voters, tie_breaker) and not sides.ours.has(me)
+    :voted(vote) => is_kept(vote.sides.ours, me, members, cuts, voters, tie_breaker)
       and is_count(vote.tally, voters, members, vote.sides.ours)
       and (not is_enough(vote.tally, tie_breaker)
         or (tie_breaker == :witness
@@ -248,13 +246,13 @@ pub spec fn is_kept(
   ours: Set<Id>,
   me: Str,
   members: Members,
-  reports: Cuts,
+  cuts: Cuts,
   voters: Voters,
   tie_breaker: TieBreaker,
 ) -> Bool {
   any in_touch: Set<Id> {
-    is_in_touch(in_touch, me, members, reports)
-      and is_choice(ours, in_touch, members, reports, voters, tie_breaker)
+    is_in_touch(in_touch, me, members, cuts)
+      and is_choice(ours, in_touch, members, cuts, voters, tie_breaker)
   }
 }
 
@@ -262,12 +260,12 @@ spec fn is_choice(
   ours: Set<Id>,
   in_touch: Set<Id>,
   members: Members,
-  reports: Cuts,
+  cuts: Cuts,
   voters: Voters,
   tie_breaker: TieBreaker,
 ) -> Bool {
   any first: Sides {
-    is_choice_after(first, ours, in_touch, members, reports, voters, tie_breaker)
+    is_choice_after(first, ours, in_touch, members, cuts, voters, tie_breaker)
   }
 }
 
@@ -277,17 +275,17 @@ spec fn is_choice_after(
   ours: Set<Id>,
   in_touch: Set<Id>,
   members: Members,
-  reports: Cuts,
+  cuts: Cuts,
   voters: Voters,
   tie_breaker: TieBreaker,
 ) -> Bool {
   first.divide(members, in_touch)
-    and is_pick(first.ours, in_touch, members, reports, Set())
+    and is_pick(first.ours, in_touch, members, cuts, Set())
     and if first.singled_out.is_empty() or has_the_votes(first.ours, members, voters, tie_breaker) {
       are_same(ours, first.ours)
     } else {
       any second: Set<Id> {
-        is_pick(second, in_touch, members, reports, first.singled_out)
+        is_pick(second, in_touch, members, cuts, first.singled_out)
           and are_same(
             ours,
             if has_the_votes(second, members, voters, tie_breaker) { second } else { first.ours },

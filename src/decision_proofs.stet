@@ -8,34 +8,34 @@ pub proof fn groups_match_or_are_apart(
   a: Id,
   ours_a: Set<Id>,
   list_a: Members,
-  reports_a: Cuts,
+  cuts_a: Cuts,
   b: Id,
   ours_b: Set<Id>,
   list_b: Members,
-  reports_b: Cuts,
+  cuts_b: Cuts,
 ) {
   require list_a == list_b, list_a.has(a), list_b.has(b), ours_a.has(a), ours_b.has(b)
-  require is_kept(ours_a, a, list_a, reports_a, voters, tie_breaker),
-    has_spread(a, list_a, reports_a, truth)
-  require is_kept(ours_b, b, list_b, reports_b, voters, tie_breaker),
-    has_spread(b, list_b, reports_b, truth)
+  require is_kept(ours_a, a, list_a, cuts_a, voters, tie_breaker),
+    has_spread(a, list_a, cuts_a, truth)
+  require is_kept(ours_b, b, list_b, cuts_b, voters, tie_breaker),
+    has_spread(b, list_b, cuts_b, truth)
 
   claim are_same(ours_a, ours_b) or are_apart(ours_a, ours_b)
 
   prove every near_a: Set<Id> {
     every near_b: Set<Id> {
-      if is_in_touch(near_a, a, list_a, reports_a)
-          and is_choice(ours_a, near_a, list_a, reports_a, voters, tie_breaker)
-          and is_in_touch(near_b, b, list_b, reports_b)
-          and is_choice(ours_b, near_b, list_b, reports_b, voters, tie_breaker)
+      if is_in_touch(near_a, a, list_a, cuts_a)
+          and is_choice(ours_a, near_a, list_a, cuts_a, voters, tie_breaker)
+          and is_in_touch(near_b, b, list_b, cuts_b)
+          and is_choice(ours_b, near_b, list_b, cuts_b, voters, tie_breaker)
           and not are_apart(ours_a, ours_b) {
         are_same(ours_a, ours_b)
       }
     }
   } by {
     overlapping_choices_match(
-      truth, voters, tie_breaker, a, ours_a, near_a, list_a, reports_a, b, ours_b, near_b, list_b,
-      reports_b,
+      truth, voters, tie_breaker, a, ours_a, near_a, list_a, cuts_a, b, ours_b, near_b, list_b,
+      cuts_b,
     )
   }
 }
@@ -49,40 +49,38 @@ proof fn overlapping_choices_match(
   ours_a: Set<Id>,
   near_a: Set<Id>,
   list_a: Members,
-  reports_a: Cuts,
+  cuts_a: Cuts,
   b: Id,
   ours_b: Set<Id>,
   near_b: Set<Id>,
   list_b: Members,
-  reports_b: Cuts,
+  cuts_b: Cuts,
 ) {
   require list_a == list_b, list_a.has(a), list_b.has(b), ours_a.has(a), ours_b.has(b)
-  require is_in_touch(near_a, a, list_a, reports_a), has_spread(a, list_a, reports_a, truth)
-  require is_in_touch(near_b, b, list_b, reports_b), has_spread(b, list_b, reports_b, truth)
-  require is_choice(ours_a, near_a, list_a, reports_a, voters, tie_breaker)
-  require is_choice(ours_b, near_b, list_b, reports_b, voters, tie_breaker)
+  require is_in_touch(near_a, a, list_a, cuts_a), has_spread(a, list_a, cuts_a, truth)
+  require is_in_touch(near_b, b, list_b, cuts_b), has_spread(b, list_b, cuts_b, truth)
+  require is_choice(ours_a, near_a, list_a, cuts_a, voters, tie_breaker)
+  require is_choice(ours_b, near_b, list_b, cuts_b, voters, tie_breaker)
   require not are_apart(ours_a, ours_b)
 
   claim are_same(ours_a, ours_b)
 
-  in_touch_is_true(near_a, a, list_a, reports_a, truth)
-  in_touch_is_true(near_b, b, list_b, reports_b, truth)
-  choice_is_a_pick(ours_a, near_a, list_a, reports_a, voters, tie_breaker)
-  choice_is_a_pick(ours_b, near_b, list_b, reports_b, voters, tie_breaker)
+  in_touch_is_true(near_a, a, list_a, cuts_a, truth)
+  in_touch_is_true(near_b, b, list_b, cuts_b, truth)
+  choice_is_a_pick(ours_a, near_a, list_a, cuts_a, voters, tie_breaker)
+  choice_is_a_pick(ours_b, near_b, list_b, cuts_b, voters, tie_breaker)
   prove every id in ours_a {
-    not cannot_hear(reports_a, id, a) and not cannot_hear(truth, id, a)
+    not cannot_hear(cuts_a, id, a) and not cannot_hear(truth, id, a)
   }
 
   prove every id in ours_b {
-    not cannot_hear(reports_b, id, b) and not cannot_hear(truth, id, b)
+    not cannot_hear(cuts_b, id, b) and not cannot_hear(truth, id, b)
   }
 
   prove near_a.has(b) and near_b.has(a)
   in_touch_match(truth, a, near_a, list_a, b, near_b, list_b)
-  agreement_passes_on(near_a, list_a, reports_a, near_b, list_b, reports_b, truth)
-  choices_match(
-    voters, tie_breaker, ours_a, near_a, list_a, reports_a, ours_b, near_b, list_b, reports_b,
-  )
+  agreement_passes_on(near_a, list_a, cuts_a, near_b, list_b, cuts_b, truth)
+  choices_match(voters, tie_breaker, ours_a, near_a, list_a, cuts_a, ours_b, near_b, list_b, cuts_b)
 }
 
 proof fn choices_match(
@@ -91,23 +89,23 @@ proof fn choices_match(
   ours_a: Set<Id>,
   near_a: Set<Id>,
   list_a: Members,
-  reports_a: Cuts,
+  cuts_a: Cuts,
   ours_b: Set<Id>,
   near_b: Set<Id>,
   list_b: Members,
-  reports_b: Cuts,
+  cuts_b: Cuts,
 ) {
-  require is_choice(ours_a, near_a, list_a, reports_a, voters, tie_breaker)
-  require is_choice(ours_b, near_b, list_b, reports_b, voters, tie_breaker)
+  require is_choice(ours_a, near_a, list_a, cuts_a, voters, tie_breaker)
+  require is_choice(ours_b, near_b, list_b, cuts_b, voters, tie_breaker)
   require are_same(near_a, near_b), list_a == list_b, every id in near_a { list_a.has(id) }
-  require agree_on(near_a, list_a, reports_a, reports_b)
+  require agree_on(near_a, list_a, cuts_a, cuts_b)
 
   claim are_same(ours_a, ours_b)
 
   prove every first_a: Sides {
     every first_b: Sides {
-      if is_choice_after(first_a, ours_a, near_a, list_a, reports_a, voters, tie_breaker)
-          and is_choice_after(first_b, ours_b, near_b, list_b, reports_b, voters, tie_breaker) {
+      if is_choice_after(first_a, ours_a, near_a, list_a, cuts_a, voters, tie_breaker)
+          and is_choice_after(first_b, ours_b, near_b, list_b, cuts_b, voters, tie_breaker) {
         are_same(ours_a, ours_b)
       }
     }
@@ -116,12 +114,12 @@ proof fn choices_match(
       first_a.ours,
       near_a,
       list_a,
-      reports_a,
+      cuts_a,
       Set(),
       first_b.ours,
       near_b,
       list_b,
-      reports_b,
+      cuts_b,
       Set(),
     )
     votes_match(voters, tie_breaker, first_a.ours, list_a, first_b.ours, list_b)
@@ -130,8 +128,8 @@ proof fn choices_match(
     pigeonhole(first_b.singled_out.keys(), id => id, first_a.singled_out.keys())
     prove every second_a: Set<Id> {
       every second_b: Set<Id> {
-        if is_pick(second_a, near_a, list_a, reports_a, first_a.singled_out)
-            and is_pick(second_b, near_b, list_b, reports_b, first_b.singled_out) {
+        if is_pick(second_a, near_a, list_a, cuts_a, first_a.singled_out)
+            and is_pick(second_b, near_b, list_b, cuts_b, first_b.singled_out) {
           are_same(second_a, second_b)
             and has_the_votes(second_a, list_a, voters, tie_breaker)
               == has_the_votes(second_b, list_b, voters, tie_breaker)
@@ -139,8 +137,8 @@ proof fn choices_match(
       }
     } by {
       picks_match(
-        second_a, near_a, list_a, reports_a, first_a.singled_out, second_b, near_b, list_b,
-        reports_b, first_b.singled_out,
+        second_a, near_a, list_a, cuts_a, first_a.singled_out, second_b, near_b, list_b, cuts_b,
+        first_b.singled_out,
       )
       votes_match(voters, tie_breaker, second_a, list_a, second_b, list_b)
     }
@@ -151,16 +149,16 @@ proof fn choice_is_a_pick(
   ours: Set<Id>,
   near: Set<Id>,
   members: Members,
-  reports: Cuts,
+  cuts: Cuts,
   voters: Voters,
   tie_breaker: TieBreaker,
 ) {
-  require is_choice(ours, near, members, reports, voters, tie_breaker)
+  require is_choice(ours, near, members, cuts, voters, tie_breaker)
 
-  claim are_linked(ours, reports) and every id in ours { near.has(id) }
+  claim are_linked(ours, cuts) and every id in ours { near.has(id) }
   claim every id in near {
     ours.has(id) or any chosen in ours {
-      cannot_hear(reports, chosen, id) or cannot_hear(reports, id, chosen)
+      cannot_hear(cuts, chosen, id) or cannot_hear(cuts, id, chosen)
     }
   }
 }
@@ -216,34 +214,34 @@ pub proof fn all_are_kept(
   ours: Set<Id>,
   me: Id,
   members: Members,
-  reports: Cuts,
+  cuts: Cuts,
   truth: Cuts,
   voters: Voters,
   tie_breaker: TieBreaker,
 ) {
-  require members.has(me), is_kept(ours, me, members, reports, voters, tie_breaker)
-  require has_spread(me, members, reports, truth), is_whole(members, truth)
+  require members.has(me), is_kept(ours, me, members, cuts, voters, tie_breaker)
+  require has_spread(me, members, cuts, truth), is_whole(members, truth)
 
   claim every id, _ in members { ours.has(id) }
 
   prove every near: Set<Id> {
-    if is_in_touch(near, me, members, reports)
-        and is_choice(ours, near, members, reports, voters, tie_breaker) {
+    if is_in_touch(near, me, members, cuts)
+        and is_choice(ours, near, members, cuts, voters, tie_breaker) {
       every id, _ in members { ours.has(id) }
     }
   } by {
-    in_touch_is_true(near, me, members, reports, truth)
-    choice_is_a_pick(ours, near, members, reports, voters, tie_breaker)
+    in_touch_is_true(near, me, members, cuts, truth)
+    choice_is_a_pick(ours, near, members, cuts, voters, tie_breaker)
     prove every id, _ in members { not cannot_hear(truth, me, id) and near.has(id) }
     prove every observer in near {
-      every id in near { not cannot_hear(reports, observer, id) }
+      every id in near { not cannot_hear(cuts, observer, id) }
     }
   }
 }
 
-pub spec fn is_whole(members: Members, reports: Cuts) -> Bool {
+pub spec fn is_whole(members: Members, cuts: Cuts) -> Bool {
   every observer, _ in members {
-    every id, _ in members { not cannot_hear(reports, observer, id) }
+    every id, _ in members { not cannot_hear(cuts, observer, id) }
   }
 }
 
@@ -267,32 +265,32 @@ pub proof fn whole_side_votes(
   me: Id,
   side: Set<Id>,
   members: Members,
-  reports: Cuts,
+  cuts: Cuts,
   truth: Cuts,
   voters: Voters,
   tie_breaker: TieBreaker,
   answer: Answer?,
 ) {
-  require has_cause(verdict, me, members, reports, voters, tie_breaker, answer)
-  require side.has(me), is_cut_off(side, members, truth), has_spread(me, members, reports, truth)
+  require has_cause(verdict, me, members, cuts, voters, tie_breaker, answer)
+  require side.has(me), is_cut_off(side, members, truth), has_spread(me, members, cuts, truth)
 
   claim verdict.reason is :voted(vote) and are_same(vote.sides.ours, side)
 
   prove every near: Set<Id> {
-    if is_in_touch(near, me, members, reports) {
-      are_same(near, side) and agree_on(near, members, reports, truth)
+    if is_in_touch(near, me, members, cuts) {
+      are_same(near, side) and agree_on(near, members, cuts, truth)
     }
   } by {
-    in_touch_is_true(near, me, members, reports, truth)
+    in_touch_is_true(near, me, members, cuts, truth)
     in_touch_is_the_side(near, side, me, members, truth)
   }
 
   if verdict.reason is :singled_out(sides) {
-    side_is_kept(sides.ours, side, me, members, reports, truth, voters, tie_breaker)
+    side_is_kept(sides.ours, side, me, members, cuts, truth, voters, tie_breaker)
   }
 
   if verdict.reason is :voted(vote) {
-    side_is_kept(vote.sides.ours, side, me, members, reports, truth, voters, tie_breaker)
+    side_is_kept(vote.sides.ours, side, me, members, cuts, truth, voters, tie_breaker)
   }
 }
 
@@ -301,25 +299,25 @@ proof fn side_is_kept(
   side: Set<Id>,
   me: Id,
   members: Members,
-  reports: Cuts,
+  cuts: Cuts,
   truth: Cuts,
   voters: Voters,
   tie_breaker: TieBreaker,
 ) {
-  require is_kept(ours, me, members, reports, voters, tie_breaker)
-  require side.has(me), is_cut_off(side, members, truth), has_spread(me, members, reports, truth)
+  require is_kept(ours, me, members, cuts, voters, tie_breaker)
+  require side.has(me), is_cut_off(side, members, truth), has_spread(me, members, cuts, truth)
 
   claim are_same(ours, side)
 
   prove every near: Set<Id> {
-    if is_in_touch(near, me, members, reports)
-        and is_choice(ours, near, members, reports, voters, tie_breaker) {
+    if is_in_touch(near, me, members, cuts)
+        and is_choice(ours, near, members, cuts, voters, tie_breaker) {
       are_same(ours, side)
     }
   } by {
-    in_touch_is_true(near, me, members, reports, truth)
+    in_touch_is_true(near, me, members, cuts, truth)
     in_touch_is_the_side(near, side, me, members, truth)
-    choice_is_a_pick(ours, near, members, reports, voters, tie_breaker)
+    choice_is_a_pick(ours, near, members, cuts, voters, tie_breaker)
     prove every id in near { ours.has(id) } by {
       prove every chosen in ours {
         near.has(chosen)
@@ -327,8 +325,8 @@ proof fn side_is_kept(
           and side.has(id)
           and members.has(id)
           and members.has(chosen)
-          and not cannot_hear(reports, chosen, id)
-          and not cannot_hear(reports, id, chosen)
+          and not cannot_hear(cuts, chosen, id)
+          and not cannot_hear(cuts, id, chosen)
       }
     }
   }

@@ -3,7 +3,7 @@ import ./cluster { Cuts, Id, Members }
 import ./report { Reports, Stamp }
 
 // The stamps show a change that was undone before its report arrived.
-pub data Picture { members: Members, reports: Cuts, stamps: Map<Id, Stamp> }
+pub data Picture { members: Members, cuts: Cuts, stamps: Map<Id, Stamp> }
 
 // Keeps only what members say about other members, so that noise can't restart the settling period.
 pub fn Picture.of(members: Members, reports: Reports) -> Picture {
@@ -30,26 +30,26 @@ pub fn Picture.of(members: Members, reports: Reports) -> Picture {
     }
   }
 
-  Picture { members, reports: kept, stamps }
+  Picture { members, cuts: kept, stamps }
 }
 
 // A node without a report of its own doesn't know that all is well.
 pub fn Picture.is_healthy(self, me: Str) -> Bool {
-  @reports.has(me) and @reports.all((_, unheard) => unheard.is_empty())
+  @cuts.has(me) and @cuts.all((_, unheard) => unheard.is_empty())
 }
 
-pub fn Picture.is_complete(self) -> Bool { @members.all((id, _) => @reports.has(id)) }
+pub fn Picture.is_complete(self) -> Bool { @members.all((id, _) => @cuts.has(id)) }
 
 pub spec fn Picture.shows(self, members: Members, reports: Reports) -> Bool {
   identical(@members, members)
     and (every observer: Id {
-      @reports.has(observer) == (members.has(observer) and reports.has(observer))
+      @cuts.has(observer) == (members.has(observer) and reports.has(observer))
     })
     and (every observer: Id {
       @stamps.get(observer)
         == if members.has(observer) { reports.get(observer)?.stamp } else { none }
     })
-    and every observer, unheard in @reports {
+    and every observer, unheard in @cuts {
       every id: Id { unheard.has(id) == is_cut(members, reports, observer, id) }
     }
 }

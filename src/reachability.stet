@@ -22,8 +22,8 @@ pub spec fn Sides.divide(self, members: Members, in_touch: Set<Id>) -> Bool {
 
 // Returns the members whose news can get to this node, directly or by way of others. Only their
 // reports can be current, and the rest date from before the split.
-pub fn find_in_touch(me: Str, members: Members, reports: Cuts) -> Set<Id> {
-  claim is_in_touch(result, me, members, reports)
+pub fn find_in_touch(me: Str, members: Members, cuts: Cuts) -> Set<Id> {
+  claim is_in_touch(result, me, members, cuts)
 
   var unseen = Set.of(members.keys()), found = Set<Id>(), queue: List<Id> = [me]
   unseen.swap_remove(me)
@@ -38,19 +38,19 @@ pub fn find_in_touch(me: Str, members: Members, reports: Cuts) -> Set<Id> {
 
     invariant not unseen.has(me)
     invariant every done in found {
-      if reports.get(done) is some(cut) {
+      if cuts.get(done) is some(cut) {
         every id in unseen { cut.has(id) }
       }
     }
 
     invariant every group: Set<Id> {
-      if group.has(me) and is_closed_among(group, found, members, reports) {
+      if group.has(me) and is_closed_among(group, found, members, cuts) {
         (every id in found { group.has(id) }) and every id in queue { group.has(id) }
       }
     }
 
     found.add(observer)
-    unheard = reports.get(observer) else continue
+    unheard = cuts.get(observer) else continue
     spec unseen_before = unseen
     spec queue_before = queue
     heard = unseen.difference(unheard)
@@ -79,38 +79,38 @@ pub fn find_in_touch(me: Str, members: Members, reports: Cuts) -> Set<Id> {
 pub fn find_sides(
   in_touch: Set<Id>,
   members: Members,
-  reports: Cuts,
+  cuts: Cuts,
   favored: Set<Id> = Set(),
 ) -> Sides {
-  require every id in in_touch { reports.has(id) }
+  require every id in in_touch { cuts.has(id) }
 
   claim result.divide(members, in_touch)
-  claim is_pick(result.ours, in_touch, members, reports, favored)
+  claim is_pick(result.ours, in_touch, members, cuts, favored)
 
   var ours = Set<Id>(), unheard_by_ours = Set<Id>()
-  ranked = rank(in_touch, members, reports, favored)
+  ranked = rank(in_touch, members, cuts, favored)
   for at, id in ranked {
     invariant every chosen in ours { ranked[..at].has(chosen) }
     invariant every other in unheard_by_ours {
-      any chosen in ours { reports[chosen].has(other) }
+      any chosen in ours { cuts[chosen].has(other) }
     }
 
     invariant every done in ranked[..at] {
       ours.has(done)
-        or any chosen in ours { displaces(chosen, done, in_touch, members, reports, favored) }
+        or any chosen in ours { displaces(chosen, done, in_touch, members, cuts, favored) }
     }
 
-    invariant are_linked(ours, reports) and every chosen in ours { in_touch.has(chosen) }
+    invariant are_linked(ours, cuts) and every chosen in ours { in_touch.has(chosen) }
     invariant every chosen in ours {
-      every other in reports[chosen] { unheard_by_ours.has(other) }
+      every other in cuts[chosen] { unheard_by_ours.has(other) }
     }
 
     prove every chosen in ours {
-      rank_of(chosen, in_touch, members, reports, favored)
-        < rank_of(id, in_touch, members, reports, favored)
+      rank_of(chosen, in_touch, members, cuts, favored)
+        < rank_of(id, in_touch, members, cuts, favored)
     }
 
-    unheard = reports[id]
+    unheard = cuts[id]
     if not unheard_by_ours.has(id) and not unheard.has_any(ours) {
       ours.add(id)
       unheard_by_ours.add_all(unheard)
@@ -125,45 +125,43 @@ pub fn find_sides(
 }
 
 // Members that are up come first, since the side needs their votes.
-fn rank(in_touch: Set<Id>, members: Members, reports: Cuts, favored: Set<Id>) -> List<Id> {
+fn rank(in_touch: Set<Id>, members: Members, cuts: Cuts, favored: Set<Id>) -> List<Id> {
   claim every id: Id { result.has(id) == in_touch.has(id) }
   claim every j in 0..result.size {
     every i in 0..j {
-      rank_of(result[i], in_touch, members, reports, favored)
-        < rank_of(result[j], in_touch, members, reports, favored)
+      rank_of(result[i], in_touch, members, cuts, favored)
+        < rank_of(result[j], in_touch, members, cuts, favored)
     }
   }
 
-  broken = count_broken_links(in_touch, reports)
+  broken = count_broken_links(in_touch, cuts)
   in_touch.keys().sorted_by(
     id => (members.get(id)?.status != :up, not favored.has(id), broken.get(id) else 0, id[..])
   )
 }
 
 // Each direction of a link counts against both ends, since a report doesn't say which is at fault.
-fn count_broken_links(in_touch: Set<Id>, reports: Cuts) -> Map<Id, Int> {
-  claim every id in in_touch {
-    (result.get(id) else 0) == broken_links(id, in_touch, reports)
-  }
+fn count_broken_links(in_touch: Set<Id>, cuts: Cuts) -> Map<Id, Int> {
+  claim every id in in_touch { (result.get(id) else 0) == broken_links(id, in_touch, cuts) }
 
   var counts = Map<Id, Int>()
   spec var observers: [Id] = []
-  for observer, unheard in reports {
-    invariant observers.all_distinct(id => id) and observers.size + _rest.size() <= reports.size
+  for observer, unheard in cuts {
+    invariant observers.all_distinct(id => id) and observers.size + _rest.size() <= cuts.size
     invariant every id: Id {
-      observers.has(id) == (in_touch.has(id) and reports.has(id) and not _rest.has(id))
+      observers.has(id) == (in_touch.has(id) and cuts.has(id) and not _rest.has(id))
     }
 
     invariant every id in in_touch {
       (counts.get(id) else 0)
-        == count_deaf_to(id, observers, reports)
-          + if observers.has(id) { count_unheard_by(id, in_touch.keys(), reports) } else { 0 }
+        == count_deaf_to(id, observers, cuts)
+          + if observers.has(id) { count_unheard_by(id, in_touch.keys(), cuts) } else { 0 }
     }
 
     if not in_touch.has(observer) { continue }
     spec earlier = counts
     spec var ends: [Id] = []
-    prove every id in in_touch { (earlier.get(id) else 0) <= reports.size + in_touch.size }
+    prove every id in in_touch { (earlier.get(id) else 0) <= cuts.size + in_touch.size }
     for id in unheard {
       invariant ends.all_distinct(end => end) and ends.size + _rest.size() <= unheard.size
       invariant every end: Id {
@@ -184,18 +182,18 @@ fn count_broken_links(in_touch: Set<Id>, reports: Cuts) -> Map<Id, Int> {
       }
     }
 
-    proof same_count(ends, _ => true, in_touch.keys(), id => cannot_hear(reports, observer, id))
+    proof same_count(ends, _ => true, in_touch.keys(), id => cannot_hear(cuts, observer, id))
     spec observers = observers + [observer]
   }
 
   prove every id in in_touch {
-    count_deaf_to(id, observers, reports) == count_deaf_to(id, in_touch.keys(), reports)
+    count_deaf_to(id, observers, cuts) == count_deaf_to(id, in_touch.keys(), cuts)
   } by {
     same_count(
       observers,
-      other => cannot_hear(reports, other, id),
+      other => cannot_hear(cuts, other, id),
       in_touch.keys(),
-      other => cannot_hear(reports, other, id),
+      other => cannot_hear(cuts, other, id),
     )
   }
 
@@ -204,30 +202,30 @@ fn count_broken_links(in_touch: Set<Id>, reports: Cuts) -> Map<Id, Int> {
 
 // The claims above are written in terms of these definitions.
 
-pub spec fn cannot_hear(reports: Cuts, observer: Str, id: Str) -> Bool {
-  id != observer and reports.get(observer) is some(unheard) and unheard.has(id)
+pub spec fn cannot_hear(cuts: Cuts, observer: Str, id: Str) -> Bool {
+  id != observer and cuts.get(observer) is some(unheard) and unheard.has(id)
 }
 
-spec fn count_deaf_to(id: Str, group: [Id], reports: Cuts) -> Int {
-  group.count(other => cannot_hear(reports, other, id))
+spec fn count_deaf_to(id: Str, group: [Id], cuts: Cuts) -> Int {
+  group.count(other => cannot_hear(cuts, other, id))
 }
 
-spec fn count_unheard_by(id: Str, group: [Id], reports: Cuts) -> Int {
-  group.count(other => cannot_hear(reports, id, other))
+spec fn count_unheard_by(id: Str, group: [Id], cuts: Cuts) -> Int {
+  group.count(other => cannot_hear(cuts, id, other))
 }
 
-spec fn broken_links(id: Str, group: Set<Id>, reports: Cuts) -> Int {
-  count_deaf_to(id, group.keys(), reports) + count_unheard_by(id, group.keys(), reports)
+spec fn broken_links(id: Str, group: Set<Id>, cuts: Cuts) -> Int {
+  count_deaf_to(id, group.keys(), cuts) + count_unheard_by(id, group.keys(), cuts)
 }
 
 spec fn rank_of(
   id: Id,
   in_touch: Set<Id>,
   members: Members,
-  reports: Cuts,
+  cuts: Cuts,
   favored: Set<Id>,
 ) -> (Bool, Bool, Int, Id) {
-  (members.get(id)?.status != :up, not favored.has(id), broken_links(id, in_touch, reports), id)
+  (members.get(id)?.status != :up, not favored.has(id), broken_links(id, in_touch, cuts), id)
 }
 
 spec fn displaces(
@@ -235,12 +233,12 @@ spec fn displaces(
   id: Id,
   in_touch: Set<Id>,
   members: Members,
-  reports: Cuts,
+  cuts: Cuts,
   favored: Set<Id>,
 ) -> Bool {
-  (cannot_hear(reports, chosen, id) or cannot_hear(reports, id, chosen))
-    and rank_of(chosen, in_touch, members, reports, favored)
-      < rank_of(id, in_touch, members, reports, favored)
+  (cannot_hear(cuts, chosen, id) or cannot_hear(cuts, id, chosen))
+    and rank_of(chosen, in_touch, members, cuts, favored)
+      < rank_of(id, in_touch, members, cuts, favored)
 }
 
 // A member is only left out for a broken link with one that ranks ahead of it and is kept.
@@ -248,53 +246,47 @@ pub spec fn is_pick(
   ours: Set<Id>,
   in_touch: Set<Id>,
   members: Members,
-  reports: Cuts,
+  cuts: Cuts,
   favored: Set<Id>,
 ) -> Bool {
-  are_linked(ours, reports) and (every id in ours { in_touch.has(id) }) and every id in in_touch {
-    ours.has(id)
-      or any chosen in ours { displaces(chosen, id, in_touch, members, reports, favored) }
+  are_linked(ours, cuts) and (every id in ours { in_touch.has(id) }) and every id in in_touch {
+    ours.has(id) or any chosen in ours { displaces(chosen, id, in_touch, members, cuts, favored) }
   }
 }
 
 // Each of these members has reported, and hears all of the others.
-pub spec fn are_linked(group: Set<Id>, reports: Cuts) -> Bool {
+pub spec fn are_linked(group: Set<Id>, cuts: Cuts) -> Bool {
   every observer in group {
-    reports.get(observer) is some(unheard)
+    cuts.get(observer) is some(unheard)
       and every id in group { id == observer or not unheard.has(id) }
   }
 }
 
 // `found` is the smallest group around this node that hears nobody outside itself.
-pub spec fn is_in_touch(found: Set<Id>, me: Str, members: Members, reports: Cuts) -> Bool {
+pub spec fn is_in_touch(found: Set<Id>, me: Str, members: Members, cuts: Cuts) -> Bool {
   found.has(me)
     and (every id in found { id == me or members.has(id) })
-    and is_closed(found, members, reports)
+    and is_closed(found, members, cuts)
     and every group: Set<Id> {
-      if group.has(me) and is_closed_among(group, found, members, reports) {
+      if group.has(me) and is_closed_among(group, found, members, cuts) {
         every id in found { group.has(id) }
       }
     }
 }
 
 // Each report from this group names every member outside it.
-pub spec fn is_closed(group: Set<Id>, members: Members, reports: Cuts) -> Bool {
+pub spec fn is_closed(group: Set<Id>, members: Members, cuts: Cuts) -> Bool {
   every observer in group {
-    if reports.get(observer) is some(unheard) {
+    if cuts.get(observer) is some(unheard) {
       every id, _ in members { group.has(id) or unheard.has(id) }
     }
   }
 }
 
 // The same, but only for those of its reports that come from `observers`.
-spec fn is_closed_among(
-  group: Set<Id>,
-  observers: Set<Id>,
-  members: Members,
-  reports: Cuts,
-) -> Bool {
+spec fn is_closed_among(group: Set<Id>, observers: Set<Id>, members: Members, cuts: Cuts) -> Bool {
   every observer in observers {
-    if group.has(observer) and reports.get(observer) is some(unheard) {
+    if group.has(observer) and cuts.get(observer) is some(unheard) {
       every id, _ in members { group.has(id) or unheard.has(id) }
     }
   }

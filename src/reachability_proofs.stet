@@ -28,40 +28,34 @@ pub spec fn agree_on(group: Set<Id>, members: Members, a: Cuts, b: Cuts) -> Bool
 }
 
 // The node has the true report of everyone whose news can get to it. Its others may say anything.
-pub spec fn has_spread(me: Str, members: Members, reports: Cuts, truth: Cuts) -> Bool {
+pub spec fn has_spread(me: Str, members: Members, cuts: Cuts, truth: Cuts) -> Bool {
   any sources: Set<Id> {
     sources.has(me)
       and (every id in sources { members.has(id) })
       and is_closed(sources, members, truth)
-      and agree_on(sources, members, reports, truth)
+      and agree_on(sources, members, cuts, truth)
   }
 }
 
 // Old reports don't change who is in touch.
-pub proof fn in_touch_is_true(
-  found: Set<Id>,
-  me: Str,
-  members: Members,
-  reports: Cuts,
-  truth: Cuts,
-) {
-  require is_in_touch(found, me, members, reports), has_spread(me, members, reports, truth)
+pub proof fn in_touch_is_true(found: Set<Id>, me: Str, members: Members, cuts: Cuts, truth: Cuts) {
+  require is_in_touch(found, me, members, cuts), has_spread(me, members, cuts, truth)
 
-  claim agree_on(found, members, reports, truth) and is_in_touch(found, me, members, truth)
+  claim agree_on(found, members, cuts, truth) and is_in_touch(found, me, members, truth)
 
   prove every sources: Set<Id> {
     if sources.has(me)
         and is_closed(sources, members, truth)
-        and agree_on(sources, members, reports, truth) {
-      agree_on(found, members, reports, truth)
+        and agree_on(sources, members, cuts, truth) {
+      agree_on(found, members, cuts, truth)
     }
   } by {
-    closed_in_both(sources, members, truth, reports)
+    closed_in_both(sources, members, truth, cuts)
   }
 
   prove every group: Set<Id> {
     if is_closed_among(group, found, members, truth) {
-      is_closed_among(group, found, members, reports)
+      is_closed_among(group, found, members, cuts)
     }
   }
 }
@@ -109,54 +103,54 @@ pub proof fn picks_match(
   ours_a: Set<Id>,
   in_touch_a: Set<Id>,
   list_a: Members,
-  reports_a: Cuts,
+  cuts_a: Cuts,
   favored_a: Set<Id>,
   ours_b: Set<Id>,
   in_touch_b: Set<Id>,
   list_b: Members,
-  reports_b: Cuts,
+  cuts_b: Cuts,
   favored_b: Set<Id>,
 ) {
-  require is_pick(ours_a, in_touch_a, list_a, reports_a, favored_a)
-  require is_pick(ours_b, in_touch_b, list_b, reports_b, favored_b)
+  require is_pick(ours_a, in_touch_a, list_a, cuts_a, favored_a)
+  require is_pick(ours_b, in_touch_b, list_b, cuts_b, favored_b)
   require are_same(in_touch_a, in_touch_b), list_a == list_b, are_same(favored_a, favored_b)
   require every id in in_touch_a { list_a.has(id) }
-  require agree_on(in_touch_a, list_a, reports_a, reports_b)
+  require agree_on(in_touch_a, list_a, cuts_a, cuts_b)
 
   claim are_same(ours_a, ours_b)
 
   prove every id in in_touch_a {
-    rank_of(id, in_touch_a, list_a, reports_a, favored_a)
-      == rank_of(id, in_touch_b, list_b, reports_b, favored_b)
+    rank_of(id, in_touch_a, list_a, cuts_a, favored_a)
+      == rank_of(id, in_touch_b, list_b, cuts_b, favored_b)
   } by {
-    links_match(id, list_a, in_touch_a, reports_a, in_touch_b, reports_b)
+    links_match(id, list_a, in_touch_a, cuts_a, in_touch_b, cuts_b)
     prove list_a.get(id)?.status == list_b.get(id)?.status
   }
 
   // The first member that they differ on would have been displaced by one that they agree on.
   disputed = in_touch_a.keys().filter(id => ours_a.has(id) != ours_b.has(id))
-  if disputed.min_by(id => rank_of(id, in_touch_a, list_a, reports_a, favored_a)) is some(first) {
+  if disputed.min_by(id => rank_of(id, in_touch_a, list_a, cuts_a, favored_a)) is some(first) {
     prove in_touch_a.has(first) and ours_a.has(first) != ours_b.has(first)
     prove every id in in_touch_a {
-      if rank_of(id, in_touch_a, list_a, reports_a, favored_a)
-          < rank_of(first, in_touch_a, list_a, reports_a, favored_a) {
+      if rank_of(id, in_touch_a, list_a, cuts_a, favored_a)
+          < rank_of(first, in_touch_a, list_a, cuts_a, favored_a) {
         ours_a.has(id) == ours_b.has(id)
       }
     }
 
     prove every id in in_touch_a {
-      cannot_hear(reports_a, id, first) == cannot_hear(reports_b, id, first)
-        and cannot_hear(reports_a, first, id) == cannot_hear(reports_b, first, id)
+      cannot_hear(cuts_a, id, first) == cannot_hear(cuts_b, id, first)
+        and cannot_hear(cuts_a, first, id) == cannot_hear(cuts_b, first, id)
     }
 
     prove every id in ours_a {
-      if displaces(id, first, in_touch_a, list_a, reports_a, favored_a) {
+      if displaces(id, first, in_touch_a, list_a, cuts_a, favored_a) {
         ours_b.has(id) and not ours_b.has(first)
       }
     }
 
     prove every id in ours_b {
-      if displaces(id, first, in_touch_b, list_b, reports_b, favored_b) {
+      if displaces(id, first, in_touch_b, list_b, cuts_b, favored_b) {
         ours_a.has(id) and not ours_a.has(first)
       }
     }
