@@ -223,3 +223,54 @@ test "whatever the lists say, a node only stays with members that really hear ea
     }
   }
 }
+
+// a and b can't hear each other, c hears both, and only b's list still has a as joining.
+fn disputed_cluster() -> Cluster {
+  var cluster = Cluster("a b c")
+  cluster.cuts = pairs("a b, b a")
+  cluster.nodes["b"].members["a"].status = :joining
+  cluster
+}
+
+test "two nodes whose lists would each keep their own end of a broken link don't both stay" {
+  var cluster = disputed_cluster()
+  for second in 0..=100 {
+    cluster.run_to(second)
+    expect not cluster.told_to(:stay).has_all(names("a b"))
+  }
+}
+
+test "they decide once their lists match" {
+  var cluster = disputed_cluster()
+  cluster.run_to(4)
+  cluster.nodes["b"].members["a"].status = :up
+  cluster.run_to(15)
+  expect cluster.told_to(:stay) == names("a c") and cluster.told_to(:stop) == names("b")
+}
+
+test "two joiners that don't list each other don't both stay" {
+  var cluster = Cluster("a b c")
+  for id in ["x", "y"] {
+    cluster.start(id, all_up_but("a b c {id}", id, :joining))
+    for other in ["a", "b", "c"] {
+      cluster.nodes[other].members[id] = Member { status: :joining }
+    }
+  }
+
+  for second in 0..=100 {
+    cluster.run_to(second)
+    expect not cluster.told_to(:stay).has_all(names("x y"))
+  }
+}
+
+test "a clean split is decided though the lists differ" {
+  var cluster = Cluster("a b c d e")
+  cluster.cuts = pairs("a d, a e, b d, b e, c d, c e, d a, d b, d c, e a, e b, e c")
+  cluster.nodes["a"].members["e"].status = :leaving
+  cluster.run_to(10)
+  expect cluster.told_to(:stay) == names("a b c") and cluster.told_to(:stop) == names("d e")
+  for id in ["a", "b", "c"] {
+    expect cluster.verdicts[id].takeover
+      == Takeover { from: names("d e"), at: at(60s), is_due: false }
+  }
+}
