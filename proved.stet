@@ -77,18 +77,19 @@ spec fn are_rival_grants(a: Answer?, b: Answer?) -> Bool {
 }
 
 // `truth` has each node's present report, with any links broken in either direction. Once those
-// have spread, two nodes with the same list only both stay if they hear each other, and then
-// neither takes over from the other. Again the exception is for rival grants.
+// have spread, two nodes only both stay if they hear each other, and then neither takes over from
+// the other. Their lists may differ. Again the exception is for rival grants.
 pub fn survivors_hear_each_other(
   edit a: Resolver,
   view_a: View,
   edit b: Resolver,
   view_b: View,
-  truth: Cuts,
+  truth: Reports,
 ) -> Bool {
-  proved require a.settings == b.settings and view_a.members == view_b.members
-  proved require has_spread(a.me, view_a.members, view_a.cuts(), truth)
-  proved require has_spread(b.me, view_b.members, view_b.cuts(), truth)
+  proved require a.settings == b.settings and any id, _ in view_a.members { view_b.members.has(id) }
+  proved require is_current(a.me, view_a, truth) and is_current(b.me, view_b, truth)
+  proved require has_voters_in(view_b.members, a.me, view_a.members, truth)
+  proved require has_voters_in(view_a.members, b.me, view_b.members, truth)
 
   claim result or (a.settings.tie_breaker == :witness and are_rival_grants(a.answer, b.answer))
 
@@ -96,13 +97,40 @@ pub fn survivors_hear_each_other(
   verdict_b = b.observe(view_b.members, view_b.reports, view_b.now)
   if verdict_a.action != :stay or verdict_b.action != :stay { return true }
 
-  proof stay_together(a, view_a, verdict_a.reason, b, view_b, verdict_b.reason, truth)
   gets_along(a.me, verdict_a, b.me, truth)
 }
 
+// The node's report goes with its list, and it has the true report of everyone whose news can get
+// to it. Its others may say anything.
+spec fn is_current(me: Str, view: View, truth: Reports) -> Bool {
+  truth.get(me) is some(own)
+    and own.members == view.members
+    and any sources: Set<Id> { sources.has(me) and are_sources(sources, view, truth) }
+}
+
+spec fn are_sources(sources: Set<Id>, view: View, truth: Reports) -> Bool {
+  every observer in sources {
+    view.reports.get(observer) is some(seen)
+      and truth.get(observer) is some(report)
+      and seen == report
+      and every id, _ in view.members { sources.has(id) or not report.hears(id) }
+  }
+}
+
+// If this node, or a member that it hears, is up in its list, it's in the other list too, in the
+// same zone. That leaves the lists free to differ over who is joining or leaving, or has been
+// removed since it stopped.
+spec fn has_voters_in(other_list: Members, me: Str, members: Members, truth: Reports) -> Bool {
+  every id, member in members {
+    if member.status == :up and (id == me or truth.get(me)?.hears(id) == true) {
+      other_list.get(id)?.zone == member.zone
+    }
+  }
+}
+
 // The law holds for any a and b, so it covers the other direction too.
-fn gets_along(me: Str, verdict: Verdict, other: Str, truth: Cuts) -> Bool {
-  is_heard = me == other or truth.get(me)?.has(other) == false
+fn gets_along(me: Str, verdict: Verdict, other: Str, truth: Reports) -> Bool {
+  is_heard = me == other or truth.get(me)?.hears(other) == true
   is_heard and verdict.takeover?.from.has(other) != true
 }
 

@@ -205,21 +205,42 @@ fn Cluster.hears(self, id: Str, other: Str) -> Bool {
   @nodes.get(id)?.members.has(other) == true and not @cuts.has((id, other))
 }
 
-test "whatever the lists say, a node only stays with members that really hear each other" (
+fn Cluster.are_linked(self, group: Set<Text>) -> Bool {
+  group.all(one => group.all(other => one == other or @hears(one, other)))
+}
+
+type Pause = Int where 1 <= it <= 70
+
+test "whatever the lists say, and however they change, nodes that stay really hear each other" (
   cuts: [(Index, Index); 2],
   changes: [Change; 4],
-  has_seen: [[Bool; 4]; 4],
+  spells: [([[Bool; 4]; 4], Pause); 3],
 ) {
   var cluster = Cluster("a b c d")
   cluster.cuts = pairs_at(cuts)
-  for i, id in four { cluster.nodes[id].members = list_after(changes, has_seen[i]) }
-  for second in 0..50 {
-    before = copy cluster
-    cluster.run_to(second)
-    for id in cluster.told_to(:stay) {
-      left_out = cluster.verdicts[id].takeover?.from else Set<Text>()
-      kept = Set.of(before.nodes[id].members.keys()).difference(left_out)
-      expect kept.all(one => kept.all(other => one == other or before.hears(one, other)))
+  for (has_seen, pause) in spells {
+    for i, id in four {
+      if edit cluster.nodes.get(id) is some(node) {
+        node.members = list_after(changes, has_seen[i])
+      }
+    }
+
+    for _ in 0..pause {
+      before = copy cluster
+      cluster.run_for(1)
+      staying = cluster.told_to(:stay)
+      for id in staying {
+        left_out = cluster.verdicts[id].takeover?.from else Set<Text>()
+        listed = Set.of(before.nodes[id].members.keys())
+        expect before.are_linked(listed.difference(left_out))
+
+        // Lists with nobody in common are those of two clusters.
+        for other in staying {
+          if before.nodes[other].members.any((member, _) => listed.has(member)) {
+            expect before.are_linked(names("{id} {other}")) and not left_out.has(other)
+          }
+        }
+      }
     }
   }
 }

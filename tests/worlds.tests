@@ -1,6 +1,6 @@
 // Tries every way for a small cluster to break, with one resolver on each node.
 import splitbrain {
-  Member, Members, Resolver, Settings, Status, TieBreaker, Verdict, Voters, Witness,
+  Member, Members, Reports, Resolver, Settings, Status, TieBreaker, Verdict, Voters, Witness,
 }
 import /src/cluster { Cuts }
 import /src/helpers { all_up, at, names, reports_of }
@@ -29,8 +29,17 @@ fn settle(
   settings: Settings,
   edit witness: Witness,
 ) -> Verdict {
+  settle_with(me, members, reports_of(delivered(me, truth), members), settings, edit witness)
+}
+
+fn settle_with(
+  me: Str,
+  members: Members,
+  reports: Reports,
+  settings: Settings,
+  edit witness: Witness,
+) -> Verdict {
   var node = Resolver.new(me, settings)
-  reports = reports_of(delivered(me, truth), members)
   _ = node.observe(members, reports, at(0s))
   if node.observe(members, reports, at(10s)).action is :ask_witness(request) {
     node.hear_witness(witness.answer(request))
@@ -218,6 +227,53 @@ test "two sides that disagree about who has joined or left never both stay" (
   }
 
   expect staying_sides.size <= 1
+}
+
+type Sixth = Int where 0 <= it <= 5
+
+// A member at `stage` is one further on in the lists that `is_ahead` marks. At -1 it's yet to join.
+data Change { member: Sixth, stage: Int where -1 <= it <= 3, is_ahead: [Bool; 6] }
+
+test "whichever links break while lists differ, those that stay hear each other" (
+  zones: [Zone; 6],
+  changes: [Change; 2],
+  cuts: [(Sixth, Sixth); 4],
+  dead: Sixth?,
+  voters: Voters,
+  tie_breaker: TieBreaker,
+) {
+  ids = ["0", "1", "2", "3", "4", "5"].map(id => Text(id))
+  var reports = Reports()
+  for i, id in ids {
+    var members = Members()
+    for j, other in ids {
+      change = changes.first_where(change => change.member == j)
+      var stage = change.map(known => known.stage + Int(known.is_ahead[i])) else 1
+
+      // Some nodes have already taken over from the dead one.
+      if dead == j and changes[0].is_ahead[i] { stage = 4 }
+      if status_at(stage) is some(status) { members[other] = Member { status, zone: "{zones[j]}" } }
+    }
+
+    unheard = Set.of(ids.filter(other => {
+      j = ids.find(other) else panic("it's one of them")
+      dead == j or cuts.any(cut => cut.0 == i and cut.1 == j)
+    }))
+
+    var speaker = Resolver.new(id)
+    if dead != i { reports[id] = speaker.report(members, unheard, at(0s)) }
+  }
+
+  var witness = Witness.new(), staying = Set<Text>(), taken_over = Set<Text>()
+  for id, report in reports {
+    verdict =
+      settle_with(id, report.members, reports, Settings { voters, tie_breaker }, edit witness)
+    if verdict.action == :stay { staying.add(id) }
+    if verdict.takeover is some(takeover) { taken_over.add_all(takeover.from) }
+  }
+
+  expect staying.all(id => staying.all(other => reports[id].hears(other)))
+  expect not staying.has_any(taken_over)
 }
 
 test "when one node bridges a split, it stays along with one of the two sides" {
