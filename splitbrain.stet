@@ -12,7 +12,7 @@ import ./src/decision { decide, has_cause, has_the_votes, is_kept, is_won, wins_
 import ./src/picture { Picture, is_cut }
 import ./src/quorum
 import ./src/reachability
-import ./src/report as reporting
+import ./src/report as reporting { hears_a_stranger }
 import ./src/verdict as verdicts
 import ./src/witness
 
@@ -200,7 +200,7 @@ pub fn Resolver.observe(
     @answer = none
   }
 
-  verdict = @judge(picture, now)
+  verdict = @judge(picture, reports, now)
   @picture = picture
   @verdict = verdict
   if verdict.action is :stay { @has_stayed = true }
@@ -257,7 +257,7 @@ fn Resolver.trusts_enough(self, members: Members) -> Bool {
   wins_outright(trusted, members, @settings.voters, @settings.tie_breaker)
 }
 
-fn Resolver.judge(self, picture: Picture, now: MonotonicTime) -> Verdict {
+fn Resolver.judge(self, picture: Picture, reports: Reports, now: MonotonicTime) -> Verdict {
   // This comes before any good news, since the others count on this node having stopped by now.
   if @deadline is some(deadline) and now >= deadline {
     return Verdict { action: :stop, reason: :deadline_passed }
@@ -269,7 +269,8 @@ fn Resolver.judge(self, picture: Picture, now: MonotonicTime) -> Verdict {
   // same, with its work about to be taken over.
   if picture.is_healthy(@me)
       and (@has_stayed or picture.is_complete())
-      and @trusts_enough(picture.members) {
+      and @trusts_enough(picture.members)
+      and not hears_a_stranger(picture.members, reports) {
     return Verdict { action: :stay, reason: :all_reachable }
   }
 
@@ -278,8 +279,9 @@ fn Resolver.judge(self, picture: Picture, now: MonotonicTime) -> Verdict {
     return Verdict { action: :wait, reason: :settling(settled_at) }
   }
 
-  var verdict =
-    decide(@me, picture.members, picture.cuts, @settings.voters, @settings.tie_breaker, @answer)
+  var verdict = decide(
+    @me, picture.members, picture.cuts, reports, @settings.voters, @settings.tie_breaker, @answer,
+  )
   if verdict.action is :stay and verdict.reason is :voted(vote) {
     verdict.takeover = @takeover(vote.sides, now)
   }

@@ -340,3 +340,17 @@ test "a verdict says when a takeover is due" {
   _ = node.sees(c_is_lost, 10s)
   expect "{node.sees(c_is_lost, 60s)}".starts_with("stay, and take over from c: 2 members to 1")
 }
+
+test "lists that differ only over a lost member hold up a choice that turns on its vote" {
+  // The three in zone a are picked first, with the bridge. They have the votes unless e1 counts.
+  (short, long) = (all_up("a1 a2 a3 b1 c1 d1"), all_up("a1 a2 a3 b1 c1 d1 e1"))
+  unheard = cuts("a1: c1 d1 e1, a2: c1 d1 e1, a3: c1 d1 e1, b1: e1, c1: e1, d1: e1")
+  var reports = reports_of(unheard, short)
+  reports["c1"] = reports_of(unheard, long)["c1"]
+  for (me, members, differing) in [("a1", short, "c1"), ("c1", long, "a1 a2 a3 b1 d1")] {
+    var node = Resolver.new(me, Settings { voters: :zones, tie_breaker: each(TieBreaker.all) })
+    _ = node.observe(members, reports, at(0s))
+    expect node.observe(members, reports, at(10s))
+      == Verdict { action: :wait, reason: :lists_differ(names(differing)) }
+  }
+}

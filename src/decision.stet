@@ -1,5 +1,5 @@
 // Decides for one node from a picture that has settled.
-part decision_proofs
+part decision_proofs, lists
 
 import ./cluster { Cuts, Id, Members, are_same }
 import ./quorum {
@@ -11,6 +11,7 @@ import ./reachability {
   has_spread, in_touch_is_the_side, in_touch_is_true, is_cut_off, in_touch_match, is_in_touch,
   is_pick, picks_match,
 }
+import ./report { Reports }
 import ./verdict { Action, Outcome, Verdict, Vote }
 import ./witness { Answer, Request, are_rivals }
 
@@ -22,10 +23,13 @@ pub fn decide(
   me: Str,
   members: Members,
   cuts: Cuts,
+  reports: Reports,
   voters: Voters,
   tie_breaker: TieBreaker,
   answer: Answer?,
 ) -> Verdict {
+  require every id, _ in cuts { reports.has(id) }
+
   claim result.takeover is none
   claim if result.action is :stay {
     result.reason is :voted(vote) and is_won(vote, me, members, cuts, voters, tie_breaker, answer)
@@ -64,6 +68,14 @@ pub fn decide(
     :majority | :has_lowest_name | :witness_granted => :stay
     :minority | :lacks_lowest_name | :witness_refused => :stop
     :awaiting_witness => :ask_witness(request)
+  }
+
+  // To stop is safe whatever the lists say, and it turns a broken link into a clean split.
+  if action is not :stop {
+    differing = find_differing(in_touch, sides, members, cuts, reports, voters, tie_breaker)
+    if not differing.is_empty() {
+      return Verdict { action: :wait, reason: :lists_differ(differing) }
+    }
   }
 
   Verdict { action, reason: :voted(Vote { sides, voters, tally, outcome }) }

@@ -1,6 +1,17 @@
 import ./cluster { Status }
-import ./helpers { all_up, cuts, names }
+import ./helpers { all_up, cuts, names, reports_of }
 import ./witness { Witness }
+
+fn decided(
+  me: Str,
+  members: Members,
+  reports: Str,
+  tie_breaker: TieBreaker = :lowest_name,
+  answer: Answer? = none,
+) -> Verdict {
+  unheard = cuts(reports)
+  decide(me, members, unheard, reports_of(unheard, members), :members, tie_breaker, answer)
+}
 
 fn action_of(
   me: Str,
@@ -9,7 +20,7 @@ fn action_of(
   tie_breaker: TieBreaker = :lowest_name,
   answer: Answer? = none,
 ) -> Action {
-  decide(me, all_up(ids), cuts(reports), :members, tie_breaker, answer).action
+  decided(me, all_up(ids), reports, tie_breaker, answer).action
 }
 
 test "a majority stays and a minority stops, without asking the witness" {
@@ -38,8 +49,7 @@ test "the other side's grant is no use to this one" {
 test "a member that only one side lists doesn't get both sides a grant" {
   var left = all_up("a b x"), witness = Witness.new()
   left["x"].status = each(Status.joining, Status.leaving)
-  :ask_witness(first) =
-    decide("a", left, cuts("a: b, x: b"), :members, :witness, none).action else panic("it's a tie")
+  :ask_witness(first) = decided("a", left, "a: b, x: b", :witness).action else panic("it's a tie")
   :ask_witness(second) = action_of("b", "a b", "b: a", :witness) else panic("it's a tie")
 
   // If both have lost before, the witness can only go by the requests being rivals.
@@ -53,7 +63,7 @@ test "a node that's singled out stops, though it hears a majority" {
 }
 
 test "nothing is decided until every member in touch has cuts" {
-  verdict = decide("a", all_up("a b c"), cuts("a: c"), :members, :lowest_name, none)
+  verdict = decided("a", all_up("a b c"), "a: c")
   expect verdict == Verdict { action: :wait, reason: :missing_reports(names("b")) }
 }
 
@@ -61,7 +71,7 @@ test "of two sides that disagree about who has joined, only one stays" {
   // Each side would have a majority by the members that it knows to be up.
   var left = all_up("a b c d e"), right = all_up("a b c d e")
   for id in ["d", "e"] { left[id].status = :joining }
-  reports = cuts("a: c d e, b: c d e, c: a b, d: a b, e: a b")
-  expect decide("a", left, reports, :members, :lowest_name, none).action == :stop
-  expect decide("c", right, reports, :members, :lowest_name, none).action == :stay
+  reports = "a: c d e, b: c d e, c: a b, d: a b, e: a b"
+  expect decided("a", left, reports).action == :stop
+  expect decided("c", right, reports).action == :stay
 }

@@ -34,6 +34,15 @@ pub fn Report.next(self, members: Members, unheard: Set<Id>) -> Report {
 // A node doesn't hear a member that its own list lacks.
 pub fn Report.hears(self, id: Str) -> Bool { @members.has(id) and not @unheard.has(id) }
 
+pub fn Report.hears_only(self, members: Members) -> Bool {
+  @members.all((id, _) => members.has(id) or @unheard.has(id))
+}
+
 fn Report.hears_all_of(self, other: Report) -> Bool {
   other.members.all((id, _) => other.unheard.has(id) or @hears(id))
+}
+
+// Whether a member hears a node that isn't in this list.
+pub fn hears_a_stranger(members: Members, reports: Reports) -> Bool {
+  reports.any((id, report) => members.has(id) and not report.hears_only(members))
 }

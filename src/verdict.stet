@@ -18,6 +18,7 @@ pub type Reason =
   | all_reachable
   | settling(until: MonotonicTime)
   | missing_reports(Set<Id>)
+  | lists_differ(Set<Id>)
   | singled_out(Sides)
   | voted(Vote)
   | deadline_passed
@@ -58,6 +59,7 @@ pub Reason is Shown {
       :all_reachable => "no link is reported broken"
       :settling(_) => "the picture hasn't settled"
       :missing_reports(ids) => "there's no report from {listed(ids)}"
+      :lists_differ(ids) => "this node's member list differs from that of {listed(ids)}"
       :singled_out(sides) =>
         "this node has a broken link with the group that was kept ({describe(sides)})"
       :voted(vote) => explain(vote)

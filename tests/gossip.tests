@@ -30,6 +30,11 @@ fn Cluster.start(edit self, id: Str, members: Members) {
   @nodes[id] = Node { resolver: Resolver.new(id), members }
 }
 
+fn Cluster.crash(edit self, id: Str) {
+  @nodes.swap_remove(id)
+  @verdicts.swap_remove(id)
+}
+
 // In "a b, c a", the pairs are a and b, and c and a.
 fn pairs(text: Str) -> Set<(Text, Text)> {
   Set.of(text.split(',').filter_map(pair => {
@@ -138,7 +143,7 @@ test "no work is taken from a running node, whichever links flap and whoever ski
 
 test "a crash costs no other node, though the others remove the member at different times" {
   var cluster = Cluster("a b c")
-  cluster.nodes.swap_remove("a")
+  cluster.crash("a")
   cluster.skips = pairs("c b")
   cluster.run_to(1)
   cluster.skips = pairs("")
@@ -261,6 +266,15 @@ test "two nodes whose lists would each keep their own end of a broken link don't
   }
 }
 
+test "they wait, say whose lists differ, and keep their deadlines" {
+  var cluster = disputed_cluster()
+  cluster.run_to(44)
+  expect cluster.verdicts["b"] == Verdict { action: :wait, reason: :lists_differ(names("a c")) }
+  expect "{cluster.verdicts["c"]}" == "wait: this node's member list differs from that of b"
+  cluster.run_to(45)
+  expect cluster.told_to(:stop) == names("a b c")
+}
+
 test "they decide once their lists match" {
   var cluster = disputed_cluster()
   cluster.run_to(4)
@@ -294,4 +308,33 @@ test "a clean split is decided though the lists differ" {
     expect cluster.verdicts[id].takeover
       == Takeover { from: names("d e"), at: at(60s), is_due: false }
   }
+}
+
+test "lists that differ keep no node of a healthy cluster waiting" {
+  var cluster = Cluster("a b c")
+  cluster.nodes["a"].members["b"].status = each(Status.joining, Status.leaving)
+  for second in 0..=60 {
+    cluster.run_to(second)
+    expect cluster.told_to(:stay) == names("a b c")
+  }
+}
+
+test "a joiner that only one node ever lists stops, and the cluster outlives it" {
+  var cluster = Cluster("a b c")
+  cluster.start("x", all_up_but("a b c x", "x", :joining))
+  cluster.nodes["a"].members["x"] = Member { status: :joining }
+  cluster.run_to(10)
+  expect cluster.verdicts["b"].reason == :lists_differ(names("a"))
+  expect cluster.told_to(:stop) == names("x")
+  cluster.run_to(100)
+  expect cluster.told_to(:stay) == names("a b c")
+}
+
+test "a dead member that one node has removed doesn't hold up the singling out of another" {
+  var cluster = Cluster("a b c d e")
+  cluster.crash("e")
+  cluster.nodes["a"].members.swap_remove("e")
+  cluster.cuts = pairs("c d")
+  cluster.run_to(10)
+  expect cluster.told_to(:stay) == names("a b c") and cluster.told_to(:stop) == names("d")
 }

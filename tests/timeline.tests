@@ -225,14 +225,12 @@ fn World.all_running(self, test: fn(Node) -> Bool) -> Bool {
   @nodes.all(node => not @is_running(node) or test(node))
 }
 
-// A node that has asked to join, but that nobody has heard, is in no list but its own.
 fn World.expect_one_group_at_most(self) {
-  up = @ids_where(node => @is_running(node) and node.is_up())
   for node in @nodes {
     if @is_running(node) {
       listed = Set.of(node.members.keys())
       expect node.resolver.verdict?.reason == :all_reachable
-      expect listed.has_all(up)
+      expect listed == @running()
       expect @ids_where(other => @hears(node, other)).has_all(listed)
     }
   }
