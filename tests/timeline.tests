@@ -12,6 +12,7 @@ const seconds_to_stop = 3
 
 type Host = Int where 0 <= it <= 5
 type Lag = Int where 0 <= it <= 5
+type Interval = Int where 1 <= it <= 3
 type Pause = Int where 0 <= it <= 70
 
 type Fault =
@@ -31,6 +32,8 @@ type Node {
   lag: Lag,
   members: Members,
   removed: Set<Text> = Set(),
+  // The removals that it doesn't pass on.
+  kept_private: Set<Text> = Set(),
   // Whom it could hear in each of the last few seconds. Its detector only knows of the oldest.
   history: Deque<Set<Text>> = Deque(),
   // For how many seconds in a row it has really been able to hear each node.
@@ -51,10 +54,14 @@ type World {
   witness: Witness = Witness.new(),
   // For this many seconds after a link comes up, it carries heartbeats but no news.
   warm_up: Lag = 0,
+  // A node only gets news once in this many seconds, and so skips the reports in between.
+  news_every: Interval = 1,
   is_witness_up: Bool = true,
   taken_over: Set<Text> = Set(),
   // If so, a member stays in the list after its work is taken over.
   is_list_fixed: Bool = false,
+  // If so, a node that removes a member after a takeover leaves the others to do the same.
+  are_takeovers_private: Bool = false,
 }
 
 fn World.new(settings: Settings, lags: [Lag]) -> World {
@@ -135,6 +142,14 @@ fn World.leave(edit self, host: Host) {
   if up.size > 1 and up.has(node.resolver.me) { node.members[node.resolver.me].status = :leaving }
 }
 
+fn World.undergo(edit self, event: Event) {
+  match event {
+    :suffer(fault) => @suffer(fault)
+    :join(host) => @join(host)
+    :leave(host) => @leave(host)
+  }
+}
+
 fn Node.is_up(self) -> Bool { @members.get(@resolver.me)?.status == :up }
 
 fn World.run(edit self, seconds: Int) {
@@ -147,10 +162,12 @@ fn World.run(edit self, seconds: Int) {
       @nodes[i].history.push_back(heard)
       @nodes[i].heard_for = heard_for
 
+      gets_news = node.resolver.verdict is not none and (@second + i) % @news_every == 0
+
       // A node that has just started hears heartbeats before it gets any reports.
       for peer in before {
         is_warm = @hears(node, peer) and heard_for[peer.resolver.me] > @warm_up
-        if node.resolver.verdict is not none and is_warm { @nodes[i].learn_from(peer) }
+        if gets_news and is_warm { @nodes[i].learn_from(peer) }
       }
 
       @step(i)
@@ -166,7 +183,7 @@ fn Node.learn_from(edit self, peer: Node) {
     if Int(known.status) < Int(member.status) { known.status = member.status }
   }
 
-  @remove(peer.removed)
+  @remove(peer.removed.difference(peer.kept_private))
   for id, second in peer.reported_at {
     if second > (@reported_at.get(id) else -1) {
       @reported_at[id] = second
@@ -202,6 +219,7 @@ fn World.step(edit self, i: Int) {
     expect not takeover.from.has_any(working)
     @taken_over.add_all(takeover.from)
     if not @is_list_fixed { node.remove(takeover.from) }
+    if @are_takeovers_private { node.kept_private.add_all(takeover.from) }
   }
 
   if verdict.action == :stay { @advance_members(i) }
@@ -262,12 +280,7 @@ test "the same holds while members join and leave, and come back under new ids" 
   set_time_limit(120s)
   var world = World.new(Settings { voters, tie_breaker }, lags)
   for (event, pause) in events {
-    match event {
-      :suffer(fault) => world.suffer(fault)
-      :join(host) => world.join(host)
-      :leave(host) => world.leave(host)
-    }
-
+    world.undergo(event)
     world.run(pause)
   }
 
@@ -354,6 +367,41 @@ test "the same holds while links flap, and heartbeats get through before reports
     world.run(180)
     world.expect_one_group_at_most()
   }
+}
+
+test "the same holds while reports are skipped, a link flaps, and takeovers aren't passed on" (
+  voters: Voters,
+  tie_breaker: TieBreaker,
+  lags: [Lag; 6],
+  news_every: Interval,
+  flapping: (Host, Host),
+  up_for: Interval,
+  events: [(Event, Pause, Bool); 6],
+) {
+  set_time_limit(120s)
+
+  // A fault may take 5s to notice, and its news five hops of 3s each.
+  settings = Settings { voters, tie_breaker, settle_for: 21s, decide_within: 50s, stop_margin: 25s }
+  var world = World.new(settings, lags)
+  world.news_every = news_every
+  world.are_takeovers_private = true
+  world.run(30)
+  for (event, pause, is_flapping) in events {
+    world.undergo(event)
+    for second in 0..pause {
+      if is_flapping {
+        is_up = second % 6 < up_for
+        world.suffer(
+          if is_up { :mend(flapping.0, flapping.1) } else { :cut(flapping.0, flapping.1) }
+        )
+      }
+
+      world.run(1)
+    }
+  }
+
+  world.run(240)
+  world.expect_one_group_at_most()
 }
 
 type Glimpse = Int where 1 <= it <= 4
