@@ -1,26 +1,24 @@
 // Laws about several calls. This file is only here for its proofs, and users can't import it.
 part proofs/laws
 
-import ./splitbrain { Resolver }
-import ./src/cluster { Cuts, Id, Members }
+import ./splitbrain { Resolver, TieBreaker, Voters }
+import ./src/cluster { Cuts, Id, Members, are_same }
 import ./src/decision {
-  all_are_kept, groups_match_or_are_apart, has_the_votes, is_up_to_witness, is_whole,
-  requests_are_rivals, whole_side_votes,
+  alike_in_any_order, are_agreed, choice_is_a_pick, choices_match, has_the_votes, is_choice,
+  is_kept_by_all, is_up_to_witness, requests_are_rivals, whole_side_votes,
 }
 import ./src/picture { Picture, is_cut }
 import ./src/quorum {
-  are_apart, are_halves, counts_match, one_side_wins_at_least, one_side_wins_at_most,
-  votes_need_a_member_up,
+  Tally, are_apart, are_halves, counts_match, is_count, is_known_to, one_side_wins_at_least,
+  one_side_wins_at_most, votes_need_a_member_up,
 }
-import ./src/reachability { agree_on, cannot_hear, has_spread, is_closed, is_cut_off }
+import ./src/reachability { agree_on, cannot_hear, is_closed_among, is_cut_off, is_in_touch }
 import ./src/report { Reports }
 import ./src/verdict { Reason, Verdict }
 import ./src/witness { Answer, Request, Witness, are_rivals }
 
 // What a node passes to `observe`.
 pub data View { members: Members, reports: Reports, now: MonotonicTime }
-
-spec fn View.cuts(self) -> Cuts { Picture.of(@members, @reports).cuts }
 
 // The cluster has split into `left` and the rest, with node a on the left and b on the right.
 // Whatever they were told before, and whatever anyone else reports, they don't both stay, unless
@@ -97,6 +95,11 @@ pub fn survivors_hear_each_other(
   verdict_b = b.observe(view_b.members, view_b.reports, view_b.now)
   if verdict_a.action != :stay or verdict_b.action != :stay { return true }
 
+  group_a = group_of(verdict_a.reason, view_a)
+  group_b = group_of(verdict_b.reason, view_b)
+  proof stay_together(
+    a, view_a, verdict_a.reason, b, view_b, verdict_b.reason, group_a, group_b, truth,
+  )
   gets_along(a.me, verdict_a, b.me, truth)
 }
 
@@ -144,11 +147,10 @@ pub fn one_side_stays_at_least(
   edit b: Resolver,
   view_b: View,
   right: Set<Id>,
-  truth: Cuts,
 ) -> ProofOnly<Bool> {
   proved require a.settings == b.settings and view_a.members == view_b.members
   proved require are_halves(left, right, view_a.members)
-  proved require is_on(left, a.me, view_a, truth) and is_on(right, b.me, view_b, truth)
+  proved require is_on(left, a.me, view_a) and is_on(right, b.me, view_b)
   proved require is_in_time(a, view_a.now) and is_in_time(b, view_b.now)
 
   claim result
@@ -158,7 +160,7 @@ pub fn one_side_stays_at_least(
   if is_settling(a, view_a.now) or is_settling(b, view_b.now) { return proof_only(true) }
   if verdict_a.action == :stay or verdict_b.action == :stay { return proof_only(true) }
 
-  proof both_need_the_witness(a, view_a, verdict_a, left, b, view_b, verdict_b, right, truth)
+  proof both_need_the_witness(a, view_a, verdict_a, left, b, view_b, verdict_b, right)
   proof_only(
     a.settings.tie_breaker == :witness
       and is_up_to_witness(verdict_a.action, left, view_a.members, a.answer)
@@ -166,10 +168,13 @@ pub fn one_side_stays_at_least(
   )
 }
 
-spec fn is_on(side: Set<Id>, me: Str, view: View, truth: Cuts) -> Bool {
-  side.has(me)
-    and is_cut_off(side, view.members, truth)
-    and has_spread(me, view.members, view.cuts(), truth)
+// The node has a report from each member of its side, which hears that side and nobody else. The
+// lists in those reports may say anything else.
+spec fn is_on(side: Set<Id>, me: Str, view: View) -> Bool {
+  side.has(me) and every observer in side {
+    view.reports.get(observer) is some(report)
+      and every id: Id { id == observer or report.hears(id) == side.has(id) }
+  }
 }
 
 spec fn is_in_time(node: Resolver, now: MonotonicTime) -> Bool {
@@ -203,7 +208,25 @@ pub fn a_glimpse_saves_nobody(
 
   claim result
 
-  if is_all_well(node.observe(first.members, first.reports, first.now)) { return false }
+  proof votes_need_a_member(winners, first.members, node.settings.voters, node.settings.tie_breaker)
+  spec is_new = node.picture is none
+  spec until = first.now + node.settings.settle_for
+  prove if is_new {
+    every id in winners { node.doubts(id, until) }
+  }
+
+  verdict = node.observe(first.members, first.reports, first.now)
+  prove if is_new {
+    every id in winners { node.doubted_until.get(id) is some(end) and end >= until }
+  }
+
+  if is_all_well(verdict) {
+    prove is_new
+    prove node.may_trust(first.members)
+    prove every id in winners { node.doubted_until.has(id) }
+    return false
+  }
+
   for view in later {
     invariant node.me == old node.me and node.settings == old node.settings
     invariant node.verdict?.action == :stop

@@ -8,7 +8,7 @@ pub module
 must only panic explicitly
 
 import ./src/cluster
-import ./src/decision { decide, has_cause, has_the_votes, is_kept, is_won, wins_outright }
+import ./src/decision { decide, has_cause, has_the_votes, is_kept_by_all, is_won, wins_outright }
 import ./src/picture { Picture, is_cut }
 import ./src/quorum
 import ./src/reachability
@@ -258,6 +258,8 @@ fn Resolver.trusts_enough(self, members: Members) -> Bool {
 }
 
 fn Resolver.judge(self, picture: Picture, reports: Reports, now: MonotonicTime) -> Verdict {
+  proved require every id, _ in picture.cuts { reports.has(id) }
+
   // This comes before any good news, since the others count on this node having stopped by now.
   if @deadline is some(deadline) and now >= deadline {
     return Verdict { action: :stop, reason: :deadline_passed }
@@ -338,14 +340,18 @@ internal spec fn Resolver.may_stay(
   reports: Reports,
 ) -> Bool {
   members.has(@me) and match reason {
-    :all_reachable => reports.has(@me) and every observer: Id {
-      every id: Id { not is_cut(members, reports, observer, id) }
-    }
+    :all_reachable => reports.has(@me)
+      and (every observer: Id {
+        every id: Id { not is_cut(members, reports, observer, id) }
+      })
+      and every id, report in reports { not members.has(id) or report.is_within(members) }
     :voted(vote) => (every id in vote.sides.ours { members.has(id) })
       and @picture is some(seen)
       and seen.shows(members, reports)
       and is_won(vote, @me, members, seen.cuts, @settings.voters, @settings.tie_breaker, @answer)
-      and is_kept(vote.sides.ours, @me, members, seen.cuts, @settings.voters, @settings.tie_breaker)
+      and is_kept_by_all(
+        vote.sides.ours, @me, members, seen.cuts, reports, @settings.voters, @settings.tie_breaker,
+      )
     else => false
   }
 }
@@ -359,6 +365,6 @@ internal spec fn Resolver.may_not_stay(
   @picture is some(seen)
     and seen.shows(members, reports)
     and has_cause(
-      verdict, @me, members, seen.cuts, @settings.voters, @settings.tie_breaker, @answer,
+      verdict, @me, members, seen.cuts, reports, @settings.voters, @settings.tie_breaker, @answer,
     )
 }

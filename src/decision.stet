@@ -4,12 +4,11 @@ part decision_proofs, lists
 import ./cluster { Cuts, Id, Members, are_same }
 import ./quorum {
   Tally, Voters, are_apart, beats, count_is_unique, count_votes, counts_match, is_count,
-  one_side_wins_at_most,
+  is_known_to, one_side_wins_at_most,
 }
 import ./reachability {
-  Sides, agree_on, agreement_passes_on, are_linked, cannot_hear, find_in_touch, find_sides,
-  has_spread, in_touch_is_the_side, in_touch_is_true, is_cut_off, in_touch_match, is_in_touch,
-  is_pick, picks_match,
+  Sides, agree_on, are_linked, are_up_alike, cannot_hear, find_in_touch, find_sides,
+  in_touch_is_the_side, is_cut_off, is_in_touch, is_pick, picks_match,
 }
 import ./report { Reports }
 import ./verdict { Action, Outcome, Verdict, Vote }
@@ -28,12 +27,19 @@ pub fn decide(
   tie_breaker: TieBreaker,
   answer: Answer?,
 ) -> Verdict {
-  require every id, _ in cuts { reports.has(id) }
+  proved require every id, _ in cuts { reports.has(id) }
 
   claim result.takeover is none
   claim if result.action is :stay {
     result.reason is :voted(vote) and is_won(vote, me, members, cuts, voters, tie_breaker, answer)
   }
+
+  claim if result.action is :stay | :ask_witness(_) {
+    result.reason is :voted(vote)
+      and is_kept_by_all(vote.sides.ours, me, members, cuts, reports, voters, tie_breaker)
+  }
+
+  claim if result.reason is :lists_differ(_) { result.action is :wait }
 
   claim if members.has(me) and result.reason is :voted(vote) {
     every id: Id {
@@ -46,7 +52,8 @@ pub fn decide(
     is_kept(vote.sides.ours, me, members, cuts, voters, tie_breaker)
   }
 
-  claim result.action is :stay or has_cause(result, me, members, cuts, voters, tie_breaker, answer)
+  claim result.action is :stay
+    or has_cause(result, me, members, cuts, reports, voters, tie_breaker, answer)
 
   in_touch = find_in_touch(me, members, cuts)
 
@@ -74,6 +81,13 @@ pub fn decide(
   if action is not :stop {
     differing = find_differing(in_touch, sides, members, cuts, reports, voters, tie_breaker)
     if not differing.is_empty() {
+      prove are_linked(in_touch, cuts) == sides.singled_out.is_empty() by {
+        choice_is_a_pick(sides.ours, in_touch, members, cuts, voters, tie_breaker)
+        if not sides.singled_out.is_empty() {
+          prove sides.singled_out.has(sides.singled_out.keys()[0])
+        }
+      }
+
       return Verdict { action: :wait, reason: :lists_differ(differing) }
     }
   }
@@ -90,7 +104,7 @@ fn choose_sides(
   voters: Voters,
   tie_breaker: TieBreaker,
 ) -> Sides {
-  require every id in in_touch { cuts.has(id) }
+  proved require every id in in_touch { cuts.has(id) }
 
   claim are_linked(result.ours, cuts) and result.divide(members, in_touch)
   claim is_choice(result.ours, in_touch, members, cuts, voters, tie_breaker)
@@ -217,6 +231,7 @@ pub spec fn has_cause(
   me: Str,
   members: Members,
   cuts: Cuts,
+  reports: Reports,
   voters: Voters,
   tie_breaker: TieBreaker,
   answer: Answer?,
@@ -225,6 +240,7 @@ pub spec fn has_cause(
     :missing_reports(_) => any in_touch: Set<Id> {
       is_in_touch(in_touch, me, members, cuts) and any id in in_touch { not cuts.has(id) }
     }
+    :lists_differ(ids) => are_differing(ids, me, members, cuts, reports)
     :singled_out(sides) =>
       is_kept(sides.ours, me, members, cuts, voters, tie_breaker) and not sides.ours.has(me)
     :voted(vote) => is_kept(vote.sides.ours, me, members, cuts, voters, tie_breaker)
@@ -268,7 +284,7 @@ pub spec fn is_kept(
   }
 }
 
-spec fn is_choice(
+pub spec fn is_choice(
   ours: Set<Id>,
   in_touch: Set<Id>,
   members: Members,

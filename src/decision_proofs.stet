@@ -1,89 +1,101 @@
-// Why two nodes keep either the same group, or groups that have nobody in common.
+// Why two nodes that are in touch with the same members keep the same group.
 part of decision
 
-pub proof fn groups_match_or_are_apart(
-  truth: Cuts,
+pub proof fn choices_match(
   voters: Voters,
   tie_breaker: TieBreaker,
-  a: Id,
   ours_a: Set<Id>,
+  near_a: Set<Id>,
   list_a: Members,
   cuts_a: Cuts,
-  b: Id,
   ours_b: Set<Id>,
+  near_b: Set<Id>,
   list_b: Members,
   cuts_b: Cuts,
 ) {
-  require list_a == list_b, list_a.has(a), list_b.has(b), ours_a.has(a), ours_b.has(b)
-  require is_kept(ours_a, a, list_a, cuts_a, voters, tie_breaker),
-    has_spread(a, list_a, cuts_a, truth)
-  require is_kept(ours_b, b, list_b, cuts_b, voters, tie_breaker),
-    has_spread(b, list_b, cuts_b, truth)
+  require is_choice(ours_a, near_a, list_a, cuts_a, voters, tie_breaker)
+  require is_choice(ours_b, near_b, list_b, cuts_b, voters, tie_breaker)
+  require are_same(near_a, near_b), agree_on(near_a, cuts_a, cuts_b)
+  require choose_alike(list_a, list_b, near_a, cuts_a, voters, tie_breaker)
 
-  claim are_same(ours_a, ours_b) or are_apart(ours_a, ours_b)
+  claim are_same(ours_a, ours_b)
 
-  prove every near_a: Set<Id> {
-    every near_b: Set<Id> {
-      if is_in_touch(near_a, a, list_a, cuts_a)
-          and is_choice(ours_a, near_a, list_a, cuts_a, voters, tie_breaker)
-          and is_in_touch(near_b, b, list_b, cuts_b)
-          and is_choice(ours_b, near_b, list_b, cuts_b, voters, tie_breaker)
-          and not are_apart(ours_a, ours_b) {
-        are_same(ours_a, ours_b)
+  if list_a == list_b {
+    equal_lists_choose_alike(
+      voters, tie_breaker, ours_a, near_a, list_a, cuts_a, ours_b, near_b, list_b, cuts_b,
+    )
+  } else {
+    prove every first: Set<Id> {
+      if is_pick(first, near_a, list_a, cuts_a, Set())
+          and has_the_votes(first, list_a, voters, tie_breaker)
+          and has_the_votes(first, list_b, voters, tie_breaker) {
+        are_same(ours_a, first) and are_same(ours_b, first)
       }
+    } by {
+      winning_pick_stands(
+        voters, tie_breaker, first, near_a, list_a, cuts_a, ours_a, near_a, list_a, cuts_a,
+      )
+      winning_pick_stands(
+        voters, tie_breaker, first, near_a, list_a, cuts_a, ours_b, near_b, list_b, cuts_b,
+      )
+    }
+  }
+}
+
+proof fn winning_pick_stands(
+  voters: Voters,
+  tie_breaker: TieBreaker,
+  pick: Set<Id>,
+  near_a: Set<Id>,
+  list_a: Members,
+  cuts_a: Cuts,
+  ours_b: Set<Id>,
+  near_b: Set<Id>,
+  list_b: Members,
+  cuts_b: Cuts,
+) {
+  require is_pick(pick, near_a, list_a, cuts_a, Set()),
+    has_the_votes(pick, list_b, voters, tie_breaker)
+  require is_choice(ours_b, near_b, list_b, cuts_b, voters, tie_breaker)
+  require are_same(near_a, near_b),
+    agree_on(near_a, cuts_a, cuts_b),
+    are_up_alike(near_a, list_a, list_b)
+
+  claim are_same(ours_b, pick)
+
+  prove every first: Sides {
+    if is_choice_after(first, ours_b, near_b, list_b, cuts_b, voters, tie_breaker) {
+      are_same(ours_b, pick)
     }
   } by {
-    overlapping_choices_match(
-      truth, voters, tie_breaker, a, ours_a, near_a, list_a, cuts_a, b, ours_b, near_b, list_b,
-      cuts_b,
-    )
+    picks_match(pick, near_a, list_a, cuts_a, Set(), first.ours, near_b, list_b, cuts_b, Set())
+    votes_match(voters, tie_breaker, pick, list_b, first.ours, list_b)
   }
 }
 
-// A member of both groups hears both nodes, so the same members are in touch with each.
-proof fn overlapping_choices_match(
-  truth: Cuts,
+// The order of the second list doesn't matter.
+pub proof fn alike_in_any_order(
+  list_a: Members,
+  list_b: Members,
+  reordered: Members,
+  near: Set<Id>,
+  cuts: Cuts,
   voters: Voters,
   tie_breaker: TieBreaker,
-  a: Id,
-  ours_a: Set<Id>,
-  near_a: Set<Id>,
-  list_a: Members,
-  cuts_a: Cuts,
-  b: Id,
-  ours_b: Set<Id>,
-  near_b: Set<Id>,
-  list_b: Members,
-  cuts_b: Cuts,
 ) {
-  require list_a == list_b, list_a.has(a), list_b.has(b), ours_a.has(a), ours_b.has(b)
-  require is_in_touch(near_a, a, list_a, cuts_a), has_spread(a, list_a, cuts_a, truth)
-  require is_in_touch(near_b, b, list_b, cuts_b), has_spread(b, list_b, cuts_b, truth)
-  require is_choice(ours_a, near_a, list_a, cuts_a, voters, tie_breaker)
-  require is_choice(ours_b, near_b, list_b, cuts_b, voters, tie_breaker)
-  require not are_apart(ours_a, ours_b)
+  require choose_alike(list_a, list_b, near, cuts, voters, tie_breaker), list_b == reordered
 
-  claim are_same(ours_a, ours_b)
+  claim choose_alike(list_a, reordered, near, cuts, voters, tie_breaker)
 
-  in_touch_is_true(near_a, a, list_a, cuts_a, truth)
-  in_touch_is_true(near_b, b, list_b, cuts_b, truth)
-  choice_is_a_pick(ours_a, near_a, list_a, cuts_a, voters, tie_breaker)
-  choice_is_a_pick(ours_b, near_b, list_b, cuts_b, voters, tie_breaker)
-  prove every id in ours_a {
-    not cannot_hear(cuts_a, id, a) and not cannot_hear(truth, id, a)
+  prove every first: Set<Id> {
+    has_the_votes(first, list_b, voters, tie_breaker)
+      == has_the_votes(first, reordered, voters, tie_breaker)
+  } by {
+    votes_match(voters, tie_breaker, first, list_b, first, reordered)
   }
-
-  prove every id in ours_b {
-    not cannot_hear(cuts_b, id, b) and not cannot_hear(truth, id, b)
-  }
-
-  prove near_a.has(b) and near_b.has(a)
-  in_touch_match(truth, a, near_a, list_a, b, near_b, list_b)
-  agreement_passes_on(near_a, list_a, cuts_a, near_b, list_b, cuts_b, truth)
-  choices_match(voters, tie_breaker, ours_a, near_a, list_a, cuts_a, ours_b, near_b, list_b, cuts_b)
 }
 
-proof fn choices_match(
+proof fn equal_lists_choose_alike(
   voters: Voters,
   tie_breaker: TieBreaker,
   ours_a: Set<Id>,
@@ -97,11 +109,11 @@ proof fn choices_match(
 ) {
   require is_choice(ours_a, near_a, list_a, cuts_a, voters, tie_breaker)
   require is_choice(ours_b, near_b, list_b, cuts_b, voters, tie_breaker)
-  require are_same(near_a, near_b), list_a == list_b, every id in near_a { list_a.has(id) }
-  require agree_on(near_a, list_a, cuts_a, cuts_b)
+  require are_same(near_a, near_b), agree_on(near_a, cuts_a, cuts_b), list_a == list_b
 
   claim are_same(ours_a, ours_b)
 
+  prove are_up_alike(near_a, list_a, list_b)
   prove every first_a: Sides {
     every first_b: Sides {
       if is_choice_after(first_a, ours_a, near_a, list_a, cuts_a, voters, tie_breaker)
@@ -145,7 +157,7 @@ proof fn choices_match(
   }
 }
 
-proof fn choice_is_a_pick(
+pub proof fn choice_is_a_pick(
   ours: Set<Id>,
   near: Set<Id>,
   members: Members,
@@ -209,42 +221,6 @@ proof fn any_count_decides(
   }
 }
 
-// If no link is broken, nobody is left out.
-pub proof fn all_are_kept(
-  ours: Set<Id>,
-  me: Id,
-  members: Members,
-  cuts: Cuts,
-  truth: Cuts,
-  voters: Voters,
-  tie_breaker: TieBreaker,
-) {
-  require members.has(me), is_kept(ours, me, members, cuts, voters, tie_breaker)
-  require has_spread(me, members, cuts, truth), is_whole(members, truth)
-
-  claim every id, _ in members { ours.has(id) }
-
-  prove every near: Set<Id> {
-    if is_in_touch(near, me, members, cuts)
-        and is_choice(ours, near, members, cuts, voters, tie_breaker) {
-      every id, _ in members { ours.has(id) }
-    }
-  } by {
-    in_touch_is_true(near, me, members, cuts, truth)
-    choice_is_a_pick(ours, near, members, cuts, voters, tie_breaker)
-    prove every id, _ in members { not cannot_hear(truth, me, id) and near.has(id) }
-    prove every observer in near {
-      every id in near { not cannot_hear(cuts, observer, id) }
-    }
-  }
-}
-
-pub spec fn is_whole(members: Members, cuts: Cuts) -> Bool {
-  every observer, _ in members {
-    every id, _ in members { not cannot_hear(cuts, observer, id) }
-  }
-}
-
 pub proof fn requests_are_rivals(
   a: Request,
   side_a: Set<Id>,
@@ -254,7 +230,8 @@ pub proof fn requests_are_rivals(
   list_b: Members,
 ) {
   require is_request_for(a, side_a, list_a), is_request_for(b, side_b, list_b)
-  require are_apart(side_a, side_b), list_a == list_b
+  require are_apart(side_a, side_b)
+  require is_known_to(list_a, side_a, list_b), is_known_to(list_b, side_b, list_a)
 
   claim are_rivals(a, b)
 }
@@ -266,31 +243,33 @@ pub proof fn whole_side_votes(
   side: Set<Id>,
   members: Members,
   cuts: Cuts,
-  truth: Cuts,
+  reports: Reports,
   voters: Voters,
   tie_breaker: TieBreaker,
   answer: Answer?,
 ) {
-  require has_cause(verdict, me, members, cuts, voters, tie_breaker, answer)
-  require side.has(me), is_cut_off(side, members, truth), has_spread(me, members, cuts, truth)
+  require has_cause(verdict, me, members, cuts, reports, voters, tie_breaker, answer)
+  require side.has(me), is_cut_off(side, members, cuts)
+  require every id in side {
+    reports.get(id) is some(report) and report.is_within(members)
+  }
 
   claim verdict.reason is :voted(vote) and are_same(vote.sides.ours, side)
 
   prove every near: Set<Id> {
-    if is_in_touch(near, me, members, cuts) {
-      are_same(near, side) and agree_on(near, members, cuts, truth)
-    }
+    if is_in_touch(near, me, members, cuts) { are_same(near, side) and are_linked(near, cuts) }
   } by {
-    in_touch_is_true(near, me, members, cuts, truth)
-    in_touch_is_the_side(near, side, me, members, truth)
+    in_touch_is_the_side(near, side, me, members, cuts)
   }
 
+  if verdict.reason is :lists_differ(ids) { prove ids.has(ids.keys()[0]) }
+
   if verdict.reason is :singled_out(sides) {
-    side_is_kept(sides.ours, side, me, members, cuts, truth, voters, tie_breaker)
+    side_is_kept(sides.ours, side, me, members, cuts, voters, tie_breaker)
   }
 
   if verdict.reason is :voted(vote) {
-    side_is_kept(vote.sides.ours, side, me, members, cuts, truth, voters, tie_breaker)
+    side_is_kept(vote.sides.ours, side, me, members, cuts, voters, tie_breaker)
   }
 }
 
@@ -300,12 +279,11 @@ proof fn side_is_kept(
   me: Id,
   members: Members,
   cuts: Cuts,
-  truth: Cuts,
   voters: Voters,
   tie_breaker: TieBreaker,
 ) {
   require is_kept(ours, me, members, cuts, voters, tie_breaker)
-  require side.has(me), is_cut_off(side, members, truth), has_spread(me, members, cuts, truth)
+  require side.has(me), is_cut_off(side, members, cuts)
 
   claim are_same(ours, side)
 
@@ -315,8 +293,7 @@ proof fn side_is_kept(
       are_same(ours, side)
     }
   } by {
-    in_touch_is_true(near, me, members, cuts, truth)
-    in_touch_is_the_side(near, side, me, members, truth)
+    in_touch_is_the_side(near, side, me, members, cuts)
     choice_is_a_pick(ours, near, members, cuts, voters, tie_breaker)
     prove every id in near { ours.has(id) } by {
       prove every chosen in ours {

@@ -82,7 +82,7 @@ pub fn find_sides(
   cuts: Cuts,
   favored: Set<Id> = Set(),
 ) -> Sides {
-  require every id in in_touch { cuts.has(id) }
+  proved require every id in in_touch { cuts.has(id) }
 
   claim result.divide(members, in_touch)
   claim is_pick(result.ours, in_touch, members, cuts, favored)
@@ -284,7 +284,12 @@ pub spec fn is_closed(group: Set<Id>, members: Members, cuts: Cuts) -> Bool {
 }
 
 // The same, but only for those of its reports that come from `observers`.
-spec fn is_closed_among(group: Set<Id>, observers: Set<Id>, members: Members, cuts: Cuts) -> Bool {
+pub spec fn is_closed_among(
+  group: Set<Id>,
+  observers: Set<Id>,
+  members: Members,
+  cuts: Cuts,
+) -> Bool {
   every observer in observers {
     if group.has(observer) and cuts.get(observer) is some(unheard) {
       every id, _ in members { group.has(id) or unheard.has(id) }

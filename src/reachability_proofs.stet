@@ -18,87 +18,18 @@ proof fn same_count(xs: [Id], f: fn(Id) -> Bool, ys: [Id], g: fn(Id) -> Bool) {
   pigeonhole(ys.filter(g), id => id, xs.filter(f))
 }
 
-// The two lists of reports say the same, as far as this group's own reports go.
-pub spec fn agree_on(group: Set<Id>, members: Members, a: Cuts, b: Cuts) -> Bool {
+// The two say the same about the links within this group.
+pub spec fn agree_on(group: Set<Id>, a: Cuts, b: Cuts) -> Bool {
   every observer in group {
-    a.has(observer)
-      and b.has(observer)
-      and every id, _ in members { cannot_hear(a, observer, id) == cannot_hear(b, observer, id) }
+    every id in group { cannot_hear(a, observer, id) == cannot_hear(b, observer, id) }
   }
 }
 
-// The node has the true report of everyone whose news can get to it. Its others may say anything.
-pub spec fn has_spread(me: Str, members: Members, cuts: Cuts, truth: Cuts) -> Bool {
-  any sources: Set<Id> {
-    sources.has(me)
-      and (every id in sources { members.has(id) })
-      and is_closed(sources, members, truth)
-      and agree_on(sources, members, cuts, truth)
-  }
+pub spec fn are_up_alike(group: Set<Id>, a: Members, b: Members) -> Bool {
+  every id in group { (a.get(id)?.status == :up) == (b.get(id)?.status == :up) }
 }
 
-// Old reports don't change who is in touch.
-pub proof fn in_touch_is_true(found: Set<Id>, me: Str, members: Members, cuts: Cuts, truth: Cuts) {
-  require is_in_touch(found, me, members, cuts), has_spread(me, members, cuts, truth)
-
-  claim agree_on(found, members, cuts, truth) and is_in_touch(found, me, members, truth)
-
-  prove every sources: Set<Id> {
-    if sources.has(me)
-        and is_closed(sources, members, truth)
-        and agree_on(sources, members, cuts, truth) {
-      agree_on(found, members, cuts, truth)
-    }
-  } by {
-    closed_in_both(sources, members, truth, cuts)
-  }
-
-  prove every group: Set<Id> {
-    if is_closed_among(group, found, members, truth) {
-      is_closed_among(group, found, members, cuts)
-    }
-  }
-}
-
-// Two nodes that are in touch with each other are in touch with the same members.
-pub proof fn in_touch_match(
-  truth: Cuts,
-  a: Id,
-  near_a: Set<Id>,
-  list_a: Members,
-  b: Id,
-  near_b: Set<Id>,
-  list_b: Members,
-) {
-  require is_in_touch(near_a, a, list_a, truth), is_in_touch(near_b, b, list_b, truth)
-  require list_a == list_b, near_a.has(b), near_b.has(a)
-
-  claim are_same(near_a, near_b)
-}
-
-pub proof fn agreement_passes_on(
-  group_a: Set<Id>,
-  list_a: Members,
-  a: Cuts,
-  group_b: Set<Id>,
-  list_b: Members,
-  b: Cuts,
-  truth: Cuts,
-) {
-  require are_same(group_a, group_b), list_a == list_b
-  require agree_on(group_a, list_a, a, truth), agree_on(group_b, list_b, b, truth)
-
-  claim agree_on(group_a, list_a, a, b)
-}
-
-proof fn closed_in_both(group: Set<Id>, members: Members, a: Cuts, b: Cuts) {
-  require is_closed(group, members, a),
-    agree_on(group, members, a, b) or agree_on(group, members, b, a)
-
-  claim is_closed(group, members, b)
-}
-
-// A pick depends on neither the order of the lists nor the reports from outside.
+// A pick depends on nothing in a list but who in touch is up, and on no report from outside.
 pub proof fn picks_match(
   ours_a: Set<Id>,
   in_touch_a: Set<Id>,
@@ -113,9 +44,8 @@ pub proof fn picks_match(
 ) {
   require is_pick(ours_a, in_touch_a, list_a, cuts_a, favored_a)
   require is_pick(ours_b, in_touch_b, list_b, cuts_b, favored_b)
-  require are_same(in_touch_a, in_touch_b), list_a == list_b, are_same(favored_a, favored_b)
-  require every id in in_touch_a { list_a.has(id) }
-  require agree_on(in_touch_a, list_a, cuts_a, cuts_b)
+  require are_same(in_touch_a, in_touch_b), are_same(favored_a, favored_b)
+  require are_up_alike(in_touch_a, list_a, list_b), agree_on(in_touch_a, cuts_a, cuts_b)
 
   claim are_same(ours_a, ours_b)
 
@@ -123,8 +53,7 @@ pub proof fn picks_match(
     rank_of(id, in_touch_a, list_a, cuts_a, favored_a)
       == rank_of(id, in_touch_b, list_b, cuts_b, favored_b)
   } by {
-    links_match(id, list_a, in_touch_a, cuts_a, in_touch_b, cuts_b)
-    prove list_a.get(id)?.status == list_b.get(id)?.status
+    links_match(id, in_touch_a, cuts_a, in_touch_b, cuts_b)
   }
 
   // The first member that they differ on would have been displaced by one that they agree on.
@@ -159,16 +88,8 @@ pub proof fn picks_match(
   }
 }
 
-proof fn links_match(
-  id: Id,
-  members: Members,
-  group_a: Set<Id>,
-  a: Cuts,
-  group_b: Set<Id>,
-  b: Cuts,
-) {
-  require are_same(group_a, group_b), group_a.has(id), agree_on(group_a, members, a, b)
-  require every other in group_a { members.has(other) }
+proof fn links_match(id: Id, group_a: Set<Id>, a: Cuts, group_b: Set<Id>, b: Cuts) {
+  require are_same(group_a, group_b), group_a.has(id), agree_on(group_a, a, b)
 
   claim broken_links(id, group_a, a) == broken_links(id, group_b, b)
 
@@ -191,11 +112,12 @@ proof fn links_match(
   )
 }
 
-// Every member of `side` hears the rest of it, and nobody else.
-pub spec fn is_cut_off(side: Set<Id>, members: Members, truth: Cuts) -> Bool {
+// Every member of `side` has reported, and hears the rest of it and nobody else.
+pub spec fn is_cut_off(side: Set<Id>, members: Members, cuts: Cuts) -> Bool {
   every observer in side {
     members.has(observer)
-      and every id, _ in members { cannot_hear(truth, observer, id) != side.has(id) }
+      and cuts.has(observer)
+      and every id, _ in members { cannot_hear(cuts, observer, id) != side.has(id) }
   }
 }
 
@@ -204,12 +126,11 @@ pub proof fn in_touch_is_the_side(
   side: Set<Id>,
   me: Id,
   members: Members,
-  truth: Cuts,
+  cuts: Cuts,
 ) {
-  require is_in_touch(near, me, members, truth),
-    truth.has(me),
-    side.has(me),
-    is_cut_off(side, members, truth)
+  require is_in_touch(near, me, members, cuts), side.has(me), is_cut_off(side, members, cuts)
 
   claim are_same(near, side)
+
+  prove is_closed_among(side, near, members, cuts)
 }

@@ -35,6 +35,8 @@ pub fn Report.next(self, members: Members, unheard: Set<Id>) -> Report {
 pub fn Report.hears(self, id: Str) -> Bool { @members.has(id) and not @unheard.has(id) }
 
 pub fn Report.hears_only(self, members: Members) -> Bool {
+  claim result == @is_within(members)
+
   @members.all((id, _) => members.has(id) or @unheard.has(id))
 }
 
@@ -44,5 +46,11 @@ fn Report.hears_all_of(self, other: Report) -> Bool {
 
 // Whether a member hears a node that isn't in this list.
 pub fn hears_a_stranger(members: Members, reports: Reports) -> Bool {
+  claim result == any id, report in reports { members.has(id) and not report.is_within(members) }
+
   reports.any((id, report) => members.has(id) and not report.hears_only(members))
+}
+
+pub spec fn Report.is_within(self, members: Members) -> Bool {
+  every id: Id { members.has(id) or not @hears(id) }
 }
