@@ -13,7 +13,7 @@ import ./src/quorum {
   one_side_wins_at_most, votes_need_a_member_up,
 }
 import ./src/reachability { agree_on, cannot_hear, is_closed_among, is_cut_off, is_in_touch }
-import ./src/report { Reports }
+import ./src/report { Report, Reports }
 import ./src/verdict { Reason, Verdict }
 import ./src/witness { Answer, Request, Witness, are_rivals }
 
@@ -240,6 +240,83 @@ pub fn a_glimpse_saves_nobody(
 
 fn is_all_well(verdict: Verdict) -> Bool {
   verdict.action == :stay and verdict.reason == :all_reachable
+}
+
+// What a node passes to `report`.
+pub data Survey { members: Members, unheard: Set<Id>, now: MonotonicTime }
+
+// The listener's last call had the speaker's latest report. The speaker makes more, and the
+// listener only gets the last of them. If any differed from the first over hearing `id`, the
+// listener's settling period restarts.
+pub fn no_change_is_missed(
+  edit speaker: Resolver,
+  first: Report,
+  surveys: [Survey],
+  id: Id,
+  edit listener: Resolver,
+  before: View,
+  after: View,
+) -> Bool {
+  proved require identical(speaker.last_report, some(first))
+  proved require identical(before.reports.get(speaker.me), some(first))
+  proved require before.members.has(speaker.me)
+
+  claim result
+
+  if listener.observe(before.members, before.reports, before.now).action == :stop { return true }
+  var latest = first, has_changed = false
+  for survey in surveys {
+    invariant speaker.me == old speaker.me and identical(speaker.last_report, some(latest))
+    invariant latest.stamp.changes >= first.stamp.changes
+    invariant if has_changed {
+      latest.stamp.changes > first.stamp.changes
+    } else {
+      latest.hears(id) == first.hears(id)
+    }
+
+    latest = speaker.report(survey.members, survey.unheard, survey.now)
+    if latest.hears(id) != first.hears(id) { has_changed = true }
+  }
+
+  var reports = after.reports
+  reports[speaker.me] = latest
+  _ = listener.observe(after.members, reports, after.now)
+  not has_changed or listener.changed_at == after.now
+}
+
+// The speaker's next report hears whom its last one did, whatever has become of its list. That
+// doesn't restart the listener's settling period, and so doesn't postpone its takeover.
+pub fn a_repeat_restarts_nothing(
+  edit speaker: Resolver,
+  first: Report,
+  survey: Survey,
+  edit listener: Resolver,
+  before: View,
+  now: MonotonicTime,
+) -> ProofOnly<Bool> {
+  proved require identical(speaker.last_report, some(first))
+  proved require identical(before.reports.get(speaker.me), some(first))
+
+  claim result
+
+  if listener.observe(before.members, before.reports, before.now).action == :stop {
+    return proof_only(true)
+  }
+
+  spec seen_before = listener.picture
+  changed_at = listener.changed_at
+  second = speaker.report(survey.members, survey.unheard, survey.now)
+  spec is_repeat = second.hears_alike(first)
+  var reports = before.reports
+  reports[speaker.me] = second
+  _ = listener.observe(before.members, reports, now)
+  prove not is_repeat or listener.picture == seen_before by {
+    if is_repeat and seen_before is some(earlier) and listener.picture is some(later) {
+      pictures_match(later, earlier, before.members, reports, before.reports)
+    }
+  }
+
+  proof_only(not is_repeat or listener.changed_at == changed_at)
 }
 
 // A witness never grants both sides of a tie, whatever it's asked in between.

@@ -109,6 +109,14 @@ pub fn Resolver.report(
   unheard: Set<Id>,
   now: MonotonicTime,
 ) -> Report {
+  claim identical(result.members, members)
+  claim every id: Id {
+    result.hears(id) == (members.has(id) and (id == @me or not unheard.has(id)))
+  }
+
+  claim if old @last_report is some(last) { result.follows(last) }
+  claim identical(self, Resolver { ..old self, last_report: result })
+
   silent = unheard.filter(id => id != @me and members.has(id))
   report = if @last_report is some(last) {
     last.next(members, silent)
@@ -131,6 +139,7 @@ pub fn Resolver.observe(
   spec is_late = old @deadline is some(deadline) and now >= deadline
 
   claim @me == old @me and @settings == old @settings and identical(@verdict, some(result))
+  claim identical(@last_report, old @last_report)
 
   // A stop is final.
   claim was_running or identical(self, old self)

@@ -474,6 +474,48 @@ proof fn votes_need_a_member(
   }
 }
 
+proof fn pictures_match(
+  a: Picture,
+  b: Picture,
+  members: Members,
+  reports_a: Reports,
+  reports_b: Reports,
+) {
+  require a.shows(members, reports_a), b.shows(members, reports_b)
+  require every observer: Id {
+    reports_a.get(observer)?.stamp == reports_b.get(observer)?.stamp
+  }
+
+  require every observer: Id {
+    every id: Id {
+      is_cut(members, reports_a, observer, id) == is_cut(members, reports_b, observer, id)
+    }
+  }
+
+  claim a == b
+
+  prove every id: Id {
+    a.cuts.has(id) == b.cuts.has(id) and a.stamps.get(id) == b.stamps.get(id)
+  }
+
+  pigeonhole(a.stamps.keys(), id => id, b.stamps.keys())
+  pigeonhole(b.stamps.keys(), id => id, a.stamps.keys())
+  prove a.stamps == b.stamps
+  prove every observer, unheard in a.cuts {
+    b.cuts.get(observer) is some(other) and unheard == other
+  } by {
+    if b.cuts.get(observer) is some(other) {
+      prove are_same(unheard, other)
+      pigeonhole(unheard.keys(), id => id, other.keys())
+      pigeonhole(other.keys(), id => id, unheard.keys())
+    }
+  }
+
+  pigeonhole(a.cuts.keys(), id => id, b.cuts.keys())
+  pigeonhole(b.cuts.keys(), id => id, a.cuts.keys())
+  prove a.cuts == b.cuts
+}
+
 // If each side had a rival among the grants, those two would be rivals of each other.
 proof fn one_would_be_granted(witness: Witness, left: Request, right: Request) {
   require identical(left.ours, right.theirs), identical(left.theirs, right.ours)

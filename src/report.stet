@@ -20,12 +20,17 @@ pub data Stamp { started: Text, changes: Int }
 pub type Reports = Map<Id, Report>
 
 pub fn Report.first(members: Members, unheard: Set<Id>, now: MonotonicTime) -> Report {
+  claim identical(result.members, members) and identical(result.unheard, unheard)
+
   // It's text because some readers of JSON would round so large a number.
   started = "{(now - MonotonicTime.distant_past()).micros()}"
   Report { members, unheard, stamp: Stamp { started, changes: 0 } }
 }
 
 pub fn Report.next(self, members: Members, unheard: Set<Id>) -> Report {
+  claim identical(result.members, members) and identical(result.unheard, unheard)
+  claim result.follows(self)
+
   var next = Report { members, unheard, stamp: @stamp }
   if not (@hears_all_of(next) and next.hears_all_of(self)) { next.stamp.changes += 1 }
   next
@@ -41,6 +46,8 @@ pub fn Report.hears_only(self, members: Members) -> Bool {
 }
 
 fn Report.hears_all_of(self, other: Report) -> Bool {
+  claim result == every id: Id { @hears(id) or not other.hears(id) }
+
   other.members.all((id, _) => other.unheard.has(id) or @hears(id))
 }
 
@@ -53,4 +60,13 @@ pub fn hears_a_stranger(members: Members, reports: Reports) -> Bool {
 
 pub spec fn Report.is_within(self, members: Members) -> Bool {
   every id: Id { members.has(id) or not @hears(id) }
+}
+
+pub spec fn Report.hears_alike(self, other: Report) -> Bool {
+  every id: Id { @hears(id) == other.hears(id) }
+}
+
+pub spec fn Report.follows(self, last: Report) -> Bool {
+  @stamp.started == last.stamp.started
+    and @stamp.changes == last.stamp.changes + if @hears_alike(last) { 0 } else { 1 }
 }
