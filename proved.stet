@@ -1,7 +1,7 @@
 // Laws about several calls. This file is only here for its proofs, and users can't import it.
 part proofs/laws
 
-import ./splitbrain { Resolver, TieBreaker, Voters }
+import ./splitbrain { Resolver }
 import ./src/cluster { Cuts, Id, Members, are_same }
 import ./src/decision {
   alike_in_any_order, are_agreed, choice_is_a_pick, choices_match, has_the_votes, is_choice,
@@ -9,8 +9,8 @@ import ./src/decision {
 }
 import ./src/picture { Picture, is_cut }
 import ./src/quorum {
-  Tally, are_apart, are_halves, counts_match, is_count, is_known_to, one_side_wins_at_least,
-  one_side_wins_at_most, votes_need_a_member_up,
+  are_apart, are_halves, counts_match, is_known_to, one_side_wins_at_least, one_side_wins_at_most,
+  votes_need_a_member_up,
 }
 import ./src/reachability { agree_on, cannot_hear, is_closed_among, is_cut_off, is_in_touch }
 import ./src/report { Report, Reports }
@@ -208,7 +208,6 @@ pub fn a_glimpse_saves_nobody(
 
   claim result
 
-  proof votes_need_a_member(winners, first.members, node.settings.voters, node.settings.tie_breaker)
   spec is_new = node.picture is none
   spec until = first.now + node.settings.settle_for
   prove if is_new {
@@ -222,13 +221,10 @@ pub fn a_glimpse_saves_nobody(
 
   if is_all_well(verdict) {
     prove is_new
-    prove node.may_trust(first.members)
-    prove every id in winners { node.doubted_until.has(id) }
     return false
   }
 
   for view in later {
-    invariant node.me == old node.me and node.settings == old node.settings
     invariant node.verdict?.action == :stop
       or every id in winners { node.doubts(id, first.now + node.settings.settle_for) }
 

@@ -25,7 +25,6 @@ proof fn both_need_grants(
       a.settings.voters, view_a.members, vote_a.sides.ours, vote_a.tally, view_b.members,
       vote_b.sides.ours, vote_b.tally,
     )
-    prove a.settings.tie_breaker == :witness
     if a.answer is some(first) and b.answer is some(second) {
       requests_are_rivals(
         first.request, vote_a.sides.ours, view_a.members, second.request, vote_b.sides.ours,
@@ -388,7 +387,6 @@ proof fn true_choices_match(
   voters = a.settings.voters
   tie_breaker = a.settings.tie_breaker
   if not are_same(group_a, near_a) and view_a.reports.get(b.me) is some(report) {
-    prove are_same(near_a, near_b)
     prove agree_on(near_a, cuts_a, cuts_b)
     prove report.members == view_b.members
     alike_in_any_order(
@@ -452,25 +450,6 @@ proof fn side_is_cut_off(side: Set<Id>, me: Id, view: View, seen: Picture) {
   claim is_cut_off(side, view.members, seen.cuts)
   claim every id in side {
     view.reports.get(id) is some(report) and report.is_within(view.members)
-  }
-}
-
-proof fn votes_need_a_member(
-  side: Set<Id>,
-  members: Members,
-  voters: Voters,
-  tie_breaker: TieBreaker,
-) {
-  require has_the_votes(side, members, voters, tie_breaker)
-
-  claim any id: Id { side.has(id) }
-
-  prove every tally: Tally {
-    if is_count(tally, voters, members, side) and tally.ours.size > 0 {
-      any id: Id { side.has(id) }
-    }
-  } by {
-    votes_need_a_member_up(tally, voters, members, side)
   }
 }
 

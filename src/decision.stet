@@ -81,13 +81,7 @@ pub fn decide(
   if action is not :stop {
     differing = find_differing(in_touch, sides, members, cuts, reports, voters, tie_breaker)
     if not differing.is_empty() {
-      prove are_linked(in_touch, cuts) == sides.singled_out.is_empty() by {
-        choice_is_a_pick(sides.ours, in_touch, members, cuts, voters, tie_breaker)
-        if not sides.singled_out.is_empty() {
-          prove sides.singled_out.has(sides.singled_out.keys()[0])
-        }
-      }
-
+      proof linked_are_all_kept(sides, in_touch, members, cuts, voters, tie_breaker)
       return Verdict { action: :wait, reason: :lists_differ(differing) }
     }
   }

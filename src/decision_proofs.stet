@@ -175,6 +175,29 @@ pub proof fn choice_is_a_pick(
   }
 }
 
+proof fn linked_are_all_kept(
+  sides: Sides,
+  near: Set<Id>,
+  members: Members,
+  cuts: Cuts,
+  voters: Voters,
+  tie_breaker: TieBreaker,
+) {
+  require is_choice(sides.ours, near, members, cuts, voters, tie_breaker),
+    sides.divide(members, near)
+
+  claim if are_linked(near, cuts) { sides.singled_out.is_empty() }
+
+  choice_is_a_pick(sides.ours, near, members, cuts, voters, tie_breaker)
+  if are_linked(near, cuts) and not sides.singled_out.is_empty() {
+    id = sides.singled_out.keys()[0]
+    prove sides.singled_out.has(id) and near.has(id) and not sides.ours.has(id)
+    prove every chosen in sides.ours {
+      near.has(chosen) and not cannot_hear(cuts, chosen, id) and not cannot_hear(cuts, id, chosen)
+    }
+  }
+}
+
 proof fn votes_match(
   voters: Voters,
   tie_breaker: TieBreaker,

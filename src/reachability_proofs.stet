@@ -79,6 +79,18 @@ pub proof fn picks_match(
     }
 
     prove every id in ours_b {
+      in_touch_a.has(id)
+        and rank_of(id, in_touch_a, list_a, cuts_a, favored_a)
+          == rank_of(id, in_touch_b, list_b, cuts_b, favored_b)
+    }
+
+    prove every id in ours_b {
+      if displaces(id, first, in_touch_b, list_b, cuts_b, favored_b) {
+        displaces(id, first, in_touch_a, list_a, cuts_a, favored_a) and ours_a.has(id)
+      }
+    }
+
+    prove every id in ours_b {
       if displaces(id, first, in_touch_b, list_b, cuts_b, favored_b) {
         ours_a.has(id) and not ours_a.has(first)
       }
@@ -131,6 +143,4 @@ pub proof fn in_touch_is_the_side(
   require is_in_touch(near, me, members, cuts), side.has(me), is_cut_off(side, members, cuts)
 
   claim are_same(near, side)
-
-  prove is_closed_among(side, near, members, cuts)
 }
