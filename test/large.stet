@@ -1,6 +1,6 @@
 // Splits a cluster of 2,000 in half, which makes a million broken links, and prints how long each
 // decision takes.
-import splitbrain { Member, Members, Reports, Resolver, Settings, Verdict, Voters }
+import splitbrain { Member, Members, Reports, Resolver, Settings, Voters }
 
 const size = 2000
 
@@ -8,41 +8,64 @@ data WrongVerdict { expected_to_stay: Text }
 
 fn id_of(n: Int) -> Text { "node-{n.zero_pad(4)}" }
 
-fn check(title: Str, members: Members, unheard: Map<Text, Set<Text>>, voters: Voters, lost: Int) {
-  var node = Resolver.new(id_of(0), Settings { voters })
-  start = Clock.monotonic()
-  var reports = Reports()
-  for id, ids in unheard {
-    var speaker = Resolver.new(id)
-    reports[id] = speaker.report(members, ids, start)
+fn cluster_of(count: Int) -> Members {
+  var members = Members()
+  for n in 0..count {
+    members[id_of(n)] = Member { zone: "rack-{(n / 20).zero_pad(3)}" }
   }
 
+  members
+}
+
+fn reports_of(members: Members, unheard_by: fn(Str) -> Set<Text>) -> Reports {
+  Map.of(members.keys(), id => {
+    var speaker = Resolver.new(id)
+    (id, speaker.report(members, unheard_by(id), Clock.monotonic()))
+  })
+}
+
+fn check(title: Str, members: Members, reports: Reports, voters: Voters, lost: Int) {
+  var node = Resolver.new(id_of(0), Settings { voters })
+  start = Clock.monotonic()
   _ = node.observe(members, reports, start)
   began = Clock.monotonic()
   verdict = node.observe(members, reports, start + 10s)
-  Console.print("{title}, by {voters}: {(Clock.monotonic() - began).ms()} ms")
+  Console.print("{members.size} {title}, by {voters}: {(Clock.monotonic() - began).ms()} ms")
   if verdict.action != :stay or (verdict.takeover?.from.size else 0) != lost {
     fail WrongVerdict { expected_to_stay: title }
   }
 }
 
-fn main() {
-  var members = Map<Text, Member>(), healthy = Map<Text, Set<Text>>(), far = Set<Text>()
-  for n in 0..size {
-    members[id_of(n)] = Member { zone: "rack-{(n / 20).zero_pad(3)}" }
-    healthy[id_of(n)] = Set()
-    if n >= size / 2 { far.add(id_of(n)) }
-  }
+fn check_healthy(members: Members) {
+  reports = reports_of(members, _ => Set())
+  for voters in Voters.all { check("healthy", members, reports, voters, 0) }
+}
 
-  var split = copy healthy
-  for n in 0..size / 2 { split[id_of(n)] = far }
+fn check_split(members: Members) {
+  far = Set.of(members.keys()[size / 2..])
+  var reports = reports_of(members, id => if far.has(id) { Set() } else { far })
+  for voters in Voters.all { check("split", members, reports, voters, size / 2) }
 
   // Node 0 hears both halves. It gives the far one a majority of members, but not of zones.
-  var bridged = copy split
-  bridged[id_of(0)] = Set()
+  var bridge = Resolver.new(id_of(0))
+  reports[id_of(0)] = bridge.report(members, Set(), Clock.monotonic())
   for voters in Voters.all {
-    check("healthy", members, healthy, voters, 0)
-    check("split", members, split, voters, size / 2)
-    check("bridged", members, bridged, voters, size / 2 - Int(voters == :members))
+    check("bridged", members, reports, voters, size / 2 - Int(voters == :members))
   }
+}
+
+// Node 1 can't hear node 2. Only node 0 lists a lost joiner, so it has to weigh every other list.
+fn check_differing(members: Members) {
+  var longer = copy members
+  longer["joiner"] = Member { status: :joining, zone: "rack-000" }
+  reports = reports_of(members, id => if id == id_of(1) { Set.of([id_of(2)]) } else { Set() })
+  for voters in Voters.all { check("with lists that differ", longer, reports, voters, 2) }
+}
+
+fn main() {
+  members = cluster_of(size)
+  check_healthy(cluster_of(200))
+  check_healthy(members)
+  check_split(members)
+  check_differing(members)
 }
