@@ -1,10 +1,8 @@
 # Notes
 
 ## Open questions
-- **May a node come back under its old id in a cluster that removes members?** Here it may not, and the resolver can't tell if it does. A new resolver doesn't know that its id was told to stop, so nodes that come back with an old list could outvote those that removed them, against rules 1 and 6. With a list that never changes, the old id is safe.
-- **Should lost members that are joining be able to stop a side that has everyone who is up?** Here they can: three that are up stop if they lose four joiners, and one that's up stops if it loses a joiner with a lower id. The other side may have marked them as up. They could be left out of the count only if marking a member as up took a majority of those that already are.
-- **Is the witness a tie-breaker, or does it judge every split?** Here it only breaks ties, so that its own outage can't stop a side that has a majority.
-- **May a node that lost to the witness come back under the same id?** Here its side loses any tie to a side with no past losers, and a tie that comes again always goes the same way. A pardon or an expiry that came during a later split could let both sides stay.
+- **Should rule 6 hold if reports take longer than `settle_for` to get around?** Here it needs `settle_for` to be as long as README.md says, as well as `stop_margin`. If a and b never hear c, and c hears their heartbeats for 11 s in every 18 but gets none of their reports, c goes by its old ones and stays, while they take over. To rule that out, each report would have to say which of the others' reports its node had seen.
+- **Should rules 3 and 6 hold for lists that differ in any way at all?** Here a member that's up and running in one list has to be in the other, as it is if callers change the list as README.md says. Two nodes that have removed each other's whole side can't be told from two clusters.
 
 ## Rules that must always hold
 1. Two sides of a split never both stay, even when they're equal, or disagree about who has finished joining or leaving.
@@ -20,16 +18,19 @@
 - A node that isn't in its own member list stops at once.
 - Reports by nodes that aren't members are ignored, and so is a node's report of itself.
 - A node waits, with `:lists_differ`, in place of staying or asking the witness, while a member on its side hears a node that its own list lacks. That's so even if no link among its members is broken.
-- A node that would single out others also waits while a member on its side has another list, unless the two lists agree on who on that side is up, and the first pick can win by both.
+- A node that would single out others also waits while a member on its side has another list, unless the two lists agree on who on that side is up, and the first pick can win by both. Deadlines keep running, and the reason names those members.
 - Lists that differ never keep a node from stopping. One that its own list singles out, or leaves without the votes, stops once the picture has settled.
 - Lists that come to match end the wait at once. A change to another node's list only restarts the settling period if it changes whom that node hears.
 - A report from a member that nobody on this side hears is taken to be old. It has no say in the decision, though a change to it restarts the settling period.
 - While any link is broken, a node waits for a report from every member that its side still hears. It always needs its own.
-- The first report that a node makes after it starts again counts as a change.
 - A node that has just started waits for those reports even if no link is reported broken.
+- The first report that a node makes after it starts again counts as a change.
 - When a node hears a member again, it doubts that member for `settle_for`, and a node that has just started, or had no report of its own, doubts them all. While it doubts anyone, it's only told that all is well if the rest would win a vote with no witness.
 - A node that kept a majority stays as soon as a split heals. Only one that may have been outvoted has to let it settle.
 - The group to keep is picked greedily: members that are up first, then those with the fewest broken links, then the lowest ids. If that group can't win, a second pick favors the members it left out. If neither can win, they all stop, even if some third group could have.
+- In a cluster that removes members, a node comes back under a new id.
+- A lost member that's joining counts against a side, even one that has everyone who is up.
+- The witness only breaks ties, and pardons nobody.
 - If both sides of a tie have members that lost an earlier one, the first to ask the witness wins.
 - A saved witness that lacks its `grants`, or has rival ones, doesn't load.
 - Members with no zone are all in one zone, whose name is empty.

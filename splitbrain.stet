@@ -16,8 +16,6 @@ import ./src/report as reporting { hears_a_stranger }
 import ./src/verdict as verdicts
 import ./src/witness
 
-pub type Stamp = reporting.Stamp
-
 pub type Id = cluster.Id
 pub type Status = cluster.Status
 pub type Member = cluster.Member
@@ -25,6 +23,7 @@ pub type Members = cluster.Members
 
 pub type Report = reporting.Report
 pub type Reports = reporting.Reports
+pub type Stamp = reporting.Stamp
 
 pub type Voters = quorum.Voters
 pub type TieBreaker = decision.TieBreaker
