@@ -98,7 +98,7 @@ fn choose_sides(
   voters: Voters,
   tie_breaker: TieBreaker,
 ) -> Sides {
-  proved require every id in in_touch { cuts.has(id) }
+  require every id in in_touch { cuts.has(id) }
 
   claim are_linked(result.ours, cuts) and result.divide(members, in_touch)
   claim is_choice(result.ours, in_touch, members, cuts, voters, tie_breaker)

@@ -12,7 +12,8 @@ fn find_differing(
   voters: Voters,
   tie_breaker: TieBreaker,
 ) -> Set<Id> {
-  proved require every id in in_touch { cuts.has(id) and reports.has(id) }
+  require every id in in_touch { cuts.has(id) }
+  proved require every id in in_touch { reports.has(id) }
 
   claim if result.is_empty() {
     are_agreed(in_touch, sides.singled_out.is_empty(), members, cuts, reports, voters, tie_breaker)

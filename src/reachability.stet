@@ -82,7 +82,7 @@ pub fn find_sides(
   cuts: Cuts,
   favored: Set<Id> = Set(),
 ) -> Sides {
-  proved require every id in in_touch { cuts.has(id) }
+  require every id in in_touch { cuts.has(id) }
 
   claim result.divide(members, in_touch)
   claim is_pick(result.ours, in_touch, members, cuts, favored)
