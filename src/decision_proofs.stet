@@ -192,9 +192,6 @@ proof fn linked_are_all_kept(
   if are_linked(near, cuts) and not sides.singled_out.is_empty() {
     id = sides.singled_out.keys()[0]
     prove sides.singled_out.has(id) and near.has(id) and not sides.ours.has(id)
-    prove every chosen in sides.ours {
-      near.has(chosen) and not cannot_hear(cuts, chosen, id) and not cannot_hear(cuts, id, chosen)
-    }
   }
 }
 
