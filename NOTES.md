@@ -1,16 +1,17 @@
 # Notes
 
 ## Open questions
-- **Should rule 6 hold if reports take longer than `settle_for` to get around?** Here it needs `settle_for` to be as long as README.md says, as well as `stop_margin`. If a and b never hear c, and c hears their heartbeats for 11 s in every 18 but gets none of their reports, c goes by its old ones and stays, while they take over. To rule that out, each report would have to say which of the others' reports its node had seen.
-- **Should rules 3 and 6 hold for lists that differ in any way at all?** Here a member that's up and running in one list has to be in the other, as it is if callers change the list as README.md says. Two nodes that have removed each other's whole side can't be told from two clusters.
+None.
 
 ## Rules that must always hold
 1. Two sides of a split never both stay, even when they're equal, or disagree about who has finished joining or leaving.
 2. A cluster doesn't stop for nothing: when it breaks cleanly in two, and nobody is joining or leaving, one side stays, provided that it settles and hears from any witness it needs in time.
-3. Once the reports have spread, two nodes that can't hear each other, even in one direction, never both stay, even while their lists differ over who is joining, leaving or removed.
-4. Nothing is decided about a split until the picture has been still for the settling period, and a change in whom a node hears restarts that period wherever a later report of that node arrives, even if it was undone in between. A report that's made again with nothing changed restarts nothing.
+3. Once the reports have spread, two nodes that can't hear each other, even in one direction, never both stay, even while their lists differ over who is joining, leaving or removed. Reports have to get around within `settle_for`, and a member that's up and running in one list has to be in the others.
+4. Nothing is decided about a split until the picture has been still for the settling period, and a change in whom a node's reports hear restarts that period wherever a later report of that node arrives, even if it was undone in between. A report that's made again with nothing changed, or only the members that it names as flapping, restarts nothing.
 5. A node that hasn't decided by its deadline stops, and a node that was told to stop is never told anything else.
-6. Nobody takes over a node's work while that node may still be doing it, even if only each node's latest report gets around, provided that `stop_margin` is long enough.
+6. Nobody takes over a node's work while that node may still be doing it, even if only each node's latest report gets around, provided that `stop_margin` is long enough. Reports have to get around within `settle_for`, and a member that's up and running in one list has to be in the others.
+7. One flapping link, or one node whose links flap together, stops one node at most, whatever the rhythm, and even while a dead member is listed. That's with the default settings, prompt detectors, reports that take up to a second for each hop, a majority left, and nothing else changing.
+8. A report never hears a member that its detector doesn't. Rules 1 and 6 hold however links flap.
 
 ## Other rules
 - The deadline runs from the first undecided call after the node starts or was last told to stay. A call at or after it says to stop, even if the split has healed.
@@ -19,14 +20,20 @@
 - Reports by nodes that aren't members are ignored, and so is a node's report of itself.
 - A node waits, with `:lists_differ`, in place of staying or asking the witness, while a member on its side hears a node that its own list lacks. That's so even if no link among its members is broken.
 - A node that would single out others also waits while a member on its side has another list, unless the two lists agree on who on that side is up, and the first pick can win by both. Deadlines keep running, and the reason names those members.
-- Lists that differ never keep a node from stopping. One that its own list singles out, or leaves without the votes, stops once the picture has settled.
+- Lists that differ never keep a node from stopping. One that its own list singles out, or leaves without the votes, stops once the picture has settled, unless it's waiting for links to stop flapping.
 - Lists that come to match end the wait at once. A change to another node's list only restarts the settling period if it changes whom that node hears.
-- A report from a member that nobody on this side hears is taken to be old. It has no say in the decision, though a change to it restarts the settling period.
+- A report from a member that nobody on this side hears is taken to be old. It has no say in the decision, nor in who is said to flap, though a change in whom it hears restarts the settling period.
 - While any link is broken, a node waits for a report from every member that its side still hears. It always needs its own.
 - A node that has just started waits for those reports even if no link is reported broken.
 - The first report that a node makes after it starts again counts as a change.
-- When a node hears a member again, it doubts that member for `settle_for`, and a node that has just started, or had no report of its own, doubts them all. While it doubts anyone, it's only told that all is well if the rest would win a vote with no witness.
-- A node that kept a majority stays as soon as a split heals. Only one that may have been outvoted has to let it settle.
+- When a node hears a member again, it doubts that member for `settle_for`, and a node that has just started, or had no report of its own, doubts them all. A member that only went unheard for its flapping is doubted until `settle_for` after the detector last got it back. While it doubts anyone, it's only told that all is well if the rest would win a vote with no witness.
+- A node that kept a majority stays as soon as the reports show that a split has healed. Only one that may have been outvoted has to let it settle.
+- A member flaps for a node that loses it, gets it back, and loses it again less than `steady_for` after getting it back. Not having heard it yet is no loss, and a member that leaves the list is forgotten.
+- The flapping ends once the detector has said the same of the member for `steady_for`. What the detector says holds until the next report, so a change that comes exactly then finds the flapping over.
+- A report names its node's flapping members, and doesn't hear them. One with no `flapping` in its JSON names nobody.
+- At each call, a node makes the two picks among all members, from every member's latest report, with the flapping links broken too. A member with no report hears everyone. If neither pick could win, even with the witness, its reports until the next call hear whomever its detector hears, and still name those that flap.
+- A node that's singled out, outvoted or refused by the witness waits, with `:left_out`, while a member in touch with it, itself included, names a flapping member. Its deadline keeps running.
+- That reason, and each that gives the sides, has the members that those in touch name. Names that the node's own list lacks are ignored, and so is a node's naming of itself.
 - The group to keep is picked greedily: members that are up first, then those with the fewest broken links, then the lowest ids. If that group can't win, a second pick favors the members it left out. If neither can win, they all stop, even if some third group could have.
 - In a cluster that removes members, a node comes back under a new id.
 - A lost member that's joining counts against a side, even one that has everyone who is up.
