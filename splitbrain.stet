@@ -9,6 +9,7 @@ must only panic explicitly
 
 import ./src/cluster
 import ./src/decision { decide, has_cause, has_the_votes, is_kept_by_all, is_won, wins_outright }
+import ./src/flapping { Links, find_flapping, follow }
 import ./src/picture { Picture, is_cut }
 import ./src/quorum
 import ./src/reachability
@@ -51,6 +52,9 @@ pub data Settings {
   decide_within: Duration = 45s,
   // How much later than this node another may notice a split, plus how long it takes to stop.
   stop_margin: Duration = 15s,
+  // A member flaps if it's lost again within this long of coming back, and until the detector has
+  // said the same of it for this long. With zero, nobody flaps.
+  steady_for: Duration = 15s,
 }
 
 pub type SettingsError = negative_duration | no_time_to_decide
@@ -74,6 +78,8 @@ pub type Resolver {
   pub readonly deadline: MonotonicTime? = none,
   // The report that it made last.
   internal readonly last_report: Report? = none,
+  // What its detector has said of the other members.
+  internal readonly links: Links = Map(),
   // Whether it has ever been told to stay.
   has_stayed: Bool = false,
   internal readonly picture: Picture? = none,
@@ -95,13 +101,16 @@ pub fn Resolver.new(me: Str, settings: Settings = Settings {}) -> Resolver fails
       and not result.has_stayed
   }
 
-  if settings.settle_for < 0s or settings.stop_margin < 0s { fail :negative_duration }
+  if settings.settle_for < 0s or settings.stop_margin < 0s or settings.steady_for < 0s {
+    fail :negative_duration
+  }
+
   if settings.decide_within <= settings.settle_for { fail :no_time_to_decide }
   Resolver { me, settings }
 }
 
-// Makes this node's report, given the members that it can't hear. Make one before each `observe`,
-// put it among the node's own reports, and send it to the others.
+// Makes this node's report, given the members that its detector can't hear. Make one before each
+// `observe`, put it among the node's own reports, and send it to the others.
 pub fn Resolver.report(
   edit self,
   members: Members,
@@ -114,13 +123,15 @@ pub fn Resolver.report(
   }
 
   claim if old @last_report is some(last) { result.follows(last) }
-  claim identical(self, Resolver { ..old self, last_report: result })
+  claim identical(self, Resolver { ..old self, last_report: result, links: @links })
 
+  @links = follow(@links, @me, members, unheard, now, @settings.steady_for)
+  flapping = find_flapping(@links, now, @settings.steady_for)
   silent = unheard.filter(id => id != @me and members.has(id))
   report = if @last_report is some(last) {
-    last.next(members, silent)
+    last.next(members, silent, flapping)
   } else {
-    Report.first(members, silent, now)
+    Report.first(members, silent, now, flapping)
   }
 
   @last_report = report

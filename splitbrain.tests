@@ -252,6 +252,7 @@ test "a node stops if the witness doesn't answer in time" {
 test "settings that could never work are refused" {
   expect Resolver.new("a", Settings { settle_for: -1s }) fails :negative_duration
   expect Resolver.new("a", Settings { stop_margin: -1s }) fails :negative_duration
+  expect Resolver.new("a", Settings { steady_for: -1s }) fails :negative_duration
   expect Resolver.new("a", Settings { settle_for: 45s }) fails :no_time_to_decide
 }
 
@@ -353,4 +354,94 @@ test "lists that differ only over a lost member hold up a choice that turns on i
     expect node.observe(members, reports, at(10s))
       == Verdict { action: :wait, reason: :lists_differ(names(differing)) }
   }
+}
+
+// Node a's reports, if at each of these times its detector can't hear those members.
+fn reports_at(surveys: [(Duration, Str)], settings: Settings = Settings {}) -> List<Report> {
+  var node = Resolver.new("a", settings)
+  surveys.map(((elapsed, unheard)) => node.report(all_up("a b c"), names(unheard), at(elapsed)))
+}
+
+fn flapping_after(surveys: [(Duration, Str)], settings: Settings = Settings {}) -> Set<Id> {
+  reports_at(surveys, settings)[surveys.size - 1].flapping
+}
+
+test "a member flaps if it's lost again less than steady_for after it came back" {
+  expect flapping_after([(0s, ""), (1s, "c"), (1h, "")]).is_empty()
+  expect flapping_after([(0s, ""), (1s, "c"), (1h, ""), (1h + 15s - 1us, "b c")]) == names("c")
+  expect flapping_after([(0s, ""), (1s, "c"), (1h, ""), (1h + 15s, "b c")]).is_empty()
+}
+
+test "not having heard a member yet is no loss" {
+  expect flapping_after([(0s, "c"), (1s, ""), (2s, "c")]).is_empty()
+  expect flapping_after([(0s, "c"), (1s, ""), (2s, "c"), (3s, ""), (4s, "c")]) == names("c")
+}
+
+test "flapping ends once the detector has said the same for steady_for, heard or unheard" {
+  said = each("", "c")
+  surveys: List<(Duration, Str)> = [(0s, ""), (1s, "c"), (2s, ""), (3s, "c"), (4s, ""), (4s, said)]
+  next = each("", "c")
+  expect flapping_after(surveys + [(19s - 1us, next)]) == names("c")
+  expect flapping_after(surveys + [(19s, next)]).is_empty()
+}
+
+test "a node doesn't name itself or a stranger, nor anyone if steady_for is zero" {
+  surveys: List<(Duration, Str)> = [(0s, ""), (0s, "a c x"), (0s, ""), (0s, "a c x")]
+  expect flapping_after(surveys) == names("c")
+  expect flapping_after(surveys, Settings { steady_for: 0s }).is_empty()
+}
+
+test "a member that leaves the list is forgotten" {
+  var node = Resolver.new("a")
+  for unheard in ["", "c", "", "c"] { _ = node.report(all_up("a c"), names(unheard), at(0s)) }
+  expect node.report(all_up("a"), names("c"), at(1s)).flapping.is_empty()
+  for unheard in ["c", "", "c"] {
+    expect node.report(all_up("a c"), names(unheard), at(2s)).flapping.is_empty()
+  }
+}
+
+// Reads the whole history of one member, which has whether it was heard in each second so far.
+fn flaps_by_history(heard: [Bool], steady_for: Int) -> Bool {
+  var changes = List<Int>()
+  for second in 1..heard.size {
+    if heard[second] != heard[second - 1] { changes.push(second) }
+  }
+
+  // Going back from now, every spell has to be short, as far as a recovery that follows a loss.
+  var end = heard.size - 1
+  for i, start in reverse changes {
+    if end - start >= steady_for { return false }
+    if heard[start] and 0 < i < changes.size - 1 { return true }
+    end = start
+  }
+
+  false
+}
+
+type Seconds = Int where 0 <= it <= 5
+
+test "a report names a member just when its whole history says that it flaps" (
+  spells: [(Bool, Seconds); 16],
+  steady_for: Seconds,
+) {
+  var node = Resolver.new("a", Settings { steady_for: steady_for * 1s }), heard = List<Bool>()
+  for (is_heard, seconds) in spells {
+    for _ in 0..seconds {
+      heard.push(is_heard)
+      report =
+        node.report(all_up("a b"), names(if is_heard { "" } else { "b" }), at(heard.size * 1s))
+      expect report.flapping.has("b") == flaps_by_history(heard, steady_for)
+      expect report.hears("b") == is_heard
+    }
+  }
+}
+
+test "a report's names survive JSON, and one from before there were any names nobody" {
+  report = reports_at([(0s, ""), (1s, "c"), (2s, ""), (3s, "c")])[3]
+  expect json.decode<Report>(json.encode(report)).flapping == names("c")
+
+  earlier = json.decode<Report>(
+    `{"members":{"a":{"status":"up","zone":""},"b":{"status":"up","zone":""}},"unheard":["b"],"stamp":{"started":"576460754687288899","changes":0}}`
+  )
+  expect earlier.hears("a") and not earlier.hears("b") and earlier.flapping.is_empty()
 }

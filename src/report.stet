@@ -2,11 +2,12 @@
 import json { Json }
 import ./cluster { Id, Members }
 
-// A node's member list, and those in it that the node can't hear.
+// A node's member list, those in it that the node can't hear, and those that flap for it.
 pub type Report {
   pub readonly members: Members,
   pub readonly unheard: Set<Id>,
   pub readonly stamp: Stamp,
+  pub readonly flapping: Set<Id> = Set(),
 }
 
 pub Report is Json
@@ -19,19 +20,25 @@ pub data Stamp { started: Text, changes: Int }
 // Each node's latest report.
 pub type Reports = Map<Id, Report>
 
-pub fn Report.first(members: Members, unheard: Set<Id>, now: MonotonicTime) -> Report {
+pub fn Report.first(
+  members: Members,
+  unheard: Set<Id>,
+  now: MonotonicTime,
+  flapping: Set<Id> = Set(),
+) -> Report {
   claim identical(result.members, members) and identical(result.unheard, unheard)
+  claim identical(result.flapping, flapping)
 
   // It's text because some readers of JSON would round so large a number.
   started = "{(now - MonotonicTime.distant_past()).micros()}"
-  Report { members, unheard, stamp: Stamp { started, changes: 0 } }
+  Report { members, unheard, stamp: Stamp { started, changes: 0 }, flapping }
 }
 
-pub fn Report.next(self, members: Members, unheard: Set<Id>) -> Report {
+pub fn Report.next(self, members: Members, unheard: Set<Id>, flapping: Set<Id>) -> Report {
   claim identical(result.members, members) and identical(result.unheard, unheard)
-  claim result.follows(self)
+  claim identical(result.flapping, flapping) and result.follows(self)
 
-  var next = Report { members, unheard, stamp: @stamp }
+  var next = Report { members, unheard, stamp: @stamp, flapping }
   if not (@hears_all_of(next) and next.hears_all_of(self)) { next.stamp.changes += 1 }
   next
 }
