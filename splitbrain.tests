@@ -445,3 +445,36 @@ test "a report's names survive JSON, and one from before there were any names no
   )
   expect earlier.hears("a") and not earlier.hears("b") and earlier.flapping.is_empty()
 }
+
+// What a member of the cluster a to e is told, when the reports also name these as flapping.
+fn Resolver.sees_flaps(edit self, reports: Str, flapping: Str, elapsed: Duration) -> Verdict {
+  members = all_up("a b c d e")
+  @observe(members, reports_of(cuts(reports), members, cuts(flapping)), at(elapsed))
+}
+
+fn settled(me: Str, reports: Str, flapping: Str) -> Verdict {
+  var node = Resolver.new(me)
+  _ = node.sees_flaps(reports, flapping, 0s)
+  node.sees_flaps(reports, flapping, 10s)
+}
+
+// d is singled out, and e is lost.
+const d_and_e_are_out = "a: e, b: e, c: d e, d: c e, e: a b c d"
+
+test "a verdict says whom the members in touch name, whether they're kept or singled out" {
+  verdict = settled("a", d_and_e_are_out, "a: e, c: d, d: c")
+  expect verdict.reason is :voted(vote) and vote.sides.flapping == names("c d e")
+  expect "{verdict}"
+    == "stay: 3 members to 2 is a majority (together: a, b, c; singled out: d; lost: e; flapping: c, d, e)"
+}
+
+test "names count for nothing if they're a lost member's, a stranger's, or the namer's own" {
+  expect "{settled("a", d_and_e_are_out, each("e: a b", "b: x", "b: b"))}"
+    == "stay: 3 members to 2 is a majority (together: a, b, c; singled out: d; lost: e)"
+}
+
+test "a change in the names alone restarts nothing" {
+  var node = Resolver.new("a")
+  _ = node.sees_flaps(d_and_e_are_out, "a: e", 0s)
+  expect node.sees_flaps(d_and_e_are_out, "c: d", 10s).takeover?.at == at(60s)
+}

@@ -10,7 +10,7 @@ import ./reachability {
   Sides, agree_on, are_linked, are_up_alike, cannot_hear, find_in_touch, find_sides,
   in_touch_is_the_side, is_cut_off, is_in_touch, is_pick, picks_match,
 }
-import ./report { Reports }
+import ./report { Reports, named_by }
 import ./verdict { Action, Outcome, Verdict, Vote }
 import ./witness { Answer, Request, are_rivals }
 
@@ -63,7 +63,8 @@ pub fn decide(
     return Verdict { action: :wait, reason: :missing_reports(silent) }
   }
 
-  sides = choose_sides(in_touch, members, cuts, voters, tie_breaker)
+  var sides = choose_sides(in_touch, members, cuts, voters, tie_breaker)
+  sides.flapping = named_by(in_touch, members, reports)
   if not sides.ours.has(me) {
     return Verdict { action: :stop, reason: :singled_out(sides) }
   }

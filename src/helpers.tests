@@ -21,8 +21,10 @@ pub fn cuts(text: Str) -> Cuts {
 }
 
 // The reports of nodes that all have this list. They all have the same stamp.
-pub fn reports_of(unheard: Cuts, members: Members) -> Reports {
-  Map.of(unheard.keys(), id => (id, Report.first(members, unheard[id], at(0s))))
+pub fn reports_of(unheard: Cuts, members: Members, flapping: Cuts = Map()) -> Reports {
+  Map.of(unheard.keys(), id => {
+    (id, Report.first(members, unheard[id], at(0s), flapping.get(id) else Set<Id>()))
+  })
 }
 
 // The time that long after a test's start.

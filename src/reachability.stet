@@ -3,7 +3,7 @@ part reachability_proofs
 
 import ./cluster { Cuts, Id, Members, are_same }
 
-// Every member is in exactly one of these.
+// Every member is in exactly one of the first three.
 pub data Sides {
   // Members that all hear each other.
   ours: Set<Id>,
@@ -11,6 +11,8 @@ pub data Sides {
   singled_out: Set<Id>,
   // Members that nobody here can hear.
   lost: Set<Id>,
+  // Members that flap for any of those that aren't lost.
+  flapping: Set<Id> = Set(),
 }
 
 pub spec fn Sides.divide(self, members: Members, in_touch: Set<Id>) -> Bool {

@@ -65,6 +65,19 @@ pub fn hears_a_stranger(members: Members, reports: Reports) -> Bool {
   reports.any((id, report) => members.has(id) and not report.hears_only(members))
 }
 
+// The members that this group's reports name as flapping. A node's naming of itself doesn't count.
+pub fn named_by(group: Set<Id>, members: Members, reports: Reports) -> Set<Id> {
+  var named = Set<Id>()
+  for observer in group {
+    report = reports.get(observer) else continue
+    for id in report.flapping {
+      if id != observer and members.has(id) { named.add(id) }
+    }
+  }
+
+  named
+}
+
 pub spec fn Report.is_within(self, members: Members) -> Bool {
   every id: Id { members.has(id) or not @hears(id) }
 }

@@ -88,6 +88,7 @@ fn describe(sides: Sides) -> Text {
   var text = "together: {listed(sides.ours)}"
   if not sides.singled_out.is_empty() { text += "; singled out: {listed(sides.singled_out)}" }
   if not sides.lost.is_empty() { text += "; lost: {listed(sides.lost)}" }
+  if not sides.flapping.is_empty() { text += "; flapping: {listed(sides.flapping)}" }
   text
 }
 
