@@ -307,6 +307,12 @@ fn Resolver.judge(self, picture: Picture, reports: Reports, now: MonotonicTime) 
     verdict.takeover = @takeover(vote.sides, now)
   }
 
+  // The links may yet steady. The winners lose nothing by it, since they wait out the deadline.
+  flapping = verdict.reason.flapping()
+  if verdict.action is :stop and not flapping.is_empty() {
+    return Verdict { action: :wait, reason: :left_out(flapping) }
+  }
+
   verdict
 }
 

@@ -478,3 +478,33 @@ test "a change in the names alone restarts nothing" {
   _ = node.sees_flaps(d_and_e_are_out, "a: e", 0s)
   expect node.sees_flaps(d_and_e_are_out, "c: d", 10s).takeover?.at == at(60s)
 }
+
+test "a node that's singled out or outvoted waits while a member in touch names any, until its deadline" {
+  (me, flapping) = each(("d", "d: c"), ("d", "a: c"), ("e", "e: c"))
+  var node = Resolver.new(me)
+  _ = node.sees_flaps(d_and_e_are_out, flapping, 0s)
+  verdict = node.sees_flaps(d_and_e_are_out, flapping, 10s)
+  expect verdict == Verdict { action: :wait, reason: :left_out(names("c")) }
+  expect "{verdict}" == "wait: this node is left out while links flap (flapping: c)"
+  expect node.sees_flaps(d_and_e_are_out, flapping, 45s - 1us) == verdict
+  expect node.sees_flaps(d_and_e_are_out, flapping, 45s).reason == :deadline_passed
+}
+
+test "it stops if the only names are those that count for nothing" {
+  expect settled("d", d_and_e_are_out, each("e: a b", "b: x", "d: d")).reason is :singled_out(_)
+  expect settled("e", d_and_e_are_out, each("a: e", "e: x", "e: e")).action == :stop
+}
+
+test "a node that loses a tie, by name or at the witness, waits until the flapping ends" {
+  var node = Resolver.new("b", Settings { tie_breaker: each(TieBreaker.all) })
+  members = all_up("a b")
+  reports = reports_of(cuts("b: a"), members, cuts("b: a"))
+  _ = node.observe(members, reports, at(0s))
+  if node.observe(members, reports, at(10s)).action is :ask_witness(request) {
+    node.hear_witness(Answer { request, is_granted: false })
+  }
+
+  expect node.observe(members, reports, at(11s)).reason == :left_out(names("a"))
+  stop = node.sees_tie(12s)
+  expect stop.action == :stop and stop.reason is :voted(_)
+}

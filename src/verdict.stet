@@ -21,6 +21,7 @@ pub type Reason =
   | lists_differ(Set<Id>)
   | singled_out(Sides)
   | voted(Vote)
+  | left_out(flapping: Set<Id>)
   | deadline_passed
   | not_a_member
 
@@ -34,6 +35,16 @@ pub type Outcome =
   | awaiting_witness
   | witness_granted
   | witness_refused
+
+// The members that flap for those in touch with this node, if the reason says.
+pub fn Reason.flapping(self) -> Set<Id> {
+  match self {
+    :singled_out(sides) => sides.flapping
+    :voted(vote) => vote.sides.flapping
+    :left_out(ids) => ids
+    else => Set()
+  }
+}
 
 // One line for a log. It has no times in it, since a monotonic one means nothing to a reader.
 pub Verdict is Shown {
@@ -63,6 +74,7 @@ pub Reason is Shown {
       :singled_out(sides) =>
         "this node has a broken link with the group that was kept ({describe(sides)})"
       :voted(vote) => explain(vote)
+      :left_out(ids) => "this node is left out while links flap (flapping: {listed(ids)})"
       :deadline_passed => "the deadline passed with no decision"
       :not_a_member => "this node isn't in the member list"
     }
