@@ -119,7 +119,8 @@ pub fn Resolver.report(
 ) -> Report {
   claim identical(result.members, members)
   claim every id: Id {
-    result.hears(id) == (members.has(id) and (id == @me or not unheard.has(id)))
+    result.hears(id)
+      == (members.has(id) and (id == @me or not unheard.has(id)) and not result.flapping.has(id))
   }
 
   claim if old @last_report is some(last) { result.follows(last) }
@@ -127,7 +128,7 @@ pub fn Resolver.report(
 
   @links = follow(@links, @me, members, unheard, now, @settings.steady_for)
   flapping = find_flapping(@links, now, @settings.steady_for)
-  silent = unheard.filter(id => id != @me and members.has(id))
+  silent = unheard.filter(id => id != @me and members.has(id)).union(flapping)
   report = if @last_report is some(last) {
     last.next(members, silent, flapping)
   } else {

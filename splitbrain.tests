@@ -431,7 +431,7 @@ test "a report names a member just when its whole history says that it flaps" (
       report =
         node.report(all_up("a b"), names(if is_heard { "" } else { "b" }), at(heard.size * 1s))
       expect report.flapping.has("b") == flaps_by_history(heard, steady_for)
-      expect report.hears("b") == is_heard
+      expect report.hears("b") == (is_heard and not report.flapping.has("b"))
     }
   }
 }

@@ -2,7 +2,7 @@
 import json { Json }
 import ./cluster { Id, Members }
 
-// A node's member list, those in it that the node can't hear, and those that flap for it.
+// A node's member list, those in it that the node counts as unheard, and those that flap for it.
 pub type Report {
   pub readonly members: Members,
   pub readonly unheard: Set<Id>,

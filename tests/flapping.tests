@@ -1,0 +1,240 @@
+// Follows small clusters whose links flap. Every second, each node makes a report, the reports get
+// wherever the links that are really up lead, and then each node is called. Detectors notice a link
+// at once, and a node 3 s after it stops. The list never changes.
+import splitbrain {
+  Action, Members, Report, Reports, Resolver, Settings, Takeover, Verdict, Witness,
+}
+import /src/helpers { all_up, at, names }
+
+// The first node of each pair listens to the second.
+type Links = Set<(Text, Text)>
+
+type Node { resolver: Resolver, reports: Reports = Map(), reported_at: Map<Text, Int> = Map() }
+
+type Cluster {
+  members: Members,
+  nodes: Map<Text, Node>,
+  witness: Witness = Witness.new(),
+  // When the next round of calls is made.
+  second: Int = -20,
+  down: Links = Set(),
+  stopped_at: Map<Text, Int> = Map(),
+}
+
+// It has been healthy for 20 s when the clock starts. The dead are unheard from then on.
+fn Cluster.new(ids: Str, settings: Settings = Settings {}, dead: Str = "") -> Cluster {
+  members = all_up(ids)
+  nodes = Map.of(members.keys(), id => (id, Node { resolver: Resolver.new(id, settings) }))
+  var cluster = Cluster { members, nodes }
+  while cluster.second < 0 { cluster.tick() }
+  expect cluster.told_to(:stay) == names(ids)
+  for id in names(dead) { cluster.stopped_at[id] = -3 }
+  cluster
+}
+
+fn one_way(listeners: Str, speakers: Str) -> Links {
+  var links = Links()
+  for listener in names(listeners) {
+    for speaker in names(speakers) {
+      if listener != speaker { links.add((listener, speaker)) }
+    }
+  }
+
+  links
+}
+
+fn both_ways(left: Str, right: Str) -> Links { one_way(left, right).union(one_way(right, left)) }
+
+fn Cluster.running(self) -> Set<Text> {
+  Set.of(@members.keys()).filter(id => not @stopped_at.has(id))
+}
+
+fn Cluster.verdict(self, id: Str) -> Verdict {
+  @nodes[id].resolver.verdict else panic("each node has been called")
+}
+
+fn Cluster.told_to(self, action: Action) -> Set<Text> {
+  @running().filter(id => @verdict(id).action == action)
+}
+
+// Returns whether any of the peer's reports was news.
+fn Node.learn_from(edit self, peer: Node) -> Bool {
+  news =
+    peer.reported_at.filter((id, second) => @reported_at.get(id).map(t => t < second) else true)
+  for id, second in news {
+    @reported_at[id] = second
+    @reports[id] = peer.reports[id]
+  }
+
+  not news.is_empty()
+}
+
+fn Cluster.make_report(edit self, id: Str) {
+  unheard = Set.of(@members.keys()).filter(other => {
+    @down.has((id, other)) or (@stopped_at.get(other) is some(stop) and @second >= stop + 3)
+  })
+
+  edit node = @nodes[id]
+  report = node.resolver.report(@members, unheard, at(@second * 1s))
+  expect not unheard.any(other => report.hears(other))
+  node.reports[id] = report
+  node.reported_at[id] = @second
+}
+
+fn Cluster.spread(edit self, links: Links) {
+  var has_news = true
+  while has_news {
+    has_news = false
+    for (listener, speaker) in links {
+      if @nodes.edit_two(listener, speaker, (node, peer) => node.learn_from(peer)) {
+        has_news = true
+      }
+    }
+  }
+}
+
+// No takeover may ever be due from a node that's running.
+fn Cluster.tick(edit self) {
+  running = @running()
+  ids = running.keys().join(" ")
+  for id in running { @make_report(id) }
+  @spread(one_way(ids, ids).difference(@down))
+  for id in running {
+    edit node = @nodes[id]
+    verdict = node.resolver.observe(@members, node.reports, at(@second * 1s))
+    match verdict.action {
+      :stop => @stopped_at[id] = @second
+      :ask_witness(request) => node.resolver.hear_witness(@witness.answer(request))
+      :stay | :wait => {}
+    }
+
+    if verdict.takeover is some(takeover) and takeover.is_due {
+      expect not takeover.from.has_any(running)
+    }
+  }
+
+  @second += 1
+}
+
+// Runs from 0 s to `end`, with the links down in the seconds that `is_down` picks. Returns the
+// cluster as it was after each second's calls.
+fn Cluster.flap(take self, links: Links, end: Int, is_down: fn(Int) -> Bool) -> List<Cluster> {
+  var cluster = self, history = List<Cluster>()
+  for second in 0..=end {
+    cluster.down = if is_down(second) { links } else { Set() }
+    cluster.tick()
+    history.push(cluster)
+  }
+
+  history
+}
+
+fn Cluster.expect_line(self, ids: Str, line: Str) {
+  for id in names(ids) { expect "{@verdict(id)}" == line }
+}
+
+fn Cluster.expect_takeover(self, ids: Str, from: Str, due_at: Duration) {
+  for id in names(ids) {
+    expect @verdict(id).action == :stay
+    expect @verdict(id).takeover == Takeover { from: names(from), at: at(due_at), is_due: false }
+  }
+}
+
+// Just these nodes have stopped since the clock started, and all at that second.
+fn Cluster.expect_stopped(self, ids: Str, second: Int) {
+  expect @stopped_at.filter((_, stop) => stop >= 0) == Map.of(names(ids).keys(), id => (id, second))
+}
+
+test "five nodes outlast a sixth that flaps, while a seventh is dead" {
+  history = Cluster("a b c d e f g", dead: "g")
+    .flap(both_ways("f", "a b c d e g"), 120, second => second % 16 < 8)
+  for cluster in history[..34] { expect cluster.told_to(:wait) == names("a b c d e f") }
+  history[34].expect_line(
+    "a b c d e",
+    "stay: 5 members to 2 is a majority (together: a, b, c, d, e; lost: f, g; flapping: f)",
+  )
+  history[34].expect_takeover("a b c d e", "f g", 84s)
+  expect history[84].verdict("a").takeover?.is_due == true
+  history[120].expect_stopped("f", 45)
+}
+
+test "they all stop if steady_for is zero" {
+  history = Cluster("a b c d e f g", Settings { steady_for: 0s }, dead: "g")
+    .flap(both_ways("f", "a b c d e g"), 45, second => second % 16 < 8)
+  history[45].expect_stopped("a b c d e f", 45)
+}
+
+test "a link that keeps flapping costs one of its ends" {
+  history = Cluster("a b c d e").flap(both_ways("d", "e"), 150, second => second % 6 < 2)
+  expect history[2].told_to(:stay).size == 5
+  for cluster in history[6..16] { expect cluster.told_to(:wait).size == 5 }
+  history[16].expect_line(
+    "a b c d",
+    "stay: 4 members to 1 is a majority (together: a, b, c, d; singled out: e; flapping: d, e)",
+  )
+  history[16].expect_line("e", "wait: this node is left out while links flap (flapping: d, e)")
+  history[150].expect_stopped("e", 51)
+}
+
+test "a node that stutters twice is left out for a while, and nobody stops" {
+  history =
+    Cluster("a b c d e").flap(both_ways("e", "a b c d"), 100, second => second is 0..=1 | 6..=7)
+  history[18].expect_line(
+    "a b c d",
+    "stay: 4 members to 1 is a majority (together: a, b, c, d; lost: e; flapping: e)",
+  )
+  history[18].expect_line(
+    "e",
+    "wait: this node is left out while links flap (flapping: a, b, c, d)",
+  )
+  expect history[22].verdict("e").action == :wait
+  for cluster in history[33..] {
+    cluster.expect_line("a b c d e", "stay: no link is reported broken")
+  }
+
+  expect history.all(cluster => cluster.verdict("a").takeover?.is_due != true)
+}
+
+test "a second loss that comes steady_for after the recovery is no flapping" {
+  history = Cluster("a b c").flap(one_way("a", "c"), 18, second => second is 0..=1 | 17)
+  expect history.all(cluster => cluster.nodes["a"].reports["a"].flapping.is_empty())
+  expect history[18].told_to(:stay) == names("a b c")
+}
+
+test "one that comes a second sooner is" {
+  history = Cluster("a b c").flap(one_way("a", "c"), 32, second => second is 0..=1 | 16)
+  for cluster in history[16..26] { expect cluster.told_to(:wait) == names("a b c") }
+  for cluster in history[26..32] {
+    cluster.expect_line(
+      "a b",
+      "stay: 2 members to 1 is a majority (together: a, b; singled out: c; flapping: c)",
+    )
+    expect cluster.verdict("c").action == :wait
+  }
+
+  history[32].expect_line("a b c", "stay: no link is reported broken")
+}
+
+test "a link that flaps and then stays down stops its node, and doesn't put off the takeover" {
+  history = Cluster("a b c").flap(one_way("c", "a"), 21, second => second != 5)
+  history[16].expect_line(
+    "a b",
+    "stay: 2 members to 1 is a majority (together: a, b; singled out: c; flapping: a)",
+  )
+  for cluster in history[16..] { cluster.expect_takeover("a b", "c", 66s) }
+  for cluster in history[16..21] { expect cluster.verdict("c").action == :wait }
+  history[21].expect_line(
+    "c",
+    "stop: this node has a broken link with the group that was kept (together: a, b; singled out: c)",
+  )
+}
+
+test "of two halves whose links flap, the one that the witness grants stays" {
+  history = Cluster("a b c d", Settings { tie_breaker: :witness })
+    .flap(both_ways("a b", "c d"), 100, second => second % 8 < 4)
+  expect history[21].told_to(:wait) == names("a b c d")
+  for id in names("a b c d") { expect history[22].verdict(id).action is :ask_witness(_) }
+  for cluster in history[23..72] { cluster.expect_takeover("a b", "c d", 72s) }
+  for cluster in history[23..45] { expect cluster.told_to(:wait) == names("c d") }
+  history[100].expect_stopped("c d", 45)
+}
