@@ -261,7 +261,12 @@ fn Resolver.doubts_at(self, members: Members, now: MonotonicTime) -> Map<Id, Mon
         }
     }
 
-    if id != @me and unheard?.has(id) != false { doubts[id] = now + @settings.settle_for }
+    if id == @me or unheard?.has(id) == false { continue }
+
+    // A member that only went unheard for its flapping has been getting through since it came back.
+    back_since = if unheard is none { none } else { @links.get(id)?.back_since() }
+    end = (back_since else now) + @settings.settle_for
+    doubts[id] = max(end, doubts.get(id) else end)
   }
 
   doubts.filter((id, until) => members.has(id) and now < until)

@@ -508,3 +508,42 @@ test "a node that loses a tie, by name or at the witness, waits until the flappi
   stop = node.sees_tie(12s)
   expect stop.action == :stop and stop.reason is :voted(_)
 }
+
+// Node c makes its own report. Those of a and b say that all is well.
+fn Resolver.detects(edit self, unheard: Str, elapsed: Duration) -> Verdict {
+  members = all_up("a b c")
+  var reports = reports_of(cuts("a:, b:"), members)
+  reports["c"] = @report(members, names(unheard), at(elapsed))
+  @observe(members, reports, at(elapsed))
+}
+
+// Its detector last got a and b back at 3 s, and their flapping ends at 7 s.
+fn stuttered_node() -> Resolver {
+  var node = running("c", "a b c", Settings { steady_for: 4s })
+  for second in -1..=3 {
+    _ = node.detects(if second % 2 == 0 { "a b" } else { "" }, second * 1s)
+  }
+
+  node
+}
+
+test "a member that flapped is doubted for a settling period after the detector got it back" {
+  var node = stuttered_node()
+  for second in 4..13 { expect node.detects("", second * 1s).action == :wait }
+  expect node.detects("", 13s - 1us).action == :wait
+  expect node.detects("", 13s) == Verdict { action: :stay, reason: :all_reachable }
+}
+
+test "that goes for a recovery between two calls too" {
+  var node = stuttered_node()
+  for unheard in ["a b", ""] { _ = node.report(all_up("a b c"), names(unheard), at(5s)) }
+  for second in 9..15 { expect node.detects("", second * 1s).action == :wait }
+  expect node.detects("", 15s).action == :stay
+}
+
+test "it doesn't shorten the doubts of a node that had no report of its own" {
+  var node = stuttered_node()
+  _ = node.sees("a:, b:", 4s)
+  for second in 5..15 { expect node.detects("", second * 1s).action == :wait }
+  expect node.detects("", 15s).action == :stay
+}

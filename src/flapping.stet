@@ -35,6 +35,11 @@ pub fn find_flapping(links: Links, now: MonotonicTime, steady_for: Duration) -> 
   Set.of(links.filter((_, link) => link.was_flap and link.is_unsteady(now, steady_for)).keys())
 }
 
+// When the detector got the member back, if it was flapping then and has been heard ever since.
+pub fn Link.back_since(self) -> MonotonicTime? {
+  if @is_heard and @was_flap { @changed_at } else { none }
+}
+
 fn Link.next(self, is_heard: Bool, now: MonotonicTime, steady_for: Duration) -> Link {
   if is_heard == @is_heard { return self }
   was_flap = @is_unsteady(now, steady_for) and (@was_flap or not is_heard)

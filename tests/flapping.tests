@@ -188,7 +188,7 @@ test "a node that stutters twice is left out for a while, and nobody stops" {
     "wait: this node is left out while links flap (flapping: a, b, c, d)",
   )
   expect history[22].verdict("e").action == :wait
-  for cluster in history[33..] {
+  for cluster in history[23..] {
     cluster.expect_line("a b c d e", "stay: no link is reported broken")
   }
 
