@@ -8,7 +8,9 @@ pub module
 must only panic explicitly
 
 import ./src/cluster
-import ./src/decision { decide, has_cause, has_the_votes, is_kept_by_all, is_won, wins_outright }
+import ./src/decision {
+  could_any_win, decide, has_cause, has_the_votes, is_kept_by_all, is_won, wins_outright,
+}
 import ./src/flapping { Links, find_flapping, follow }
 import ./src/picture { Picture, is_cut }
 import ./src/quorum
@@ -80,6 +82,8 @@ pub type Resolver {
   internal readonly last_report: Report? = none,
   // What its detector has said of the other members.
   internal readonly links: Links = Map(),
+  // Whether its last call found that nobody could win if flapping members went unheard.
+  internal readonly hears_flapping: Bool = false,
   // Whether it has ever been told to stay.
   has_stayed: Bool = false,
   internal readonly picture: Picture? = none,
@@ -120,7 +124,9 @@ pub fn Resolver.report(
   claim identical(result.members, members)
   claim every id: Id {
     result.hears(id)
-      == (members.has(id) and (id == @me or not unheard.has(id)) and not result.flapping.has(id))
+      == (members.has(id)
+        and (id == @me or not unheard.has(id))
+        and (@hears_flapping or not result.flapping.has(id)))
   }
 
   claim if old @last_report is some(last) { result.follows(last) }
@@ -128,7 +134,8 @@ pub fn Resolver.report(
 
   @links = follow(@links, @me, members, unheard, now, @settings.steady_for)
   flapping = find_flapping(@links, now, @settings.steady_for)
-  silent = unheard.filter(id => id != @me and members.has(id)).union(flapping)
+  var silent = unheard.filter(id => id != @me and members.has(id))
+  if not @hears_flapping { silent.add_all(flapping) }
   report = if @last_report is some(last) {
     last.next(members, silent, flapping)
   } else {
@@ -214,6 +221,13 @@ pub fn Resolver.observe(
   if @verdict is some(last) and last.action is :stop { return last }
 
   @doubted_until = @doubts_at(members, now)
+
+  // A member begins to flap by being lost, so the picks only bear on the next report if one
+  // already does.
+  @hears_flapping = @last_report is some(own)
+    and not own.flapping.is_empty()
+    and not could_any_win(members, reports, @settings.voters, @settings.tie_breaker)
+
   picture = Picture.of(members, reports)
   if @picture != picture {
     @changed_at = now

@@ -547,3 +547,46 @@ test "it doesn't shorten the doubts of a node that had no report of its own" {
   for second in 5..15 { expect node.detects("", second * 1s).action == :wait }
   expect node.detects("", 15s).action == :stay
 }
+
+// Whom node a's next report doesn't hear, after a call with these reports. The last two members
+// flap for it, and its detector has got the last one back.
+fn unheard_next(
+  ids: Str,
+  reports: Str,
+  flapping: Str,
+  settings: Settings = Settings {},
+) -> Set<Id> {
+  var node = Resolver.new("a", settings)
+  members = all_up(ids)
+  flappers = Set.of(members.keys().last_items(2))
+  for unheard in [names(""), flappers, names("")] { _ = node.report(members, unheard, at(0s)) }
+  var latest = reports_of(cuts(reports), members, cuts(flapping))
+  latest["a"] = node.report(members, flappers, at(0s))
+  _ = node.observe(members, latest, at(0s))
+  next = node.report(members, names(flappers.keys()[0]), at(1s))
+  expect next.flapping == flappers
+  next.unheard
+}
+
+test "a report hears its flapping members again only if nobody could win without those links" {
+  // b, d and e could win, though b is the only one to have reported.
+  expect unheard_next("a b c d e", "b: c", "b:") == names("d e")
+
+  // d's report is old, and counts whether it doesn't hear e or only names it.
+  expect unheard_next("a b c d e", "b: c, c: d e, d: e", "b:") == names("d")
+  expect unheard_next("a b c d e", "b:, c:, d:", "b: c, c: d e, d: e") == names("d")
+}
+
+test "a tie counts as a chance to win if it has the lowest name, or could go to the witness" {
+  // Only c and d hear each other.
+  reports = "b: a c d"
+  expect unheard_next("a b c d", reports, "b:") == names("c")
+  expect unheard_next("a b c d", reports, "b:", Settings { tie_breaker: :witness }) == names("c d")
+  expect unheard_next("a b c d", "b: c d, c: d", "b:") == names("c d")
+}
+
+test "so does a second pick" {
+  // The first pick is zone a, and the second has the other two zones.
+  reports = "a2: b c, a3: b c"
+  expect unheard_next("a a2 a3 b c", reports, "a2:", Settings { voters: :zones }) == names("b c")
+}

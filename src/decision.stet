@@ -90,6 +90,32 @@ pub fn decide(
   Verdict { action, reason: :voted(Vote { sides, voters, tally, outcome }) }
 }
 
+// Whether either pick among all the members could win, with the flapping links broken too. Old
+// reports count here, and a member with none hears everyone.
+pub fn could_any_win(
+  members: Members,
+  reports: Reports,
+  voters: Voters,
+  tie_breaker: TieBreaker,
+) -> Bool {
+  everyone = Set.of(members.keys())
+  var cuts = Cuts()
+  for observer in everyone {
+    cuts[observer] = if reports.get(observer) is some(report) {
+      everyone.filter(id => id != observer and (report.flapping.has(id) or not report.hears(id)))
+    } else {
+      Set()
+    }
+  }
+
+  can_win(
+    choose_sides(everyone, members, cuts, voters, tie_breaker).ours,
+    members,
+    voters,
+    tie_breaker,
+  )
+}
+
 // The best-connected group may lose a vote that the members it leaves out would win, as when it's
 // one large zone. So they get a turn before everyone stops.
 fn choose_sides(

@@ -238,3 +238,11 @@ test "of two halves whose links flap, the one that the witness grants stays" {
   for cluster in history[23..45] { expect cluster.told_to(:wait) == names("c d") }
   history[100].expect_stopped("c d", 45)
 }
+
+test "a whole network that stutters stops nobody" {
+  all = "a b c d e"
+  history = Cluster(all).flap(one_way(all, all), 200, second => second % 14 < 2)
+  for second, cluster in history {
+    expect cluster.told_to(if second % 14 < 12 { :wait } else { :stay }) == names(all)
+  }
+}
