@@ -2,7 +2,8 @@
 // wherever the links that are really up lead, and then each node is called. Detectors notice a link
 // at once, and a node 3 s after it stops. The list never changes.
 import splitbrain {
-  Action, Members, Report, Reports, Resolver, Settings, Takeover, Verdict, Witness,
+  Action, Members, Report, Reports, Resolver, Settings, Takeover, TieBreaker, Verdict, Voters,
+  Witness,
 }
 import /src/helpers { all_up, at, names }
 
@@ -18,6 +19,8 @@ type Cluster {
   // When the next round of calls is made.
   second: Int = -20,
   down: Links = Set(),
+  // Reports take a second to cross these.
+  slow: Links = Set(),
   stopped_at: Map<Text, Int> = Map(),
 }
 
@@ -93,12 +96,18 @@ fn Cluster.spread(edit self, links: Links) {
   }
 }
 
-// No takeover may ever be due from a node that's running.
+// No takeover may ever be due from a node that's running, and two sides may never both stay.
 fn Cluster.tick(edit self) {
   running = @running()
   ids = running.keys().join(" ")
+  up = one_way(ids, ids).difference(@down)
+  before = copy @nodes
+  for (listener, speaker) in up.intersection(@slow) {
+    _ = @nodes[listener].learn_from(before[speaker])
+  }
+
   for id in running { @make_report(id) }
-  @spread(one_way(ids, ids).difference(@down))
+  @spread(up.difference(@slow))
   for id in running {
     edit node = @nodes[id]
     verdict = node.resolver.observe(@members, node.reports, at(@second * 1s))
@@ -113,6 +122,16 @@ fn Cluster.tick(edit self) {
     }
   }
 
+  sides = running.filter_map(id => {
+    verdict = @verdict(id)
+    if verdict.action is :stay and verdict.reason is :voted(vote) {
+      some(vote.sides.ours)
+    } else {
+      none
+    }
+  })
+
+  expect sides.all(side => sides.all(other => side.has_any(other)))
   @second += 1
 }
 
@@ -244,5 +263,111 @@ test "a whole network that stutters stops nobody" {
   history = Cluster(all).flap(one_way(all, all), 200, second => second % 14 < 2)
   for second, cluster in history {
     expect cluster.told_to(if second % 14 < 12 { :wait } else { :stay }) == names(all)
+  }
+}
+
+const five = "a b c d e"
+
+type Fault = one_way_link | two_way_link | deaf_node | mute_node | whole_node
+
+fn links_of(fault: Fault, node: Str, peer: Str, all: Str = five) -> Links {
+  match fault {
+    :one_way_link => one_way(node, peer)
+    :two_way_link => both_ways(node, peer)
+    :deaf_node => one_way(node, all)
+    :mute_node => one_way(all, node)
+    :whole_node => both_ways(node, all)
+  }
+}
+
+type Spell = Int where 1 <= it <= 27
+
+// The spells are down and up in turn, and then begin again.
+fn is_down_at(second: Int, spells: [Spell]) -> Bool {
+  var left = second % spells.sum()
+  for i, spell in spells {
+    if left < spell { return i % 2 == 0 }
+    left -= spell
+  }
+
+  panic("the second is in one of the spells")
+}
+
+fn Cluster.expect_one_stop_at_most(edit self, links: Links, spells: [Spell]) {
+  running = @running()
+  for second in 0..130 {
+    @down = if is_down_at(second, spells) { links } else { Set() }
+    @tick()
+  }
+
+  expect running.difference(@running()).size <= 1
+}
+
+type Index = Int where 0 <= it <= 4
+
+fn id_at(index: Index) -> Text { names(five).keys()[index] }
+
+test "one flapping link or node stops one node at most, whatever the rhythm, and if one is dead" (
+  fault: Fault,
+  ends: (Index, Index),
+  dead: Index?,
+  spells: [Spell; 8],
+  is_slow: [Bool; 5],
+) {
+  set_time_limit(120s)
+  var cluster = Cluster(five, dead: dead.map(index => id_at(index)) else "")
+  for i, id in names(five).keys() {
+    if is_slow[i] { cluster.slow.add_all(one_way(five, id)) }
+  }
+
+  cluster.expect_one_stop_at_most(links_of(fault, id_at(ends.0), id_at(ends.1)), spells)
+}
+
+test "that holds for the rhythms that keep the picture moving longest, with a second for each hop" {
+  var cluster = Cluster(five, dead: "a")
+  cluster.slow = one_way(five, five)
+  spells: List<Spell> = each(
+    // Each spell is just too short to settle in, or to end the flapping.
+    [10, 10],
+    [11, 11],
+    [11, 14],
+    [14, 11],
+    // The flapping ends, and then begins again as slowly as it can.
+    [1, 1, 1, 26, 11, 11, 11, 11],
+    [1, 1, 1, 24, 9, 9, 9, 9],
+  )
+  cluster.expect_one_stop_at_most(links_of(each(Fault.all), "b", "c"), spells)
+}
+
+type Steadiness = Int where 0 <= it <= 30
+
+test "however links flap, two sides never both stay, and no work is taken from a running node" (
+  voters: Voters,
+  tie_breaker: TieBreaker,
+  steady_for: Steadiness,
+  is_left: [Bool; 5],
+  split: [Spell; 4],
+  faults: [(Fault, Index, Index, [Spell; 2]); 2],
+  is_slow: Bool,
+) {
+  set_time_limit(120s)
+  ids = ["a1", "a2", "b1", "b2", "c1", "d1"]
+  all = ids.join(" ")
+  var cluster = Cluster(all, Settings { voters, tie_breaker, steady_for: steady_for * 1s })
+  if is_slow { cluster.slow = one_way(all, all) }
+  var left = "", right = "d1"
+  for i, goes_left in is_left {
+    if goes_left { left += " {ids[i]}" } else { right += " {ids[i]}" }
+  }
+
+  for second in 0..150 {
+    cluster.down = if is_down_at(second, split) { both_ways(left, right) } else { Set() }
+    for (fault, node, peer, spells) in faults {
+      if is_down_at(second, spells) {
+        cluster.down.add_all(links_of(fault, ids[node], ids[peer], all))
+      }
+    }
+
+    cluster.tick()
   }
 }
