@@ -221,14 +221,14 @@ pub fn Resolver.observe(
   if @verdict is some(last) and last.action is :stop { return last }
 
   @doubted_until = @doubts_at(members, now)
+  picture = Picture.of(members, reports)
 
   // A member begins to flap by being lost, so the picks only bear on the next report if one
   // already does.
   @hears_flapping = @last_report is some(own)
     and not own.flapping.is_empty()
-    and not could_any_win(members, reports, @settings.voters, @settings.tie_breaker)
+    and not could_any_win(members, picture.cuts, reports, @settings.voters, @settings.tie_breaker)
 
-  picture = Picture.of(members, reports)
   if @picture != picture {
     @changed_at = now
     @answer = none

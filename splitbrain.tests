@@ -570,7 +570,7 @@ fn unheard_next(
 
 test "a report hears its flapping members again only if nobody could win without those links" {
   // b, d and e could win, though b is the only one to have reported.
-  expect unheard_next("a b c d e", "b: c", "b:") == names("d e")
+  expect unheard_next("a b c d e", "b: c", each("b:", "b: b x")) == names("d e")
 
   // d's report is old, and counts whether it doesn't hear e or only names it.
   expect unheard_next("a b c d e", "b: c, c: d e, d: e", "b:") == names("d")

@@ -94,26 +94,22 @@ pub fn decide(
 // reports count here, and a member with none hears everyone.
 pub fn could_any_win(
   members: Members,
+  cuts: Cuts,
   reports: Reports,
   voters: Voters,
   tie_breaker: TieBreaker,
 ) -> Bool {
   everyone = Set.of(members.keys())
-  var cuts = Cuts()
-  for observer in everyone {
-    cuts[observer] = if reports.get(observer) is some(report) {
-      everyone.filter(id => id != observer and (report.flapping.has(id) or not report.hears(id)))
-    } else {
-      Set()
-    }
+  var broken = Cuts()
+  for id in everyone {
+    var unheard = cuts.get(id) else Set<Id>()
+    if reports.get(id) is some(report) { unheard.add_all(report.flapping) }
+    broken[id] = unheard
   }
 
-  can_win(
-    choose_sides(everyone, members, cuts, voters, tie_breaker).ours,
-    members,
-    voters,
-    tie_breaker,
-  )
+  // allow(slow-guard): it looks each member up once, which is nothing beside the picks.
+  sides = choose_sides(everyone, members, broken, voters, tie_breaker)
+  can_win(sides.ours, members, voters, tie_breaker)
 }
 
 // The best-connected group may lose a vote that the members it leaves out would win, as when it's

@@ -1,6 +1,6 @@
 // Splits a cluster of 2,000 in half, which makes a million broken links, and prints how long each
 // decision takes.
-import splitbrain { Member, Members, Reports, Resolver, Settings, Voters }
+import splitbrain { Member, Members, Report, Reports, Resolver, Settings, Voters }
 
 const size = 2000
 
@@ -62,10 +62,47 @@ fn check_differing(members: Members) {
   for voters in Voters.all { check("with lists that differ", longer, reports, voters, 2) }
 }
 
+// A node whose detector has lost these members twice.
+fn flapped(
+  id: Str,
+  members: Members,
+  flapping: Set<Text>,
+  voters: Voters,
+  now: MonotonicTime,
+) -> (Resolver, Report) {
+  var node = Resolver.new(id, Settings { voters })
+  for unheard in [Set(), flapping, Set()] { _ = node.report(members, unheard, now) }
+  report = node.report(members, flapping, now)
+  (node, report)
+}
+
+// The links between the halves flap, so each call also makes the picks among all the members.
+fn check_flapping(members: Members) {
+  start = Clock.monotonic()
+  near = Set.of(members.keys()[..size / 2])
+  far = Set.of(members.keys()[size / 2..])
+  var reports = Map.of(members.keys(), id => {
+    (id, flapped(id, members, if far.has(id) { near } else { far }, :members, start).1)
+  })
+
+  for voters in Voters.all {
+    var node = flapped(id_of(0), members, far, voters, start).0
+    _ = node.observe(members, reports, start)
+    began = Clock.monotonic()
+    reports[id_of(0)] = node.report(members, Set(), start + 10s)
+    verdict = node.observe(members, reports, start + 10s)
+    Console.print("{members.size} flapping, by {voters}: {(Clock.monotonic() - began).ms()} ms")
+    if verdict.action != :stay or verdict.reason.flapping() != far {
+      fail WrongVerdict { expected_to_stay: "flapping" }
+    }
+  }
+}
+
 fn main() {
   members = cluster_of(size)
   check_healthy(cluster_of(200))
   check_healthy(members)
   check_split(members)
+  check_flapping(members)
   check_differing(members)
 }
