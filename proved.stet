@@ -1,11 +1,11 @@
 // Laws about several calls. This file is only here for its proofs, and users can't import it.
 part proofs/laws
 
-import ./splitbrain { Resolver }
+import ./splitbrain { Resolver, but_for_flapping }
 import ./src/cluster { Cuts, Id, Members, are_same }
 import ./src/decision {
-  alike_in_any_order, are_agreed, choice_is_a_pick, choices_match, has_the_votes, is_choice,
-  is_kept_by_all, is_up_to_witness, requests_are_rivals, whole_side_votes,
+  alike_in_any_order, are_agreed, choice_is_a_pick, choices_match, has_cause, has_the_votes,
+  is_choice, is_kept_by_all, is_up_to_witness, requests_are_rivals, whole_side_votes,
 }
 import ./src/picture { Picture, is_cut }
 import ./src/quorum {
@@ -163,8 +163,8 @@ pub fn one_side_stays_at_least(
   proof both_need_the_witness(a, view_a, verdict_a, left, b, view_b, verdict_b, right)
   proof_only(
     a.settings.tie_breaker == :witness
-      and is_up_to_witness(verdict_a.action, left, view_a.members, a.answer)
-      and is_up_to_witness(verdict_b.action, right, view_b.members, b.answer)
+      and is_up_to_witness(but_for_flapping(verdict_a), left, view_a.members, a.answer)
+      and is_up_to_witness(but_for_flapping(verdict_b), right, view_b.members, b.answer)
   )
 }
 
@@ -185,25 +185,35 @@ fn is_settling(node: Resolver, now: MonotonicTime) -> Bool {
   now < node.changed_at + node.settings.settle_for
 }
 
-// A node has just started, or can't hear `winners`, who have the votes and so may be timing a
-// takeover of its work. Whatever reports it's given for the next settling period, it isn't told
-// that all is well, which would drop its deadline.
+// What a node passes to `report`.
+pub data Survey { members: Members, unheard: Set<Id>, now: MonotonicTime }
+
+pub type Call = report(Survey) | observe(View)
+
+// A node has just started, or its detector can't hear `winners`, who have the votes and so may be
+// timing a takeover of its work. Whatever it detects and is given for the next settling period, it
+// isn't told that all is well, which would drop its deadline.
 pub fn a_glimpse_saves_nobody(
   edit node: Resolver,
   first: View,
   winners: Set<Id>,
-  later: [View],
+  later: [Call],
 ) -> Bool {
   proved require node.verdict?.action != :stop and first.now < first.now + node.settings.settle_for
   proved require every id in winners { first.members.has(id) and id != node.me }
   proved require has_the_votes(
     winners, first.members, node.settings.voters, node.settings.tie_breaker,
   )
-  proved require node.picture is none
-    or every id in winners { is_cut(first.members, first.reports, node.me, id) }
-  proved require every view in later {
-    identical(view.members, first.members)
-      and first.now <= view.now < first.now + node.settings.settle_for
+  proved require node.picture is none or every id in winners {
+    is_cut(first.members, first.reports, node.me, id) and node.links.get(id)?.is_heard != true
+  }
+
+  proved require every call in later {
+    match call {
+      :report(survey) => first.now <= survey.now
+      :observe(view) => identical(view.members, first.members)
+        and first.now <= view.now < first.now + node.settings.settle_for
+    }
   }
 
   claim result
@@ -224,11 +234,16 @@ pub fn a_glimpse_saves_nobody(
     return false
   }
 
-  for view in later {
+  for call in later {
     invariant node.verdict?.action == :stop
       or every id in winners { node.doubts(id, first.now + node.settings.settle_for) }
 
-    if is_all_well(node.observe(view.members, view.reports, view.now)) { return false }
+    match call {
+      :report(survey) => _ = node.report(survey.members, survey.unheard, survey.now)
+      :observe(view) => if is_all_well(node.observe(view.members, view.reports, view.now)) {
+        return false
+      }
+    }
   }
 
   true
@@ -237,9 +252,6 @@ pub fn a_glimpse_saves_nobody(
 fn is_all_well(verdict: Verdict) -> Bool {
   verdict.action == :stay and verdict.reason == :all_reachable
 }
-
-// What a node passes to `report`.
-pub data Survey { members: Members, unheard: Set<Id>, now: MonotonicTime }
 
 // The listener's last call had the speaker's latest report. The speaker makes more, and the
 // listener only gets the last of them. If any differed from the first over hearing `id`, the

@@ -9,9 +9,10 @@ must only panic explicitly
 
 import ./src/cluster
 import ./src/decision {
-  could_any_win, decide, has_cause, has_the_votes, is_kept_by_all, is_won, wins_outright,
+  are_named_in_touch, could_any_win, decide, has_cause, has_the_votes, is_kept_by_all, is_won,
+  wins_outright,
 }
-import ./src/flapping { Links, find_flapping, follow }
+import ./src/flapping { Links, find_flapping, follow, link_after }
 import ./src/picture { Picture, is_cut }
 import ./src/quorum
 import ./src/reachability
@@ -129,6 +130,16 @@ pub fn Resolver.report(
         and (@hears_flapping or not result.flapping.has(id)))
   }
 
+  // Whatever flaps, it never hears a member that the detector doesn't.
+  claim every id in unheard { id == @me or not result.hears(id) }
+
+  // It names the members that flap, going by all that the detector has said.
+  claim every id: Id {
+    @links.get(id) == link_after(old @links, id, @me, members, unheard, now, @settings.steady_for)
+      and result.flapping.has(id)
+        == (@links.get(id)?.is_flapping(now, @settings.steady_for) == true)
+  }
+
   claim if old @last_report is some(last) { result.follows(last) }
   claim identical(self, Resolver { ..old self, last_report: result, links: @links })
 
@@ -157,7 +168,7 @@ pub fn Resolver.observe(
   spec is_late = old @deadline is some(deadline) and now >= deadline
 
   claim @me == old @me and @settings == old @settings and identical(@verdict, some(result))
-  claim identical(@last_report, old @last_report)
+  claim identical(@last_report, old @last_report) and identical(@links, old @links)
 
   // A stop is final.
   claim was_running or identical(self, old self)
@@ -173,7 +184,7 @@ pub fn Resolver.observe(
   // Any change restarts the settling period, and nothing is decided from the reports until it ends.
   claim if was_running { @picture is some(seen) and seen.shows(members, reports) }
   claim @changed_at == if @picture == old @picture { old @changed_at } else { now }
-  claim if was_running and result.reason is :voted(_) | :singled_out(_) {
+  claim if was_running and result.reason is :voted(_) | :singled_out(_) | :left_out(_) {
     now >= @changed_at + @settings.settle_for
   }
 
@@ -190,6 +201,17 @@ pub fn Resolver.observe(
     } else {
       @may_not_stay(result, members, reports)
     }
+  }
+
+  // A verdict says who flaps, and while anyone does, a node that's left out waits.
+  claim if was_running and result.reason is :voted(_) | :singled_out(_) | :left_out(_) {
+    @picture is some(seen)
+      and are_named_in_touch(result.reason.flapping(), @me, members, seen.cuts, reports)
+  }
+
+  claim if was_running and result.action is :stop { result.reason.flapping().is_empty() }
+  claim if was_running and result.reason is :left_out(ids) {
+    result.action is :wait and not ids.is_empty()
   }
 
   // A node that has just started doesn't take silence for good news.
@@ -269,21 +291,29 @@ fn Resolver.doubts_at(self, members: Members, now: MonotonicTime) -> Map<Id, Mon
     invariant every other: Id {
       doubts.get(other)
         == if members.has(other) and not _rest.has(other) and @did_not_hear(other) {
-          some(now + @settings.settle_for)
+          some(
+            max(
+              (@back_since(other) else now) + @settings.settle_for,
+              @doubted_until.get(other) else MonotonicTime.distant_past(),
+            )
+          )
         } else {
           @doubted_until.get(other)
         }
     }
 
     if id == @me or unheard?.has(id) == false { continue }
-
-    // A member that only went unheard for its flapping has been getting through since it came back.
-    back_since = if unheard is none { none } else { @links.get(id)?.back_since() }
-    end = (back_since else now) + @settings.settle_for
+    end = (@back_since(id) else now) + @settings.settle_for
     doubts[id] = max(end, doubts.get(id) else end)
   }
 
   doubts.filter((id, until) => members.has(id) and now < until)
+}
+
+// A member that the last call's report only left unheard for its flapping has been getting through
+// since the detector got it back.
+fn Resolver.back_since(self, id: Id) -> MonotonicTime? {
+  if @picture?.cuts.has(@me) == true { @links.get(id)?.back_since() } else { none }
 }
 
 // Any group that could be taking over this node's work has a member among those that it trusts, and
@@ -352,9 +382,11 @@ internal spec fn Resolver.may_trust(self, members: Members) -> Bool {
   }
 }
 
-// The node will doubt this member until that time at least, or didn't hear it at the last call.
+// The node will doubt this member until that time at least, or didn't hear it at the last call. If
+// that was only for its flapping, the detector can't have got it back too long before.
 internal spec fn Resolver.doubts(self, id: Id, until: MonotonicTime) -> Bool {
-  @did_not_hear(id) or (@doubted_until.get(id) is some(end) and end >= until)
+  (@did_not_hear(id) and if @back_since(id) is some(back) { until <= back + @settings.settle_for })
+    or (@doubted_until.get(id) is some(end) and end >= until)
 }
 
 spec fn Resolver.did_not_hear(self, id: Id) -> Bool {
@@ -407,9 +439,16 @@ internal spec fn Resolver.may_not_stay(
   members: Members,
   reports: Reports,
 ) -> Bool {
-  @picture is some(seen)
-    and seen.shows(members, reports)
-    and has_cause(
-      verdict, @me, members, seen.cuts, reports, @settings.voters, @settings.tie_breaker, @answer,
-    )
+  @picture is some(seen) and seen.shows(members, reports) and any decided: Verdict {
+    decided.action == but_for_flapping(verdict)
+      and (verdict.reason is :left_out(_) or identical(decided, verdict))
+      and has_cause(
+        decided, @me, members, seen.cuts, reports, @settings.voters, @settings.tie_breaker, @answer,
+      )
+  }
+}
+
+// A node only waits with `:left_out` where it would otherwise stop.
+internal spec fn but_for_flapping(verdict: Verdict) -> Action {
+  if verdict.reason is :left_out(_) { :stop } else { verdict.action }
 }

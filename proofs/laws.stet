@@ -416,30 +416,76 @@ proof fn both_need_the_witness(
   require is_on(right, b.me, view_b), b.may_not_stay(verdict_b, view_b.members, view_b.reports)
 
   claim a.settings.tie_breaker == :witness
+    and is_up_to_witness(but_for_flapping(verdict_a), left, view_a.members, a.answer)
+    and is_up_to_witness(but_for_flapping(verdict_b), right, view_b.members, b.answer)
+
+  if a.picture is some(seen_a) and b.picture is some(seen_b) {
+    prove every decided_a: Verdict {
+      every decided_b: Verdict {
+        if is_caused(decided_a, a, view_a, seen_a) and is_caused(decided_b, b, view_b, seen_b) {
+          a.settings.tie_breaker == :witness
+            and is_up_to_witness(decided_a.action, left, view_a.members, a.answer)
+            and is_up_to_witness(decided_b.action, right, view_b.members, b.answer)
+        }
+      }
+    } by {
+      only_a_tie_holds_up_both(
+        a, view_a, seen_a, decided_a, left, b, view_b, seen_b, decided_b, right,
+      )
+    }
+  }
+}
+
+spec fn is_caused(verdict: Verdict, node: Resolver, view: View, seen: Picture) -> Bool {
+  seen.shows(view.members, view.reports)
+    and has_cause(
+      verdict, node.me, view.members, seen.cuts, view.reports, node.settings.voters,
+      node.settings.tie_breaker, node.answer,
+    )
+}
+
+proof fn only_a_tie_holds_up_both(
+  a: Resolver,
+  view_a: View,
+  seen_a: Picture,
+  verdict_a: Verdict,
+  left: Set<Id>,
+  b: Resolver,
+  view_b: View,
+  seen_b: Picture,
+  verdict_b: Verdict,
+  right: Set<Id>,
+) {
+  require a.settings == b.settings,
+    view_a.members == view_b.members,
+    are_halves(left, right, view_a.members)
+  require is_on(left, a.me, view_a), is_caused(verdict_a, a, view_a, seen_a)
+  require is_on(right, b.me, view_b), is_caused(verdict_b, b, view_b, seen_b)
+
+  claim a.settings.tie_breaker == :witness
     and is_up_to_witness(verdict_a.action, left, view_a.members, a.answer)
     and is_up_to_witness(verdict_b.action, right, view_b.members, b.answer)
 
   voters = a.settings.voters
   tie_breaker = a.settings.tie_breaker
-  if a.picture is some(seen_a) and b.picture is some(seen_b) {
-    // Each node votes with the whole of its side.
-    side_is_cut_off(left, a.me, view_a, seen_a)
-    side_is_cut_off(right, b.me, view_b, seen_b)
-    whole_side_votes(
-      verdict_a, a.me, left, view_a.members, seen_a.cuts, view_a.reports, voters, tie_breaker,
-      a.answer,
+
+  // Each node votes with the whole of its side.
+  side_is_cut_off(left, a.me, view_a, seen_a)
+  side_is_cut_off(right, b.me, view_b, seen_b)
+  whole_side_votes(
+    verdict_a, a.me, left, view_a.members, seen_a.cuts, view_a.reports, voters, tie_breaker,
+    a.answer,
+  )
+  whole_side_votes(
+    verdict_b, b.me, right, view_b.members, seen_b.cuts, view_b.reports, voters, tie_breaker,
+    b.answer,
+  )
+  if verdict_a.reason is :voted(vote_a) and verdict_b.reason is :voted(vote_b) {
+    counts_match(voters, view_a.members, vote_a.sides.ours, vote_a.tally, view_a.members, left)
+    counts_match(voters, view_b.members, vote_b.sides.ours, vote_b.tally, view_b.members, right)
+    one_side_wins_at_least(
+      voters, view_a.members, left, vote_a.tally, view_b.members, right, vote_b.tally,
     )
-    whole_side_votes(
-      verdict_b, b.me, right, view_b.members, seen_b.cuts, view_b.reports, voters, tie_breaker,
-      b.answer,
-    )
-    if verdict_a.reason is :voted(vote_a) and verdict_b.reason is :voted(vote_b) {
-      counts_match(voters, view_a.members, vote_a.sides.ours, vote_a.tally, view_a.members, left)
-      counts_match(voters, view_b.members, vote_b.sides.ours, vote_b.tally, view_b.members, right)
-      one_side_wins_at_least(
-        voters, view_a.members, left, vote_a.tally, view_b.members, right, vote_b.tally,
-      )
-    }
   }
 }
 

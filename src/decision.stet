@@ -10,7 +10,7 @@ import ./reachability {
   Sides, agree_on, are_linked, are_up_alike, cannot_hear, find_in_touch, find_sides,
   in_touch_is_the_side, is_cut_off, is_in_touch, is_pick, picks_match,
 }
-import ./report { Reports, named_by }
+import ./report { Reports, are_named_by, named_by }
 import ./verdict { Action, Outcome, Verdict, Vote }
 import ./witness { Answer, Request, are_rivals }
 
@@ -40,6 +40,10 @@ pub fn decide(
   }
 
   claim if result.reason is :lists_differ(_) { result.action is :wait }
+  claim result.reason is not :left_out(_)
+  claim if result.reason is :voted(_) | :singled_out(_) {
+    are_named_in_touch(result.reason.flapping(), me, members, cuts, reports)
+  }
 
   claim if members.has(me) and result.reason is :voted(vote) {
     every id: Id {
@@ -239,6 +243,19 @@ pub spec fn is_request_for(request: Request, side: Set<Id>, members: Members) ->
   every id: Id {
     request.ours.has(id) == (side.has(id) and members.get(id)?.status == :up)
       and request.theirs.has(id) == (members.has(id) and not side.has(id))
+  }
+}
+
+// These are just the members that those in touch with this node name as flapping.
+pub spec fn are_named_in_touch(
+  ids: Set<Id>,
+  me: Str,
+  members: Members,
+  cuts: Cuts,
+  reports: Reports,
+) -> Bool {
+  any in_touch: Set<Id> {
+    is_in_touch(in_touch, me, members, cuts) and are_named_by(ids, in_touch, members, reports)
   }
 }
 

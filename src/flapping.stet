@@ -17,8 +17,21 @@ pub fn follow(
   now: MonotonicTime,
   steady_for: Duration,
 ) -> Links {
+  claim every id: Id {
+    result.get(id) == link_after(links, id, me, members, unheard, now, steady_for)
+  }
+
   var next = Links()
   for id, _ in members {
+    invariant every done: Id {
+      next.get(done)
+        == if _rest.has(done) {
+          none
+        } else {
+          link_after(links, done, me, members, unheard, now, steady_for)
+        }
+    }
+
     if id == me { continue }
     is_heard = not unheard.has(id)
     if links.get(id) is some(link) {
@@ -32,7 +45,15 @@ pub fn follow(
 }
 
 pub fn find_flapping(links: Links, now: MonotonicTime, steady_for: Duration) -> Set<Id> {
-  Set.of(links.filter((_, link) => link.was_flap and link.is_unsteady(now, steady_for)).keys())
+  claim every id: Id {
+    result.has(id) == (links.get(id)?.is_flapping(now, steady_for) == true)
+  }
+
+  Set.of(links.filter((_, link) => link.is_flapping(now, steady_for)).keys())
+}
+
+pub fn Link.is_flapping(self, now: MonotonicTime, steady_for: Duration) -> Bool {
+  @was_flap and @is_unsteady(now, steady_for)
 }
 
 // When the detector got the member back, if it was flapping then and has been heard ever since.
@@ -48,4 +69,20 @@ fn Link.next(self, is_heard: Bool, now: MonotonicTime, steady_for: Duration) -> 
 
 fn Link.is_unsteady(self, now: MonotonicTime, steady_for: Duration) -> Bool {
   @changed_at is some(change) and now < change + steady_for
+}
+
+pub spec fn link_after(
+  links: Links,
+  id: Id,
+  me: Str,
+  members: Members,
+  unheard: Set<Id>,
+  now: MonotonicTime,
+  steady_for: Duration,
+) -> Link? {
+  if id == me or not members.has(id) { return none }
+  match links.get(id) {
+    some(link) => link.next(not unheard.has(id), now, steady_for)
+    none => if unheard.has(id) { none } else { Link {} }
+  }
 }

@@ -67,15 +67,42 @@ pub fn hears_a_stranger(members: Members, reports: Reports) -> Bool {
 
 // The members that this group's reports name as flapping. A node's naming of itself doesn't count.
 pub fn named_by(group: Set<Id>, members: Members, reports: Reports) -> Set<Id> {
+  claim are_named_by(result, group, members, reports)
+
   var named = Set<Id>()
   for observer in group {
+    invariant every id: Id {
+      named.has(id)
+        == any done in group { not _rest.has(done) and names(done, id, members, reports) }
+    }
+
     report = reports.get(observer) else continue
+    spec earlier = named
     for id in report.flapping {
+      invariant every other: Id {
+        named.has(other)
+          == (earlier.has(other)
+            or (names(observer, other, members, reports) and not _rest.has(other)))
+      }
+
       if id != observer and members.has(id) { named.add(id) }
     }
   }
 
   named
+}
+
+pub spec fn are_named_by(ids: Set<Id>, group: Set<Id>, members: Members, reports: Reports) -> Bool {
+  every id: Id {
+    ids.has(id) == any observer in group { names(observer, id, members, reports) }
+  }
+}
+
+spec fn names(observer: Id, id: Id, members: Members, reports: Reports) -> Bool {
+  id != observer
+    and members.has(id)
+    and reports.get(observer) is some(report)
+    and report.flapping.has(id)
 }
 
 pub spec fn Report.is_within(self, members: Members) -> Bool {
