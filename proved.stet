@@ -327,6 +327,84 @@ pub fn a_repeat_restarts_nothing(
   proof_only(not is_repeat or listener.changed_at == changed_at)
 }
 
+// A node that has heard `id` loses it, gets it back, and soon loses it again. Whatever its detector
+// says for the next `steady_for`, each report names that member. It only hears it if the last call
+// found that nobody could win otherwise.
+pub fn a_second_loss_is_flapping(
+  edit node: Resolver,
+  id: Id,
+  heard: Survey,
+  lost: Survey,
+  back: Survey,
+  lost_again: Survey,
+  later: [Survey],
+) -> Bool {
+  proved require id != node.me and lost_again.now < back.now + node.settings.steady_for
+  proved require says(heard, id, true) and says(lost, id, false)
+  proved require says(back, id, true) and says(lost_again, id, false)
+  proved require every survey in later {
+    survey.members.has(id)
+      and lost_again.now <= survey.now < lost_again.now + node.settings.steady_for
+  }
+
+  claim result
+
+  _ = node.report(heard.members, heard.unheard, heard.now)
+  _ = node.report(lost.members, lost.unheard, lost.now)
+  _ = node.report(back.members, back.unheard, back.now)
+  _ = node.report(lost_again.members, lost_again.unheard, lost_again.now)
+  for survey in later {
+    invariant node.me == old node.me and node.settings == old node.settings
+    invariant node.links.get(id) is some(link)
+      and link.was_flap
+      and link.changed_at is some(change)
+      and change >= lost_again.now
+
+    report = node.report(survey.members, survey.unheard, survey.now)
+    if not report.flapping.has(id) or (report.hears(id) and not node.hears_flapping) {
+      return false
+    }
+  }
+
+  true
+}
+
+// Nobody is held to be flapping for good. Once the detector has said the same of `id` for
+// `steady_for`, the reports don't name it, and say what the detector does. With zero, they all do.
+pub fn flapping_ends(
+  edit node: Resolver,
+  id: Id,
+  is_heard: Bool,
+  since: MonotonicTime,
+  surveys: [Survey],
+) -> Bool {
+  proved require id != node.me and every survey in surveys { says(survey, id, is_heard) }
+  proved require surveys.size > 0 and surveys[0].now == since
+  proved require if node.links.get(id) is some(link) and link.changed_at is some(change) {
+    change <= since
+  }
+
+  claim result
+
+  for at, survey in surveys {
+    invariant node.me == old node.me and node.settings == old node.settings
+    invariant if node.links.get(id) is some(link) {
+      (at == 0 or link.is_heard == is_heard)
+        and if link.changed_at is some(change) { change <= since }
+    }
+
+    report = node.report(survey.members, survey.unheard, survey.now)
+    is_over = survey.now >= since + node.settings.steady_for
+    if is_over and (report.flapping.has(id) or report.hears(id) != is_heard) { return false }
+  }
+
+  true
+}
+
+spec fn says(survey: Survey, id: Id, is_heard: Bool) -> Bool {
+  survey.members.has(id) and survey.unheard.has(id) != is_heard
+}
+
 // A witness never grants both sides of a tie, whatever it's asked in between.
 pub fn witness_grants_one_side(
   edit witness: Witness,
