@@ -30,7 +30,8 @@ stay, and take over from c: 2 members to 1 is a majority (together: a, b; lost: 
 demo/main.stet has a whole node's loop, with zones and a witness.
 
 ## Reports
-Before each `observe`, call `resolver.report(members, unheard, now)`, where `unheard` has the members that the node can't hear. Put the `Report` among the node's own `reports`, and send it to the others, with `json.encode` and `json.decode<Report>`. Make all of a node's reports with its one resolver, which counts the changes in them.
+Before each `observe`, call `resolver.report(members, unheard, now)`, where `unheard` has the members that the node's detector can't hear. Put the `Report` among the node's own `reports`, and send it to the others, with `json.encode` and `json.decode<Report>`. Make all of a node's reports with its one resolver, which counts the changes in them, and works out who flaps.
+- Reports have to get around within `settle_for`, so send them with the heartbeats. That includes to and from members that flap.
 - Only each node's latest report has to get around. It's up to you to keep an older one from replacing it.
 - A report carries its node's list, at about 50 bytes of JSON for each member. A node doesn't hear a member that its list lacks, so you needn't report one that you've removed.
 
@@ -44,7 +45,7 @@ Call `observe` about once a second, and act on the latest verdict.
 | `:ask_witness(request)` | Wait, and send the request to the witness. Pass its answer to `hear_witness`. Asking twice is harmless. |
 | `:stop` | Stop the node. This is final. |
 
-`verdict.reason` has the reasoning as data: who is together, singled out or lost, and the votes, or whose lists differ.
+`verdict.reason` has the reasoning as data: who is together, singled out or lost, and the votes, or whose lists differ. `verdict.reason.flapping()` has the members that flap for those in touch with the node, if the reason is `:left_out` or gives the sides.
 
 ## Settings
 Every node needs the same `Settings`, as in `Resolver.new("a", Settings { voters: :zones })`.
@@ -56,12 +57,15 @@ Every node needs the same `Settings`, as in `Resolver.new("a", Settings { voters
 | `settle_for` | 10s | How long the picture must be still. Make it longer than the spread of times at which nodes notice one fault, plus the time that a report takes to get around. If it's shorter, a node that hears heartbeats but no reports can stay while its work is taken over. |
 | `decide_within` | 45s | A node that's undecided for this long stops. Leave room for a few settling periods. |
 | `stop_margin` | 15s | How much later than this node another may learn of a fault, plus the gap between calls, the time to stop, and clock drift. A takeover comes `decide_within + stop_margin` after the latest change. |
+| `steady_for` | 15s | How long a link must be steady not to count as flapping. Make it longer than `settle_for`, plus the time to notice that a node has stopped, plus the time that a report takes to get around. If it's shorter, some rhythms never let the picture settle. Keep it well under `decide_within`, since a node that stutters twice only survives if it has been steady for this long by its deadline, and for `settle_for` more if a member is lost. With zero, nobody flaps. |
 
 - **Joining and leaving.** Such a member counts against a side that has lost it, and never for its own. That's safe when the sides' lists differ, but it can stop both sides. Three members that are up stop if they lose four joiners, and one that's alone stops if it loses a joiner with a lower id. So add only a few members at a time. Mark a member `:up` only once every node lists it, and give it no work before then. Remove one only once every node has it as `:leaving`, or its takeover is due.
-- **Lists that differ.** A clean split is decided whatever the lists say. But a node waits, with `:lists_differ`, while a member that it's in touch with hears a node that its own list lacks, or while they might single out different members. Deadlines keep running, so pass on changes to the list along with the reports. Lists that stay apart until the deadline can stop every node.
+- **Lists that differ.** A member that's up and running in one list has to be in the others. A clean split is then decided whatever else the lists say. But a node waits, with `:lists_differ`, while a member that it's in touch with hears a node that its own list lacks, or while they might single out different members. Deadlines keep running, so pass on changes to the list along with the reports. Lists that stay apart until the deadline can stop every node.
 - **Zones.** Never change a member's zone, since two sides that disagree about it can both stay. Have it leave, and join under a new id.
 - **One-way and partial links.** The resolver keeps a group whose members all hear each other, and singles out the rest, who stop. Each node has to watch every other, and pass on the reports that it gets.
-- **Links that flap.** A node that has been cut off from a side that could win waits for `settle_for` after it hears them again, since its reports of them may be old. Its deadline keeps running. A node that kept a majority stays as soon as it sees a split heal, so one flapping node doesn't stop the rest. But a node that's never shown the recoveries never settles, and stops at its deadline, which can stop others in turn. Two halves with a witness both stop if the link between them flaps until the deadline, or heals within `settle_for` of it.
+- **Links that heal.** A node that has been cut off from a side that could win waits for `settle_for` after its detector hears them again, since its reports of them may be old. Its deadline keeps running. A node that kept a majority stays as soon as the reports show that a split has healed. Two halves with a witness can both stop if they heal within `settle_for` of their deadline.
+- **Links that flap.** A member flaps for a node that loses it, gets it back, and loses it again less than `steady_for` after getting it back. The node's reports then name it in `flapping`, and don't hear it, until the detector has said the same of it for `steady_for`. So the picture settles, and the link counts as broken. If nobody could then win, as when the whole network stutters, the reports go by the detector again. A node that would stop for being singled out, outvoted or refused by the witness waits, with `:left_out`, while a member in touch with it names any as flapping. If its links steady before its deadline, it can stay after all.
+- **What flapping costs.** A link that keeps flapping costs a node, which stops at its deadline, however brief each outage is. Several faults at once can still stop everyone, as when a node begins to flap just after another has died, or the whole network stutters and is never quiet for `settle_for`.
 - **The witness** runs at a third site, and only breaks ties, so its outage can't stop a side that has a majority. Call `witness.answer(request)`, save the witness, and only then reply. `Witness`, `Request` and `Answer` can all be written as JSON. It keeps each grant for good, so a tie that comes again goes the same way. It puts the losers' ids in `witness.barred`, and pardons nobody. A side with one of them loses a tie to a side with none, even to one that has died. So give a node a new id each time it starts, and restart one that's barred but still running.
 - **Starting again.** A new resolver says to wait until it has a report from each member that it hears, and has heard enough of them for `settle_for`, since its first reports may be old. So start no work before its first `:stay`. Until a node has heard from a member, have it report that member as unheard. If you ever remove members, a node has to come back under a new id, as `:joining`. Otherwise nodes that come back with an old list could outvote the cluster that removed them, and the resolver can't tell. With a list that never changes, the old id is safe.
 - **A frozen process can't stop itself.** If a node may pause for longer than `stop_margin`, have your storage reject a former owner's writes too.
@@ -72,10 +76,13 @@ These hold for any number of members, with either kind of voter and tie-breaker,
 - **One side does stay.** Say that the cluster splits cleanly in two, the reports have spread and settled before the deadline, and no report hears a node outside its side. Take any two nodes on opposite sides that have the same list, with everyone up. Whatever the others' lists say, one of the two is told to stay, or they have a tie that's up to the witness. In that case a node that holds its side's grant stays.
 - **Nodes that stay hear each other,** however links are broken, and whoever is joining or leaving. Neither is told to take over from the other. That's proved for two nodes that each have the true report of every member whose news can get to it. Their lists may differ, so long as they have some member in common. But if either node has itself, or a member that it hears, as up, the other has to list that member, in the same zone.
 - **The witness never grants both sides of a tie.** If their requests name the same members, it does grant one, whatever ties came before, and grants that side again whenever it asks. The rules above count on that, so there has to be one witness, which loses nothing that it saved.
-- **No change is missed.** If a node that keeps running changes whom it hears, any later report of it restarts the settling period of a node that lists it and had an earlier one, even if the change was undone. A report that hears whom the last one did restarts nothing, whatever has become of its list.
-- Once the picture has settled, a node only waits for members whose lists do differ from its own. If no link is broken among the members in touch, it only waits for those that hear a node that it doesn't list.
+- **No change is missed.** If a node that keeps running changes whom its reports hear, any later report of it restarts the settling period of a node that lists it and had an earlier one, even if the change was undone. A report that hears whom the last one did restarts nothing, whatever has become of its list, or of whom it names as flapping.
+- **A report never hears a member that its detector doesn't.** Of the listed members that the detector does hear, it only leaves out those that it names as flapping.
+- **A second loss is flapping, and flapping ends.** If a node loses a member again less than `steady_for` after getting it back, its reports name that member for the next `steady_for`, so long as it's listed. They don't hear it, unless the node has found that nobody could win that way. Once the detector has said the same of a member for `steady_for`, they don't name it. Finding that nobody could win is only tested.
+- A reason that gives the sides, or is `:left_out`, has just the listed members that those in touch name as flapping. While there are any, a node isn't stopped for being singled out, outvoted or refused. It's only told `:left_out` where it would otherwise stop.
+- With `:lists_differ`, a node only waits for members whose lists do differ from its own. If no link is broken among the members in touch, it only waits for those that hear a node that it doesn't list.
 - A node is only told to stay if no link is reported broken, or it's in a group that all hear each other and has won the vote. A new node is only told that no link is broken once every member has reported.
-- If a group of other members has the votes, a node that can't hear them, or has just started, isn't told that no link is broken for the next `settle_for`, whatever reports it gets. That's proved for a member list that doesn't change meanwhile.
+- If a group of other members has the votes, a node whose detector and report don't hear them, or that has just started, isn't told that no link is broken for the next `settle_for`, whatever reports it gets. That's proved for a member list that doesn't change meanwhile.
 - A change in a node's own list, or in which of its members hear each other, restarts the settling period and drops the witness's answer. No vote is taken, and nobody is singled out, until the period ends.
 - An undecided node's deadline never moves, and the first call at or after it says to stop. A stop is final.
 - A node gets a takeover exactly when it stays by a vote. It names every member outside the node's group and nobody else, and it's due exactly `decide_within + stop_margin` after the latest change.
@@ -90,6 +97,8 @@ Nothing is proved about your detector, your clocks, or how you spread reports an
 - The side that stays is the right one, in every two-way split of several clusters of up to six members that are all up.
 - The members that are taken over are exactly those that stop, for every way that the links among three or four nodes can break, and for samples of nine. Some of them are joining or leaving.
 - With a vote for each of five members, one node with bad links costs only one node. With zones it can cost more, if its zone's vote is needed. A node that bridges a split stays with one side. A tangled network can still stop everyone.
-- A node that keeps dropping out stops, and the others carry on, if they all see it recover in between.
-- A running node in a healthy cluster stays without waiting to settle, and a report or a witness is the same after it's written as JSON and read back. Loading checks that a witness's grants are consistent.
-- A call reads every report's list, so its time grows with the square of the number of members. It takes about 1 ms for 200 healthy members. For 2,000 it takes about 0.15 s when they're healthy and 0.3 s when they're split in half, and their reports take about 0.5 GB. To single out a member takes a count of the votes for each list that differs, so with 2,000 such lists and 100 zones a call takes about 0.9 s (test/large.stet).
+- One flapping link, or one node whose links flap together, stops one node at most, even while a dead member is listed. That's tested on five members with drawn rhythms, the default settings, prompt detectors, reports that take up to a second for each hop, and nothing else changing.
+- While several links flap to different rhythms, two sides never both stay, with any `steady_for` up to 30 s.
+- A network that stutters for 2 s in every 14 stops nobody, and nor does a node that stutters twice. A member that only went unheard for its flapping is doubted no longer than `settle_for` after it came back.
+- A running node in a healthy cluster stays without waiting to settle, and a report or a witness is the same after it's written as JSON and read back. A report from before there was `flapping` loads, and names nobody. Loading checks that a witness's grants are consistent.
+- A call reads every report's list, so its time grows with the square of the number of members. It takes about 1 ms for 200 healthy members. For 2,000 it takes about 0.15 s when they're healthy and 0.3 s when they're split in half, or 0.6 s if the links between the halves flap, and their reports take about 0.5 GB. To single out a member takes a count of the votes for each list that differs, so with 2,000 such lists and 100 zones a call takes about 0.9 s (test/large.stet).
