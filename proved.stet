@@ -354,7 +354,6 @@ pub fn a_second_loss_is_flapping(
   _ = node.report(back.members, back.unheard, back.now)
   _ = node.report(lost_again.members, lost_again.unheard, lost_again.now)
   for survey in later {
-    invariant node.me == old node.me and node.settings == old node.settings
     invariant node.links.get(id) is some(link)
       and link.was_flap
       and link.changed_at is some(change)
@@ -387,7 +386,6 @@ pub fn flapping_ends(
   claim result
 
   for at, survey in surveys {
-    invariant node.me == old node.me and node.settings == old node.settings
     invariant if node.links.get(id) is some(link) {
       (at == 0 or link.is_heard == is_heard)
         and if link.changed_at is some(change) { change <= since }
