@@ -1,7 +1,7 @@
 # Notes
 
 ## Open questions
-None.
+- **Should rule 7 cover a member that dies just before the flapping starts?** Here that counts as something else changing. If one of five is unheard from 0 s, and another's links are down from 9 s to 18 s, from 27 s to 36 s, and so on, the picture would settle at 46 s, and the deadline stops them all at 45 s. To rule that out, a lost member's last change would have to restart nothing, against rule 4, or `decide_within` would have to be longer.
 
 ## Rules that must always hold
 1. Two sides of a split never both stay, even when they're equal, or disagree about who has finished joining or leaving.
