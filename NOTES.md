@@ -1,7 +1,7 @@
 # Notes
 
 ## Open questions
-- **Should rule 7 cover a member that dies just before the flapping starts?** Here that counts as something else changing. If one of five is unheard from 0 s, and another's links are down from 9 s to 18 s, from 27 s to 36 s, and so on, the picture would settle at 46 s, and the deadline stops them all at 45 s. To rule that out, a lost member's last change would have to restart nothing, against rule 4, or `decide_within` would have to be longer.
+- **Is it all right that a takeover doesn't always keep its time?** The ticket has it kept whatever changed in between, and that can break rule 6. A member can be told to stay while this node is still waiting, and then it has a new deadline, which can be later than the time that was kept. So rule 6 wins: the time is only kept if the reports rule that out, and otherwise the takeover is timed from the latest change.
 
 ## Rules that must always hold
 1. Two sides of a split never both stay, even when they're equal, or disagree about who has finished joining or leaving.
@@ -10,12 +10,14 @@
 4. Nothing is decided about a split until the picture has been still for the settling period, and a change in whom a node's reports hear restarts that period wherever a later report of that node arrives, even if it was undone in between. A report that's made again with nothing changed, or only the members that it names as flapping, restarts nothing.
 5. A node that hasn't decided by its deadline stops, and a node that was told to stop is never told anything else.
 6. Nobody takes over a node's work while that node may still be doing it, even if only each node's latest report gets around, provided that `stop_margin` is long enough. Reports have to get around within `settle_for`, and a member that's up and running in one list has to be in the others.
-7. One flapping link, or one node whose links flap together, stops one node at most, whatever the rhythm, and even while a dead member is listed. That's with the default settings, prompt detectors, reports that take up to a second for each hop, a majority left, and nothing else changing.
+7. One flapping link, or one node whose links flap together, stops one node at most, whatever the rhythm, and even while a dead member is listed. That's with the default settings, prompt detectors, reports that take up to a second for each hop, a majority left, and nothing else changing. A member's dying shortly before the flapping starts counts as something else changing.
 8. A report never hears a member that its detector doesn't. Rules 1 and 6 hold however links flap.
+9. No takeover is due later than `decide_within + stop_margin` after the latest change. Keeping an earlier time changes nothing in a verdict but its takeover's time, and whether that's due.
 
 ## Other rules
 - The deadline runs from the first undecided call after the node starts or was last told to stay. A call at or after it says to stop, even if the split has healed.
 - A node doesn't hear a member that its own list lacks. So its removal of a member that it already couldn't hear is no change for the others, and nor is its listing of one that it can't hear yet.
+- A takeover keeps its time if the node's last verdict to stay had a takeover of exactly the same members, singled out or lost, and none of them can have been told to stay since. Verdicts to wait or to ask the witness in between don't matter. Any other takeover is timed from the latest change.
 - A node that isn't in its own member list stops at once.
 - Reports by nodes that aren't members are ignored, and so is a node's report of itself.
 - A node waits, with `:lists_differ`, in place of staying or asking the witness, while a member on its side hears a node that its own list lacks. That's so even if no link among its members is broken.
