@@ -17,6 +17,7 @@ import ./src/picture { Picture, is_cut }
 import ./src/quorum
 import ./src/reachability
 import ./src/report as reporting { hears_a_stranger }
+import ./src/takeover { Pending }
 import ./src/verdict as verdicts
 import ./src/witness
 
@@ -94,6 +95,8 @@ pub type Resolver {
   internal readonly doubted_until: Map<Id, MonotonicTime> = Map(),
   // What the witness has said about the present picture.
   pub readonly answer: Answer? = none,
+  // The takeover in its last verdict to stay.
+  internal readonly pending: Pending? = none,
 }
 
 pub fn Resolver.new(me: Str, settings: Settings = Settings {}) -> Resolver fails SettingsError {
@@ -227,8 +230,14 @@ pub fn Resolver.observe(
   // Only a node that stays takes over work, and only once the others' time has run out.
   claim if was_running and result.takeover is some(takeover) {
     result.action is :stay
-      and takeover.at == @changed_at + @settings.decide_within + @settings.stop_margin
+      and takeover.at <= @changed_at + @settings.decide_within + @settings.stop_margin
       and takeover.is_due == (now >= takeover.at)
+  }
+
+  // A takeover is timed from the latest change, or keeps the time of the last one.
+  claim if was_running and result.takeover is some(takeover) {
+    takeover.at == @changed_at + @settings.decide_within + @settings.stop_margin
+      or (old @pending is some(last) and last.from == takeover.from and last.at == takeover.at)
   }
 
   // The winners take over from every member outside their group, and from nobody in it.
@@ -254,12 +263,19 @@ pub fn Resolver.observe(
   if @picture != picture {
     @changed_at = now
     @answer = none
+    if edit @pending is some(pending) and @picture is some(before) {
+      pending.note_change(before, picture, reports)
+    }
   }
 
   verdict = @judge(picture, reports, now)
   @picture = picture
   @verdict = verdict
-  if verdict.action is :stay { @has_stayed = true }
+  if verdict.action is :stay {
+    @has_stayed = true
+    @pending = Pending.of(verdict)
+  }
+
   @deadline = match verdict.action {
     :stay | :stop => none
     :wait | :ask_witness(_) => @deadline else (now + @settings.decide_within)
@@ -354,7 +370,7 @@ fn Resolver.judge(self, picture: Picture, reports: Reports, now: MonotonicTime) 
     @me, picture.members, picture.cuts, reports, @settings.voters, @settings.tie_breaker, @answer,
   )
   if verdict.action is :stay and verdict.reason is :voted(vote) {
-    verdict.takeover = @takeover(vote.sides, now)
+    verdict.takeover = @takeover(vote, picture, now)
   }
 
   // The links may yet steady. The winners lose nothing by it, since they wait out the deadline.
@@ -367,10 +383,18 @@ fn Resolver.judge(self, picture: Picture, reports: Reports, now: MonotonicTime) 
 }
 
 // The others may not settle when this side does, so only their deadline is sure to stop them. It's
-// counted from the latest change, which may be the one that cut them off.
-fn Resolver.takeover(self, sides: Sides, now: MonotonicTime) -> Takeover {
-  at = @changed_at + @settings.decide_within + @settings.stop_margin
-  Takeover { from: sides.lost.union(sides.singled_out), at, is_due: now >= at }
+// counted from the latest change, which may be the one that cut them off, unless they're known to
+// have been out ever since the last takeover.
+fn Resolver.takeover(self, vote: Vote, picture: Picture, now: MonotonicTime) -> Takeover {
+  from = vote.sides.lost.union(vote.sides.singled_out)
+  var at = @changed_at + @settings.decide_within + @settings.stop_margin
+  if @pending is some(last)
+      and last.from == from
+      and last.kept_out(vote, picture, @settings.voters, @settings.tie_breaker) {
+    at = min(at, last.at)
+  }
+
+  Takeover { from, at, is_due: now >= at }
 }
 
 // The members that it doubts have no group among them that could win.

@@ -150,7 +150,7 @@ fn request_for(side: Set<Id>, members: Members) -> Request {
   }
 }
 
-fn can_win(side: Set<Id>, members: Members, voters: Voters, tie_breaker: TieBreaker) -> Bool {
+pub fn can_win(side: Set<Id>, members: Members, voters: Voters, tie_breaker: TieBreaker) -> Bool {
   claim result == has_the_votes(side, members, voters, tie_breaker)
 
   tally = count_votes(voters, members, side)

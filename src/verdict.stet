@@ -7,8 +7,8 @@ import ./witness { Request }
 // There's a takeover when this node stays and others don't.
 pub data Verdict { action: Action, reason: Reason, takeover: Takeover? = none }
 
-// The members whose work is free to take from the time `at`. Any change before then postpones or
-// cancels it, so don't set a timer. Act when the latest verdict says that it `is_due`.
+// The members whose work is free to take from the time `at`. A change before then can postpone or
+// cancel it, so don't set a timer. Act when the latest verdict says that it `is_due`.
 pub data Takeover { from: Set<Id>, at: MonotonicTime, is_due: Bool }
 
 // With `wait` and `ask_witness`, nothing is decided yet.

@@ -18,6 +18,8 @@ pub data Cluster {
   down: Links = Set(),
   // Reports take a second to cross these.
   slow: Links = Set(),
+  // These carry heartbeats, but no reports.
+  muffled: Links = Set(),
   stopped_at: Map<Text, Int> = Map(),
 }
 
@@ -99,7 +101,7 @@ fn Cluster.spread(edit self, links: Links) {
 pub fn Cluster.tick(edit self) {
   running = @running()
   ids = running.keys().join(" ")
-  up = one_way(ids, ids).difference(@down)
+  up = one_way(ids, ids).difference(@down).difference(@muffled)
   before = copy @nodes
   for (listener, speaker) in up.intersection(@slow) {
     _ = @nodes[listener].learn_from(before[speaker])

@@ -1,0 +1,175 @@
+// Follows takeovers through the changes that come before they're due.
+import splitbrain { Member, Resolver, Settings, Takeover, TieBreaker }
+import /src/helpers { at, names }
+import ./network { Cluster, Links, Node, both_ways, one_way }
+
+const five = "a b c d e"
+
+// Makes the calls up to and including `end`, with the links that `down_at` gives for each second.
+fn Cluster.run_to(edit self, end: Int, down_at: fn(Int) -> Links) {
+  while @second <= end {
+    @down = down_at(@second)
+    @tick()
+  }
+}
+
+fn only_if(is_down: Bool, links: Links) -> Links {
+  if is_down { links } else { Set() }
+}
+
+fn Cluster.expect_due(self, ids: Str, from: Str, since: Duration) {
+  for id in names(ids) {
+    expect @verdict(id).action == :stay
+    expect @verdict(id).takeover == Takeover { from: names(from), at: at(since), is_due: true }
+  }
+}
+
+fn Cluster.expect_waiting(self, ids: Str) {
+  for id in names(ids) {
+    expect @verdict(id).action == :wait and @verdict(id).takeover is none
+  }
+}
+
+fn Cluster.add_joiner(edit self, id: Str, settings: Settings = Settings {}) {
+  @members[id] = Member { status: :joining }
+  @nodes[id] = Node { resolver: Resolver.new(id, settings) }
+}
+
+test "a link that drops now and then doesn't put off a dead member's takeover" {
+  history =
+    Cluster(five, dead: "e").flap(both_ways("a", "b"), 130, second => second % 40 is 30..=31)
+  for cluster in history[10..30] { cluster.expect_takeover("a b c d", "e", 60s) }
+  for cluster in history[30..42] { cluster.expect_waiting("a b c d") }
+  for cluster in history[42..60] { cluster.expect_takeover("a b c d", "e", 60s) }
+  history[60].expect_line(
+    "a b c d",
+    "stay, and take over from e: 4 members to 1 is a majority (together: a, b, c, d; lost: e)",
+  )
+  history[130].expect_due("a b c d", "e", 60s)
+}
+
+test "a takeover whose time goes by during a wait is due with the next verdict to stay" {
+  history = Cluster(five, dead: "e").flap(both_ways("a", "b"), 67, second => second is 55..=56)
+  for cluster in history[55..67] { cluster.expect_waiting("a b c d") }
+  history[67].expect_due("a b c d", "e", 60s)
+}
+
+test "a member that joins doesn't put it off, and times its own from when it started" {
+  var cluster = Cluster(five, dead: "e")
+  cluster.run_to(19, _ => Set())
+  cluster.add_joiner("x")
+  for end in [30, 45] {
+    cluster.run_to(end, _ => Set())
+    cluster.expect_takeover("a b c d", "e", 60s)
+    cluster.expect_takeover("x", "e", 80s)
+    cluster.run_to(34, _ => Set())
+    cluster.members["x"].status = :up
+  }
+}
+
+test "nor does one whose vote could have given the dead member a tie" {
+  settings = Settings { tie_breaker: each(TieBreaker.all) }
+  var cluster = Cluster("a b c", settings, dead: "a")
+  cluster.run_to(19, _ => Set())
+  cluster.add_joiner("x", settings)
+  cluster.run_to(24, _ => Set())
+  cluster.members["x"].status = :up
+  cluster.run_to(35, _ => Set())
+  cluster.expect_takeover("b c", "a", 60s)
+}
+
+test "nor does a member that leaves" {
+  var cluster = Cluster(five, dead: "e")
+  cluster.run_to(19, _ => Set())
+  cluster.members["b"].status = :leaving
+  cluster.run_to(24, _ => Set())
+  cluster.members.swap_remove("b")
+  cluster.run_to(35, _ => Set())
+  cluster.expect_takeover("a c d", "e", 60s)
+}
+
+test "a side that has to ask the witness again keeps its takeover's time" {
+  var cluster = Cluster("a b c d e f", Settings { tie_breaker: :witness })
+  for end in 0..=60 {
+    cluster.run_to(end, second => {
+      both_ways("a b c", "d e f").union(only_if(second is 30..=31, both_ways("a", "b")))
+    })
+
+    if end is 11..=29 | 43..=59 { cluster.expect_takeover("a b c", "d e f", 60s) }
+    if end == 42 {
+      for id in names("a b c") {
+        expect cluster.verdict(id).action is :ask_witness(_)
+          and cluster.verdict(id).takeover is none
+      }
+    }
+  }
+
+  cluster.expect_due("a b c", "d e f", 60s)
+}
+
+test "a takeover of more members is timed from the latest change" {
+  var cluster = Cluster(five, dead: "e")
+  cluster.run_to(26, _ => Set())
+  cluster.stopped_at["d"] = 27
+  cluster.run_to(40, _ => Set())
+  cluster.expect_takeover("a b c", "d e", 90s)
+}
+
+test "so is one of fewer" {
+  var cluster = Cluster(five, dead: "d e")
+  cluster.run_to(19, _ => Set())
+  cluster.expect_takeover("a b c", "d e", 60s)
+  cluster.members.swap_remove("d")
+  cluster.run_to(30, _ => Set())
+  cluster.expect_takeover("a b c", "e", 80s)
+}
+
+test "so is the first after a stay with no takeover" {
+  history =
+    Cluster(five).flap(both_ways("e", five), 50, second => second is 0..=1 | 6..=7 or second >= 40)
+  history[18].expect_takeover("a b c d", "e", 68s)
+  history[23].expect_line("a b c d", "stay: no link is reported broken")
+  history[50].expect_takeover("a b c d", "e", 100s)
+}
+
+test "a glimpse of a lost member by too few to save it puts off nothing" {
+  var cluster = Cluster(five)
+  cluster.run_to(42, second => both_ways("e", if second is 30..=31 { "b c d" } else { five }))
+  cluster.expect_takeover("a b c d", "e", 60s)
+}
+
+// All of e's links stutter twice, so that it's left out from 18 s to 23 s, and flap from `again`.
+fn e_relapses(second: Int, again: Int) -> Links {
+  is_down = second is 0..=1 | 6..=7 or (second >= again and (second - again) % 6 < 2)
+  only_if(is_down, both_ways("e", five))
+}
+
+test "a takeover loses its time if its member was told to stay while this node was left out" {
+  var cluster = Cluster(five)
+  for end in 0..=120 {
+    cluster.run_to(end, second => {
+      e_relapses(second, 37).union(only_if(second is 20..=21 | 24..=25, both_ways("a", five)))
+    })
+
+    if end == 18 { cluster.expect_takeover("a", "e", 68s) }
+    if end is 20..=54 { cluster.expect_waiting("a") }
+    if end == 36 { expect cluster.told_to(:stay) == names("b c d e") }
+    if end == 68 { cluster.expect_takeover("a", "e", 105s) }
+  }
+
+  cluster.expect_stopped("e", 82)
+}
+
+test "and if that happened between two of the reports that this node got" {
+  var cluster = Cluster(five)
+  for end in 0..=120 {
+    cluster.muffled = only_if(end is 23..=30, one_way("a", five))
+    cluster.run_to(end, second => e_relapses(second, 25))
+    if end == 18 { cluster.expect_takeover("a", "e", 68s) }
+    if end == 23 { expect cluster.told_to(:stay) == names("b c d e") }
+    if end is 23..=42 { cluster.expect_waiting("a") }
+    if end == 68 { cluster.expect_takeover("a", "e", 93s) }
+  }
+
+  cluster.expect_stopped("e", 70)
+}
