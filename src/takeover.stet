@@ -67,7 +67,7 @@ pub fn Pending.kept_out(
 ) -> Bool {
   is_granted = @was_granted or vote.outcome == :witness_granted
   interval = Interval { pending: self, picture, vote, voters, tie_breaker, is_granted }
-  @lists.all(list => @from.all(id => interval.prevails(interval.parted_from(id), list)))
+  @lists.all(list => interval.kept_out_by(list))
 }
 
 // All that's known of the time between two verdicts to stay.
@@ -79,6 +79,26 @@ type Interval {
   tie_breaker: TieBreaker,
   // Whether the witness has ruled against the members that are taken over.
   is_granted: Bool,
+}
+
+fn Interval.kept_out_by(self, list: Members) -> Bool {
+  in_touch = @vote.sides.ours.union(@vote.sides.singled_out)
+  var unheard = @vote.sides.lost
+  for observer, ids in @pending.unsure {
+    if in_touch.has(observer) { unheard = unheard.difference(ids) }
+  }
+
+  // Nobody in touch has heard these all along, so one count does for them all.
+  if not unheard.is_empty() and not @prevails(in_touch, list) { return false }
+  near = @pending.from.difference(unheard)
+  if near.all(id => @prevails(@parted_from(id), list)) { return true }
+
+  // A member that's lost now may have been in touch with any of the others.
+  rivals = if near.has_any(@vote.sides.lost) { @pending.from } else { near }
+  list.size == @picture.members.size
+    and list.all((id, _) => @picture.members.has(id))
+    and rivals.all(id => @is_outranked(id, @vote.sides.ours.union(rivals), list))
+    and @first_pick_prevails(list)
 }
 
 // Whether the observer heard that member all along, or never did. It's none if that's not known, as
@@ -95,6 +115,10 @@ fn Interval.stayed_broken(self, one: Id, other: Id) -> Bool {
   @heard(one, other) == false or @heard(other, one) == false
 }
 
+fn Interval.stayed_sound(self, one: Id, other: Id) -> Bool {
+  @heard(one, other) == true and @heard(other, one) == true
+}
+
 // The members that were never in a group with this one.
 fn Interval.parted_from(self, id: Id) -> Set<Id> {
   Set.of(@picture.members.keys()).filter(other => @stayed_broken(id, other))
@@ -106,4 +130,33 @@ fn Interval.prevails(self, group: Set<Id>, list: Members) -> Bool {
     or (@is_granted
       and list.all((id, _) => group.has(id) or @pending.from.has(id))
       and can_win(group, list, @voters, @tie_breaker))
+}
+
+// Whether every first pick among these members left this one out. One of ours is sure to be picked
+// if its only bad link was with this member, and it ranks ahead even if the rest were all sound.
+fn Interval.is_outranked(self, id: Id, among: Set<Id>, list: Members) -> Bool {
+  keepers = @vote.sides.ours.filter(keeper => {
+    @stayed_broken(keeper, id)
+      and among.all(other => other == id or other == keeper or @stayed_sound(keeper, other))
+  })
+
+  rank = (list.get(id)?.status != :up, keepers.size, id)
+  keepers.any(keeper => (list.get(keeper)?.status != :up, 1, keeper) < rank)
+}
+
+// Whether every first pick won, so that no second pick favored those it left out. It had all of
+// ours whose links with each other stayed sound, and at least one of the rest.
+fn Interval.first_pick_prevails(self, list: Members) -> Bool {
+  ours = @vote.sides.ours
+  var shaken = Set<Id>()
+  for observer, ids in @pending.unsure {
+    if ours.has(observer) and ids.has_any(ours) {
+      shaken.add(observer)
+      shaken.add_all(ids.intersection(ours))
+    }
+  }
+
+  steady = ours.difference(shaken)
+  @prevails(steady, list)
+    or (not shaken.is_empty() and shaken.all(id => @prevails(steady.union(Set.of([id])), list)))
 }

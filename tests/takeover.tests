@@ -173,3 +173,96 @@ test "and if that happened between two of the reports that this node got" {
 
   cluster.expect_stopped("e", 70)
 }
+
+test "a member that's singled out doesn't put off its takeover by stopping" {
+  history = Cluster(five).flap(both_ways("d", "e"), 60, _ => true)
+  history[10].expect_stopped("e", 10)
+  history[10].expect_takeover("a b c d", "e", 60s)
+  for cluster in history[13..23] { cluster.expect_waiting("a b c d") }
+  history[23].expect_line(
+    "a b c d",
+    "stay: 4 members to 1 is a majority (together: a, b, c, d; lost: e)",
+  )
+  history[23].expect_takeover("a b c d", "e", 60s)
+  history[60].expect_due("a b c d", "e", 60s)
+}
+
+test "nor does one that's left out for a flapping link, and stops at its deadline" {
+  history = Cluster(five).flap(both_ways("d", "e"), 66, second => second % 6 < 2)
+  history[16].expect_takeover("a b c d", "e", 66s)
+  history[51].expect_stopped("e", 51)
+  for cluster in history[54..64] { cluster.expect_waiting("a b c d") }
+  for cluster in history[64..66] { cluster.expect_takeover("a b c d", "e", 66s) }
+  history[66].expect_due("a b c d", "e", 66s)
+}
+
+// The link between d and e flaps, and these drop for 2 s from `start`.
+fn flap_and_drop(second: Int, links: Links, start: Int) -> Links {
+  only_if(second % 6 < 2, both_ways("d", "e")).union(only_if(start <= second < start + 2, links))
+}
+
+test "a link that drops elsewhere doesn't put that off, before or while the member stops" {
+  var cluster = Cluster(five)
+  start = each(30, 50)
+  cluster.run_to(66, second => flap_and_drop(second, both_ways("a", "b"), start))
+  cluster.expect_due("a b c d", "e", 66s)
+}
+
+test "nor do members that begin to leave, unless the bad link's other end was first" {
+  // While d is leaving and e isn't, it's d that would be singled out.
+  (leaver, other, due_at) = each(("b", "a", 66s), ("d", "e", 90s))
+  var cluster = Cluster(five)
+  cluster.run_to(27, second => only_if(second % 6 < 2, both_ways("d", "e")))
+  cluster.members[leaver].status = :leaving
+  cluster.run_to(29, _ => Set())
+  cluster.members[other].status = :leaving
+  cluster.run_to(40, second => only_if(second % 6 < 2, both_ways("d", "e")))
+  cluster.expect_takeover("a c", "e", due_at)
+}
+
+test "nor does a link that drops while one member is singled out and another is dead" {
+  var cluster = Cluster("a b c d e f g", dead: "g")
+  cluster.run_to(42, second => flap_and_drop(second, both_ways("a", "b"), 30))
+  cluster.expect_takeover("a b c d f", "e g", 66s)
+}
+
+test "a takeover loses its time if a second bad link at the other end may have saved its member" {
+  var cluster = Cluster(five)
+  for end in 0..=120 {
+    // With the link to c down, d is singled out in place of e. That settles for all but a.
+    cluster.muffled = only_if(end is 20..=22, one_way("a", five))
+    cluster.run_to(end, second => {
+      only_if(second % 6 < 2, both_ways("d", "e"))
+        .union(only_if(second is 20..=30, both_ways("c", "d")))
+    })
+
+    if end == 22 { cluster.expect_takeover("a", "e", 66s) }
+    if end is 23..=40 { cluster.expect_waiting("a") }
+    if end == 30 { expect cluster.told_to(:stay) == names("b c e") }
+    if end == 66 { cluster.expect_takeover("a", "e", 91s) }
+  }
+
+  cluster.expect_stopped("e", 76)
+}
+
+test "and if its member, which alone reported the bad link, is lost and may have got it back" {
+  var cluster = Cluster(five)
+  for end in 0..=120 {
+    // The flapping ends at 41 s, and e is cut off before its news gets out.
+    cluster.muffled = only_if(end == 41, one_way(five, "e"))
+    cluster.run_to(end, second => {
+      only_if(second < 26 and second % 6 < 2, one_way("e", "d"))
+        .union(only_if(second >= 42, one_way(five, "e")))
+        .union(only_if(second >= 42 and second % 6 < 2, one_way("e", five)))
+    })
+
+    if end == 41 {
+      cluster.expect_takeover("a b c d", "e", 66s)
+      cluster.expect_line("e", "stay: no link is reported broken")
+    }
+
+    if end == 66 { cluster.expect_takeover("a b c d", "e", 102s) }
+  }
+
+  cluster.expect_stopped("e", 87)
+}
