@@ -19,7 +19,7 @@
 - A node doesn't hear a member that its own list lacks. So its removal of a member that it already couldn't hear is no change for the others, and nor is its listing of one that it can't hear yet.
 - A takeover keeps its time if the node's last verdict to stay had a takeover of exactly the same members, singled out or lost, and none of them can have been told to stay since. Verdicts to wait or to ask the witness in between don't matter. Any other takeover is timed from the latest change.
 - A member can't have been told to stay if those whose link with it stayed broken would win a vote, or one that the witness granted. Nor can it if each that's taken over, and may have been in touch, ranked behind one whose only bad link was with it, the first pick was sure to win, and nobody was listed or removed. That has to hold by each list that the node has had since.
-- For that, a link is unknown if it changed, if the node skipped a change in its observer's reports, or if its observer has started again or is lost now.
+- For that, a link is unknown if it changed, if the node skipped a change in its observer's reports, or if its observer has started again or is lost now. But a report says since which of its node's changes each member has been unheard, so a skip doesn't hide that a link stayed broken. One with no `unheard_since` in its JSON only vouches for itself.
 - A node that isn't in its own member list stops at once.
 - Reports by nodes that aren't members are ignored, and so is a node's report of itself.
 - A node waits, with `:lists_differ`, in place of staying or asking the witness, while a member on its side hears a node that its own list lacks. That's so even if no link among its members is broken.

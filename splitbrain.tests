@@ -281,6 +281,42 @@ test "a takeover is timed from the latest change, and not from the first" {
   expect node.sees(c_is_lost, 19s).takeover?.at == at(69s)
 }
 
+// When a is to take over from c. It gets two of b's reports, and `hide` makes those in between.
+fn due_after_skipping(hide: fn(edit Resolver), resend: fn(Report) -> Report) -> MonotonicTime? {
+  var node = Resolver.new("a"), speaker = Resolver.new("b")
+  members = all_up("a b c")
+  var reports = reports_of(cuts("a: c"), members)
+  reports["b"] = resend(speaker.report(members, names("c"), at(0s)))
+  for elapsed in [0s, 10s] { _ = node.observe(members, reports, at(elapsed)) }
+  hide(edit speaker)
+  reports["b"] = resend(speaker.report(members, names("c"), at(20s)))
+  _ = node.observe(members, reports, at(20s))
+  node.observe(members, reports, at(30s)).takeover?.at
+}
+
+fn Resolver.misses(edit self, unheard: Str) {
+  _ = @report(all_up("a b c"), names(unheard), at(15s))
+}
+
+test "a takeover keeps its time over skipped reports, unless one of them heard its member" {
+  (unheard, due_at) = each(("a c", 60s), ("a", 80s), ("", 80s))
+  expect due_after_skipping(
+    b => b.misses(unheard),
+    report => json.decode<Report>(json.encode(report)),
+  ) == at(due_at)
+}
+
+test "a node that has started again may have heard it" {
+  expect due_after_skipping(b => b = Resolver.new("b"), report => report) == at(80s)
+}
+
+test "so may one whose reports are from before they said since when a member is unheard" {
+  expect due_after_skipping(
+    b => b.misses("a c"),
+    report => json.decode<Report>(json.encode(report).replace("unheard_since", "ignored")),
+  ) == at(80s)
+}
+
 test "a takeover is canceled if the split heals first" {
   var node = Resolver.new("a")
   _ = node.sees(c_is_lost, 0s)

@@ -8,6 +8,9 @@ pub type Report {
   pub readonly unheard: Set<Id>,
   pub readonly stamp: Stamp,
   pub readonly flapping: Set<Id> = Set(),
+  // For members that are unheard, a count of `stamp.changes` since which no report has heard them.
+  // It's for a reader that has skipped some reports.
+  unheard_since: Map<Id, Int> = Map(),
 }
 
 pub Report is Json
@@ -38,9 +41,25 @@ pub fn Report.next(self, members: Members, unheard: Set<Id>, flapping: Set<Id>) 
   claim identical(result.members, members) and identical(result.unheard, unheard)
   claim identical(result.flapping, flapping) and result.follows(self)
 
-  var next = Report { members, unheard, stamp: @stamp, flapping }
-  if not (@hears_all_of(next) and next.hears_all_of(self)) { next.stamp.changes += 1 }
+  var next = Report { members, unheard, stamp: @stamp, flapping, unheard_since: @unheard_since }
+  if @hears_all_of(next) and next.hears_all_of(self) { return next }
+
+  next.stamp.changes += 1
+  next.unheard_since = Map()
+  for id in unheard {
+    next.unheard_since[id] = if @hears(id) {
+      next.stamp.changes
+    } else {
+      @unheard_since.get(id) else @stamp.changes
+    }
+  }
+
   next
+}
+
+// Whether no report of this run has heard the member, from the one with that count of changes on.
+pub fn Report.has_not_heard_since(self, id: Id, changes: Int) -> Bool {
+  not @hears(id) and (@unheard_since.get(id) else @stamp.changes) <= changes <= @stamp.changes
 }
 
 // A node doesn't hear a member that its own list lacks.

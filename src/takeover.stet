@@ -32,28 +32,32 @@ pub fn Pending.note_change(edit self, before: Picture, after: Picture, reports: 
   @lists.push_unique(after.members)
   for observer, report in reports {
     unheard = after.cuts.get(observer) else continue
-    changed = if before.cuts.get(observer) is some(earlier) and is_next(report, observer, before) {
+    last = @changes_known(observer, before, report)
+    changed = if before.cuts.get(observer) is some(earlier) and is_next(report, last) {
       unheard.difference(earlier).union(earlier.difference(unheard))
-    } else if @is_newcomer(observer, before) and report.stamp.changes == 0 {
-      Set<Id>()
     } else {
       Set.of(after.members.keys())
+        .filter(id => not (last is some(count) and report.has_not_heard_since(id, count)))
     }
 
     if not changed.is_empty() { @unsure.get_or_insert(observer, Set()).add_all(changed) }
   }
 }
 
-// Whether no change was skipped between the observer's report in the picture and this one.
-fn is_next(report: Report, observer: Id, before: Picture) -> Bool {
-  before.stamps.get(observer) is some(last)
-    and last.started == report.stamp.started
-    and 0 <= i128(report.stamp.changes) - i128(last.changes) <= 1
+// How many of the changes in the report's run were made by the time of the picture before. It's
+// none if the observer may have had another run meanwhile, with reports that never came.
+fn Pending.changes_known(self, observer: Id, before: Picture, report: Report) -> Int? {
+  if before.stamps.get(observer) is some(last) {
+    return if last.started == report.stamp.started { last.changes } else { none }
+  }
+
+  // A member that was listed meanwhile had no vote before, so only its present run matters.
+  if @lists.first()?.has(observer) == false { 0 } else { none }
 }
 
-// A member that was listed meanwhile had no vote before, so only its present run matters.
-fn Pending.is_newcomer(self, id: Id, before: Picture) -> Bool {
-  not before.cuts.has(id) and @lists.first()?.has(id) == false
+// Whether no change was skipped between the report with that count and this one.
+fn is_next(report: Report, last: Int?) -> Bool {
+  last is some(count) and 0 <= i128(report.stamp.changes) - i128(count) <= 1
 }
 
 // The node is staying by `vote`, with a takeover of the same members. Returns true only if none of

@@ -48,6 +48,12 @@ test "a link that drops now and then doesn't put off a dead member's takeover" {
   history[130].expect_due("a b c d", "e", 60s)
 }
 
+test "nor does one that keeps the reports of it from getting around" {
+  (ids, dead, links) = each(("a b c", "c", both_ways("a", "b")), (five, "e", both_ways("a", five)))
+  history = Cluster(ids, dead: dead).flap(links, 60, second => second is 30..=31)
+  for id in history[60].running() { history[60].expect_due(id, dead, 60s) }
+}
+
 test "a takeover whose time goes by during a wait is due with the next verdict to stay" {
   history = Cluster(five, dead: "e").flap(both_ways("a", "b"), 67, second => second is 55..=56)
   for cluster in history[55..67] { cluster.expect_waiting("a b c d") }
