@@ -317,6 +317,37 @@ test "so may one whose reports are from before they said since when a member is 
   ) == at(80s)
 }
 
+type Pause = Int where 1 <= it <= 20
+
+test "a verdict only differs from one that keeps no time by an earlier takeover" (
+  tie_breaker: TieBreaker,
+  spells: [(Seconds, Pause); 8],
+) {
+  pictures = [
+    "a:, b:, c:, d:", "a: d, b: d, c: d", "a: b d, b: d, c: d", "a:, b:, c: d, d: c",
+    "a: c d, b: c d", "a: c, b: c, d: c",
+  ]
+  var node = Resolver.new("a", Settings { tie_breaker }), forgetful = copy node, second = 0
+  for (picture, pause) in spells {
+    for _ in 0..pause {
+      second += 1
+      forgetful.pending = none
+      var verdict = node.sees_in(all_up("a b c d"), pictures[picture], second * 1s)
+      plain = forgetful.sees_in(all_up("a b c d"), pictures[picture], second * 1s)
+      if edit verdict.takeover is some(takeover) and plain.takeover is some(latest) {
+        expect takeover.at <= latest.at and takeover.is_due == (at(second * 1s) >= takeover.at)
+        takeover = Takeover { ..latest, from: takeover.from }
+      }
+
+      expect verdict == plain
+      if verdict.action is :ask_witness(request) {
+        node.hear_witness(Answer { request, is_granted: true })
+        forgetful.hear_witness(Answer { request, is_granted: true })
+      }
+    }
+  }
+}
+
 test "a takeover is canceled if the split heals first" {
   var node = Resolver.new("a")
   _ = node.sees(c_is_lost, 0s)

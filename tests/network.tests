@@ -20,6 +20,7 @@ pub data Cluster {
   slow: Links = Set(),
   // These carry heartbeats, but no reports.
   muffled: Links = Set(),
+  stayed_at: Map<Text, Int> = Map(),
   stopped_at: Map<Text, Int> = Map(),
 }
 
@@ -97,7 +98,8 @@ fn Cluster.spread(edit self, links: Links) {
   }
 }
 
-// No takeover may ever be due from a node that's running, and two sides may never both stay.
+// No takeover may ever be due from a node that's running, or that was told to stay too lately to
+// have met its deadline. Two sides may never both stay.
 pub fn Cluster.tick(edit self) {
   running = @running()
   ids = running.keys().join(" ")
@@ -115,11 +117,18 @@ pub fn Cluster.tick(edit self) {
     match verdict.action {
       :stop => @stopped_at[id] = @second
       :ask_witness(request) => node.resolver.hear_witness(@witness.answer(request))
-      :stay | :wait => {}
+      :stay => @stayed_at[id] = @second
+      :wait => {}
     }
 
     if verdict.takeover is some(takeover) and takeover.is_due {
       expect not takeover.from.has_any(running)
+      decide_within = node.resolver.settings.decide_within
+      for member in takeover.from {
+        if @stayed_at.get(member) is some(stay) {
+          expect at(stay * 1s) + decide_within < takeover.at
+        }
+      }
     }
   }
 

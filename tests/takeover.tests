@@ -272,3 +272,74 @@ test "and if its member, which alone reported the bad link, is lost and may have
 
   cluster.expect_stopped("e", 87)
 }
+
+type Index = Int where 0 <= it <= 4
+type Spell = Int where 1 <= it <= 14
+type Delay = Int where 0 <= it <= 7
+type Fault = sound | one_way_link(Index, Index) | two_way_link(Index, Index) | whole_node(Index)
+
+fn id_at(index: Index) -> Text { names(five).keys()[index] }
+
+fn links_of(fault: Fault) -> Links {
+  match fault {
+    :sound => Set()
+    :one_way_link(node, peer) => one_way(id_at(node), id_at(peer))
+    :two_way_link(node, peer) => both_ways(id_at(node), id_at(peer))
+    :whole_node(node) => both_ways(id_at(node), five)
+  }
+}
+
+// The late node gets no reports for the first `delay` seconds of every ten.
+fn Cluster.suffer(edit self, links: Links, late: Index, delay: Delay) {
+  @down = links
+  @muffled = only_if(@second % 10 < delay, one_way(id_at(late), five))
+  @tick()
+}
+
+test "whatever the others' links do, a dead member's takeover keeps its time from stay to stay" (
+  tie_breaker: TieBreaker,
+  spells: [(Fault, Spell, Spell); 5],
+  late: Index,
+  delay: Delay,
+) {
+  set_time_limit(120s)
+  var cluster = Cluster(five, Settings { tie_breaker }, dead: "e"), last = Map<Text, Takeover?>()
+  for (fault, down_for, up_for) in spells {
+    for second in 0..down_for + 2 * up_for {
+      cluster.suffer(only_if(second < down_for, links_of(fault)), late, delay)
+      for id in cluster.told_to(:stay) {
+        takeover = cluster.verdict(id).takeover
+        if takeover?.from == names("e") and last.get(id) is some(some(earlier)) {
+          expect (takeover?.at == earlier.at) == (earlier.from == names("e"))
+        }
+
+        last[id] = takeover
+      }
+    }
+  }
+}
+
+test "no takeover counts on an old deadline, when a member recovers while reports are late" (
+  tie_breaker: TieBreaker,
+  other: Fault,
+  other_from: Spell,
+  other_for: Spell,
+  late: Index,
+  delay: Delay,
+  well_for: Spell,
+) {
+  set_time_limit(120s)
+  for flapping in [both_ways("e", five), both_ways("e", "d"), one_way("e", "d")] {
+    var cluster = Cluster(five, Settings { tie_breaker })
+    again = 22 + well_for
+    for second in 0..=100 {
+      is_down = second is 0..=1 | 6..=7 or (second >= again and (second - again) % 6 < 2)
+      is_other_down = 0 <= second - 16 - other_from < other_for
+      cluster.suffer(
+        only_if(is_down, flapping).union(only_if(is_other_down, links_of(other))),
+        late,
+        delay,
+      )
+    }
+  }
+}

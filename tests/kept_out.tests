@@ -1,0 +1,117 @@
+// Looks for a takeover that keeps its time though one of its members could have been told to stay.
+// A node is shown a few pictures in turn, and each of those members every mix of the reports in
+// them.
+import splitbrain { Members, Report, Reports, Resolver, Settings, Verdict, Voters }
+import /src/helpers { all_up, at }
+
+const ids: List<Text> = ["a1", "a2", "b1", "c1", "d1"]
+
+type Index = Int where 0 <= it <= 4
+type Kind = one_way | two_way | mute | cut_off
+type Fault { kind: Kind, node: Index, peer: Index }
+
+fn Fault.breaks(self, listener: Int, speaker: Int) -> Bool {
+  match @kind {
+    :one_way => (listener, speaker) == (@node, @peer)
+    :two_way => (listener, speaker) == (@node, @peer) or (speaker, listener) == (@node, @peer)
+    :mute => speaker == @node
+    :cut_off => speaker == @node or listener == @node
+  }
+}
+
+// Each member makes its next report, and doesn't hear those that have stopped.
+fn survey(edit speakers: List<Resolver>, faults: [Fault], stopped: Set<Text>) -> Reports {
+  var reports = Reports()
+  for listener, edit speaker in speakers {
+    var unheard = stopped
+    for i, id in ids {
+      if faults.any(fault => fault.breaks(listener, i)) { unheard.add(id) }
+    }
+
+    reports[ids[listener]] = speaker.report(everyone(), unheard, at(0s))
+  }
+
+  reports
+}
+
+fn everyone() -> Members { all_up(ids.join(" ")) }
+
+fn Resolver.settles_on(edit self, reports: Reports, start: Duration) -> Verdict {
+  _ = @observe(everyone(), reports, at(start))
+  @observe(everyone(), reports, at(start + 10s))
+}
+
+// A lost member may have gone on to hear everyone.
+fn mixes_of(rounds: [Reports], lost: Set<Text>) -> List<Reports> {
+  var mixes: List<Reports> = [Reports()]
+  for id in ids {
+    var versions = Map.of(rounds, reports => (reports[id].unheard.keys().sorted(), reports[id]))
+    if lost.has(id) { versions[[]] = Report.first(everyone(), Set(), at(0s)) }
+    var longer = List<Reports>()
+    for edit mix in mixes {
+      for _, report in versions {
+        mix[id] = report
+        longer.push(mix)
+      }
+    }
+
+    mixes = longer
+  }
+
+  mixes
+}
+
+// Each brief fault comes and goes, and the node may skip its reports. Then the members that are
+// taken over may stop. Returns whether the takeover kept its time.
+fn check(voters: Voters, lasting: [Fault], brief: [(Fault, Bool)], do_they_stop: Bool) -> Bool {
+  settings = Settings { voters, steady_for: 0s }
+  var node = Resolver.new("a1", settings), speakers = ids.map(id => Resolver.new(id, settings))
+  var rounds: List<Reports> = [survey(edit speakers, lasting, Set())]
+  first = node.settles_on(rounds[0], 0s).takeover else return false
+  for (fault, is_skipped) in brief {
+    reports = survey(edit speakers, lasting + [fault], Set())
+    if not is_skipped { _ = node.observe(everyone(), reports, at(20s)) }
+    rounds.push(reports)
+  }
+
+  last = survey(edit speakers, lasting, if do_they_stop { first.from } else { Set() })
+  rounds.push(last)
+  verdict = node.settles_on(last, 30s)
+  if verdict.takeover?.at != first.at { return false }
+
+  :voted(vote) = verdict.reason else panic("a takeover comes with a vote")
+  for mix in mixes_of(rounds, if last == rounds[0] { Set() } else { vote.sides.lost }) {
+    for id in first.from {
+      var member = Resolver.new(id, settings)
+      expect member.settles_on(mix, 0s).action != :stay
+    }
+  }
+
+  true
+}
+
+test "no mix of the reports in between lets a member stay, if its takeover keeps its time" (
+  voters: Voters,
+  lasting: [Fault; 2],
+  brief: [(Fault, Bool); 2],
+  do_they_stop: Bool,
+) {
+  _ = check(voters, lasting, brief, do_they_stop)
+}
+
+test "nor after any one brief fault, while the link between two members is broken" {
+  lasting = Fault { kind: each(Kind.one_way, Kind.two_way), node: 3, peer: 4 }
+  do_they_stop = each(true, false)
+  var kept = 0
+  for kind in Kind.all {
+    for node in 0..5 {
+      for peer in 0..5 {
+        if check(:members, [lasting], [(Fault { kind, node, peer }, false)], do_they_stop) {
+          kept += 1
+        }
+      }
+    }
+  }
+
+  expect kept > 0
+}
