@@ -317,6 +317,83 @@ test "so may one whose reports are from before they said since when a member is 
   ) == at(80s)
 }
 
+// A list, and its members' reports.
+type Scene = (Members, Str)
+
+// When the first member's takeover is due, once it has stayed in the first scene and then the last,
+// and seen the other in passing. Any witness grants it. That's 60 s if it kept its time, or else 90
+// s.
+fn due_after(
+  first: Scene,
+  passing: Scene,
+  last: Scene,
+  settings: Settings = Settings {},
+) -> Duration? {
+  var node = Resolver.new(first.0.keys()[0], settings), takeovers = List<Takeover>()
+  for (scene, elapsed) in [
+    (first, 0s),
+    (first, 10s),
+    (first, 11s),
+    (passing, 20s),
+    (last, 30s),
+    (last, 40s),
+    (last, 41s),
+  ] {
+    verdict = node.sees_in(scene.0, scene.1, elapsed)
+    if verdict.action is :ask_witness(request) {
+      node.hear_witness(Answer { request, is_granted: true })
+    }
+
+    if verdict.takeover is some(takeover) { takeovers.push(takeover) }
+  }
+
+  expect takeovers[0].at == at(60s) and takeovers.all(other => other.from == takeovers[0].from)
+  node.verdict?.takeover.map(takeover => takeover.at - at(0s))
+}
+
+test "a takeover loses its time if a second pick may have favored its member" {
+  scene = (all_up("a1 a2 a3 b c"), "a1:, a2:, a3: c, b:, c: a3")
+  (passing, due) =
+    each(("a1: a2, a2:, a3: c, b:, c: a3", 60s), ("a1:, a2: b, a3: c, b:, c: a3", 90s))
+  expect due_after(scene, (scene.0, passing), scene, Settings { voters: :zones }) == due
+}
+
+test "or if its member may have ranked ahead by its id" {
+  scene = (all_up("e d c b a"), "a:, b: a, c: a, d:, e:")
+  (passing, due) = each(("a:, b: a, c: a, d: e, e:", 60s), ("a:, b: a, c:, d:, e:", 90s))
+  expect due_after(scene, (scene.0, passing), scene) == due
+}
+
+test "or by a bad link between the other end and a member that came and went" {
+  scene = (all_up("a b c d e"), "a:, b:, c:, d: e, e: d")
+  expect due_after(scene, (all_up("a b c d e x"), "a:, b:, c:, d: e x, e: d, x: d"), scene) == 90s
+}
+
+test "or if its members had the votes by a list in between" {
+  first = (all_up("a b c d e"), "a: d e, b: d e, c: d e")
+  expect due_after(
+    first,
+    (all_up("a d e"), "a: d e"),
+    (all_up("a d e x y"), "a: d e, x: d e, y: d e"),
+  ) == 90s
+}
+
+test "or a tie, which the witness may have granted them" {
+  (tie_breaker, due) = each((TieBreaker.lowest_name, 60s), (TieBreaker.witness, 90s))
+  first = (all_up("a b c d e"), "a: d e, b: d e, c: d e")
+  var tie = copy first, last = (all_up("a b c d e x"), "a: d e, b: d e, c: d e, x: d e")
+  tie.0["c"].status = :leaving
+  last.0["c"].status = :leaving
+  expect due_after(first, tie, last, Settings { tie_breaker }) == due
+}
+
+test "a grant only saves its time while the whole granted side stays parted from its members" {
+  scene = (all_up("a1 a2 a3 b"), "a1: b, a2: b, a3: b")
+  (passing, due) = each(("a1: a2 b, a2: b, a3: b", 60s), ("a1: a3 b, a2: a3 b, a3: a1 a2", 90s))
+  settings = Settings { voters: :zones, tie_breaker: :witness }
+  expect due_after(scene, (scene.0, passing), scene, settings) == due
+}
+
 type Pause = Int where 1 <= it <= 20
 
 test "a verdict only differs from one that keeps no time by an earlier takeover" (

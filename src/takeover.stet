@@ -99,9 +99,10 @@ fn Interval.kept_out_by(self, list: Members) -> Bool {
 
   // A member that's lost now may have been in touch with any of the others.
   rivals = if near.has_any(@vote.sides.lost) { @pending.from } else { near }
+  among = @vote.sides.ours.union(rivals)
   list.size == @picture.members.size
     and list.all((id, _) => @picture.members.has(id))
-    and rivals.all(id => @is_outranked(id, @vote.sides.ours.union(rivals), list))
+    and rivals.all(id => @is_outranked(id, among, list))
     and @first_pick_prevails(list)
 }
 
@@ -162,5 +163,5 @@ fn Interval.first_pick_prevails(self, list: Members) -> Bool {
 
   steady = ours.difference(shaken)
   @prevails(steady, list)
-    or (not shaken.is_empty() and shaken.all(id => @prevails(steady.union(Set.of([id])), list)))
+    or (not shaken.is_empty() and shaken.all(id => @prevails(Set.of([id]).union(steady), list)))
 }
