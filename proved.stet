@@ -292,6 +292,31 @@ pub fn no_change_is_missed(
   not has_changed or listener.changed_at == after.now
 }
 
+// The speaker makes more reports after `first`. If any of them hears `id`, the last doesn't say
+// that it has been unheard all along, so a listener that skips the rest isn't misled.
+pub fn no_hearing_is_hidden(
+  edit speaker: Resolver,
+  first: Report,
+  surveys: [Survey],
+  id: Id,
+) -> Bool {
+  proved require identical(speaker.last_report, some(first))
+
+  claim result
+
+  var latest = first, has_heard = first.hears(id)
+  for survey in surveys {
+    invariant identical(speaker.last_report, some(latest))
+    invariant latest.stamp.changes >= first.stamp.changes
+    invariant not (has_heard and latest.has_not_heard_since(id, first.stamp.changes))
+
+    latest = speaker.report(survey.members, survey.unheard, survey.now)
+    if latest.hears(id) { has_heard = true }
+  }
+
+  not (has_heard and latest.has_not_heard_since(id, first.stamp.changes))
+}
+
 // The speaker's next report hears whom its last one did, whatever has become of its list. That
 // doesn't restart the listener's settling period, and so doesn't postpone its takeover.
 pub fn a_repeat_restarts_nothing(

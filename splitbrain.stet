@@ -143,7 +143,7 @@ pub fn Resolver.report(
         == (@links.get(id)?.is_flapping(now, @settings.steady_for) == true)
   }
 
-  claim if old @last_report is some(last) { result.follows(last) }
+  claim if old @last_report is some(last) { result.follows(last) and result.remembers(last) }
   claim identical(self, Resolver { ..old self, last_report: result, links: @links })
 
   @links = follow(@links, @me, members, unheard, now, @settings.steady_for)
@@ -238,6 +238,15 @@ pub fn Resolver.observe(
   claim if was_running and result.takeover is some(takeover) {
     takeover.at == @changed_at + @settings.decide_within + @settings.stop_margin
       or (old @pending is some(last) and last.from == takeover.from and last.at == takeover.at)
+  }
+
+  // The last one is that of the last verdict to stay, whatever the node has been told since.
+  claim if was_running {
+    if result.action is :stay {
+      @pending?.at == result.takeover?.at and identical(@pending?.from, result.takeover?.from)
+    } else {
+      @pending?.at == old @pending?.at and identical(@pending?.from, old @pending?.from)
+    }
   }
 
   // The winners take over from every member outside their group, and from nobody in it.

@@ -40,6 +40,7 @@ pub fn Report.first(
 pub fn Report.next(self, members: Members, unheard: Set<Id>, flapping: Set<Id>) -> Report {
   claim identical(result.members, members) and identical(result.unheard, unheard)
   claim identical(result.flapping, flapping) and result.follows(self)
+  claim result.remembers(self)
 
   var next = Report { members, unheard, stamp: @stamp, flapping, unheard_since: @unheard_since }
   if @hears_all_of(next) and next.hears_all_of(self) { return next }
@@ -135,4 +136,15 @@ pub spec fn Report.hears_alike(self, other: Report) -> Bool {
 pub spec fn Report.follows(self, last: Report) -> Bool {
   @stamp.started == last.stamp.started
     and @stamp.changes == last.stamp.changes + if @hears_alike(last) { 0 } else { 1 }
+}
+
+// Of the reports up to the last, it only vouches for those that the last one did.
+pub spec fn Report.remembers(self, last: Report) -> Bool {
+  every id: Id {
+    every changes: Int {
+      if changes <= last.stamp.changes and @has_not_heard_since(id, changes) {
+        last.has_not_heard_since(id, changes)
+      }
+    }
+  }
 }

@@ -28,6 +28,8 @@ pub fn Pending.of(verdict: Verdict) -> Pending? {
 }
 
 pub fn Pending.note_change(edit self, before: Picture, after: Picture, reports: Reports) {
+  claim identical(@from, old @from) and @at == old @at
+
   if @lists.is_empty() { @lists.push(before.members) }
   @lists.push_unique(after.members)
   for observer, report in reports {
