@@ -394,6 +394,33 @@ test "a grant only saves its time while the whole granted side stays parted from
   expect due_after(scene, (scene.0, passing), scene, settings) == due
 }
 
+test "a member that's singled out and then lost may have been saved by another that's lost" {
+  members = all_up("a b c d e")
+  var winner = running("a", "a b c d e"), loser = running("d", "a b c d e")
+  for second in 0..=60 {
+    _ = winner.sees_in(
+      members,
+      if second < 13 { "a: e, b: e, c: d e, d: c e" } else { "a: d e, b: d e, c: d e" },
+      second * 1s,
+    )
+
+    // From 8 s d hears e, and its own news stops getting out. The others notice at 13 s, their
+    // reports of that take 6 s, and then d's picture never settles.
+    _ = loser.sees_in(
+      members,
+      match second {
+        0..=7 => "a: e, b: e, c: d e, d: c e, e:"
+        8..=18 => "a: e, b: e, c: d e, d: c, e:"
+        else => if second % 2 == 0 { "a: d e, b: d e, d: c" } else { "a: d e, b: d e, d: c e" }
+      },
+      second * 1s,
+    )
+  }
+
+  expect loser.deadline == at(64s)
+  expect winner.verdict?.takeover == Takeover { from: names("d e"), at: at(73s), is_due: false }
+}
+
 type Pause = Int where 1 <= it <= 20
 
 test "a verdict only differs from one that keeps no time by an earlier takeover" (
