@@ -321,8 +321,8 @@ test "so may one whose reports are from before they said since when a member is 
 type Scene = (Members, Str)
 
 // When the first member's takeover is due, once it has stayed in the first scene and then the last,
-// and seen the other in passing. Any witness grants it. That's 60 s if it kept its time, or else 90
-// s.
+// and seen the other in passing. Any witness grants it. The answer is 60 s if the takeover kept its
+// time, or else 90 s.
 fn due_after(
   first: Scene,
   passing: Scene,
@@ -419,6 +419,41 @@ test "a member that's singled out and then lost may have been saved by another t
 
   expect loser.deadline == at(64s)
   expect winner.verdict?.takeover == Takeover { from: names("d e"), at: at(73s), is_due: false }
+}
+
+test "a member that's singled out may have been saved by listing a joiner before the others did" {
+  five = all_up("a b c d e")
+  var six = copy five
+  six["x"] = Member { status: :joining }
+  flapping = cuts("d: e, e: d")
+  before = reports_of(cuts("a:, b:, c:, d: e, e: d"), five, flapping)
+  after = reports_of(cuts("a:, b:, c:, d: e, e: d, x:"), six, flapping)
+  var early = copy before
+  for id in ["e", "x"] { early[id] = after[id] }
+
+  // e lists x at 8 s, and the others at 13 s, when its news comes. Theirs takes 6 s. Until then, e
+  // finds that d doesn't hear x, and so has more bad links than e has.
+  var winner = running("a", "a b c d e"), loser = running("e", "a b c d e")
+  for second in 0..=60 {
+    now = at(second * 1s)
+    _ = if second < 13 {
+      winner.observe(five, before, now)
+    } else {
+      winner.observe(six, after, now)
+    }
+
+    verdict = match second {
+      0..=7 => loser.observe(five, before, now)
+      8..=18 => loser.observe(six, early, now)
+      else => loser.observe(six, after, now)
+    }
+
+    expect verdict.action == if second == 18 { :stay } else { :wait }
+    if second == 10 { expect winner.verdict?.takeover?.at == at(60s) }
+  }
+
+  expect loser.deadline == at(64s)
+  expect winner.verdict?.takeover == Takeover { from: names("e"), at: at(73s), is_due: false }
 }
 
 type Pause = Int where 1 <= it <= 20
