@@ -106,6 +106,7 @@ pub fn Resolver.new(me: Str, settings: Settings = Settings {}) -> Resolver fails
       and result.verdict is none
       and result.deadline is none
       and result.picture is none
+      and result.pending is none
       and not result.has_stayed
   }
 
