@@ -71,9 +71,10 @@ pub fn Pending.kept_out(
   voters: Voters,
   tie_breaker: TieBreaker,
 ) -> Bool {
+  if @lists.is_empty() { return true }
   is_granted = @was_granted or vote.outcome == :witness_granted
   interval = Interval { pending: self, picture, vote, voters, tie_breaker, is_granted }
-  @lists.all(list => interval.kept_out_by(list))
+  interval.kept_out()
 }
 
 // All that's known of the time between two verdicts to stay.
@@ -87,18 +88,27 @@ type Interval {
   is_granted: Bool,
 }
 
-fn Interval.kept_out_by(self, list: Members) -> Bool {
+fn Interval.kept_out(self) -> Bool {
   in_touch = @vote.sides.ours.union(@vote.sides.singled_out)
   var unheard = @vote.sides.lost
   for observer, ids in @pending.unsure {
     if in_touch.has(observer) { unheard = unheard.difference(ids) }
   }
 
-  // Nobody in touch has heard these all along, so one count does for them all.
-  if not unheard.is_empty() and not @prevails(in_touch, list) { return false }
+  // Members that were glimpsed together are parted from the same group, which is counted once.
   near = @pending.from.difference(unheard)
-  if near.all(id => @prevails(@parted_from(id), list)) { return true }
+  var parted = List<Set<Id>>()
+  for id in near { parted.push_unique(@parted_from(id)) }
 
+  // Nobody in touch has heard the rest all along, so one count does for them all.
+  @pending.lists.all(list => {
+    (unheard.is_empty() or @prevails(in_touch, list))
+      and (parted.all(group => @prevails(group, list)) or @were_never_picked(near, list))
+  })
+}
+
+// Whether every pick by that list left out these members, which may have been in touch.
+fn Interval.were_never_picked(self, near: Set<Id>, list: Members) -> Bool {
   // A member that's lost now may have been in touch with any of the others.
   rivals = if near.has_any(@vote.sides.lost) { @pending.from } else { near }
   among = @vote.sides.ours.union(rivals)

@@ -98,13 +98,32 @@ fn check_flapping(members: Members) {
   }
 }
 
+// Each member that begins to leave gives the node another list.
+fn see_members_leave(
+  edit node: Resolver,
+  members: Members,
+  reports: Reports,
+  now: MonotonicTime,
+  count: Int,
+) {
+  var list = copy members
+  for n in size - count..size {
+    list[id_of(n)].status = :leaving
+    _ = node.observe(list, reports, now)
+  }
+}
+
 // The node stays by the first reports, and then by the last. Its takeover has to keep its time.
-fn check_kept(title: Str, members: Members, first: Reports, last: Reports) {
+fn check_kept(title: Str, members: Members, first: Reports, last: Reports, leavers: Int) {
   for voters in Voters.all {
     var node = Resolver.new(id_of(0), Settings { voters })
     start = Clock.monotonic()
     var longest = 0s
     for (elapsed, is_first) in [(0s, true), (10s, true), (20s, false), (30s, false)] {
+      if elapsed == 20s {
+        see_members_leave(edit node, members, first, start + 15s, leavers)
+      }
+
       began = Clock.monotonic()
       _ = if is_first {
         node.observe(members, first, start + elapsed)
@@ -126,6 +145,7 @@ fn check_changes(
   members: Members,
   changes: Int,
   unheard_by: fn(Int, Int) -> Set<Text>,
+  leavers: Int = 0,
 ) {
   var first = Reports(), last = Reports()
   for n, id in members.keys() {
@@ -136,7 +156,7 @@ fn check_changes(
     }
   }
 
-  check_kept(title, members, first, last)
+  check_kept(title, members, first, last, leavers)
 }
 
 fn check_takeovers(members: Members) {
@@ -145,9 +165,13 @@ fn check_takeovers(members: Members) {
     if change == 1 { far.union(Set.of([id_of((n + 1) % 1000)])) } else { far }
   })
 
-  check_changes("split, with a glimpse of each lost member", members, 2, (n, change) => {
-    if change == 1 and n == 1 { Set() } else { far }
-  })
+  check_changes(
+    "split, with a glimpse of each lost member and 30 more lists",
+    members,
+    2,
+    (n, change) => if change == 1 and n == 1 { Set() } else { far },
+    leavers: 30,
+  )
 
   loser = Set.of([id_of(2)])
   check_changes("with a loser that stops", members, 1, (n, change) => {
