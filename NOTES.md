@@ -1,7 +1,9 @@
 # Notes
 
 ## Open questions
-- **Is it all right that a takeover doesn't always keep its time?** The ticket has it kept whatever changed in between, and that can break rule 6. A member can be told to stay while this node is still waiting, and then it has a new deadline, which can be later than the time that was kept. So rule 6 wins: the time is only kept if the reports rule that out, and otherwise the takeover is timed from the latest change.
+- **Is it all right that a takeover doesn't always keep its time?** The ticket has it kept whatever changed in between, and that can break rule 6. A member can be told to stay while this node is still waiting, and then it has a new deadline, which can be later than the time that was kept. So rule 6 wins: the time is only kept if the reports rule that out, and otherwise the takeover is timed from the latest change. In one case that I found, all of e's links stutter, and its takeover is due at 68 s. Then a's links stutter, e is told to stay while a is left out, and e flaps again from 37 s. a would take its work at 68 s, and it only stops at 82 s.
+- **Should a loser's stop never put off its takeover?** It still does, once, if the loser alone reported its bad links, or the takeover has other members too. The winners can't tell its stop from its having been saved and then cut off before its news got out. Only word from the loser that it has stopped could tell them, and today a node sends nothing after it's told to stop.
+- **Should listing or removing a member never put off a takeover?** It still does for a member that's singled out for a bad link or two. While the lists differ, the link's other end doesn't hear the member that its list lacks, so it can be the one that's singled out. In one case, e lists a joiner 5 s before the others do, and is told to stay. Its deadline is then 64 s, and the time that would be kept is 60 s.
 
 ## Rules that must always hold
 1. Two sides of a split never both stay, even when they're equal, or disagree about who has finished joining or leaving.
@@ -19,7 +21,7 @@
 - A node doesn't hear a member that its own list lacks. So its removal of a member that it already couldn't hear is no change for the others, and nor is its listing of one that it can't hear yet.
 - A takeover keeps its time if the node's last verdict to stay had a takeover of exactly the same members, singled out or lost, and none of them can have been told to stay since. Verdicts to wait or to ask the witness in between don't matter. Any other takeover is timed from the latest change.
 - A member can't have been told to stay if those whose link with it stayed broken would win a vote, or one that the witness granted. Nor can it if each that's taken over, and may have been in touch, ranked behind one whose only bad link was with it, the first pick was sure to win, and nobody was listed or removed. That has to hold by each list that the node has had since.
-- For that, a link is unknown if it changed, if the node skipped a change in its observer's reports, or if its observer has started again or is lost now. But a report says since which of its node's changes each member has been unheard, so a skip doesn't hide that a link stayed broken. One with no `unheard_since` in its JSON only vouches for itself.
+- For that, a link is unknown if it changed, if the node skipped a change in its observer's reports, or if its observer has started again, has been removed or is lost now. But a report says since which of its node's changes each member has been unheard, so a skip doesn't hide that a link stayed broken. One with no `unheard_since` in its JSON only vouches for itself.
 - A node that isn't in its own member list stops at once.
 - Reports by nodes that aren't members are ignored, and so is a node's report of itself.
 - A node waits, with `:lists_differ`, in place of staying or asking the witness, while a member on its side hears a node that its own list lacks. That's so even if no link among its members is broken.

@@ -34,18 +34,31 @@ Before each `observe`, call `resolver.report(members, unheard, now)`, where `unh
 - Reports have to get around within `settle_for`, so send them with the heartbeats. That includes to and from members that flap.
 - Only each node's latest report has to get around. It's up to you to keep an older one from replacing it.
 - A report carries its node's list, at about 50 bytes of JSON for each member. A node doesn't hear a member that its list lacks, so you needn't report one that you've removed.
+- It also says since when each member has been unheard, so that skipping a report needn't put off a takeover.
 
 ## Verdicts
 Call `observe` about once a second, and act on the latest verdict.
 
 | `verdict.action` | What to do |
 |-|-|
-| `:stay` | Carry on. If `verdict.takeover` is there and `is_due`, take over the work of its members, and then remove them from the list. Its `at` is the earliest time, and a change can postpone or cancel it. |
+| `:stay` | Carry on. If `verdict.takeover` is there and `is_due`, take over the work of its members, and then remove them from the list. Its `at` is the earliest time, and a change can postpone or cancel it (see Takeovers). |
 | `:wait` | Nothing is decided. Start no new work that needs one owner. Put off changes of your own to the member list, since each restarts the settling period, but go on taking in other nodes' changes. |
 | `:ask_witness(request)` | Wait, and send the request to the witness. Pass its answer to `hear_witness`. Asking twice is harmless. |
 | `:stop` | Stop the node. This is final. |
 
 `verdict.reason` has the reasoning as data: who is together, singled out or lost, and the votes, or whose lists differ. `verdict.reason.flapping()` has the members that flap for those in touch with the node, if the reason is `:left_out` or gives the sides.
+
+## Takeovers
+A takeover is due `decide_within + stop_margin` after the latest change. But it **keeps the time that it had** if the node's last verdict to stay had a takeover of exactly the same members, and the reports show that none of them can have been told to stay since. So, but for the cases below, it isn't put off by a link that drops elsewhere, a change to the list, or its member's going from singled out to lost.
+- A verdict to wait or to ask the witness has no takeover. If the time goes by meanwhile, the takeover is due with the next verdict to stay.
+- One that names more members or fewer is timed from the latest change, and so is the first after a stay with no takeover.
+- Each node goes by its own verdicts, so a node that has just joined has a later time.
+
+A member that's told to stay gets a new deadline, and the old time could then take work that it's still doing. It may have had any mix of the reports in between, and a lost member's last reports may never have come. So the takeover is timed from the latest change unless one of these held all along:
+- The members whose links with it stayed broken would win a vote. That's so for a dead member, unless too many of the others have started again or been removed.
+- It ranked behind a member whose only bad link was with it, the rest were sure to have the votes, and nobody was listed or removed.
+
+So the takeover of a member that's singled out for a bad link or two is still put off when a member is listed or removed, or when the other end gets a second bad link. Its own stop puts it off once if it alone reported its bad links, as when it's deaf, and can if the takeover has other members too.
 
 ## Settings
 Every node needs the same `Settings`, as in `Resolver.new("a", Settings { voters: :zones })`.
@@ -56,7 +69,7 @@ Every node needs the same `Settings`, as in `Resolver.new("a", Settings { voters
 | `tie_breaker` | `:lowest_name` | A side with exactly half wins if it has the lowest member id or zone name. With `:witness`, it wins if it asks first. |
 | `settle_for` | 10s | How long the picture must be still. Make it longer than the spread of times at which nodes notice one fault, plus the time that a report takes to get around. If it's shorter, a node that hears heartbeats but no reports can stay while its work is taken over. |
 | `decide_within` | 45s | A node that's undecided for this long stops. Leave room for a few settling periods. |
-| `stop_margin` | 15s | How much later than this node another may learn of a fault, plus the gap between calls, the time to stop, and clock drift. A takeover comes `decide_within + stop_margin` after the latest change. |
+| `stop_margin` | 15s | How much later than this node another may learn of a fault, plus the gap between calls, the time to stop, and clock drift. A takeover comes `decide_within + stop_margin` after the latest change, unless it keeps an earlier time. |
 | `steady_for` | 15s | How long a link must be steady not to count as flapping. Make it longer than `settle_for`, plus the time to notice that a node has stopped, plus the time that a report takes to get around. If it's shorter, some rhythms never let the picture settle. Keep it well under `decide_within`, since a node that stutters twice only survives if it has been steady for this long by its deadline, and for `settle_for` more if a member is lost. With zero, nobody flaps. |
 
 - **Joining and leaving.** Such a member counts against a side that has lost it, and never for its own. That's safe when the sides' lists differ, but it can stop both sides. Three members that are up stop if they lose four joiners, and one that's alone stops if it loses a joiner with a lower id. So add only a few members at a time. Mark a member `:up` only once every node lists it, and give it no work before then. Remove one only once every node has it as `:leaving`, or its takeover is due.
@@ -85,13 +98,15 @@ These hold for any number of members, with either kind of voter and tie-breaker,
 - If a group of other members has the votes, a node whose detector and report don't hear them, or that has just started, isn't told that no link is broken for the next `settle_for`, whatever reports it gets. That's proved for a member list that doesn't change meanwhile.
 - A change in a node's own list, or in which of its members hear each other, restarts the settling period and drops the witness's answer. No vote is taken, and nobody is singled out, until the period ends.
 - An undecided node's deadline never moves, and the first call at or after it says to stop. A stop is final.
-- A node gets a takeover exactly when it stays by a vote. It names every member outside the node's group and nobody else, and it's due exactly `decide_within + stop_margin` after the latest change.
+- A node gets a takeover exactly when it stays by a vote. It names every member outside the node's group and nobody else, and it's never due later than `decide_within + stop_margin` after the latest change. It's due exactly then, or else at the time of the takeover in the node's last verdict to stay, which named the same members. Choosing between the two is only tested.
+- A report never says that a member has been unheard since an earlier report of the same run, if any in between heard it.
 
 Nothing is proved about your detector, your clocks, or how you spread reports and change the list, and the resolver can't check them.
 
 ## What's only tested
 - Nobody's work is taken while it's still running. The proofs say who is named and when, but not that the node has stopped by then. It's tested in simulated clusters with slow detectors, crashes, changing and flapping links, late and skipped reports, lists that differ and witness outages, in which members join, leave and start again while they're cut off. Their news takes one to three seconds for each hop.
 - Those clusters end up as one group at most, though their lists differ while a change spreads.
+- A takeover only keeps its time if none of its members can have been told to stay since. That's tested on five members, by showing each of those members every mix of the reports in between, and in clusters whose reports are up to 7 s late. A dead member's takeover does keep its time from one stay to the next, whatever the others' links do, while it names nobody else. Keeping it changes nothing else in a verdict.
 - A change isn't hidden by its node's starting again. That counts on the two starts' first reports having different times, to the microsecond.
 - A joiner that nobody lists stops, and the others stay. If only one of three lists it, they wait until it has stopped, and then carry on.
 - The side that stays is the right one, in every two-way split of several clusters of up to six members that are all up.
@@ -100,5 +115,5 @@ Nothing is proved about your detector, your clocks, or how you spread reports an
 - One flapping link, or one node whose links flap together, stops one node at most, even while a dead member is listed. That's tested on five members with drawn rhythms, the default settings, prompt detectors, reports that take up to a second for each hop, and nothing else changing.
 - While several links flap to different rhythms, two sides never both stay, with any `steady_for` up to 30 s.
 - A network that stutters for 2 s in every 14 stops nobody, and nor does a node that stutters twice. A member that only went unheard for its flapping is doubted no longer than `settle_for` after it came back.
-- A running node in a healthy cluster stays without waiting to settle, and a report or a witness is the same after it's written as JSON and read back. A report from before there was `flapping` loads, and names nobody. Loading checks that a witness's grants are consistent.
-- A call reads every report's list, so its time grows with the square of the number of members. It takes about 1 ms for 200 healthy members. For 2,000 it takes about 0.15 s when they're healthy and 0.3 s when they're split in half, or 0.6 s if the links between the halves flap, and their reports take about 0.5 GB. To single out a member takes a count of the votes for each list that differs, so with 2,000 such lists and 100 zones a call takes about 0.9 s (test/large.stet).
+- A running node in a healthy cluster stays without waiting to settle, and a report or a witness is the same after it's written as JSON and read back. A report from before there was `flapping` loads, and names nobody. One from before `unheard_since` loads too. Loading checks that a witness's grants are consistent.
+- A call reads every report's list, so its time grows with the square of the number of members. It takes about 1 ms for 200 healthy members. For 2,000 it takes about 0.15 s when they're healthy and 0.3 s when they're split in half, or 0.6 s if the links between the halves flap, and their reports take about 0.5 GB. To single out a member takes a count of the votes for each list that differs, so with 2,000 such lists and 100 zones a call takes about 0.9 s. While there's a takeover, a call that has skipped a report from every member, or that ends a wait in which half of them were glimpsed, takes about 0.8 s, even after 30 changes to the list (test/large.stet). If different nodes glimpsed each of them, it takes a count of the votes for each, by each of those lists.
