@@ -308,6 +308,8 @@ pub fn no_hearing_is_hidden(
   for survey in surveys {
     invariant identical(speaker.last_report, some(latest))
     invariant latest.stamp.changes >= first.stamp.changes
+
+    // Each report vouches for no more than the last did, so a hearing is never forgotten.
     invariant not (has_heard and latest.has_not_heard_since(id, first.stamp.changes))
 
     latest = speaker.report(survey.members, survey.unheard, survey.now)
