@@ -116,4 +116,4 @@ Nothing is proved about your detector, your clocks, or how you spread reports an
 - While several links flap to different rhythms, two sides never both stay, with any `steady_for` up to 30 s.
 - A network that stutters for 2 s in every 14 stops nobody, and nor does a node that stutters twice. A member that only went unheard for its flapping is doubted no longer than `settle_for` after it came back.
 - A running node in a healthy cluster stays without waiting to settle, and a report or a witness is the same after it's written as JSON and read back. A report from before there was `flapping` loads, and names nobody. One from before `unheard_since` loads too. Loading checks that a witness's grants are consistent.
-- A call reads every report's list, so its time grows with the square of the number of members. It takes about 1 ms for 200 healthy members. For 2,000 it takes about 0.15 s when they're healthy and 0.3 s when they're split in half, or 0.6 s if the links between the halves flap, and their reports take about 0.5 GB. To single out a member takes a count of the votes for each list that differs, so with 2,000 such lists and 100 zones a call takes about 0.9 s. While there's a takeover, a call that has skipped a report from every member, or that ends a wait in which half of them were glimpsed, takes about 0.8 s, even after 30 changes to the list (test/large.stet). If different nodes glimpsed each of them, it takes a count of the votes for each, by each of those lists.
+- A call reads every report's list, so its time grows with the square of the number of members. It takes about 1 ms for 200 healthy members. For 2,000 it takes about 0.15 s when they're healthy and 0.3 s when they're split in half, or 0.6 s if the links between the halves flap, and their reports take about 0.5 GB. To single out a member takes a count of the votes for each list that differs, so with 2,000 such lists and 100 zones a call takes about 0.9 s (test/large.stet). While there's a takeover, a call that has skipped a report from every member, or that ends a wait in which half of them were glimpsed, takes about 0.8 s, even after 30 changes to the list (slow/takeovers.stet). If different nodes glimpsed each of them, it takes a count of the votes for each, by each of those lists.

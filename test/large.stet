@@ -2,13 +2,13 @@
 // decision takes.
 import splitbrain { Member, Members, Report, Reports, Resolver, Settings, Voters }
 
-const size = 2000
+pub const size = 2000
 
-data WrongVerdict { expected_to_stay: Text }
+pub data WrongVerdict { expected_to_stay: Text }
 
-fn id_of(n: Int) -> Text { "node-{n.zero_pad(4)}" }
+pub fn id_of(n: Int) -> Text { "node-{n.zero_pad(4)}" }
 
-fn cluster_of(count: Int) -> Members {
+pub fn cluster_of(count: Int) -> Members {
   var members = Members()
   for n in 0..count {
     members[id_of(n)] = Member { zone: "rack-{(n / 20).zero_pad(3)}" }
@@ -98,87 +98,6 @@ fn check_flapping(members: Members) {
   }
 }
 
-// Each member that begins to leave gives the node another list.
-fn see_members_leave(
-  edit node: Resolver,
-  members: Members,
-  reports: Reports,
-  now: MonotonicTime,
-  count: Int,
-) {
-  var list = copy members
-  for n in size - count..size {
-    list[id_of(n)].status = :leaving
-    _ = node.observe(list, reports, now)
-  }
-}
-
-// The node stays by the first reports, and then by the last. Its takeover has to keep its time.
-fn check_kept(title: Str, members: Members, first: Reports, last: Reports, leavers: Int) {
-  for voters in Voters.all {
-    var node = Resolver.new(id_of(0), Settings { voters })
-    start = Clock.monotonic()
-    var longest = 0s
-    for (elapsed, is_first) in [(0s, true), (10s, true), (20s, false), (30s, false)] {
-      if elapsed == 20s {
-        see_members_leave(edit node, members, first, start + 15s, leavers)
-      }
-
-      began = Clock.monotonic()
-      _ = if is_first {
-        node.observe(members, first, start + elapsed)
-      } else {
-        node.observe(members, last, start + elapsed)
-      }
-
-      longest = max(longest, Clock.monotonic() - began)
-    }
-
-    Console.print("{members.size} {title}, by {voters}: {longest.ms()} ms at most")
-    if node.verdict?.takeover?.at != start + 60s { fail WrongVerdict { expected_to_stay: title } }
-  }
-}
-
-// Each member reports once, and then again after each of that many changes.
-fn check_changes(
-  title: Str,
-  members: Members,
-  changes: Int,
-  unheard_by: fn(Int, Int) -> Set<Text>,
-  leavers: Int = 0,
-) {
-  var first = Reports(), last = Reports()
-  for n, id in members.keys() {
-    var speaker = Resolver.new(id, Settings { steady_for: 0s })
-    for change in 0..=changes {
-      last[id] = speaker.report(members, unheard_by(n, change), Clock.monotonic())
-      if change == 0 { first[id] = last[id] }
-    }
-  }
-
-  check_kept(title, members, first, last, leavers)
-}
-
-fn check_takeovers(members: Members) {
-  far = Set.of(members.keys()[size / 2 + 20..])
-  check_changes("split, with a skipped report from all", members, 2, (n, change) => {
-    if change == 1 { far.union(Set.of([id_of((n + 1) % 1000)])) } else { far }
-  })
-
-  check_changes(
-    "split, with a glimpse of each lost member and 30 more lists",
-    members,
-    2,
-    (n, change) => if change == 1 and n == 1 { Set() } else { far },
-    leavers: 30,
-  )
-
-  loser = Set.of([id_of(2)])
-  check_changes("with a loser that stops", members, 1, (n, change) => {
-    if n == 1 or change == 1 { loser } else { Set() }
-  })
-}
-
 fn main() {
   members = cluster_of(size)
   check_healthy(cluster_of(200))
@@ -186,5 +105,4 @@ fn main() {
   check_split(members)
   check_flapping(members)
   check_differing(members)
-  check_takeovers(members)
 }
