@@ -1,0 +1,54 @@
+# Reviews
+
+## 2027-01-07, at 8065b56
+I called the package from a simulated cluster of my own, which isn't committed. It tried late reports, 52,500 drawn flapping rhythms on three to seven members, every set of broken two-way links among five, zones, a witness with a history, and most of the gaps that README.md and NOTES.md name. Odd ids sent as JSON, huge durations and an empty list gave no trouble. The slowest call for 2,000 members took 1.9 s, with one member unheard by 900, and 30 changes to the list in one wait.
+
+Unless a case says otherwise, the members are a to e, all up, with the default settings, and healthy before 0 s. Each second, every node makes a report, passes on all the reports that it has, and is called. Detectors notice a link at once, and a stop after 3 s.
+
+### Bugs
+**1. Work is taken over 15 s before its node stops, when reports take 6 s.**
+- *Input.* a and c are at one site, and b, d and e at another. Reports take 6 s between the sites, and no time within one. d can't hear e from 0 s to 2 s, from 6 s to 8 s, and so on, the last time from 24 s to 26 s. c can't hear e from 30 s to 32 s, from 36 s to 38 s, and so on for good.
+- *Right answer.* No takeover of e is due until e has stopped. Rule 6 promises that if reports get around within `settle_for`, and none here is more than 6 s old. README.md also says that a takeover only keeps its time if none of its members can have been told to stay since.
+- *What it did.* At 22 s, a and c stay, with a takeover of e for 72 s. At 41 s, e is told "stay: no link is reported broken", and its next deadline is 87 s. At 46 s and 57 s, a and c stay again, still with 72 s. From 72 s they're told "stay, and take over from e", and e runs until 87 s.
+- It also fails with delays of 7, 8 and 9 s, and with a `stop_margin` of 25 s. This input is safe with delays of 5 s or less.
+
+**2. One flapping link stops the whole cluster, if its two directions are out of step.**
+- *Input.* d can't hear e for 15 s in every 17, from 0 s. e can't hear d for 15 s in every 17, from 5 s. Reports get around at once, and nothing else changes.
+- *Right answer.* a, b, c and one end of the link stay. Rule 7 says that one flapping link stops one node at most, whatever the rhythm, and SPEC.md has nodes with one-way or partial connections singled out. With both directions in step, just one node stops.
+- *What it did.* All five wait from 0 s, and at 45 s are told "stop: the deadline passed with no decision".
+- With a drawn rhythm for each direction of one link, 164 runs of 7,500 stopped more than one node. So did 133 of 7,500 with one rhythm for a node's incoming links and another for its outgoing ones. None of the 37,500 with a single rhythm did.
+
+**3. Work is taken from a node that has been told to stay, when reports are twice 9 s late.**
+- *Input.* c can't hear e from 0 s to 2 s, and then for 2 s in every 6 from 12 s, the last time from 48 s to 50 s. No reports get to e from 12 s until 21 s, and none to a from 65 s until 74 s, though heartbeats do. Otherwise they get around at once.
+- *Right answer.* e is never taken over, by rule 6. Reports get around within `settle_for`, and `stop_margin` is long enough by README.md's sum: 9 s to learn of the fault and 1 s between calls, against 15 s.
+- *What it did.* e's deadline is 66 s, and from 65 s on it's told "stay: no link is reported broken". At 72 s and 73 s, a is told "stay, and take over from e". e never stops.
+- Unlike bug 1, this takeover is timed from the latest change. This input is safe with a `stop_margin` of 20 s.
+
+**4. The witness can refuse both sides of a tie, when a listed member is on neither.** It's rare, since this case takes three earlier ties whose losers kept running.
+- *Input.* A new witness is asked these, written as `ours | theirs`, and grants each: `a c | b d x`, `c d x | a b` and `a b x | c d`. Then x is dead, and it's asked `a b | c d x` and `c d | a b x`. All are ties by zone, with a, b and x in one zone and c and d in another.
+- *Right answer.* One of the last two is granted. README.md said, "If their requests name the same members, it does grant one, whatever ties came before". The claim only covers two sides that make up the whole list, and README.md now says so.
+- *What it did.* It refused both.
+
+### For the owner to decide
+I saw each of these. All but the last two are named in README.md or NOTES.md, but they could hurt a user.
+
+Work can get two owners, with no warning:
+- Nobody hears e, and e gets heartbeats but no reports. It's taken over from 60 s, and never stops.
+- c, d and e come back with their old ids and list after a and b removed them. Both groups stay, and c, d and e are told to take over from a and b.
+- Two nodes are split, and their lists disagree about one's zone. Each is told to take over from the other.
+
+Every node can stop:
+- e dies at 0 s, and d's links are down for 9 s in every 18, from 9 s. a, b and c hear each other all along.
+- The whole network is down for 2 s in every 10.
+- a, b and c lose four joiners, or a lone b loses the joiner a.
+- a lists and hears a joiner that never reports, and b and c don't list it by the deadline.
+- Of a to g, the links a–e, a–f, b–d, b–g, d–f and e–g are down. a, c, d and g all hear each other, and are a majority.
+- With votes by zone and two zones, the only member of the lower-named zone dies.
+- b lost a tie to a at the witness, but kept running. If a then dies, the witness refuses b.
+
+A takeover is later than the ticket asked:
+- e can't hear d, and stops at 10 s. Its stop puts its takeover off from 60 s to 73 s.
+
+These follow from the rules, but README.md gives no warning:
+- A dead member that's still listed counts against both sides. If the other four of five split evenly, they all stop, even with a witness.
+- When a cluster first starts, a node that's alone for `settle_for` is told to stop, so a majority has to start within that time.
