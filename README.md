@@ -85,25 +85,28 @@ Every node needs the same `Settings`, as in `Resolver.new("a", Settings { voters
 
 ## What's proved
 These hold for any number of members, with either kind of voter and tie-breaker, if every node has the same settings. The rules about several nodes are in proved.stet.
-- **At most one side stays.** In a clean split, once a node on each side reports the whole other side unheard, at most one of the two is told to stay, equal sides included. That holds when the lists differ too, if some member is up, and each side's members that are up are in the other's list, in the same zone.
-- **One side does stay.** Say that the cluster splits cleanly in two, the reports have spread and settled before the deadline, and no report hears a node outside its side. Take any two nodes on opposite sides that have the same list, with everyone up. Whatever the others' lists say, one of the two is told to stay, or they have a tie that's up to the witness. In that case a node that holds its side's grant stays.
-- **Nodes that stay hear each other,** however links are broken, and whoever is joining or leaving. Neither is told to take over from the other. That's proved for two nodes that each have the true report of every member whose news can get to it. Their lists may differ, so long as they have some member in common. But if either node has itself, or a member that it hears, as up, the other has to list that member, in the same zone.
-- **The witness never grants both sides of a tie.** If their requests name the same members, it does grant one, whatever ties came before, and grants that side again whenever it asks. The rules above count on that, so there has to be one witness, which loses nothing that it saved.
-- **No change is missed.** If a node that keeps running changes whom its reports hear, any later report of it restarts the settling period of a node that lists it and had an earlier one, even if the change was undone. A report that hears whom the last one did restarts nothing, whatever has become of its list, or of whom it names as flapping.
+
+The first two hold even if two nodes' lists differ, so long as they share a member that's up. But a member that's up in one list, and is running or still heard, has to be in the other, in the same zone.
+- **At most one side stays.** In a clean split, once a node on each side reports the whole other side unheard, at most one of the two is told to stay, equal sides included.
+- **Once the reports have spread, nodes that stay hear each other,** however links are broken, and whoever is joining or leaving. Neither is told to take over from the other. Each needs the present report of every member whose news can get to it, so this says nothing while a report is late.
+- **One side does stay.** Say that the cluster splits cleanly in two, the reports have spread and settled before the deadline, and no report hears a node outside its side. Take two nodes on opposite sides that have the same list, in which every member is up and on one of the sides. Then one of the two is told to stay, or they have a tie, and the one that holds the witness's grant stays. With a dead member still listed, both sides can stop.
+- **The witness never grants both sides of a tie,** and grants a request again whenever it's repeated. It does grant one side, whatever ties came before, but that's only proved where both have the same list, and every member is up and on one of the sides. With a dead member listed, it can refuse both (REVIEWS.md). The rules above count on there being one witness, which loses nothing that it saved.
+- **No change is missed.** If a node that keeps running changes whom its reports hear, any later report of it restarts the settling period of a node that lists it and had an earlier one, even if the change was undone. If a report hears the same members as the one before it, it restarts nothing for a node that had that one, even if its list or its flapping members have changed.
 - **A report never hears a member that its detector doesn't.** Of the listed members that the detector does hear, it only leaves out those that it names as flapping.
 - **A second loss is flapping, and flapping ends.** If a node loses a member again less than `steady_for` after getting it back, its reports name that member for the next `steady_for`, so long as it's listed. They don't hear it, unless the node has found that nobody could win that way. Once the detector has said the same of a member for `steady_for`, they don't name it. Finding that nobody could win is only tested.
-- A reason that gives the sides, or is `:left_out`, has just the listed members that those in touch name as flapping. While there are any, a node isn't stopped for being singled out, outvoted or refused. It's only told `:left_out` where it would otherwise stop.
+- A verdict that gives the sides, or is `:left_out`, names exactly the listed members that flap for those in touch with the node. While there are any, the node waits with `:left_out` where it would have stopped for being singled out, outvoted or refused. It still stops at its deadline.
 - With `:lists_differ`, a node only waits for members whose lists do differ from its own. If no link is broken among the members in touch, it only waits for those that hear a node that it doesn't list.
 - A node is only told to stay if no link is reported broken, or it's in a group that all hear each other and has won the vote. A new node is only told that no link is broken once every member has reported.
 - If a group of other members has the votes, a node whose detector and report don't hear them, or that has just started, isn't told that no link is broken for the next `settle_for`, whatever reports it gets. That's proved for a member list that doesn't change meanwhile.
 - A change in a node's own list, or in which of its members hear each other, restarts the settling period and drops the witness's answer. No vote is taken, and nobody is singled out, until the period ends.
 - An undecided node's deadline never moves, and the first call at or after it says to stop. A stop is final.
-- A node gets a takeover exactly when it stays by a vote. It names every member outside the node's group and nobody else, and it's never due later than `decide_within + stop_margin` after the latest change. It's due exactly then, or else at the time of the takeover in the node's last verdict to stay, which named the same members. Choosing between the two is only tested.
-- A report never says that a member has been unheard since an earlier report of the same run, if any in between heard it.
+- A node gets a takeover exactly when it stays by a vote. It names every member outside the node's group, and nobody else. It's due `decide_within + stop_margin` after the latest change, or earlier if it keeps the time from the node's last verdict to stay, which named the same members. It isn't proved that the time is kept when it should be, or that those members have stopped by either time.
+- If a report says that a member has been unheard ever since an earlier report, none that the node made in between heard that member. That's for two reports by the same resolver.
 
 Nothing is proved about your detector, your clocks, or how you spread reports and change the list, and the resolver can't check them.
 
 ## What's only tested
+REVIEWS.md has cases that these tests miss. Work can be taken from a running node when reports are 6 s to 9 s late, and one flapping link can stop every node if its two directions are out of step.
 - Nobody's work is taken while it's still running. The proofs say who is named and when, but not that the node has stopped by then. It's tested in simulated clusters with slow detectors, crashes, changing and flapping links, late and skipped reports, lists that differ and witness outages, in which members join, leave and start again while they're cut off. Their news takes one to three seconds for each hop.
 - Those clusters end up as one group at most, though their lists differ while a change spreads.
 - A takeover only keeps its time if none of its members can have been told to stay since. That's tested on five members, by showing each of those members every mix of the reports in between, and in clusters whose reports are up to 7 s late. A dead member's takeover does keep its time from one stay to the next, whatever the others' links do, while it names nobody else. Keeping it changes nothing else in a verdict.
