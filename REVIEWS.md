@@ -52,3 +52,47 @@ A takeover is later than the ticket asked:
 These follow from the rules, but README.md gives no warning:
 - A dead member that's still listed counts against both sides. If the other four of five split evenly, they all stop, even with a witness.
 - When a cluster first starts, a node that's alone for `settle_for` is told to stop, so a majority has to start within that time.
+
+## 2027-01-08, at 2bc25a4
+I looked where the review above didn't, mostly at nodes that start again, from a simulated cluster that isn't committed. The code is the same as it was then. I tried crash loops, restarts by a supervisor, rolling restarts, a frozen process, a witness that can't be reached, and nodes that act as the demo's do.
+
+Two searches used reports that get around at once, or take a second for each hop. One drew 82,000 runs of three to six members, with up to four faults, either kind of voter and tie-breaker, and crashes, restarts, joins and leaves. Only one took work from a running node, and it led to bug 5. The other drew 40,000 irregular rhythms for one link or one node, and none stopped more than one node.
+
+The cases begin as in the review above, and the bugs' numbers go on from its. In all three the list never changes, and e starts again with a new resolver and its old id, which README.md calls safe.
+
+### Bugs
+**5. Work is taken from a node that has started again and been told to stay, when one report is 2 s late.**
+- *Input.* The link between d and e is down from 0 s to 2 s, from 6 s to 8 s, and so on, the last time from 48 s to 50 s. e is told to stop at 51 s, and starts again at 52 s. Reports get around at once, except that none get to a from 65 s until 67 s.
+- *Right answer.* No takeover of e comes due, by rule 6. Reports get around within `settle_for`, and 2 s is far less than `stop_margin`.
+- *What it did.* At 16 s, a stays, with a takeover of e for 66 s, and at 62 s it stays again with the same time. At 65 s, e is told "stay: no link is reported broken", so it takes up its work. At 66 s, a is told "stay, and take over from e", which no node was told before.
+- If no reports get to a until 74 s, it's told that from 66 s to 73 s. Without the restart, both inputs are safe. A `stop_margin` of 25 s fails in the same way, given one more outage from 54 s to 60 s, and the late reports 10 s later.
+
+**6. One node in a crash loop stops all the others.**
+- *Input.* e crashes at 0 s, 8 s, 16 s and so on, and starts again 4 s after each crash. No link is broken, and reports get around at once.
+- *Right answer.* a to d stay, since they're a majority and hear each other all along. Rule 7 says that one node whose links flap together stops one node at most, and that's all that their detectors see. If e keeps running, and its links are down for 4 s in every 8, only e stops.
+- *What it did.* a to d wait from 11 s, and at 56 s all four are told "stop: the deadline passed with no decision".
+- It's the same for every loop of 10 s or less in which e is down for at least 4 s. If a node takes a second after it starts to hear and be heard, 1 s down is enough.
+
+**7. One deaf node stops all the others, if it's started again as soon as it's told to stop.** This takes no crash.
+- *Input.* From 0 s, e hears nobody and gets no reports, but the others hear it and get its reports. Each time that it's told to stop, it starts again 100 ms later, and is called once a second from then. The others are called on the second.
+- *Right answer.* a to d stay, as they do if e isn't started again. SPEC.md has a node with one-way connections singled out.
+- *What it did.* e stops at 10 s, 20.1 s, 30.2 s and so on. a to d stay at 10 s, wait from 11 s, and at 56 s are all told "stop: the deadline passed with no decision".
+- A restart after 200 ms does the same. After 300 ms to 2 s, a to d survive an hour, but are told to wait for over 80% of it.
+
+### For the owner to decide
+I saw each of these. They follow from the rules, but could hurt a user.
+
+README.md gives no warning of these:
+- **One machine that keeps crashing stops the cluster, even if it comes back under a new id, as README.md advises.** e crashes every 30 s, and joins 5 s later as e2, e3 and so on. Each dead id makes a takeover of more members, which the ticket has timed afresh, so none comes due and none is removed. At 135 s, all are told "stop: 4 members to 5 is no majority". A crash every 62 s does it too, and one every 65 s doesn't. Of three members, a second crash of a stops them all at 45 s.
+- **A deaf node's work is never taken over if it keeps being started again.** Take bug 7's input, with a restart 1 s, 2 s or 30 s after each stop. e is never told to stay, and no takeover comes due in an hour.
+- **With a witness, the healthy one of two nodes can stop in favor of the deaf one.** Nothing gets to a, not even the witness's answer. b is singled out at 10 s without asking, and a stops at 45 s.
+- **One broken link can stop everyone while the witness is down, though a group has every zone.** With votes by zone, a1 and a2 are in one zone and b1 in another, and the link between a2 and b1 is down. a1 and b1 would win by 2 zones to 0. But b1 is singled out, and a1 and a2 have a tie, and stop at 45 s.
+- **With votes by zone, one death in four stops everyone.** a1 and a2 are in one zone, b1 and b2 in another, and a1 dies.
+- **A quick rolling restart stops everyone.** Nine members restart in turn, one every 6 s. Each is down for 5 s, and takes a second more to hear and be heard. One every 8 s is safe.
+- **The demo's node doesn't pass on others' reports,** though README.md requires that, and calls it "a whole node's loop". With four such nodes, if a can't hear c and b can't hear a, all four stop. If they pass reports on, only a does.
+
+README.md names these, and the review above hadn't seen them:
+- e is frozen for 70 s, and is taken over at 60 s. If it hears the others when it wakes, its first verdict is "stay: no link is reported broken", so it can't tell that its work has gone.
+- Two halves are split while the witness is down, and heal at 36 s. All four stop at 45 s, with no link broken.
+- In the ticket's case 3, listing or removing a member at 30 s puts the takeover off from 66 s to 90 s. A drop between a and d from 30 s to 32 s puts it off to 92 s.
+- Of 2,000 members in 100 zones, 980 are lost, and a different node glimpses each. The call that ends the wait takes 4 s to 6 s. With votes by zone and 30 changes to the list in that wait, it takes 18 s to 23 s, which is longer than `stop_margin`.
