@@ -32,3 +32,36 @@ test "a takeover loses its time if its member saw one bad link heal before it sa
   expect fleet.first_takeover() is some(due) and due > stop
   if lateness == 6s { expect stop == 87s }
 }
+
+type Peer = Int where 0 <= it <= 3
+type Offset = Int where 0 <= it <= 11
+
+// Each of a to d in turn has the one bad link with e. The next begins to flap up to 11 s before the
+// last one's flapping ends, or up to 3 s after.
+test "no work is taken from a running node, as its bad link moves while reports are late" (
+  is_far: [Bool; 4],
+  first: Peer,
+  turns: [(Peer, Offset); 2],
+  is_two_way: Bool,
+) {
+  set_time_limit(120s)
+  ids = ["a", "b", "c", "d"]
+  var near = "", far = "e"
+  for i, id in ids {
+    if is_far[i] { far += " {id}" } else { near += " {id}" }
+  }
+
+  var fleet = Fleet(five, Settings { stop_margin: 22s })
+  fleet.delay(both_ways(near, far), 10s)
+  var spells: List<(Int, Int)> = [(first, 0)]
+  for (peer, offset) in turns { spells.push((peer, spells[spells.size - 1].1 + 24 + offset)) }
+  fleet.run_to(150, second => {
+    var down = Links()
+    for i, (peer, from) in spells {
+      links = if is_two_way { both_ways(ids[peer], "e") } else { one_way(ids[peer], "e") }
+      down.add_all(stutter(second, links, from, if i == turns.size { 150 } else { from + 26 }))
+    }
+
+    down
+  })
+}
