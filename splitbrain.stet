@@ -283,7 +283,11 @@ pub fn Resolver.observe(
   @verdict = verdict
   if verdict.action is :stay {
     @has_stayed = true
-    @pending = Pending.of(verdict)
+
+    // A report may be late on its way here, and another late on its way to a member that's taken
+    // over. The margin covers both, so changes that far apart are never seen in the other order.
+    is_recent = now < @changed_at + @settings.stop_margin
+    @pending = Pending.of(verdict, if is_recent { @pending.take() } else { none })
   }
 
   @deadline = match verdict.action {

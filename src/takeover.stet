@@ -2,7 +2,9 @@
 //
 // That time counts on the deadlines that its members had then. One that has been told to stay since
 // has a new deadline, and this node may have been waiting all the while. So the time is only kept
-// if no mix of the reports that were made in between could have let one of them stay.
+// if no mix of the reports that were made in between could have let one of them stay. Reports can
+// be late for them too, so that mix may have some that this node saw replaced before it last
+// stayed.
 import ./cluster { Id, Members }
 import ./decision { TieBreaker, can_win, wins_outright }
 import ./picture { Picture }
@@ -10,26 +12,39 @@ import ./quorum { Voters }
 import ./report { Report, Reports }
 import ./verdict { Verdict, Vote }
 
-// The takeover in a node's last verdict to stay, and what has changed since.
+// The takeover in a node's last verdict to stay, and what has changed since, or shortly before.
 pub type Pending {
   pub readonly from: Set<Id>,
   pub readonly at: MonotonicTime,
   was_granted: Bool,
-  // The member lists that the node has had since. There are none until the picture changes.
+  // Whether the picture has changed since that verdict.
+  has_changed: Bool = false,
+  // The member lists that the node has had. There are none until the picture changes.
   lists: List<Members> = [],
   // For each member, those that it may have begun or ceased to hear.
   unsure: Map<Id, Set<Id>> = Map(),
 }
 
-pub fn Pending.of(verdict: Verdict) -> Pending? {
+// `recent` is the one before, if the changes that it noted may still be mixed with later ones.
+pub fn Pending.of(verdict: Verdict, take recent: Pending?) -> Pending? {
+  claim result?.at == verdict.takeover?.at and identical(result?.from, verdict.takeover?.from)
+
   takeover = try verdict.takeover
   was_granted = verdict.reason is :voted(vote) and vote.outcome == :witness_granted
-  Pending { from: takeover.from, at: takeover.at, was_granted }
+  var pending = Pending { from: takeover.from, at: takeover.at, was_granted }
+  if edit recent is some(last) and last.from == pending.from and last.at == pending.at {
+    pending.was_granted = was_granted or last.was_granted
+    swap(edit pending.lists, edit last.lists)
+    swap(edit pending.unsure, edit last.unsure)
+  }
+
+  pending
 }
 
 pub fn Pending.note_change(edit self, before: Picture, after: Picture, reports: Reports) {
   claim identical(@from, old @from) and @at == old @at
 
+  @has_changed = true
   if @lists.is_empty() { @lists.push(before.members) }
   @lists.push_unique(after.members)
   for observer, report in reports {
@@ -71,13 +86,13 @@ pub fn Pending.kept_out(
   voters: Voters,
   tie_breaker: TieBreaker,
 ) -> Bool {
-  if @lists.is_empty() { return true }
+  if not @has_changed { return true }
   is_granted = @was_granted or vote.outcome == :witness_granted
   interval = Interval { pending: self, picture, vote, voters, tie_breaker, is_granted }
   interval.kept_out()
 }
 
-// All that's known of the time between two verdicts to stay.
+// All that's known of the time between two verdicts to stay, and shortly before.
 type Interval {
   pending: read Pending,
   picture: read Picture,
