@@ -1,6 +1,7 @@
 // Follows takeovers while reports are late. The fleet itself checks that no work is taken from a
 // node that's doing it.
 import splitbrain { Settings }
+import /src/helpers { at }
 import ./fleet { Fleet }
 import ./network { Links, both_ways, one_way }
 
@@ -64,4 +65,38 @@ test "no work is taken from a running node, as its bad link moves while reports 
 
     down
   })
+}
+
+test "a takeover loses its time if its member starts again" {
+  (stop_margin, late_until) = each((15s, 66), (20s, 73))
+  var fleet = Fleet(five, Settings { stop_margin })
+  fleet.restart_after["e"] = 1s
+  fleet.run_to(64, second => stutter(second, both_ways("d", "e"), 0, 50))
+  due_at = fleet.verdict("a").takeover?.at
+  fleet.delay(one_way("a", five), 10s)
+  fleet.run_to(late_until, _ => Set())
+  fleet.late.clear()
+  fleet.run_to(80, _ => Set())
+  fleet.expect_all_well()
+  expect due_at == at(52s + 45s + stop_margin)
+  expect fleet.times_told(five, :stop) == [51s] and fleet.first_takeover() is none
+  expect fleet.times_told("e", :stay).first_where(time => time > 51s) == 65s
+}
+
+test "a node whose new start hasn't got through takes up no work on old reports that hear it" {
+  var fleet = Fleet(five)
+  bad_link = one_way("d", "e")
+  fleet.restart_after["e"] = 100ms
+  fleet.run_to(50, second => if second < 42 { stutter(second, bad_link, 0) } else { bad_link })
+
+  // e starts again at 51.1 s. It goes mute at 57 s, and the reports that were on their way are
+  // lost.
+  fleet.delay(both_ways("a b c", "d e"), 6s)
+  fleet.run_to(56, _ => bad_link)
+  fleet.delay(one_way("a b c d", "e"), 1h)
+  fleet.run_to(61, _ => one_way("a b c d", "e"))
+
+  // d hears it from 62 s, which the others only learn at 68 s.
+  fleet.run_to(67, _ => one_way("a b c", "e"))
+  expect fleet.times_told("e", :stop) == [51s] and fleet.first_takeover() == 67s
 }
