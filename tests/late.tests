@@ -100,3 +100,35 @@ test "a node whose new start hasn't got through takes up no work on old reports 
   fleet.run_to(67, _ => one_way("a b c", "e"))
   expect fleet.times_told("e", :stop) == [51s] and fleet.first_takeover() == 67s
 }
+
+type Tenths = Int where 1 <= it <= 150
+type Spell = Int where 0 <= it <= 30
+type Lateness = Int where 1 <= it <= 10
+
+// e is left out for its link with d, stops at 51 s, and starts again after each stop. The link
+// heals. For a while a, b and c may not hear e, and then what it had sent them is lost.
+test "no work is taken from a node that starts again, whenever that is and whoever learns of it" (
+  restart_after: Tenths,
+  does_e_hear_d: Bool,
+  heals_after: Spell,
+  mute: (Spell, Spell),
+  lateness: Lateness,
+  is_late: [Bool; 3],
+) {
+  set_time_limit(120s)
+  var fleet = Fleet(five, Settings { stop_margin: (2 * lateness + 2) * 1s })
+  fleet.restart_after["e"] = restart_after * 100ms
+  bad_link = if does_e_hear_d { one_way("d", "e") } else { both_ways("d", "e") }
+  fleet.run_to(39, second => stutter(second, bad_link, 0))
+  for second in 40..=110 {
+    fleet.late.clear()
+    for i, links in [one_way("a", "d"), one_way("a", "e"), one_way("e", "a b c")] {
+      if is_late[i] { fleet.delay(links, lateness * 1s) }
+    }
+
+    var down = if second < 45 + heals_after { bad_link } else { Links() }
+    if 0 <= second - 50 - mute.0 < mute.1 { down.add_all(one_way("a b c", "e")) }
+    if down.has_all(one_way("a b c d", "e")) { fleet.delay(one_way("a b c d", "e"), 1h) }
+    fleet.run_to(second, _ => down)
+  }
+}
