@@ -17,6 +17,7 @@ import ./src/picture { Picture, is_cut }
 import ./src/quorum
 import ./src/reachability
 import ./src/report as reporting { hears_a_stranger }
+import ./src/runs { Runs, follow_runs }
 import ./src/takeover { Pending }
 import ./src/verdict as verdicts
 import ./src/witness
@@ -84,6 +85,8 @@ pub type Resolver {
   internal readonly last_report: Report? = none,
   // What its detector has said of the other members.
   internal readonly links: Links = Map(),
+  // What their reports have said of when they started.
+  internal readonly runs: Runs = Map(),
   // Whether its last call found that nobody could win if flapping members went unheard.
   internal readonly hears_flapping: Bool = false,
   // Whether it has ever been told to stay.
@@ -262,6 +265,7 @@ pub fn Resolver.observe(
   if @verdict is some(last) and last.action is :stop { return last }
 
   @doubted_until = @doubts_at(members, now)
+  @runs = follow_runs(@runs, @me, members, reports, now)
   picture = Picture.of(members, reports)
 
   // A member begins to flap by being lost, so the picks only bear on the next report if one
@@ -401,14 +405,25 @@ fn Resolver.judge(self, picture: Picture, reports: Reports, now: MonotonicTime) 
 // have been out ever since the last takeover.
 fn Resolver.takeover(self, vote: Vote, picture: Picture, now: MonotonicTime) -> Takeover {
   from = vote.sides.lost.union(vote.sides.singled_out)
-  var at = @changed_at + @settings.decide_within + @settings.stop_margin
+  var at = @time_from(@changed_at)
   if @pending is some(last)
       and last.from == from
+      and from.all(id => @had_started_for(last, id) or last.never_heard(@me, id, picture))
       and last.kept_out(vote, picture, @settings.voters, @settings.tie_breaker) {
     at = min(at, last.at)
   }
 
   Takeover { from, at, is_due: now >= at }
+}
+
+fn Resolver.time_from(self, change: MonotonicTime) -> MonotonicTime {
+  change + @settings.decide_within + @settings.stop_margin
+}
+
+// Whether the member's run is one whose deadline the takeover's time allows for. A later run may be
+// told that all is well just before that time, unless this node's own reports keep it from that.
+fn Resolver.had_started_for(self, pending: Pending, id: Id) -> Bool {
+  @runs.get(id).map(run => @time_from(run.seen_at) <= pending.at) else true
 }
 
 // The members that it doubts have no group among them that could win.

@@ -77,6 +77,11 @@ fn is_next(report: Report, last: Int?) -> Bool {
   last is some(count) and 0 <= i128(report.stamp.changes) - i128(count) <= 1
 }
 
+// Whether none of this node's reports has heard the member, in all the time that's noted.
+pub fn Pending.never_heard(self, me: Id, id: Id, picture: Picture) -> Bool {
+  picture.cuts.get(me)?.has(id) == true and @unsure.get(me)?.has(id) != true
+}
+
 // The node is staying by `vote`, with a takeover of the same members. Returns true only if none of
 // them can have been told to stay since it last was.
 pub fn Pending.kept_out(
