@@ -16,8 +16,8 @@ import ./src/flapping { Links, find_flapping, follow, link_after }
 import ./src/picture { Picture, is_cut }
 import ./src/quorum
 import ./src/reachability
-import ./src/report as reporting { hears_a_stranger }
-import ./src/runs { Runs, follow_runs }
+import ./src/report as reporting { hears_a_stranger, is_overlooked }
+import ./src/runs { Runs, follow_runs, starts_of }
 import ./src/takeover { Pending }
 import ./src/verdict as verdicts
 import ./src/witness
@@ -154,12 +154,14 @@ pub fn Resolver.report(
   flapping = find_flapping(@links, now, @settings.steady_for)
   var silent = unheard.filter(id => id != @me and members.has(id))
   if not @hears_flapping { silent.add_all(flapping) }
-  report = if @last_report is some(last) {
+  var report = if @last_report is some(last) {
     last.next(members, silent, flapping)
   } else {
     Report.first(members, silent, now, flapping)
   }
 
+  timed = @pending?.from.filter(id => members.has(id)) else Set<Id>()
+  report.tell_of_runs(starts_of(timed, @runs))
   @last_report = report
   report
 }
@@ -225,6 +227,11 @@ pub fn Resolver.observe(
   claim @has_stayed == (old @has_stayed or result.action is :stay)
   claim if result.action is :stay and result.reason is :all_reachable and not old @has_stayed {
     every id, _ in members { reports.has(id) }
+  }
+
+  // Nor is it quick to take up work that a member may be about to take from its earlier run.
+  claim if result.action is :stay and not old @has_stayed and is_overlooked(@me, members, reports) {
+    now >= @changed_at + @settings.settle_for
   }
 
   // Nor does any node go by the good news of members that it has only just begun to hear.
@@ -372,14 +379,15 @@ fn Resolver.judge(self, picture: Picture, reports: Reports, now: MonotonicTime) 
 
   // A node that has just started, or just begun to hear the others again, may be cut off all the
   // same, with its work about to be taken over.
+  settled_at = @changed_at + @settings.settle_for
   if picture.is_healthy(@me)
       and (@has_stayed or picture.is_complete())
+      and (@has_stayed or now >= settled_at or not is_overlooked(@me, picture.members, reports))
       and @trusts_enough(picture.members)
       and not hears_a_stranger(picture.members, reports) {
     return Verdict { action: :stay, reason: :all_reachable }
   }
 
-  settled_at = @changed_at + @settings.settle_for
   if now < settled_at {
     return Verdict { action: :wait, reason: :settling(settled_at) }
   }

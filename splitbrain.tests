@@ -796,3 +796,22 @@ test "so does a second pick" {
   reports = "a2: b c, a3: b c"
   expect unheard_next("a a2 a3 b c", reports, "a2:", Settings { voters: :zones }) == names("b c")
 }
+
+test "a new node lets good news settle while a member is timing a takeover of its earlier run" {
+  members = all_up("a b c")
+  (has_seen_it, stays_at) = each((true, 31s), (false, 41s))
+  var winner = Resolver.new("a"), node = Resolver.new("c")
+  for elapsed in [0s, 10s] { _ = winner.sees(c_is_lost, elapsed) }
+
+  var reports = reports_of(cuts("a:, b: c"), members)
+  reports["c"] = node.report(members, Set(), at(20s))
+  _ = node.observe(members, reports, at(20s))
+  if has_seen_it { _ = winner.observe(members, reports, at(20s)) }
+  reports["a"] = json.decode<Report>(json.encode(winner.report(members, Set(), at(31s))))
+  reports["b"] = Report.first(members, Set(), at(0s))
+  for second in 31..=41 {
+    verdict = node.observe(members, reports, at(second * 1s))
+    expect verdict.reason
+      == if second * 1s < stays_at { :settling(at(41s)) } else { :all_reachable }
+  }
+}

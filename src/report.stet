@@ -11,6 +11,9 @@ pub type Report {
   // For members that are unheard, a count of `stamp.changes` since which no report has heard them.
   // It's for a reader that has skipped some reports.
   unheard_since: Map<Id, Int> = Map(),
+  // For each member whose takeover the node is timing, the `started` of the latest run that it
+  // knows of. That's empty if it knows of none.
+  timed_runs: Map<Id, Text> = Map(),
 }
 
 pub Report is Json
@@ -58,6 +61,8 @@ pub fn Report.next(self, members: Members, unheard: Set<Id>, flapping: Set<Id>) 
   next
 }
 
+pub fn Report.tell_of_runs(edit self, take timed: Map<Id, Text>) { @timed_runs = timed }
+
 // Whether no report of this run has heard the member, from the one with that count of changes on.
 pub fn Report.has_not_heard_since(self, id: Id, changes: Int) -> Bool {
   not @hears(id) and (@unheard_since.get(id) else @stamp.changes) <= changes <= @stamp.changes
@@ -83,6 +88,14 @@ pub fn hears_a_stranger(members: Members, reports: Reports) -> Bool {
   claim result == any id, report in reports { members.has(id) and not report.is_within(members) }
 
   reports.any((id, report) => members.has(id) and not report.hears_only(members))
+}
+
+// Whether a member is timing a takeover of this node, and has yet to learn of its present run.
+pub fn is_overlooked(me: Str, members: Members, reports: Reports) -> Bool {
+  own = reports.get(me) else return false
+  reports.any((id, report) => {
+    members.has(id) and report.timed_runs.get(me) is some(started) and started != own.stamp.started
+  })
 }
 
 // The members that this group's reports name as flapping. A node's naming of itself doesn't count.

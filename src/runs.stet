@@ -24,3 +24,8 @@ pub fn follow_runs(
 
   next
 }
+
+// When each of these members started. That's empty for one that has never reported.
+pub fn starts_of(ids: Set<Id>, runs: Runs) -> Map<Id, Text> {
+  Map.of(ids.keys(), id => (id, runs.get(id)?.started else ""))
+}
