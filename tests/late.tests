@@ -132,3 +132,23 @@ test "no work is taken from a node that starts again, whenever that is and whoev
     fleet.run_to(second, _ => down)
   }
 }
+
+// README.md's sum for `stop_margin`, with a call each second and no drift.
+fn margin_for(lateness: Duration, lag: Duration = 0s, time_to_stop: Duration = 0s) -> Duration {
+  lag + lateness + 1s + time_to_stop
+}
+
+test "a margin that meets the sum is enough for reports that are twice 9 s late" {
+  expect margin_for(6s) <= Settings {}.stop_margin
+  var fleet = Fleet(five, Settings { stop_margin: max(margin_for(9s), 15s) })
+  bad_link = one_way("c", "e")
+  for second in 0..=150 {
+    fleet.late.clear()
+    if second is 12..=20 { fleet.delay(one_way("e", five), 9s) }
+    if second is 65..=73 { fleet.delay(one_way("a", five), 9s) }
+    fleet.run_to(second, _ => if second < 2 { bad_link } else { stutter(second, bad_link, 12, 50) })
+  }
+
+  expect fleet.first_takeover() is none and fleet.times_told(five, :stop).is_empty()
+  expect margin_for(9s) == 20s
+}
