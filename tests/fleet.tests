@@ -31,7 +31,7 @@ pub data Fleet {
   machines: Map<Text, Machine> = Map(),
   witness: Witness = Witness.new(),
   // Every call before this time has been made.
-  now: Duration = -20s,
+  now: Duration,
   down: Links = Set(),
   // How long the second node's reports take to get to the first, by whichever links are up.
   late: Map<(Text, Text), Duration> = Map(),
@@ -47,9 +47,10 @@ pub data Fleet {
   calls: List<Call> = [],
 }
 
-// It has been healthy for 20 s when the clock starts. Some nodes may be called between the seconds.
+// It has been healthy for 20 s when the clock starts, or longer if it's slow to settle. Some nodes
+// may be called between the seconds.
 pub fn Fleet.new(ids: Str, settings: Settings = Settings {}, phases: [Duration] = []) -> Fleet {
-  var fleet = Fleet { members: all_up(ids) }
+  var fleet = Fleet { members: all_up(ids), now: -10s - settings.settle_for }
   for i, id in names(ids).keys() {
     fleet.machines[id] = Machine {
       resolver: Resolver.new(id, settings),

@@ -152,3 +152,48 @@ test "a margin that meets the sum is enough for reports that are twice 9 s late"
   expect fleet.first_takeover() is none and fleet.times_told(five, :stop).is_empty()
   expect margin_for(9s) == 20s
 }
+
+type Seconds = Int where 0 <= it <= 10
+type Moments = Int where 0 <= it <= 4
+type Phase = Int where 0 <= it <= 9
+type Fault = unheard_by_one | deaf_to_one | mute | deaf
+
+table links_of(fault: Fault) -> Links {
+  :unheard_by_one => one_way("c", "e")
+  :deaf_to_one    => one_way("e", "c")
+  :mute           => one_way(five, "e")
+  :deaf           => one_way("e", five)
+}
+
+// e learns of its fault as late as it can. The flapping ends at about the time of its deadline,
+// and a learns of that as late as it can.
+test "no work is taken from a running node, with a margin that only just meets the sum" (
+  fault: Fault,
+  lateness: Seconds,
+  lag: Moments,
+  time_to_stop: Moments,
+  phases: [Phase; 5],
+  ends_early_by: Moments,
+) {
+  set_time_limit(120s)
+  settings = Settings {
+    settle_for: max(10, lateness + lag) * 1s,
+    stop_margin: margin_for(lateness * 1s, lag * 1s, time_to_stop * 1s),
+  }
+
+  var fleet = Fleet(five, settings, phases.map(phase => phase * 100ms))
+  fleet.lags["e"] = lag * 1s
+  fleet.time_to_stop = time_to_stop * 1s
+  fleet.delay(one_way("e", five), lateness * 1s)
+  steady_from = 36 + max(lateness, lag) - ends_early_by
+  for second in 0..=100 {
+    if second == 30 {
+      fleet.late.clear()
+      fleet.lags.clear()
+      fleet.delay(one_way("a", five), lateness * 1s)
+    }
+
+    is_down = second is 0 | 5 or (5 < second < steady_from and (steady_from - second) % 4 == 1)
+    fleet.run_to(second, _ => if is_down { links_of(fault) } else { Set() })
+  }
+}
