@@ -11,7 +11,7 @@
 3. Once the reports have spread, two nodes that can't hear each other, even in one direction, never both stay, even while their lists differ over who is joining, leaving or removed. Reports have to get around within `settle_for`, and a member that's up and running in one list has to be in the others.
 4. Nothing is decided about a split until the picture has been still for the settling period, and a change in whom a node's reports hear restarts that period wherever a later report of that node arrives, even if it was undone in between. A report that's made again with nothing changed, or only the members that it names as flapping, restarts nothing.
 5. A node that hasn't decided by its deadline stops, and a node that was told to stop is never told anything else.
-6. Nobody takes over a node's work while that node may still be doing it, even if only each node's latest report gets around, provided that `stop_margin` is long enough. Reports have to get around within `settle_for`, and a member that's up and running in one list has to be in the others.
+6. Nobody takes over a node's work while that node may still be doing it, however nodes start again, whichever reports are late, and even if only each node's latest report gets around, provided that `stop_margin` meets README.md's sum. Reports have to get around within `settle_for`, and a member that's up and running in one list has to be in the others.
 7. One flapping link, or one node whose links flap together, stops one node at most, whatever the rhythm, and even while a dead member is listed. That's with the default settings, prompt detectors, reports that take up to a second for each hop, a majority left, and nothing else changing. A member's dying shortly before the flapping starts counts as something else changing.
 8. A report never hears a member that its detector doesn't. Rules 1 and 6 hold however links flap.
 9. No takeover is due later than `decide_within + stop_margin` after the latest change. Keeping an earlier time changes nothing in a verdict but its takeover's time, and whether that's due.

@@ -31,7 +31,7 @@ demo/main.stet has a whole node's loop, with zones and a witness.
 
 ## Reports
 Before each `observe`, call `resolver.report(members, unheard, now)`, where `unheard` has the members that the node's detector can't hear. Put the `Report` among the node's own `reports`, and send it to the others, with `json.encode` and `json.decode<Report>`. Make all of a node's reports with its one resolver, which counts the changes in them, and works out who flaps.
-- Reports have to get around within `settle_for`, so send them with the heartbeats. That includes to and from members that flap.
+- Reports have to get around within `settle_for`, and soon enough for `stop_margin` (see Settings), so send them with the heartbeats. That includes to and from members that flap.
 - Only each node's latest report has to get around. It's up to you to keep an older one from replacing it.
 - A report carries its node's list, at about 50 bytes of JSON for each member. A node doesn't hear a member that its list lacks, so you needn't report one that you've removed.
 - It also says since when each member has been unheard, so that skipping a report needn't put off a takeover.
@@ -69,8 +69,16 @@ Every node needs the same `Settings`, as in `Resolver.new("a", Settings { voters
 | `tie_breaker` | `:lowest_name` | A side with exactly half wins if it has the lowest member id or zone name. With `:witness`, it wins if it asks first. |
 | `settle_for` | 10s | How long the picture must be still. Make it longer than the spread of times at which nodes notice one fault, plus the time that a report takes to get around. If it's shorter, a node that hears heartbeats but no reports can stay while its work is taken over. |
 | `decide_within` | 45s | A node that's undecided for this long stops. Leave room for a few settling periods. |
-| `stop_margin` | 15s | How much later than this node another may learn of a fault, plus the gap between calls, the time to stop, and clock drift. A takeover comes `decide_within + stop_margin` after the latest change, unless it keeps an earlier time. |
+| `stop_margin` | 15s | It has to meet the sum below. A takeover comes `decide_within + stop_margin` after the latest change, unless it keeps an earlier time. |
 | `steady_for` | 15s | How long a link must be steady not to count as flapping. Make it longer than `settle_for`, plus the time to notice that a node has stopped, plus the time that a report takes to get around. If it's shorter, some rhythms never let the picture settle. Keep it well under `decide_within`, since a node that stutters twice only survives if it has been steady for this long by its deadline, and for `settle_for` more if a member is lost. With zero, nobody flaps. |
+
+Work can be taken from a running node unless `stop_margin` is at least the sum of these:
+- **twice** the longest that a report may take to get around, since a node can be late to learn of its fault, and the others as late again to learn that it was saved
+- twice the gap between calls
+- how much later one detector may notice a fault than another
+- the time that a node takes to stop, and clock drift
+
+With the defaults, prompt detectors and a call each second, **reports may be 6 s late**, which leaves 1 s for stopping and drift. Reports that are 9 s late need a `stop_margin` of 20 s, plus that time. However long it is, they still have to get around within `settle_for`.
 
 - **Joining and leaving.** Such a member counts against a side that has lost it, and never for its own. That's safe when the sides' lists differ, but it can stop both sides. Three members that are up stop if they lose four joiners, and one that's alone stops if it loses a joiner with a lower id. So add only a few members at a time. Mark a member `:up` only once every node lists it, and give it no work before then. Remove one only once every node has it as `:leaving`, or its takeover is due.
 - **Lists that differ.** A member that's up and running in one list has to be in the others. A clean split is then decided whatever else the lists say. But a node waits, with `:lists_differ`, while a member that it's in touch with hears a node that its own list lacks, or while they might single out different members. Deadlines keep running, so pass on changes to the list along with the reports. Lists that stay apart until the deadline can stop every node.

@@ -55,7 +55,8 @@ pub data Settings {
   settle_for: Duration = 10s,
   // How long a node may be undecided before it stops.
   decide_within: Duration = 45s,
-  // How much later than this node another may notice a split, plus how long it takes to stop.
+  // At least twice the time that a report may take to get around, plus twice the gap between calls,
+  // plus how much later one detector may notice a fault than another, the time to stop, and drift.
   stop_margin: Duration = 15s,
   // A member flaps if it's lost again within this long of coming back, and until the detector has
   // said the same of it for this long. With zero, nobody flaps.

@@ -135,7 +135,7 @@ test "no work is taken from a node that starts again, whenever that is and whoev
 
 // README.md's sum for `stop_margin`, with a call each second and no drift.
 fn margin_for(lateness: Duration, lag: Duration = 0s, time_to_stop: Duration = 0s) -> Duration {
-  lag + lateness + 1s + time_to_stop
+  2 * lateness + 2 * 1s + lag + time_to_stop
 }
 
 test "a margin that meets the sum is enough for reports that are twice 9 s late" {
