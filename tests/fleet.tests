@@ -37,6 +37,8 @@ pub data Fleet {
   late: Map<(Text, Text), Duration> = Map(),
   // How long each node's detector takes to notice a link.
   lags: Map<Text, Duration> = Map(),
+  // How long a node that has just started hears nobody.
+  warm_up: Duration = 0s,
   // How long a node goes on working after it's told to stop.
   time_to_stop: Duration = 0s,
   // These nodes start again that long after they've stopped as they were told to.
@@ -139,8 +141,10 @@ fn Fleet.make_report(edit self, id: Str) {
     @down
   }
 
-  unheard = Set.of(@members.keys())
-    .filter(other => { down.has((id, other)) or not @is_running(other, @now - 3s) })
+  is_cold = @now < @machines[id].started_at + @warm_up
+  unheard = Set.of(@members.keys()).filter(other => {
+    other != id and (is_cold or down.has((id, other)) or not @is_running(other, @now - 3s))
+  })
 
   edit machine = @machines[id]
   report = machine.resolver.report(@members, unheard, at(@now))

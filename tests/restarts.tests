@@ -1,4 +1,5 @@
 // Follows clusters in which one node keeps starting again under its old id.
+import /src/helpers { names }
 import ./fleet { Fleet }
 import ./network { one_way }
 
@@ -44,4 +45,49 @@ test "a node that keeps running again is let back in" {
   fleet.expect_all_well()
   fleet.run_until(150s)
   expect fleet.times_told(five, :stop).is_empty() and fleet.first_takeover() is none
+}
+
+type Shape = three | five | five_with_one_dead
+type Index = Int where 0 <= it <= 2
+type Phase = Int where 0 <= it <= 9
+
+// The fleet is steady when the node begins to start again. A dead member is the last.
+fn fleet_of(shape: Shape, id: Str, is_deaf: Bool, phases: [Phase]) -> Fleet {
+  ids = if shape == :three { "a b c" } else { five }
+  var fleet = Fleet(ids, phases: phases.map(phase => phase * 100ms))
+  if shape == :five_with_one_dead {
+    fleet.crash("e")
+    fleet.run_until(15s)
+  }
+
+  if is_deaf { fleet.down = one_way(id, ids) }
+  fleet
+}
+
+fn Fleet.expect_no_other_stop(edit self, id: Str) {
+  @run_until(@now + 50s)
+  expect @calls.filter(call => call.verdict.action == :stop and call.id != id).is_empty()
+}
+
+type Spell { seconds: Int where 0 <= it <= 35, tenths: Int where 1 <= it <= 10 }
+
+fn Spell.length(self) -> Duration { @seconds * 1s + @tenths * 100ms }
+
+test "one node that keeps starting again stops no other, whatever the rhythm" (
+  shape: Shape,
+  node: Index,
+  is_deaf: Bool,
+  is_slow_to_hear: Bool,
+  phases: [Phase; 5],
+  spells: [(Spell, Spell); 3],
+) {
+  set_time_limit(120s)
+  id = names(five).keys()[node]
+  var fleet = fleet_of(shape, id, is_deaf, phases)
+  if is_slow_to_hear { fleet.warm_up = 1s }
+  while fleet.now < 120s {
+    for (down_for, up_for) in spells { fleet.bounce(id, down_for.length(), up_for.length()) }
+  }
+
+  fleet.expect_no_other_stop(id)
 }
