@@ -15,9 +15,9 @@ import ./src/decision {
 import ./src/flapping { Links, find_flapping, follow, link_after }
 import ./src/picture { Picture, is_cut }
 import ./src/quorum
-import ./src/reachability
+import ./src/reachability { find_in_touch, is_in_touch }
 import ./src/report as reporting { hears_a_stranger, is_overlooked }
-import ./src/runs { Runs, follow_runs, starts_of }
+import ./src/runs { Runs, calm_runs, find_restless, follow_runs, starts_of }
 import ./src/takeover { Pending }
 import ./src/verdict as verdicts
 import ./src/witness
@@ -59,7 +59,8 @@ pub data Settings {
   // plus how much later one detector may notice a fault than another, the time to stop, and drift.
   stop_margin: Duration = 15s,
   // A member flaps if it's lost again within this long of coming back, and until the detector has
-  // said the same of it for this long. With zero, nobody flaps.
+  // said the same of it for this long. So does one that keeps starting again, until it has kept
+  // running for this long. With zero, nobody flaps.
   steady_for: Duration = 15s,
 }
 
@@ -93,6 +94,8 @@ pub type Resolver {
   // Whether it has ever been told to stay.
   has_stayed: Bool = false,
   internal readonly picture: Picture? = none,
+  // The members whose reports could change at the last call without restarting the settling period.
+  internal readonly ignored: Set<Id> = Set(),
   internal readonly changed_at: MonotonicTime = MonotonicTime.distant_past(),
   // The members that it has lately been unable to hear, and when their reports count as current
   // again. Heartbeats may get through before reports do.
@@ -141,18 +144,24 @@ pub fn Resolver.report(
   // Whatever flaps, it never hears a member that the detector doesn't.
   claim every id in unheard { id == @me or not result.hears(id) }
 
-  // It names the members that flap, going by all that the detector has said.
+  // It names the members that flap, going by all that the detector has said, and those that the
+  // detector hears but keep starting again.
   claim every id: Id {
     @links.get(id) == link_after(old @links, id, @me, members, unheard, now, @settings.steady_for)
       and result.flapping.has(id)
-        == (@links.get(id)?.is_flapping(now, @settings.steady_for) == true)
+        == (@links.get(id)?.is_flapping(now, @settings.steady_for) == true
+          or (@links.get(id)?.is_heard == true and @runs.get(id)?.habit == :restless))
   }
 
   claim if old @last_report is some(last) { result.follows(last) and result.remembers(last) }
-  claim identical(self, Resolver { ..old self, last_report: result, links: @links })
+  claim identical(self, Resolver { ..old self, last_report: result, links: @links, runs: @runs })
 
   @links = follow(@links, @me, members, unheard, now, @settings.steady_for)
+  forget_after = @settings.decide_within + @settings.stop_margin
+  @runs = calm_runs(@runs, @links, now, @settings.steady_for, forget_after)
+  restless = find_restless(@runs)
   flapping = find_flapping(@links, now, @settings.steady_for)
+    .union(restless.filter(id => @links.get(id)?.is_heard == true))
   var silent = unheard.filter(id => id != @me and members.has(id))
   if not @hears_flapping { silent.add_all(flapping) }
   var report = if @last_report is some(last) {
@@ -193,13 +202,27 @@ pub fn Resolver.observe(
 
   // Any change restarts the settling period, and nothing is decided from the reports until it ends.
   claim if was_running { @picture is some(seen) and seen.shows(members, reports) }
-  claim @changed_at == if @picture == old @picture { old @changed_at } else { now }
+  claim if was_running {
+    @changed_at == if @has_changed_from(old @picture) { now } else { old @changed_at }
+  }
+
   claim if was_running and result.reason is :voted(_) | :singled_out(_) | :left_out(_) {
     now >= @changed_at + @settings.settle_for
   }
 
+  // The one exception is a member that keeps starting again, and that nobody in touch hears.
+  claim if was_running {
+    @picture is some(seen) and every id in @ignored {
+      @runs.get(id)?.habit == :restless and any in_touch: Set<Id> {
+        is_in_touch(in_touch, @me, members, seen.cuts) and not in_touch.has(id)
+      }
+    }
+  }
+
   // The witness's answer lasts exactly as long as the picture that it was about.
-  claim identical(@answer, if @picture == old @picture { old @answer } else { none })
+  claim if was_running {
+    identical(@answer, if @has_changed_from(old @picture) { none } else { old @answer })
+  }
 
   // A node only stays if nothing is wrong, or its side has won.
   claim if result.action is :stay { @may_stay(result.reason, members, reports) }
@@ -273,25 +296,32 @@ pub fn Resolver.observe(
   if @verdict is some(last) and last.action is :stop { return last }
 
   @doubted_until = @doubts_at(members, now)
-  @runs = follow_runs(@runs, @me, members, reports, now)
+  @runs = follow_runs(@runs, @me, members, reports, now, @settings.steady_for)
   picture = Picture.of(members, reports)
 
-  // A member begins to flap by being lost, so the picks only bear on the next report if one
-  // already does.
+  // The picks only bear on the next report if a member already flaps, since no report names one
+  // before then.
   @hears_flapping = @last_report is some(own)
     and not own.flapping.is_empty()
     and not could_any_win(members, picture.cuts, reports, @settings.voters, @settings.tie_breaker)
 
-  if @picture != picture {
+  // A lost member's report has no say, so its restarts needn't keep the others from deciding.
+  var ignored = find_restless(@runs)
+  if not ignored.is_empty() {
+    ignored = ignored.difference(find_in_touch(@me, members, picture.cuts))
+  }
+
+  if @picture?.is_like(picture, ignored) != true {
     @changed_at = now
     @answer = none
     if edit @pending is some(pending) and @picture is some(before) {
-      pending.note_change(before, picture, reports)
+      pending.note_change(before, @ignored, picture, reports)
     }
   }
 
   verdict = @judge(picture, reports, now)
   @picture = picture
+  @ignored = ignored
   @verdict = verdict
   if verdict.action is :stay {
     @has_stayed = true
@@ -433,6 +463,10 @@ fn Resolver.time_from(self, change: MonotonicTime) -> MonotonicTime {
 // told that all is well just before that time, unless this node's own reports keep it from that.
 fn Resolver.had_started_for(self, pending: Pending, id: Id) -> Bool {
   @runs.get(id).map(run => @time_from(run.seen_at) <= pending.at) else true
+}
+
+spec fn Resolver.has_changed_from(self, before: Picture?) -> Bool {
+  not (before is some(earlier) and @picture is some(seen) and earlier.is_like(seen, @ignored))
 }
 
 // The members that it doubts have no group among them that could win.

@@ -33,6 +33,14 @@ pub fn Picture.of(members: Members, reports: Reports) -> Picture {
   Picture { members, cuts: kept, stamps }
 }
 
+// Whether the two are the same, but for these members' own reports.
+pub fn Picture.is_like(self, other: Picture, but_for: Set<Id>) -> Bool {
+  @members == other.members and @members.all((id, _) => {
+    but_for.has(id)
+      or (@stamps.get(id) == other.stamps.get(id) and @cuts.get(id) == other.cuts.get(id))
+  })
+}
+
 // A node without a report of its own doesn't know that all is well.
 pub fn Picture.is_healthy(self, me: Str) -> Bool {
   @cuts.has(me) and @cuts.all((_, unheard) => unheard.is_empty())

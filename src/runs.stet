@@ -1,10 +1,16 @@
-// Follows the other members' reports over time, to tell when they start again.
+// Follows the other members' reports over time, to tell when they start again, and which keep
+// doing so.
 import ./cluster { Id, Members }
+import ./flapping { Link, Links }
 import ./report { Reports }
 
 // A member's latest run, which lasts until it starts again, and when this node first had a report
 // from it.
-pub data Run { started: Text, seen_at: MonotonicTime }
+pub data Run { started: Text, seen_at: MonotonicTime, habit: Habit = :steady }
+
+// A steady member that starts again has restarted. If it does so again before it's steady, it's
+// restless, and is treated as one that flaps.
+pub type Habit = steady | restarted | restless
 
 pub type Runs = Map<Id, Run>
 
@@ -15,14 +21,66 @@ pub fn follow_runs(
   members: Members,
   reports: Reports,
   now: MonotonicTime,
+  steady_for: Duration,
 ) -> Runs {
   var next = runs.filter((id, _) => members.has(id))
   for id, report in reports {
-    if id == me or not members.has(id) or runs.get(id)?.started == report.stamp.started { continue }
-    next[id] = Run { started: report.stamp.started, seen_at: now }
+    if id == me or not members.has(id) { continue }
+    started = report.stamp.started
+    next[id] = if runs.get(id) is some(run) {
+      run.next(started, now, steady_for)
+    } else {
+      Run { started, seen_at: now }
+    }
   }
 
   next
+}
+
+fn Run.next(self, started: Text, now: MonotonicTime, steady_for: Duration) -> Run {
+  if started == @started { return self }
+  habit: Habit = match @habit {
+    _ if steady_for == 0s => :steady
+    :steady => :restarted
+    :restarted | :restless => :restless
+  }
+
+  Run { started, seen_at: now, habit }
+}
+
+// The runs once the detector has said what `links` has.
+pub fn calm_runs(
+  runs: Runs,
+  links: Links,
+  now: MonotonicTime,
+  steady_for: Duration,
+  forget_after: Duration,
+) -> Runs {
+  Map.of(runs.keys(), id => (id, runs[id].calmed(links.get(id), now, steady_for, forget_after)))
+}
+
+// A member that's let back in isn't steady yet, or it could begin its next loop with a clean record
+// before the picture had settled. One that's down stays as it is until `forget_after`, so that a
+// slow loop can't keep putting off its takeover.
+fn Run.calmed(
+  self,
+  link: Link?,
+  now: MonotonicTime,
+  steady_for: Duration,
+  forget_after: Duration,
+) -> Run {
+  since = max(@seen_at, link?.changed_at else @seen_at)
+  is_heard = link?.is_heard == true
+  var run = self
+  if is_heard and @habit == :restless and now >= since + steady_for { run.habit = :restarted }
+  if now >= since + if is_heard { 2 * steady_for } else { forget_after } { run.habit = :steady }
+  run
+}
+
+pub fn find_restless(runs: Runs) -> Set<Id> {
+  claim every id: Id { result.has(id) == (runs.get(id)?.habit == :restless) }
+
+  Set.of(runs.filter((_, run) => run.habit == :restless).keys())
 }
 
 // When each of these members started. That's empty for one that has never reported.

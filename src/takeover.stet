@@ -41,7 +41,14 @@ pub fn Pending.of(verdict: Verdict, take recent: Pending?) -> Pending? {
   pending
 }
 
-pub fn Pending.note_change(edit self, before: Picture, after: Picture, reports: Reports) {
+// The reports of those that were `ignored` may have changed since the last change that was noted.
+pub fn Pending.note_change(
+  edit self,
+  before: Picture,
+  ignored: Set<Id>,
+  after: Picture,
+  reports: Reports,
+) {
   claim identical(@from, old @from) and @at == old @at
 
   @has_changed = true
@@ -49,7 +56,7 @@ pub fn Pending.note_change(edit self, before: Picture, after: Picture, reports: 
   @lists.push_unique(after.members)
   for observer, report in reports {
     unheard = after.cuts.get(observer) else continue
-    last = @changes_known(observer, before, report)
+    last = if ignored.has(observer) { none } else { @changes_known(observer, before, report) }
     changed = if before.cuts.get(observer) is some(earlier) and is_next(report, last) {
       unheard.difference(earlier).union(earlier.difference(unheard))
     } else {

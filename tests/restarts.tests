@@ -1,4 +1,5 @@
 // Follows clusters in which one node keeps starting again under its old id.
+import splitbrain { Settings }
 import /src/helpers { names }
 import ./fleet { Fleet }
 import ./network { one_way }
@@ -38,11 +39,44 @@ test "and one that's deaf, and is started again whenever it stops" {
   fleet.expect_e_is_outlasted()
 }
 
+test "a slow restart doesn't keep putting off its takeover" {
+  var fleet = Fleet(five)
+  fleet.down = one_way("e", five)
+  fleet.restart_after["e"] = 30s
+  fleet.run_until(600s)
+  fleet.expect_e_is_outlasted(steady_from: 91s, due_by: 141s)
+}
+
+test "with a steady_for of zero, every start is a change, and a deaf node stops them all" {
+  var fleet = Fleet(five, Settings { steady_for: 0s })
+  fleet.down = one_way("e", five)
+  fleet.restart_after["e"] = 100ms
+  fleet.run_until(60s)
+  expect fleet.times_told("a b c d", :stop) == [56s, 56s, 56s, 56s]
+}
+
+// Whether a ever names e as flapping, if e starts again twice.
+fn does_e_flap(up_for: Duration, down_for: Duration) -> Bool {
+  var fleet = Fleet(five)
+  fleet.bounce("e", 1s, up_for)
+  fleet.bounce("e", down_for, 40s)
+  fleet.expect_all_well()
+  fleet.calls.any(call => call.id == "a" and call.verdict.reason.flapping().has("e"))
+}
+
+test "a second restart is like the first once the node has been heard for 30 s, or unheard for 60" {
+  expect does_e_flap(28s, 1s) and not does_e_flap(29s, 1s)
+  expect does_e_flap(5s, 63s) and not does_e_flap(5s, 64s)
+}
+
 test "a node that keeps running again is let back in" {
   var fleet = Fleet(five)
   for _ in 0..5 { fleet.bounce("e", 4s, 4s) }
   fleet.run_until(70s)
   fleet.expect_all_well()
+  expect fleet.calls.first_where(
+    call => call.time > 11s and call.verdict.takeover is none and call.verdict.action == :stay
+  )?.time == 51s
   fleet.run_until(150s)
   expect fleet.times_told(five, :stop).is_empty() and fleet.first_takeover() is none
 }
