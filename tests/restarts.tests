@@ -74,9 +74,7 @@ test "a node that keeps running again is let back in" {
   for _ in 0..5 { fleet.bounce("e", 4s, 4s) }
   fleet.run_until(70s)
   fleet.expect_all_well()
-  expect fleet.calls.first_where(
-    call => call.time > 11s and call.verdict.takeover is none and call.verdict.action == :stay
-  )?.time == 51s
+  expect fleet.calls.last_where(call => call.verdict.takeover is not none)?.time == 50s
   fleet.run_until(150s)
   expect fleet.times_told(five, :stop).is_empty() and fleet.first_takeover() is none
 }
@@ -124,4 +122,15 @@ test "one node that keeps starting again stops no other, whatever the rhythm" (
   }
 
   fleet.expect_no_other_stop(id)
+}
+
+// d is called half a second before b and c, so only d finds that a's first run here was too short
+// to be steady. That leaves d at one end of the only bad link.
+test "nor if the others disagree about whether it started again too soon" {
+  var fleet = fleet_of(:five_with_one_dead, "a", false, [0, 5, 5, 0, 0])
+  fleet.run_until(15200ms)
+  fleet.bounce("a", 100ms, 27s + each(0..10) * 100ms)
+  fleet.bounce("a", 12s, each(21500ms, 22s))
+  fleet.bounce("a", 12s, 20s)
+  fleet.expect_no_other_stop("a")
 }
