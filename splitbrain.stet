@@ -171,7 +171,7 @@ pub fn Resolver.report(
   }
 
   timed = @pending?.from.filter(id => members.has(id)) else Set<Id>()
-  report.tell_of_runs(starts_of(timed, @runs))
+  report.tell_of_runs(starts_of(timed, @runs), starts_of(restless, @runs))
   @last_report = report
   report
 }

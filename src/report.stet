@@ -14,6 +14,8 @@ pub type Report {
   // For each member whose takeover the node is timing, the `started` of the latest run that it
   // knows of. That's empty if it knows of none.
   timed_runs: Map<Id, Text> = Map(),
+  // The same, for each member that keeps starting again.
+  restless_runs: Map<Id, Text> = Map(),
 }
 
 pub Report is Json
@@ -61,7 +63,10 @@ pub fn Report.next(self, members: Members, unheard: Set<Id>, flapping: Set<Id>) 
   next
 }
 
-pub fn Report.tell_of_runs(edit self, take timed: Map<Id, Text>) { @timed_runs = timed }
+pub fn Report.tell_of_runs(edit self, take timed: Map<Id, Text>, take restless: Map<Id, Text>) {
+  @timed_runs = timed
+  @restless_runs = restless
+}
 
 // Whether no report of this run has heard the member, from the one with that count of changes on.
 pub fn Report.has_not_heard_since(self, id: Id, changes: Int) -> Bool {
@@ -96,6 +101,13 @@ pub fn is_overlooked(me: Str, members: Members, reports: Reports) -> Bool {
   reports.any((id, report) => {
     members.has(id) and report.timed_runs.get(me) is some(started) and started != own.stamp.started
   })
+}
+
+// Whether a member has found that this run of another came too soon after the last.
+pub fn is_called_restless(id: Id, started: Text, members: Members, reports: Reports) -> Bool {
+  reports.any(
+    (observer, report) => members.has(observer) and report.restless_runs.get(id) == started
+  )
 }
 
 // The members that this group's reports name as flapping. A node's naming of itself doesn't count.

@@ -2,7 +2,7 @@
 // doing so.
 import ./cluster { Id, Members }
 import ./flapping { Link, Links }
-import ./report { Reports }
+import ./report { Reports, is_called_restless }
 
 // A member's latest run, which lasts until it starts again, and when this node first had a report
 // from it.
@@ -27,11 +27,17 @@ pub fn follow_runs(
   for id, report in reports {
     if id == me or not members.has(id) { continue }
     started = report.stamp.started
-    next[id] = if runs.get(id) is some(run) {
-      run.next(started, now, steady_for)
-    } else {
-      Run { started, seen_at: now }
+    var run = runs.get(id)?.next(started, now, steady_for) else Run { started, seen_at: now }
+
+    // Nodes can differ over a close call, and one that didn't hear the member on its own might be
+    // singled out for that.
+    if run.habit == :restarted
+        and now < run.seen_at + steady_for
+        and is_called_restless(id, started, members, reports) {
+      run.habit = :restless
     }
+
+    next[id] = run
   }
 
   next
