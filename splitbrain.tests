@@ -317,6 +317,23 @@ test "so may one whose reports are from before they said since when a member is 
   ) == at(80s)
 }
 
+test "a takeover keeps its time over a skipped report from a node that has removed its member" {
+  var a = running("a"), b = running("b"), reports = Reports()
+  members = all_up("a b c")
+  later_list = all_up(each("a b", "a b c"))
+  for second in 0..=72 {
+    now = at(second * 1s)
+    unheard = names(if second == 61 { "b c" } else { "c" })
+    report = a.report(if second <= 60 { members } else { later_list }, unheard, now)
+    if second != 61 { reports["a"] = json.decode<Report>(json.encode(report)) }
+    reports["b"] = b.report(members, names("c"), now)
+    expect b.observe(members, reports, now).action
+      == if second is 0..=9 | 62..=71 { :wait } else { :stay }
+  }
+
+  expect b.verdict?.takeover == Takeover { from: names("c"), at: at(60s), is_due: true }
+}
+
 // A list, and its members' reports.
 type Scene = (Members, Str)
 
