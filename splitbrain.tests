@@ -334,6 +334,51 @@ test "a takeover keeps its time over a skipped report from a node that has remov
   expect b.verdict?.takeover == Takeover { from: names("c"), at: at(60s), is_due: true }
 }
 
+type Standing = unheard | unlisted
+
+// c is dead, and x is a joiner that's never heard.
+test "a member that's never heard keeps its takeover's time, however the skipped lists change" (
+  skipped: [(Standing, Standing, Bool); 4],
+  last: Standing,
+) {
+  var node = Resolver.new("a"), speaker = Resolver.new("b")
+  members = all_up("a b c")
+  var reports = reports_of(cuts("a: c"), members)
+  reports["b"] = speaker.report(members, names("c"), at(0s))
+  for elapsed in [0s, 10s] { _ = node.observe(members, reports, at(elapsed)) }
+  for (c, x, hears_a) in skipped[..] + [(last, Standing.unlisted, true)] {
+    var list = all_up("a b c x")
+    if c == :unlisted { list.swap_remove("c") }
+    if x == :unlisted { list.swap_remove("x") }
+    unheard = names(if hears_a { "c x" } else { "a c x" })
+    reports["b"] = speaker.report(list, unheard, at(100s))
+  }
+
+  // By now a no longer flaps for b.
+  reports["b"] = speaker.report(reports["b"].members, names("c"), at(200s))
+  for elapsed in [200s, 210s] { _ = node.observe(members, reports, at(elapsed)) }
+  expect node.verdict?.takeover?.at == at(60s)
+}
+
+test "a report doesn't grow with the members that have been removed" {
+  var node = Resolver.new("a"), sizes = List<Int>()
+  for n in 1000..1200 {
+    members = all_up("a b x{n}")
+    var reports = reports_of(cuts("b: x{n}"), members)
+    for step, unheard in ["", "", "", "x{n}", "x{n}"] {
+      now = at(n * 1m + step * 10s)
+      reports["x{n}"] = Report.first(members, Set(), at(n * 1m + min(step, 2) * 1s))
+      reports["a"] = node.report(members, names(unheard), now)
+      _ = node.observe(members, reports, now)
+    }
+
+    sizes.push(json.encode(node.report(all_up("a b"), Set(), at(n * 1m + 50s))).size)
+  }
+
+  // Only the counts get longer.
+  expect sizes.all(size => size <= sizes[0] + 6)
+}
+
 // A list, and its members' reports.
 type Scene = (Members, Str)
 
