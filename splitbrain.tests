@@ -877,3 +877,11 @@ test "a new node lets good news settle while a member is timing a takeover of it
       == if second * 1s < stays_at { :settling(at(41s)) } else { :all_reachable }
   }
 }
+
+test "a report from before it told of runs or of unlisted nodes loads, and vouches for no more" {
+  report = json.decode<Report>(
+    `{"members":{"a":{"status":"up","zone":""},"b":{"status":"up","zone":""}},"unheard":["b"],"stamp":{"started":"576460754687288899","changes":3},"flapping":["b"],"unheard_since":{"b":1}}`
+  )
+  expect report.hears("a") and report.flapping == names("b") and report.has_not_heard_since("b", 1)
+  expect report.has_not_heard_since("c", 3) and not report.has_not_heard_since("c", 2)
+}

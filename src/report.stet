@@ -11,6 +11,9 @@ pub type Report {
   // For members that are unheard, a count of `stamp.changes` since which no report has heard them.
   // It's for a reader that has skipped some reports.
   unheard_since: Map<Id, Int> = Map(),
+  // The same, for all the nodes that aren't in the list. One count does for them all, so that a
+  // report doesn't grow with each member that's removed.
+  unlisted_since: Int? = none,
   // For each member whose takeover the node is timing, the `started` of the latest run that it
   // knows of. That's empty if it knows of none.
   timed_runs: Map<Id, Text> = Map(),
@@ -47,19 +50,25 @@ pub fn Report.next(self, members: Members, unheard: Set<Id>, flapping: Set<Id>) 
   claim identical(result.flapping, flapping) and result.follows(self)
   claim result.remembers(self)
 
-  var next = Report { members, unheard, stamp: @stamp, flapping, unheard_since: @unheard_since }
-  if @hears_all_of(next) and next.hears_all_of(self) { return next }
+  var next = Report { ..self, members, unheard, flapping }
+  if not (@hears_all_of(next) and next.hears_all_of(self)) {
+    next.stamp.changes += 1
+  } else if members == @members {
+    return next
+  }
 
-  next.stamp.changes += 1
+  changes = next.stamp.changes
   next.unheard_since = Map()
-  for id in unheard {
-    next.unheard_since[id] = if @hears(id) {
-      next.stamp.changes
-    } else {
-      @unheard_since.get(id) else @stamp.changes
+  for id in unheard { next.unheard_since[id] = @silent_since(id) else changes }
+
+  var unlisted_since = @unlisted_since else @stamp.changes
+  for id, _ in @members {
+    if not members.has(id) {
+      unlisted_since = max(unlisted_since, @silent_since(id) else changes)
     }
   }
 
+  next.unlisted_since = unlisted_since
   next
 }
 
@@ -70,7 +79,14 @@ pub fn Report.tell_of_runs(edit self, take timed: Map<Id, Text>, take restless: 
 
 // Whether no report of this run has heard the member, from the one with that count of changes on.
 pub fn Report.has_not_heard_since(self, id: Id, changes: Int) -> Bool {
-  not @hears(id) and (@unheard_since.get(id) else @stamp.changes) <= changes <= @stamp.changes
+  @silent_since(id) is some(since) and since <= changes <= @stamp.changes
+}
+
+// A count of changes since which no report has heard the node. It's none if this one does.
+fn Report.silent_since(self, id: Id) -> Int? {
+  if @hears(id) { return none }
+  since = if @members.has(id) { @unheard_since.get(id) } else { @unlisted_since }
+  some(since else @stamp.changes)
 }
 
 // A node doesn't hear a member that its own list lacks.
