@@ -603,6 +603,18 @@ test "a verdict explains itself" {
   }) == "ask the witness: 1 zone to 1 is a tie (together: a1; lost: b1, b2)"
 }
 
+test "a verdict writes both of its counts with commas" {
+  ids = List.filled_by(2000, n => "n{n.zero_pad(4)}")
+  near = Set.of(ids[..1000])
+  far = Set.of(ids[1000..])
+  sides = Sides { ours: near, singled_out: Set(), lost: far }
+  tally = Tally { ours: near, theirs: far }
+  vote = Vote { sides, voters: :members, tally, outcome: :has_lowest_name }
+  expect "{Verdict { action: :stay, reason: :voted(vote) }}".starts_with(
+    "stay: 1,000 members to 1,000 is a tie, won by the lowest name"
+  )
+}
+
 test "a verdict says when a takeover is due" {
   var node = Resolver.new("a")
   _ = node.sees(c_is_lost, 0s)
