@@ -83,7 +83,7 @@ pub Reason is Shown {
 
 fn explain(vote: Vote) -> Text {
   ours = vote.tally.ours.size.with_noun(if vote.voters == :zones { "zone" } else { "member" })
-  "{ours} to {vote.tally.theirs.size} is {result_of(vote.outcome)} ({describe(vote.sides)})"
+  "{ours} to {vote.tally.theirs.size.with_commas()} is {result_of(vote.outcome)} ({describe(vote.sides)})"
 }
 
 table result_of(outcome: Outcome) -> Str {
