@@ -13,7 +13,7 @@ import ./src/quorum {
   votes_need_a_member_up,
 }
 import ./src/reachability { agree_on, cannot_hear, is_closed_among, is_cut_off, is_in_touch }
-import ./src/report { Report, Reports }
+import ./src/report { Report, Reports, is_called_restless }
 import ./src/verdict { Reason, Verdict }
 import ./src/witness { Answer, Request, Witness, are_rivals }
 
@@ -255,7 +255,7 @@ fn is_all_well(verdict: Verdict) -> Bool {
 
 // The listener's last call had the speaker's latest report. The speaker makes more, and the
 // listener only gets the last of them. If any differed from the first over hearing `id`, the
-// listener's settling period restarts.
+// listener's settling period restarts, unless it finds that the speaker keeps starting again.
 pub fn no_change_is_missed(
   edit speaker: Resolver,
   first: Report,
@@ -289,7 +289,33 @@ pub fn no_change_is_missed(
   var reports = after.reports
   reports[speaker.me] = latest
   _ = listener.observe(after.members, reports, after.now)
-  not has_changed or listener.changed_at == after.now
+  not has_changed or listener.changed_at == after.now or listener.ignored.has(speaker.me)
+}
+
+// The listener's last call had a report from a member that was steady, and its next has one from
+// another run. Unless some member says that this one came too soon, that's a change like any other,
+// and the listener's next report hears the member if its detector does, and their link isn't
+// flapping.
+pub fn one_restart_is_a_change(
+  edit listener: Resolver,
+  id: Id,
+  view: View,
+  survey: Survey,
+) -> Bool {
+  proved require listener.verdict?.action != :stop and id != listener.me and view.members.has(id)
+  proved require view.reports.get(id) is some(report)
+    and listener.picture?.stamps.get(id) is some(last)
+    and last.started != report.stamp.started
+    and not is_called_restless(id, report.stamp.started, view.members, view.reports)
+  proved require listener.runs.get(id)?.habit == :steady and says(survey, id, true)
+
+  claim result
+
+  _ = listener.observe(view.members, view.reports, view.now)
+  if listener.changed_at != view.now { return false }
+  report = listener.report(survey.members, survey.unheard, survey.now)
+  report.hears(id)
+    or listener.links.get(id)?.is_flapping(survey.now, listener.settings.steady_for) == true
 }
 
 // The speaker makes more reports after `first`. If any of them hears `id`, the last doesn't say
@@ -345,9 +371,9 @@ pub fn a_repeat_restarts_nothing(
   var reports = before.reports
   reports[speaker.me] = second
   _ = listener.observe(before.members, reports, now)
-  prove not is_repeat or listener.picture == seen_before by {
+  prove not is_repeat or not listener.has_changed_from(seen_before) by {
     if is_repeat and seen_before is some(earlier) and listener.picture is some(later) {
-      pictures_match(later, earlier, before.members, reports, before.reports)
+      pictures_match(earlier, later, before.members, before.reports, reports, listener.ignored)
     }
   }
 
@@ -396,7 +422,8 @@ pub fn a_second_loss_is_flapping(
 }
 
 // Nobody is held to be flapping for good. Once the detector has said the same of `id` for
-// `steady_for`, the reports don't name it, and say what the detector does. With zero, they all do.
+// `steady_for`, and no new run of it has been seen, the reports don't name it, and say what the
+// detector does. With zero, they all do.
 pub fn flapping_ends(
   edit node: Resolver,
   id: Id,
@@ -410,6 +437,8 @@ pub fn flapping_ends(
     change <= since
   }
 
+  proved require if node.runs.get(id) is some(run) { run.seen_at <= since }
+
   claim result
 
   for at, survey in surveys {
@@ -417,6 +446,8 @@ pub fn flapping_ends(
       (at == 0 or link.is_heard == is_heard)
         and if link.changed_at is some(change) { change <= since }
     }
+
+    invariant if node.runs.get(id) is some(run) { run.seen_at <= since }
 
     report = node.report(survey.members, survey.unheard, survey.now)
     is_over = survey.now >= since + node.settings.steady_for

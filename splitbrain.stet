@@ -17,7 +17,7 @@ import ./src/picture { Picture, is_cut }
 import ./src/quorum
 import ./src/reachability { find_in_touch, is_in_touch }
 import ./src/report as reporting { hears_a_stranger, is_overlooked }
-import ./src/runs { Runs, calm_runs, find_restless, follow_runs, starts_of }
+import ./src/runs { Runs, calm_runs, find_restless, follow_runs, starts_of, stay_calm }
 import ./src/takeover { Pending }
 import ./src/verdict as verdicts
 import ./src/witness
@@ -153,6 +153,15 @@ pub fn Resolver.report(
           or (@links.get(id)?.is_heard == true and @runs.get(id)?.habit == :restless))
   }
 
+  claim every id: Id {
+    @runs.get(id) == (old @runs).get(id)?.calmed(
+      @links.get(id),
+      now,
+      @settings.steady_for,
+      @settings.decide_within + @settings.stop_margin,
+    )
+  }
+
   claim if old @last_report is some(last) { result.follows(last) and result.remembers(last) }
   claim identical(self, Resolver { ..old self, last_report: result, links: @links, runs: @runs })
 
@@ -218,6 +227,9 @@ pub fn Resolver.observe(
       }
     }
   }
+
+  // A steady member has to start again twice for that, unless another member says that it has.
+  claim if was_running { stay_calm(old @runs, @runs, members, reports) }
 
   // The witness's answer lasts exactly as long as the picture that it was about.
   claim if was_running {
@@ -465,7 +477,8 @@ fn Resolver.had_started_for(self, pending: Pending, id: Id) -> Bool {
   @runs.get(id).map(run => @time_from(run.seen_at) <= pending.at) else true
 }
 
-spec fn Resolver.has_changed_from(self, before: Picture?) -> Bool {
+// The last call's picture differs from this one, in more than the reports that it ignored.
+internal spec fn Resolver.has_changed_from(self, before: Picture?) -> Bool {
   not (before is some(earlier) and @picture is some(seen) and earlier.is_like(seen, @ignored))
 }
 

@@ -505,6 +505,7 @@ proof fn pictures_match(
   members: Members,
   reports_a: Reports,
   reports_b: Reports,
+  but_for: Set<Id>,
 ) {
   require a.shows(members, reports_a), b.shows(members, reports_b)
   require every observer: Id {
@@ -517,15 +518,12 @@ proof fn pictures_match(
     }
   }
 
-  claim a == b
+  claim a.is_like(b, but_for)
 
   prove every id: Id {
     a.cuts.has(id) == b.cuts.has(id) and a.stamps.get(id) == b.stamps.get(id)
   }
 
-  pigeonhole(a.stamps.keys(), id => id, b.stamps.keys())
-  pigeonhole(b.stamps.keys(), id => id, a.stamps.keys())
-  prove a.stamps == b.stamps
   prove every observer, unheard in a.cuts {
     b.cuts.get(observer) is some(other) and unheard == other
   } by {
@@ -535,10 +533,6 @@ proof fn pictures_match(
       pigeonhole(other.keys(), id => id, unheard.keys())
     }
   }
-
-  pigeonhole(a.cuts.keys(), id => id, b.cuts.keys())
-  pigeonhole(b.cuts.keys(), id => id, a.cuts.keys())
-  prove a.cuts == b.cuts
 }
 
 // If each side had a rival among the grants, those two would be rivals of each other.

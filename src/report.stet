@@ -58,16 +58,32 @@ pub fn Report.next(self, members: Members, unheard: Set<Id>, flapping: Set<Id>) 
   }
 
   changes = next.stamp.changes
-  next.unheard_since = Map()
-  for id in unheard { next.unheard_since[id] = @silent_since(id) else changes }
+  var unheard_since = Map<Id, Int>()
+  for id in unheard {
+    invariant every done: Id {
+      unheard_since.get(done)
+        == if unheard.has(done) and not _rest.has(done) {
+          some(@silent_since(done) else changes)
+        } else {
+          none
+        }
+    }
+
+    unheard_since[id] = @silent_since(id) else changes
+  }
 
   var unlisted_since = @unlisted_since else @stamp.changes
   for id, _ in @members {
+    invariant every done: Id {
+      members.has(done) or _rest.has(done) or unlisted_since >= (@silent_since(done) else changes)
+    }
+
     if not members.has(id) {
       unlisted_since = max(unlisted_since, @silent_since(id) else changes)
     }
   }
 
+  next.unheard_since = unheard_since
   next.unlisted_since = unlisted_since
   next
 }

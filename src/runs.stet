@@ -23,8 +23,12 @@ pub fn follow_runs(
   now: MonotonicTime,
   steady_for: Duration,
 ) -> Runs {
+  claim stay_calm(runs, result, members, reports)
+
   var next = runs.filter((id, _) => members.has(id))
   for id, report in reports {
+    invariant stay_calm(runs, next, members, reports)
+
     if id == me or not members.has(id) { continue }
     started = report.stamp.started
     var run = runs.get(id)?.next(started, now, steady_for) else Run { started, seen_at: now }
@@ -62,13 +66,17 @@ pub fn calm_runs(
   steady_for: Duration,
   forget_after: Duration,
 ) -> Runs {
+  claim every id: Id {
+    result.get(id) == runs.get(id)?.calmed(links.get(id), now, steady_for, forget_after)
+  }
+
   Map.of(runs.keys(), id => (id, runs[id].calmed(links.get(id), now, steady_for, forget_after)))
 }
 
 // A member that's let back in isn't steady yet, or it could begin its next loop with a clean record
 // before the picture had settled. One that's down stays as it is until `forget_after`, so that a
 // slow loop can't keep putting off its takeover.
-fn Run.calmed(
+pub fn Run.calmed(
   self,
   link: Link?,
   now: MonotonicTime,
@@ -92,4 +100,14 @@ pub fn find_restless(runs: Runs) -> Set<Id> {
 // When each of these members started. That's empty for one that has never reported.
 pub fn starts_of(ids: Set<Id>, runs: Runs) -> Map<Id, Text> {
   Map.of(ids.keys(), id => (id, runs.get(id)?.started else ""))
+}
+
+// No member that was steady or unknown has become restless, but by another's word.
+pub spec fn stay_calm(before: Runs, after: Runs, members: Members, reports: Reports) -> Bool {
+  every id, run in after {
+    if run.habit == :restless and (before.get(id)?.habit else :steady) == :steady {
+      reports.get(id) is some(report)
+        and is_called_restless(id, report.stamp.started, members, reports)
+    }
+  }
 }
