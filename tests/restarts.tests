@@ -1,8 +1,8 @@
 // Follows clusters in which one node keeps starting again under its old id.
-import splitbrain { Settings }
+import splitbrain { Settings, TieBreaker, Voters }
 import /src/helpers { names }
 import ./fleet { Fleet }
-import ./network { one_way }
+import ./network { both_ways, one_way }
 
 const five = "a b c d e"
 
@@ -133,4 +133,36 @@ test "nor if the others disagree about whether it started again too soon" {
   fleet.bounce("a", 12s, each(21500ms, 22s))
   fleet.bounce("a", 12s, 20s)
   fleet.expect_no_other_stop("a")
+}
+
+type Host = Int where 0 <= it <= 5
+type Lateness = Int where 0 <= it <= 6
+
+// The fleet itself checks that no work is taken from a running node, while they're split and after.
+test "two sides never both stay, however nodes start again" (
+  voters: Voters,
+  tie_breaker: TieBreaker,
+  is_left: [Bool; 5],
+  lateness: [Lateness; 6],
+  while_split: [(Host, Spell, Spell); 5],
+  once_healed: [(Host, Spell, Spell); 2],
+) {
+  set_time_limit(120s)
+  ids = ["a1", "a2", "b1", "b2", "c1", "d1"]
+  var fleet = Fleet(ids.join(" "), Settings { voters, tie_breaker }), left = "", right = "d1"
+  for i, id in ids {
+    fleet.delay(one_way(id, ids.join(" ")), lateness[i] * 1s)
+    fleet.restart_after[id] = 1s
+  }
+
+  for i, goes_left in is_left {
+    if goes_left { left += " {ids[i]}" } else { right += " {ids[i]}" }
+  }
+
+  fleet.down = both_ways(left, right)
+  for (host, down, up) in while_split { fleet.bounce(ids[host], down.length(), up.length()) }
+  expect fleet.times_told(left, :stay).is_empty() or fleet.times_told(right, :stay).is_empty()
+
+  fleet.down = Set()
+  for (host, down, up) in once_healed { fleet.bounce(ids[host], down.length(), up.length()) }
 }
