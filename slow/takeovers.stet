@@ -1,4 +1,5 @@
-// Prints how long it takes to keep a takeover's time in a cluster of 2,000.
+// Prints how long it takes to keep a takeover's time in a cluster of 2,000, and to follow members
+// that start again.
 import splitbrain { Members, Reports, Resolver, Settings, Voters }
 import /test/large { WrongVerdict, cluster_of, id_of, size }
 
@@ -63,6 +64,29 @@ fn check_changes(
   check_kept(title, members, first, last, leavers)
 }
 
+// The lost members' last reports come from one run after another. Only the first restart is a
+// change.
+fn check_restarts(members: Members, far: Set<Text>) {
+  var node = Resolver.new(id_of(0)), reports = Reports(), longest = 0s
+  start = Clock.monotonic()
+  for elapsed in [0s, 5s, 10s, 15s] {
+    for id, _ in members {
+      if elapsed > 0s and not far.has(id) { continue }
+      var speaker = Resolver.new(id)
+      reports[id] = speaker.report(members, if far.has(id) { Set() } else { far }, start + elapsed)
+    }
+
+    began = Clock.monotonic()
+    reports[id_of(0)] = node.report(members, far, start + elapsed)
+    _ = node.observe(members, reports, start + elapsed)
+    longest = max(longest, Clock.monotonic() - began)
+  }
+
+  title = "split, with the lost members starting again"
+  Console.print("{members.size} {title}: {longest.ms()} ms at most")
+  if node.verdict?.takeover?.at != start + 65s { fail WrongVerdict { expected_to_stay: title } }
+}
+
 fn main() {
   members = cluster_of(size)
   far = Set.of(members.keys()[size / 2 + 20..])
@@ -78,6 +102,7 @@ fn main() {
     leavers: 30,
   )
 
+  check_restarts(members, far)
   loser = Set.of([id_of(2)])
   check_changes("with a loser that stops", members, 1, (n, change) => {
     if n == 1 or change == 1 { loser } else { Set() }

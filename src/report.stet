@@ -138,7 +138,7 @@ pub fn is_overlooked(me: Str, members: Members, reports: Reports) -> Bool {
 // Whether a member has found that this run of another came too soon after the last.
 pub fn is_called_restless(id: Id, started: Text, members: Members, reports: Reports) -> Bool {
   reports.any(
-    (observer, report) => members.has(observer) and report.restless_runs.get(id) == started
+    (observer, report) => report.restless_runs.get(id) == started and members.has(observer)
   )
 }
 
