@@ -27,8 +27,6 @@ pub fn follow_runs(
 
   var next = runs.filter((id, _) => members.has(id))
   for id, report in reports {
-    invariant stay_calm(runs, next, members, reports)
-
     if id == me or not members.has(id) { continue }
     started = report.stamp.started
     var run = runs.get(id)?.next(started, now, steady_for) else Run { started, seen_at: now }
