@@ -121,7 +121,7 @@ The first two hold even if two nodes' lists differ, so long as they share a memb
 - **A second loss is flapping, and flapping ends.** If a node loses a member again less than `steady_for` after getting it back, its reports name that member for the next `steady_for`, so long as it's listed. They don't hear it, unless the node has found that nobody could win that way. Once the detector has said the same of a member for `steady_for`, and no new start of it has been seen meanwhile, they don't name it. Finding that nobody could win is only tested.
 - A verdict that gives the sides, or is `:left_out`, names exactly the listed members that flap for those in touch with the node. While there are any, the node waits with `:left_out` where it would have stopped for being singled out, outvoted or refused. It still stops at its deadline.
 - With `:lists_differ`, a node only waits for members whose lists do differ from its own. If no link is broken among the members in touch, it only waits for those that hear a node that it doesn't list.
-- A node is only told to stay if no link is reported broken, or it's in a group that all hear each other and has won the vote. A new node is only told that no link is broken once every member has reported. While a member's report says that it's timing a takeover of another run of that node, the picture has to settle first. That a report does say so is only tested.
+- A node is only told to stay if no link is reported broken, or it's in a group that all hear each other and has won the vote. A new node is only told that no link is broken once every member has reported. While a member's report says that it's timing a takeover of another run of that node, the picture has to settle first. Making and finding such a report is only tested.
 - If a group of other members has the votes, a node whose detector and report don't hear them, or that has just started, isn't told that no link is broken for the next `settle_for`, whatever reports it gets. That's proved for a member list that doesn't change meanwhile.
 - A change in a node's own list, or in which of its members hear each other, restarts the settling period and drops the witness's answer, with the same exception for a member that keeps starting again. No vote is taken, and nobody is singled out, until the period ends.
 - An undecided node's deadline never moves, and the first call at or after it says to stop. A stop is final.
@@ -141,7 +141,7 @@ Nothing is proved about your detector, your clocks, or how you spread reports an
 - The members that are taken over are exactly those that stop, for every way that the links among three or four nodes can break, and for samples of nine. Some of them are joining or leaving.
 - With a vote for each of five members, one node with bad links costs only one node. With zones it can cost more, if its zone's vote is needed. A node that bridges a split stays with one side. A tangled network can still stop everyone.
 - One flapping link, or one node whose links flap together, stops one node at most, even while a dead member is listed. That's tested on five members with drawn rhythms, the default settings, prompt detectors, reports that take up to a second for each hop, and nothing else changing.
-- One node that keeps starting again under its old id stops no other, whether it crashes or is deaf. That's tested on three and five members with drawn rhythms, even while a dead member is listed, with the default settings, prompt detectors and reports, a list that never changes, and nothing else changing. In a steady loop its work is taken over, and it's let back in when it keeps running.
+- One node that keeps starting again under its old id stops no other, whether it crashes or is deaf. That's tested on three and five members with drawn rhythms, even while a dead member is listed, with the default settings, prompt detectors and reports, a list that never changes, and nothing else changing. Its work is taken over in a few loops whose runs are shorter than `steady_for`, and it's let back in when it keeps running.
 - While several links flap to different rhythms, two sides never both stay, with any `steady_for` up to 30 s.
 - A network that stutters for 2 s in every 14 stops nobody, and nor does a node that stutters twice. A member that only went unheard for its flapping is doubted no longer than `settle_for` after it came back.
 - A running node in a healthy cluster stays without waiting to settle, and a report or a witness is the same after it's written as JSON and read back. A report from before there was `flapping` loads, and names nobody. Those from before any later field load too, and a report doesn't grow as members are removed. Loading checks that a witness's grants are consistent.

@@ -1,5 +1,5 @@
 # Reviews
-Bugs 1, 3, 5, 6 and 7 have since been fixed, and a node that keeps starting again under its old id now has its work taken over. The rest are limits, which README.md names.
+Bugs 1, 3, 5, 6 and 7 have since been fixed, and a deaf node that keeps being started again now has its work taken over. The rest are limits, which README.md names.
 
 ## 2027-01-07, at 8065b56
 I called the package from a simulated cluster of my own, which isn't committed. It tried late reports, 52,500 drawn flapping rhythms on three to seven members, every set of broken two-way links among five, zones, a witness with a history, and most of the gaps that README.md and NOTES.md name. Odd ids sent as JSON, huge durations and an empty list gave no trouble. The slowest call for 2,000 members took 1.9 s, with one member unheard by 900, and 30 changes to the list in one wait.

@@ -219,6 +219,17 @@ pub fn Resolver.observe(
     now >= @changed_at + @settings.settle_for
   }
 
+  // So the period only runs on while the list is the same, and each member hears whom it did.
+  claim if was_running and @changed_at != now {
+    old @picture is some(before) and before.members == members and every observer: Id {
+      every id: Id {
+        @ignored.has(observer)
+          or not members.has(observer)
+          or (before.cuts.get(observer)?.has(id) == true) == is_cut(members, reports, observer, id)
+      }
+    }
+  }
+
   // The one exception is a member that keeps starting again, and that nobody in touch hears.
   claim if was_running {
     @picture is some(seen) and every id in @ignored {
