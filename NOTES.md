@@ -41,7 +41,7 @@ None.
 - A member flaps for a node that loses it, gets it back, and loses it again less than `steady_for` after getting it back. Not having heard it yet is no loss, and a member that leaves the list is forgotten.
 - The flapping ends once the detector has said the same of the member for `steady_for`. What the detector says holds until the next report, so a change that comes exactly then finds the flapping over.
 - A report names its node's flapping members, and doesn't hear them. It names one that keeps starting again whenever the detector hears that member. One with no `flapping` in its JSON names nobody.
-- At each call, a node makes the two picks among all members, from every member's latest report, with the flapping links broken too. A member with no report hears everyone. If neither pick could win, even with the witness, its reports until the next call hear whomever its detector hears, and still name those that flap.
+- At each call, a node whose last report names any member as flapping makes the two picks among all members, from every member's latest report, with the flapping links broken too. A member with no report hears everyone. If neither pick could win, even with the witness, its reports until the next call hear whomever its detector hears, and still name those that flap. A node whose last report names nobody skips the picks, so its reports until the next call don't hear a member that they name.
 - A node that's singled out, outvoted or refused by the witness waits, with `:left_out`, while a member in touch with it, itself included, names a flapping member. Its deadline keeps running.
 - That reason, and each that gives the sides, has the members that those in touch name. Names that the node's own list lacks are ignored, and so is a node's naming of itself.
 - The group to keep is picked greedily: members that are up first, then those with the fewest broken links, then the lowest ids. If that group can't win, a second pick favors the members it left out. If neither can win, they all stop, even if some third group could have.

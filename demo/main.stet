@@ -1,5 +1,8 @@
 // Two data centers lose the link between them, and a witness at a third site breaks the tie. The
-// network and the clock are made up, so this runs at once. Node's methods are what a real one does.
+// network and the clock are made up, so this runs at once.
+//
+// Node's methods show the calls that a real node makes, but they only send the node's own report.
+// A real node must also pass on the reports that it gets, or a few broken links can stop everyone.
 import json
 import splitbrain { Member, Members, Report, Reports, Resolver, Settings, Witness }
 

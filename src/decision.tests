@@ -62,7 +62,7 @@ test "a node that's singled out stops, though it hears a majority" {
   expect action_of(each("a", "b"), "a b c", "a:, b: c, c:") == :stay
 }
 
-test "nothing is decided until every member in touch has cuts" {
+test "nothing is decided until every member in touch has reported" {
   verdict = decided("a", all_up("a b c"), "a: c")
   expect verdict == Verdict { action: :wait, reason: :missing_reports(names("b")) }
 }
