@@ -1,7 +1,8 @@
 // Follows small clusters whose links flap.
 import splitbrain { Settings, TieBreaker, Voters }
 import /src/helpers { names }
-import ./network { Cluster, Links, both_ways, one_way }
+import ./network { Cluster }
+import ./support/links { Fault, FaultKind, Index, Links, both_ways, five, id_at, one_way, only_if }
 
 test "five nodes outlast a sixth that flaps, while a seventh is dead" {
   history = Cluster("a b c d e f g", dead: "g")
@@ -105,20 +106,6 @@ test "a whole network that stutters stops nobody" {
   }
 }
 
-const five = "a b c d e"
-
-type Fault = one_way_link | two_way_link | deaf_node | mute_node | whole_node
-
-fn links_of(fault: Fault, node: Str, peer: Str, all: Str = five) -> Links {
-  match fault {
-    :one_way_link => one_way(node, peer)
-    :two_way_link => both_ways(node, peer)
-    :deaf_node => one_way(node, all)
-    :mute_node => one_way(all, node)
-    :whole_node => both_ways(node, all)
-  }
-}
-
 type Spell = Int where 1 <= it <= 27
 
 // The spells are down and up in turn, and then begin again.
@@ -135,20 +122,15 @@ fn is_down_at(second: Int, spells: [Spell]) -> Bool {
 fn Cluster.expect_one_stop_at_most(edit self, links: Links, spells: [Spell]) {
   running = @running()
   for second in 0..130 {
-    @down = if is_down_at(second, spells) { links } else { Set() }
+    @down = only_if(is_down_at(second, spells), links)
     @tick()
   }
 
   expect running.difference(@running()).size <= 1
 }
 
-type Index = Int where 0 <= it <= 4
-
-fn id_at(index: Index) -> Text { names(five).keys()[index] }
-
 test "one flapping link or node stops one node at most, whatever the rhythm, and if one is dead" (
   fault: Fault,
-  ends: (Index, Index),
   dead: Index?,
   spells: [Spell; 8],
   is_slow: [Bool; 5],
@@ -159,7 +141,7 @@ test "one flapping link or node stops one node at most, whatever the rhythm, and
     if is_slow[i] { cluster.slow.add_all(one_way(five, id)) }
   }
 
-  cluster.expect_one_stop_at_most(links_of(fault, id_at(ends.0), id_at(ends.1)), spells)
+  cluster.expect_one_stop_at_most(fault.links(), spells)
 }
 
 test "that holds for the rhythms that keep the picture moving longest, with a second for each hop" {
@@ -175,7 +157,8 @@ test "that holds for the rhythms that keep the picture moving longest, with a se
     [1, 1, 1, 26, 11, 11, 11, 11],
     [1, 1, 1, 24, 9, 9, 9, 9],
   )
-  cluster.expect_one_stop_at_most(links_of(each(Fault.all), "b", "c"), spells)
+  b_with_c = Fault { kind: each(FaultKind.all), node: 1, peer: 2 }
+  cluster.expect_one_stop_at_most(b_with_c.links(), spells)
 }
 
 type Steadiness = Int where 0 <= it <= 30
@@ -186,7 +169,7 @@ test "however links flap, two sides never both stay, and no work is taken from a
   steady_for: Steadiness,
   is_left: [Bool; 5],
   split: [Spell; 4],
-  faults: [(Fault, Index, Index, [Spell; 2]); 2],
+  faults: [(Fault, [Spell; 2]); 2],
   is_slow: Bool,
 ) {
   set_time_limit(120s)
@@ -200,11 +183,9 @@ test "however links flap, two sides never both stay, and no work is taken from a
   }
 
   for second in 0..150 {
-    cluster.down = if is_down_at(second, split) { both_ways(left, right) } else { Set() }
-    for (fault, node, peer, spells) in faults {
-      if is_down_at(second, spells) {
-        cluster.down.add_all(links_of(fault, ids[node], ids[peer], all))
-      }
+    cluster.down = only_if(is_down_at(second, split), both_ways(left, right))
+    for (fault, spells) in faults {
+      if is_down_at(second, spells) { cluster.down.add_all(fault.links(all)) }
     }
 
     cluster.tick()

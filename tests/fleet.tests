@@ -3,7 +3,7 @@
 // Detectors notice a node 3 s after it stops, and the list never changes.
 import splitbrain { Action, Members, Report, Reports, Resolver, Settings, Verdict, Witness }
 import /src/helpers { all_up, at, names }
-import ./network { Links, both_ways, one_way }
+import ./support/links { Links, both_ways, one_way }
 
 pub data Machine {
   resolver: Resolver,

@@ -3,32 +3,18 @@
 // them.
 import splitbrain { Members, Report, Reports, Resolver, Settings, Verdict, Voters }
 import /src/helpers { all_up, at }
+import ./support/links { Fault, FaultKind, Links }
 
 const ids: List<Text> = ["a1", "a2", "b1", "c1", "d1"]
 
-type Index = Int where 0 <= it <= 4
-type Kind = one_way | two_way | mute | cut_off
-type Fault { kind: Kind, node: Index, peer: Index }
-
-fn Fault.breaks(self, listener: Int, speaker: Int) -> Bool {
-  match @kind {
-    :one_way => (listener, speaker) == (@node, @peer)
-    :two_way => (listener, speaker) == (@node, @peer) or (speaker, listener) == (@node, @peer)
-    :mute => speaker == @node
-    :cut_off => speaker == @node or listener == @node
-  }
-}
-
 // Each member makes its next report, and doesn't hear those that have stopped.
 fn survey(edit speakers: List<Resolver>, faults: [Fault], stopped: Set<Text>) -> Reports {
-  var reports = Reports()
-  for listener, edit speaker in speakers {
-    var unheard = stopped
-    for i, id in ids {
-      if faults.any(fault => fault.breaks(listener, i)) { unheard.add(id) }
-    }
-
-    reports[ids[listener]] = speaker.report(everyone(), unheard, at(0s))
+  var down = Links(), reports = Reports()
+  for fault in faults { down.add_all(fault.links(ids.join(" "))) }
+  for edit speaker in speakers {
+    me = copy speaker.me
+    unheard = stopped.union(Set.of(ids.filter(id => down.has((me, id)))))
+    reports[me] = speaker.report(everyone(), unheard, at(0s))
   }
 
   reports
@@ -100,10 +86,15 @@ test "no mix of the reports in between lets a member stay, if its takeover keeps
 }
 
 test "nor after any one brief fault, while the link between two members is broken" {
-  lasting = Fault { kind: each(Kind.one_way, Kind.two_way), node: 3, peer: 4 }
+  lasting = Fault {
+    kind: each(FaultKind.deaf_to_peer, FaultKind.parted_from_peer),
+    node: 3,
+    peer: 4,
+  }
+
   do_they_stop = each(true, false)
   var kept = 0
-  for kind in Kind.all {
+  for kind in FaultKind.all {
     for node in 0..5 {
       for peer in 0..5 {
         if check(:members, [lasting], [(Fault { kind, node, peer }, false)], do_they_stop) {

@@ -3,9 +3,7 @@
 import splitbrain { Settings }
 import /src/helpers { at }
 import ./fleet { Fleet }
-import ./network { Links, both_ways, one_way }
-
-const five = "a b c d e"
+import ./support/links { Fault, FaultKind, Links, both_ways, five, one_way, only_if }
 
 // Makes the calls up to and including second `end`, with the links that `down_at` gives.
 fn Fleet.run_to(edit self, end: Int, down_at: fn(Int) -> Links) {
@@ -17,7 +15,7 @@ fn Fleet.run_to(edit self, end: Int, down_at: fn(Int) -> Links) {
 
 // The links are down for 2 s in every 6, the first time at `from` and the last before `until`.
 fn stutter(second: Int, links: Links, from: Int, until: Int = Int.max_value()) -> Links {
-  if from <= second < until and (second - from) % 6 < 2 { links } else { Set() }
+  only_if(from <= second < until and (second - from) % 6 < 2, links)
 }
 
 test "a takeover loses its time if its member saw one bad link heal before it saw the next" {
@@ -156,19 +154,11 @@ test "a margin that meets the sum is enough for reports that are twice 9 s late"
 type Seconds = Int where 0 <= it <= 10
 type Moments = Int where 0 <= it <= 4
 type Phase = Int where 0 <= it <= 9
-type Fault = unheard_by_one | deaf_to_one | mute | deaf
-
-table links_of(fault: Fault) -> Links {
-  :unheard_by_one => one_way("c", "e")
-  :deaf_to_one    => one_way("e", "c")
-  :mute           => one_way(five, "e")
-  :deaf           => one_way("e", five)
-}
 
 // e learns of its fault as late as it can. The flapping ends at about the time of its deadline,
 // and a learns of that as late as it can.
 test "no work is taken from a running node, with a margin that only just meets the sum" (
-  fault: Fault,
+  kind: FaultKind,
   lateness: Seconds,
   lag: Moments,
   time_to_stop: Moments,
@@ -185,6 +175,7 @@ test "no work is taken from a running node, with a margin that only just meets t
   fleet.lags["e"] = lag * 1s
   fleet.time_to_stop = time_to_stop * 1s
   fleet.delay(one_way("e", five), lateness * 1s)
+  e_with_c = Fault { kind, node: 4, peer: 2 }
   steady_from = 36 + max(lateness, lag) - ends_early_by
   for second in 0..=100 {
     if second == 30 {
@@ -194,6 +185,6 @@ test "no work is taken from a running node, with a margin that only just meets t
     }
 
     is_down = second is 0 | 5 or (5 < second < steady_from and (steady_from - second) % 4 == 1)
-    fleet.run_to(second, _ => if is_down { links_of(fault) } else { Set() })
+    fleet.run_to(second, _ => only_if(is_down, e_with_c.links()))
   }
 }

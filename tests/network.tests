@@ -3,9 +3,7 @@
 // link at once, and a node 3 s after it stops. Every node has the same list.
 import splitbrain { Action, Members, Reports, Resolver, Settings, Takeover, Verdict, Witness }
 import /src/helpers { all_up, at, names }
-
-// The first node of each pair listens to the second.
-pub type Links = Set<(Text, Text)>
+import ./support/links { Links, one_way }
 
 pub data Node { resolver: Resolver, reports: Reports = Map(), reported_at: Map<Text, Int> = Map() }
 
@@ -33,21 +31,6 @@ pub fn Cluster.new(ids: Str, settings: Settings = Settings {}, dead: Str = "") -
   expect cluster.told_to(:stay) == names(ids)
   for id in names(dead) { cluster.stopped_at[id] = -3 }
   cluster
-}
-
-pub fn one_way(listeners: Str, speakers: Str) -> Links {
-  var links = Links()
-  for listener in names(listeners) {
-    for speaker in names(speakers) {
-      if listener != speaker { links.add((listener, speaker)) }
-    }
-  }
-
-  links
-}
-
-pub fn both_ways(left: Str, right: Str) -> Links {
-  one_way(left, right).union(one_way(right, left))
 }
 
 pub fn Cluster.running(self) -> Set<Text> {

@@ -1,10 +1,7 @@
 // Follows clusters in which one node keeps starting again under its old id.
 import splitbrain { Settings, TieBreaker, Voters }
-import /src/helpers { names }
 import ./fleet { Fleet }
-import ./network { both_ways, one_way }
-
-const five = "a b c d e"
+import ./support/links { both_ways, five, id_at, one_way }
 
 // The node crashes now, and starts again after `down_for`. It then runs for `up_for`.
 fn Fleet.bounce(edit self, id: Str, down_for: Duration, up_for: Duration) {
@@ -80,7 +77,7 @@ test "a node that keeps running again is let back in" {
 }
 
 type Shape = three | five | five_with_one_dead
-type Index = Int where 0 <= it <= 2
+type FirstThree = Int where 0 <= it <= 2
 type Phase = Int where 0 <= it <= 9
 
 // The fleet is steady when the node begins to start again. A dead member is the last.
@@ -107,14 +104,14 @@ fn Spell.length(self) -> Duration { @seconds * 1s + @tenths * 100ms }
 
 test "one node that keeps starting again stops no other, whatever the rhythm" (
   shape: Shape,
-  node: Index,
+  node: FirstThree,
   is_deaf: Bool,
   is_slow_to_hear: Bool,
   phases: [Phase; 5],
   spells: [(Spell, Spell); 3],
 ) {
   set_time_limit(120s)
-  id = names(five).keys()[node]
+  id = id_at(node)
   var fleet = fleet_of(shape, id, is_deaf, phases)
   if is_slow_to_hear { fleet.warm_up = 1s }
   while fleet.now < 120s {

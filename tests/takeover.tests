@@ -1,9 +1,8 @@
 // Follows takeovers through the changes that come before they're due.
 import splitbrain { Member, Resolver, Settings, Takeover, TieBreaker }
 import /src/helpers { at, names }
-import ./network { Cluster, Links, Node, both_ways, one_way }
-
-const five = "a b c d e"
+import ./network { Cluster, Node }
+import ./support/links { Fault, Index, Links, both_ways, five, id_at, one_way, only_if }
 
 // Makes the calls up to and including `end`, with the links that `down_at` gives for each second.
 fn Cluster.run_to(edit self, end: Int, down_at: fn(Int) -> Links) {
@@ -11,10 +10,6 @@ fn Cluster.run_to(edit self, end: Int, down_at: fn(Int) -> Links) {
     @down = down_at(@second)
     @tick()
   }
-}
-
-fn only_if(is_down: Bool, links: Links) -> Links {
-  if is_down { links } else { Set() }
 }
 
 fn Cluster.expect_due(self, ids: Str, from: Str, since: Duration) {
@@ -273,21 +268,8 @@ test "and if its member, which alone reported the bad link, is lost and may have
   cluster.expect_stopped("e", 87)
 }
 
-type Index = Int where 0 <= it <= 4
 type Spell = Int where 1 <= it <= 14
 type Delay = Int where 0 <= it <= 7
-type Fault = sound | one_way_link(Index, Index) | two_way_link(Index, Index) | whole_node(Index)
-
-fn id_at(index: Index) -> Text { names(five).keys()[index] }
-
-fn links_of(fault: Fault) -> Links {
-  match fault {
-    :sound => Set()
-    :one_way_link(node, peer) => one_way(id_at(node), id_at(peer))
-    :two_way_link(node, peer) => both_ways(id_at(node), id_at(peer))
-    :whole_node(node) => both_ways(id_at(node), five)
-  }
-}
 
 // The late node gets no reports for the first `delay` seconds of every ten.
 fn Cluster.suffer(edit self, links: Links, late: Index, delay: Delay) {
@@ -298,7 +280,7 @@ fn Cluster.suffer(edit self, links: Links, late: Index, delay: Delay) {
 
 test "whatever the others' links do, a dead member's takeover keeps its time from stay to stay" (
   tie_breaker: TieBreaker,
-  spells: [(Fault, Spell, Spell); 5],
+  spells: [(Fault?, Spell, Spell); 5],
   late: Index,
   delay: Delay,
 ) {
@@ -306,7 +288,7 @@ test "whatever the others' links do, a dead member's takeover keeps its time fro
   var cluster = Cluster(five, Settings { tie_breaker }, dead: "e"), last = Map<Text, Takeover?>()
   for (fault, down_for, up_for) in spells {
     for second in 0..down_for + 2 * up_for {
-      cluster.suffer(only_if(second < down_for, links_of(fault)), late, delay)
+      cluster.suffer(only_if(second < down_for, fault?.links() else Links()), late, delay)
       for id in cluster.told_to(:stay) {
         takeover = cluster.verdict(id).takeover
         if takeover?.from == names("e") and last.get(id) is some(some(earlier)) {
@@ -321,7 +303,7 @@ test "whatever the others' links do, a dead member's takeover keeps its time fro
 
 test "no takeover counts on an old deadline, when a member recovers while reports are late" (
   tie_breaker: TieBreaker,
-  other: Fault,
+  other: Fault?,
   other_from: Spell,
   other_for: Spell,
   late: Index,
@@ -336,7 +318,7 @@ test "no takeover counts on an old deadline, when a member recovers while report
       is_down = second is 0..=1 | 6..=7 or (second >= again and (second - again) % 6 < 2)
       is_other_down = 0 <= second - 16 - other_from < other_for
       cluster.suffer(
-        only_if(is_down, flapping).union(only_if(is_other_down, links_of(other))),
+        only_if(is_down, flapping).union(only_if(is_other_down, other?.links() else Links())),
         late,
         delay,
       )

@@ -15,7 +15,7 @@ type Lag = Int where 0 <= it <= 5
 type Interval = Int where 1 <= it <= 3
 type Pause = Int where 0 <= it <= 70
 
-type Fault =
+type Mishap =
   | split([Bool; 6])
   | cut(Host, Host)
   | mend(Host, Host)
@@ -24,7 +24,7 @@ type Fault =
   | toggle_witness
 
 // A node that joins copies the list of its host's latest node, which may have stopped long ago.
-type Event = suffer(Fault) | join(Host) | leave(Host)
+type Event = suffer(Mishap) | join(Host) | leave(Host)
 
 type Node {
   resolver: Resolver,
@@ -99,8 +99,8 @@ fn World.latest_on(self, host: Host) -> Int {
   @nodes.find_last_where(node => node.host == host) else panic("each host has a node")
 }
 
-fn World.suffer(edit self, fault: Fault) {
-  match fault {
+fn World.suffer(edit self, mishap: Mishap) {
+  match mishap {
     :split(is_left) => for host in 0..hosts.size {
       for other in 0..hosts.size {
         if is_left[host] != is_left[other] { @cuts.add((host, other)) }
@@ -144,7 +144,7 @@ fn World.leave(edit self, host: Host) {
 
 fn World.undergo(edit self, event: Event) {
   match event {
-    :suffer(fault) => @suffer(fault)
+    :suffer(mishap) => @suffer(mishap)
     :join(host) => @join(host)
     :leave(host) => @leave(host)
   }
@@ -258,11 +258,11 @@ test "no work is taken from a node that's still doing it, and one group at most 
   voters: Voters,
   tie_breaker: TieBreaker,
   lags: [Lag; 6],
-  faults: [(Fault, Pause); 6],
+  mishaps: [(Mishap, Pause); 6],
 ) {
   var world = World.new(Settings { voters, tie_breaker }, lags)
-  for (fault, pause) in faults {
-    world.suffer(fault)
+  for (mishap, pause) in mishaps {
+    world.suffer(mishap)
     world.run(pause)
   }
 
@@ -292,13 +292,13 @@ test "the same holds in a fixed list, whose members come back under their old id
   voters: Voters,
   tie_breaker: TieBreaker,
   lags: [Lag; 6],
-  faults: [(Fault, Pause, [Bool; 6]); 8],
+  mishaps: [(Mishap, Pause, [Bool; 6]); 8],
 ) {
   set_time_limit(120s)
   var world = World.new(Settings { voters, tie_breaker }, lags)
   world.is_list_fixed = true
-  for (fault, pause, restarts) in faults {
-    world.suffer(fault)
+  for (mishap, pause, restarts) in mishaps {
+    world.suffer(mishap)
     world.run(pause)
     for host in 0..6 {
       if restarts[host] { world.restart(host) }
@@ -493,8 +493,8 @@ test "a side that settles at once waits for a side that never does" {
   world.suffer(:split([true, true, true, true, false, false]))
   world.run(1)
   for _ in 0..5 {
-    for fault in [Fault.cut(4, 5), Fault.mend(4, 5)] {
-      world.suffer(fault)
+    for mishap in [Mishap.cut(4, 5), Mishap.mend(4, 5)] {
+      world.suffer(mishap)
       world.run(7)
     }
   }
