@@ -4,13 +4,14 @@
 import splitbrain { Action, Members, Report, Reports, Resolver, Settings, Verdict, Witness }
 import /src/helpers { all_up, at, names }
 import ./support/links { Links, both_ways, one_way }
+import ./support/referee { Referee }
 
 pub data Machine {
   resolver: Resolver,
   started_at: Duration,
   next_call: Duration,
-  // A node has work from its first verdict to stay, until it has stopped.
-  has_work: Bool = false,
+  // A node that has started again only takes up its old work once it's told to stay.
+  has_work: Bool = true,
   stopped_at: Duration? = none,
   reports: Reports = Map(),
   // The reports that it has, and those that it would have if none were late.
@@ -43,6 +44,7 @@ pub data Fleet {
   time_to_stop: Duration = 0s,
   // These nodes start again that long after they've stopped as they were told to.
   restart_after: Map<Text, Duration> = Map(),
+  referee: Referee = Referee.new(),
   made: List<Report> = [],
   rounds: List<Round> = [],
   // The calls from 0 s on.
@@ -62,7 +64,7 @@ pub fn Fleet.new(ids: Str, settings: Settings = Settings {}, phases: [Duration] 
   }
 
   fleet.run_until(0s)
-  expect fleet.machines.all((_, machine) => machine.has_work)
+  expect fleet.members.all((id, _) => fleet.verdict(id).action == :stay)
   fleet.calls.clear()
   fleet
 }
@@ -74,7 +76,7 @@ pub fn Fleet.crash(edit self, id: Str) {
 
 pub fn Fleet.start_again(edit self, id: Str) {
   resolver = Resolver.new(id, @machines[id].resolver.settings)
-  @machines[id] = Machine { resolver, started_at: @now, next_call: @now }
+  @machines[id] = Machine { resolver, started_at: @now, next_call: @now, has_work: false }
 }
 
 pub fn Fleet.delay(edit self, links: Links, lateness: Duration) {
@@ -122,6 +124,7 @@ fn Fleet.make_calls(edit self) {
     @machines[id].stopped_at is none and @machines[id].next_call == @now
   })
 
+  running = Set.of(@members.keys()).filter(id => @is_running(id, @now))
   for id in due { @make_report(id) }
   @spread()
   could_get = Map.of(@members.keys(), id => (id, @machines[id].could_get))
@@ -131,7 +134,7 @@ fn Fleet.make_calls(edit self) {
     @call(id)
   }
 
-  @expect_no_harm()
+  @referee.end_round(running.filter(id => @machines[id].has_work))
 }
 
 fn Fleet.make_report(edit self, id: Str) {
@@ -203,25 +206,8 @@ fn Fleet.call(edit self, id: Str) {
   }
 
   machine.next_call = @now + 1s
+  @referee.note_call(machine.resolver, at(@now))
   @calls.push(Call { time: @now, id, verdict })
-}
-
-// No takeover may be due from a node that has work. Two sides may never both stay.
-fn Fleet.expect_no_harm(self) {
-  working = Set.of(@members.keys()).filter(id => @machines[id].has_work and @is_running(id, @now))
-  var sides = List<Set<Text>>()
-  for call in @calls.last_items(@members.size).filter(call => call.time == @now) {
-    if call.verdict.takeover is some(takeover) and takeover.is_due {
-      expect (@now, takeover.from.intersection(working)) == (@now, Set())
-    }
-  }
-
-  for id in working {
-    verdict = @verdict(id)
-    if verdict.action is :stay and verdict.reason is :voted(vote) { sides.push(vote.sides.ours) }
-  }
-
-  expect sides.all(side => sides.all(other => side.has_any(other)))
 }
 
 pub fn Fleet.verdict(self, id: Str) -> Verdict {

@@ -2,6 +2,7 @@
 // node makes a report, the reports get around, and then each node is called.
 import splitbrain { Action, Member, Members, Reports, Resolver, Status, Takeover, Verdict }
 import /src/helpers { all_up, at, names }
+import ./support/referee { Referee }
 
 type Node { resolver: Resolver, members: Members, reports: Reports = Map() }
 
@@ -15,6 +16,7 @@ type Cluster {
   cuts: Set<(Text, Text)> = Set(),
   // The first node of each pair doesn't get the reports that the second makes.
   skips: Set<(Text, Text)> = Set(),
+  referee: Referee = Referee.new(),
 }
 
 // It has been healthy for 20 s when the clock starts.
@@ -47,7 +49,7 @@ fn Cluster.told_to(self, action: Action) -> Set<Text> {
   Set.of(@verdicts.keys().filter(id => @verdicts[id].action == action))
 }
 
-// The last calls are made at `end`. No takeover may ever be due from a node that's running.
+// The last calls are made at `end`.
 fn Cluster.run_to(edit self, end: Int) {
   while @second <= end {
     now = at(@second * 1s)
@@ -64,13 +66,14 @@ fn Cluster.run_to(edit self, end: Int) {
     for id, edit node in @nodes {
       verdict = node.resolver.observe(node.members, node.reports, now)
       if verdict.takeover is some(takeover) and takeover.is_due {
-        expect not takeover.from.has_any(running)
         node.members.retain((member, _) => not takeover.from.has(member))
       }
 
       @verdicts[id] = verdict
+      @referee.note_call(node.resolver, now)
     }
 
+    @referee.end_round(running)
     @nodes.retain((_, node) => node.resolver.verdict?.action != :stop)
     @second += 1
   }

@@ -4,6 +4,7 @@
 import splitbrain { Action, Members, Reports, Resolver, Settings, Takeover, Verdict, Witness }
 import /src/helpers { all_up, at, names }
 import ./support/links { Links, one_way }
+import ./support/referee { Referee }
 
 pub data Node { resolver: Resolver, reports: Reports = Map(), reported_at: Map<Text, Int> = Map() }
 
@@ -18,7 +19,7 @@ pub data Cluster {
   slow: Links = Set(),
   // These carry heartbeats, but no reports.
   muffled: Links = Set(),
-  stayed_at: Map<Text, Int> = Map(),
+  referee: Referee = Referee.new(),
   stopped_at: Map<Text, Int> = Map(),
 }
 
@@ -81,8 +82,6 @@ fn Cluster.spread(edit self, links: Links) {
   }
 }
 
-// No takeover may ever be due from a node that's running, or that was told to stay too lately to
-// have met its deadline. Two sides may never both stay.
 pub fn Cluster.tick(edit self) {
   running = @running()
   ids = running.keys().join(" ")
@@ -100,31 +99,13 @@ pub fn Cluster.tick(edit self) {
     match verdict.action {
       :stop => @stopped_at[id] = @second
       :ask_witness(request) => node.resolver.hear_witness(@witness.answer(request))
-      :stay => @stayed_at[id] = @second
-      :wait => {}
+      :stay | :wait => {}
     }
 
-    if verdict.takeover is some(takeover) and takeover.is_due {
-      expect not takeover.from.has_any(running)
-      decide_within = node.resolver.settings.decide_within
-      for member in takeover.from {
-        if @stayed_at.get(member) is some(stay) {
-          expect at(stay * 1s) + decide_within < takeover.at
-        }
-      }
-    }
+    @referee.note_call(node.resolver, at(@second * 1s))
   }
 
-  sides = running.filter_map(id => {
-    verdict = @verdict(id)
-    if verdict.action is :stay and verdict.reason is :voted(vote) {
-      some(vote.sides.ours)
-    } else {
-      none
-    }
-  })
-
-  expect sides.all(side => sides.all(other => side.has_any(other)))
+  @referee.end_round(running)
   @second += 1
 }
 

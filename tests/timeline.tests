@@ -5,6 +5,7 @@ import splitbrain {
   Answer, Member, Members, Reports, Resolver, Settings, TieBreaker, Voters, Witness,
 }
 import /src/helpers { all_up, at, names }
+import ./support/referee { Referee }
 
 // Each host begins with one node of the same name.
 const hosts: List<Text> = ["a1", "a2", "b1", "b2", "c1", "d1"]
@@ -58,6 +59,7 @@ type World {
   news_every: Interval = 1,
   is_witness_up: Bool = true,
   taken_over: Set<Text> = Set(),
+  referee: Referee = Referee.new(),
   // If so, a member stays in the list after its work is taken over.
   is_list_fixed: Bool = false,
   // If so, a node that removes a member after a takeover leaves the others to do the same.
@@ -173,6 +175,7 @@ fn World.run(edit self, seconds: Int) {
       @step(i)
     }
 
+    @referee.end_round(@ids_where(node => @is_running(node) and node.has_work))
     @second += 1
   }
 }
@@ -198,7 +201,6 @@ fn Node.remove(edit self, ids: Set<Text>) {
 }
 
 fn World.step(edit self, i: Int) {
-  working = @ids_where(node => @is_running(node) and node.has_work)
   edit node = @nodes[i]
   if node.history.size > node.lag + 1 { _ = node.history.pop_front() }
   unheard = Set.of(node.members.keys()).difference(node.history[0])
@@ -208,6 +210,7 @@ fn World.step(edit self, i: Int) {
   if node.reply.take() is some(answer) { node.resolver.hear_witness(answer) }
 
   verdict = node.resolver.observe(node.members, node.reports, at(@second * 1s))
+  @referee.note_call(node.resolver, at(@second * 1s))
   match verdict.action {
     :stop => node.stops_at = @second + seconds_to_stop
     :ask_witness(request) => if @is_witness_up { node.reply = @witness.answer(request) }
@@ -216,7 +219,6 @@ fn World.step(edit self, i: Int) {
   }
 
   if verdict.takeover is some(takeover) and takeover.is_due {
-    expect not takeover.from.has_any(working)
     @taken_over.add_all(takeover.from)
     if not @is_list_fixed { node.remove(takeover.from) }
     if @are_takeovers_private { node.kept_private.add_all(takeover.from) }
