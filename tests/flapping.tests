@@ -1,7 +1,7 @@
 // Follows small clusters whose links flap.
 import splitbrain { Settings, TieBreaker, Voters }
 import /src/helpers { names }
-import ./network { Cluster }
+import ./support/cluster { Cluster }
 import ./support/links { Fault, FaultKind, Index, Links, both_ways, five, id_at, one_way, only_if }
 
 test "five nodes outlast a sixth that flaps, while a seventh is dead" {

@@ -1,10 +1,10 @@
 // Follows clusters in which one node keeps starting again under its old id.
 import splitbrain { Settings, TieBreaker, Voters }
-import ./fleet { Fleet }
+import ./support/cluster { Cluster }
 import ./support/links { both_ways, five, id_at, one_way }
 
 // The node crashes now, and starts again after `down_for`. It then runs for `up_for`.
-fn Fleet.bounce(edit self, id: Str, down_for: Duration, up_for: Duration) {
+fn Cluster.bounce(edit self, id: Str, down_for: Duration, up_for: Duration) {
   @crash(id)
   @run_until(@now + down_for)
   @start_again(id)
@@ -12,7 +12,7 @@ fn Fleet.bounce(edit self, id: Str, down_for: Duration, up_for: Duration) {
 }
 
 // The others never stop, stay from `steady_from` on, and take over from e by `due_by`.
-fn Fleet.expect_e_is_outlasted(self, steady_from: Duration = 45s, due_by: Duration = 105s) {
+fn Cluster.expect_e_is_outlasted(self, steady_from: Duration = 45s, due_by: Duration = 105s) {
   expect @times_told("a b c d", :stop).is_empty() and @times_told("e", :stay).is_empty()
   for call in @calls.filter(call => call.id != "e") {
     if call.time >= steady_from { expect call.verdict.action == :stay }
@@ -23,42 +23,42 @@ fn Fleet.expect_e_is_outlasted(self, steady_from: Duration = 45s, due_by: Durati
 }
 
 test "four nodes outlast a fifth in a crash loop, and take over its work" {
-  var fleet = Fleet(five)
-  while fleet.now < 600s { fleet.bounce("e", 4s, 4s) }
-  fleet.expect_e_is_outlasted()
+  var cluster = Cluster(five)
+  while cluster.now < 600s { cluster.bounce("e", 4s, 4s) }
+  cluster.expect_e_is_outlasted()
 }
 
 test "and one that's deaf, and is started again whenever it stops" {
-  var fleet = Fleet(five)
-  fleet.down = one_way("e", five)
-  fleet.restart_after["e"] = each(100ms, 1s, 2s)
-  fleet.run_until(600s)
-  fleet.expect_e_is_outlasted()
+  var cluster = Cluster(five)
+  cluster.down = one_way("e", five)
+  cluster.restart_after["e"] = each(100ms, 1s, 2s)
+  cluster.run_until(600s)
+  cluster.expect_e_is_outlasted()
 }
 
 test "a slow restart doesn't keep putting off its takeover" {
-  var fleet = Fleet(five)
-  fleet.down = one_way("e", five)
-  fleet.restart_after["e"] = 30s
-  fleet.run_until(600s)
-  fleet.expect_e_is_outlasted(steady_from: 91s, due_by: 141s)
+  var cluster = Cluster(five)
+  cluster.down = one_way("e", five)
+  cluster.restart_after["e"] = 30s
+  cluster.run_until(600s)
+  cluster.expect_e_is_outlasted(steady_from: 91s, due_by: 141s)
 }
 
 test "with a steady_for of zero, every start is a change, and a deaf node stops them all" {
-  var fleet = Fleet(five, Settings { steady_for: 0s })
-  fleet.down = one_way("e", five)
-  fleet.restart_after["e"] = 100ms
-  fleet.run_until(60s)
-  expect fleet.times_told("a b c d", :stop) == [56s, 56s, 56s, 56s]
+  var cluster = Cluster(five, Settings { steady_for: 0s })
+  cluster.down = one_way("e", five)
+  cluster.restart_after["e"] = 100ms
+  cluster.run_until(60s)
+  expect cluster.times_told("a b c d", :stop) == [56s, 56s, 56s, 56s]
 }
 
 // Whether a ever names e as flapping, if e starts again twice.
 fn does_e_flap(up_for: Duration, down_for: Duration) -> Bool {
-  var fleet = Fleet(five)
-  fleet.bounce("e", 1s, up_for)
-  fleet.bounce("e", down_for, 40s)
-  fleet.expect_all_well()
-  fleet.calls.any(call => call.id == "a" and call.verdict.reason.flapping().has("e"))
+  var cluster = Cluster(five)
+  cluster.bounce("e", 1s, up_for)
+  cluster.bounce("e", down_for, 40s)
+  cluster.expect_all_well()
+  cluster.calls.any(call => call.id == "a" and call.verdict.reason.flapping().has("e"))
 }
 
 test "a second restart is like the first once the node has been heard for 30 s, or unheard for 60" {
@@ -67,33 +67,33 @@ test "a second restart is like the first once the node has been heard for 30 s, 
 }
 
 test "a node that keeps running again is let back in" {
-  var fleet = Fleet(five)
-  for _ in 0..5 { fleet.bounce("e", 4s, 4s) }
-  fleet.run_until(70s)
-  fleet.expect_all_well()
-  expect fleet.calls.last_where(call => call.verdict.takeover is not none)?.time == 50s
-  fleet.run_until(150s)
-  expect fleet.times_told(five, :stop).is_empty() and fleet.first_takeover() is none
+  var cluster = Cluster(five)
+  for _ in 0..5 { cluster.bounce("e", 4s, 4s) }
+  cluster.run_until(70s)
+  cluster.expect_all_well()
+  expect cluster.calls.last_where(call => call.verdict.takeover is not none)?.time == 50s
+  cluster.run_until(150s)
+  expect cluster.times_told(five, :stop).is_empty() and cluster.first_takeover() is none
 }
 
 type Shape = three | five | five_with_one_dead
 type FirstThree = Int where 0 <= it <= 2
 type Phase = Int where 0 <= it <= 9
 
-// The fleet is steady when the node begins to start again. A dead member is the last.
-fn fleet_of(shape: Shape, id: Str, is_deaf: Bool, phases: [Phase]) -> Fleet {
+// The cluster is steady when the node begins to start again. A dead member is the last.
+fn cluster_of(shape: Shape, id: Str, is_deaf: Bool, phases: [Phase]) -> Cluster {
   ids = if shape == :three { "a b c" } else { five }
-  var fleet = Fleet(ids, phases: phases.map(phase => phase * 100ms))
+  var cluster = Cluster(ids, phases: phases.map(phase => phase * 100ms))
   if shape == :five_with_one_dead {
-    fleet.crash("e")
-    fleet.run_until(15s)
+    cluster.crash("e")
+    cluster.run_until(15s)
   }
 
-  if is_deaf { fleet.down = one_way(id, ids) }
-  fleet
+  if is_deaf { cluster.down = one_way(id, ids) }
+  cluster
 }
 
-fn Fleet.expect_no_other_stop(edit self, id: Str) {
+fn Cluster.expect_no_other_stop(edit self, id: Str) {
   @run_until(@now + 50s)
   expect @calls.filter(call => call.verdict.action == :stop and call.id != id).is_empty()
 }
@@ -112,30 +112,30 @@ test "one node that keeps starting again stops no other, whatever the rhythm" (
 ) {
   set_time_limit(120s)
   id = id_at(node)
-  var fleet = fleet_of(shape, id, is_deaf, phases)
-  if is_slow_to_hear { fleet.warm_up = 1s }
-  while fleet.now < 120s {
-    for (down_for, up_for) in spells { fleet.bounce(id, down_for.length(), up_for.length()) }
+  var cluster = cluster_of(shape, id, is_deaf, phases)
+  if is_slow_to_hear { cluster.warm_up = 1s }
+  while cluster.now < 120s {
+    for (down_for, up_for) in spells { cluster.bounce(id, down_for.length(), up_for.length()) }
   }
 
-  fleet.expect_no_other_stop(id)
+  cluster.expect_no_other_stop(id)
 }
 
 // d is called half a second before b and c, so only d finds that a's first run here was too short
 // to be steady. That leaves d at one end of the only bad link.
 test "nor if the others disagree about whether it started again too soon" {
-  var fleet = fleet_of(:five_with_one_dead, "a", false, [0, 5, 5, 0, 0])
-  fleet.run_until(15200ms)
-  fleet.bounce("a", 100ms, 27s + each(0..10) * 100ms)
-  fleet.bounce("a", 12s, each(21500ms, 22s))
-  fleet.bounce("a", 12s, 20s)
-  fleet.expect_no_other_stop("a")
+  var cluster = cluster_of(:five_with_one_dead, "a", false, [0, 5, 5, 0, 0])
+  cluster.run_until(15200ms)
+  cluster.bounce("a", 100ms, 27s + each(0..10) * 100ms)
+  cluster.bounce("a", 12s, each(21500ms, 22s))
+  cluster.bounce("a", 12s, 20s)
+  cluster.expect_no_other_stop("a")
 }
 
 type Host = Int where 0 <= it <= 5
 type Lateness = Int where 0 <= it <= 6
 
-// The fleet itself checks that no work is taken from a running node, while they're split and after.
+// The referee checks that no work is taken from a running node, while they're split and after.
 test "two sides never both stay, however nodes start again" (
   voters: Voters,
   tie_breaker: TieBreaker,
@@ -146,20 +146,20 @@ test "two sides never both stay, however nodes start again" (
 ) {
   set_time_limit(120s)
   ids = ["a1", "a2", "b1", "b2", "c1", "d1"]
-  var fleet = Fleet(ids.join(" "), Settings { voters, tie_breaker }), left = "", right = "d1"
+  var cluster = Cluster(ids.join(" "), Settings { voters, tie_breaker }), left = "", right = "d1"
   for i, id in ids {
-    fleet.delay(one_way(id, ids.join(" ")), lateness[i] * 1s)
-    fleet.restart_after[id] = 1s
+    cluster.delay(one_way(id, ids.join(" ")), lateness[i] * 1s)
+    cluster.restart_after[id] = 1s
   }
 
   for i, goes_left in is_left {
     if goes_left { left += " {ids[i]}" } else { right += " {ids[i]}" }
   }
 
-  fleet.down = both_ways(left, right)
-  for (host, down, up) in while_split { fleet.bounce(ids[host], down.length(), up.length()) }
-  expect fleet.times_told(left, :stay).is_empty() or fleet.times_told(right, :stay).is_empty()
+  cluster.down = both_ways(left, right)
+  for (host, down, up) in while_split { cluster.bounce(ids[host], down.length(), up.length()) }
+  expect cluster.times_told(left, :stay).is_empty() or cluster.times_told(right, :stay).is_empty()
 
-  fleet.down = Set()
-  for (host, down, up) in once_healed { fleet.bounce(ids[host], down.length(), up.length()) }
+  cluster.down = Set()
+  for (host, down, up) in once_healed { cluster.bounce(ids[host], down.length(), up.length()) }
 }

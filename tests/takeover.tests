@@ -1,16 +1,8 @@
 // Follows takeovers through the changes that come before they're due.
-import splitbrain { Member, Resolver, Settings, Takeover, TieBreaker }
+import splitbrain { Settings, Takeover, TieBreaker }
 import /src/helpers { at, names }
-import ./network { Cluster, Node }
+import ./support/cluster { Cluster }
 import ./support/links { Fault, Index, Links, both_ways, five, id_at, one_way, only_if }
-
-// Makes the calls up to and including `end`, with the links that `down_at` gives for each second.
-fn Cluster.run_to(edit self, end: Int, down_at: fn(Int) -> Links) {
-  while @second <= end {
-    @down = down_at(@second)
-    @tick()
-  }
-}
 
 fn Cluster.expect_due(self, ids: Str, from: Str, since: Duration) {
   for id in names(ids) {
@@ -23,11 +15,6 @@ fn Cluster.expect_waiting(self, ids: Str) {
   for id in names(ids) {
     expect @verdict(id).action == :wait and @verdict(id).takeover is none
   }
-}
-
-fn Cluster.add_joiner(edit self, id: Str, settings: Settings = Settings {}) {
-  @members[id] = Member { status: :joining }
-  @nodes[id] = Node { resolver: Resolver.new(id, settings) }
 }
 
 test "a link that drops now and then doesn't put off a dead member's takeover" {
@@ -57,13 +44,13 @@ test "a takeover whose time goes by during a wait is due with the next verdict t
 
 test "a member that joins doesn't put it off, and times its own from when it started" {
   var cluster = Cluster(five, dead: "e")
-  cluster.run_to(19, _ => Set())
+  cluster.run_to(19)
   cluster.add_joiner("x")
   for end in [30, 45] {
-    cluster.run_to(end, _ => Set())
+    cluster.run_to(end)
     cluster.expect_takeover("a b c d", "e", 60s)
     cluster.expect_takeover("x", "e", 80s)
-    cluster.run_to(34, _ => Set())
+    cluster.run_to(34)
     cluster.members["x"].status = :up
   }
 }
@@ -71,28 +58,28 @@ test "a member that joins doesn't put it off, and times its own from when it sta
 test "nor does one whose vote could have given the dead member a tie" {
   settings = Settings { tie_breaker: each(TieBreaker.all) }
   var cluster = Cluster("a b c", settings, dead: "a")
-  cluster.run_to(19, _ => Set())
+  cluster.run_to(19)
   cluster.add_joiner("x", settings)
-  cluster.run_to(24, _ => Set())
+  cluster.run_to(24)
   cluster.members["x"].status = :up
-  cluster.run_to(35, _ => Set())
+  cluster.run_to(35)
   cluster.expect_takeover("b c", "a", 60s)
 }
 
 test "nor does a member that leaves" {
   var cluster = Cluster(five, dead: "e")
-  cluster.run_to(19, _ => Set())
+  cluster.run_to(19)
   cluster.members["b"].status = :leaving
-  cluster.run_to(24, _ => Set())
+  cluster.run_to(24)
   cluster.members.swap_remove("b")
-  cluster.run_to(35, _ => Set())
+  cluster.run_to(35)
   cluster.expect_takeover("a c d", "e", 60s)
 }
 
 test "a side that has to ask the witness again keeps its takeover's time" {
   var cluster = Cluster("a b c d e f", Settings { tie_breaker: :witness })
   for end in 0..=60 {
-    cluster.run_to(end, second => {
+    cluster.run_with(end, second => {
       both_ways("a b c", "d e f").union(only_if(second is 30..=31, both_ways("a", "b")))
     })
 
@@ -110,18 +97,18 @@ test "a side that has to ask the witness again keeps its takeover's time" {
 
 test "a takeover of more members is timed from the latest change" {
   var cluster = Cluster(five, dead: "e")
-  cluster.run_to(26, _ => Set())
-  cluster.stopped_at["d"] = 27
-  cluster.run_to(40, _ => Set())
+  cluster.run_to(26)
+  cluster.crash("d")
+  cluster.run_to(40)
   cluster.expect_takeover("a b c", "d e", 90s)
 }
 
 test "so is one of fewer" {
   var cluster = Cluster(five, dead: "d e")
-  cluster.run_to(19, _ => Set())
+  cluster.run_to(19)
   cluster.expect_takeover("a b c", "d e", 60s)
   cluster.members.swap_remove("d")
-  cluster.run_to(30, _ => Set())
+  cluster.run_to(30)
   cluster.expect_takeover("a b c", "e", 80s)
 }
 
@@ -135,7 +122,7 @@ test "so is the first after a stay with no takeover" {
 
 test "a glimpse of a lost member by too few to save it puts off nothing" {
   var cluster = Cluster(five)
-  cluster.run_to(42, second => both_ways("e", if second is 30..=31 { "b c d" } else { five }))
+  cluster.run_with(42, second => both_ways("e", if second is 30..=31 { "b c d" } else { five }))
   cluster.expect_takeover("a b c d", "e", 60s)
 }
 
@@ -148,7 +135,7 @@ fn e_relapses(second: Int, again: Int) -> Links {
 test "a takeover loses its time if its member was told to stay while this node was left out" {
   var cluster = Cluster(five)
   for end in 0..=120 {
-    cluster.run_to(end, second => {
+    cluster.run_with(end, second => {
       e_relapses(second, 37).union(only_if(second is 20..=21 | 24..=25, both_ways("a", five)))
     })
 
@@ -165,7 +152,7 @@ test "and if that happened between two of the reports that this node got" {
   var cluster = Cluster(five)
   for end in 0..=120 {
     cluster.muffled = only_if(end is 23..=30, one_way("a", five))
-    cluster.run_to(end, second => e_relapses(second, 25))
+    cluster.run_with(end, second => e_relapses(second, 25))
     if end == 18 { cluster.expect_takeover("a", "e", 68s) }
     if end == 23 { expect cluster.told_to(:stay) == names("b c d e") }
     if end is 23..=42 { cluster.expect_waiting("a") }
@@ -205,7 +192,7 @@ fn flap_and_drop(second: Int, links: Links, start: Int) -> Links {
 test "a link that drops elsewhere doesn't put that off, before or while the member stops" {
   var cluster = Cluster(five)
   start = each(30, 50)
-  cluster.run_to(66, second => flap_and_drop(second, both_ways("a", "b"), start))
+  cluster.run_with(66, second => flap_and_drop(second, both_ways("a", "b"), start))
   cluster.expect_due("a b c d", "e", 66s)
 }
 
@@ -213,17 +200,17 @@ test "nor do members that begin to leave, unless the bad link's other end was fi
   // While d is leaving and e isn't, it's d that would be singled out.
   (leaver, other, due_at) = each(("b", "a", 66s), ("d", "e", 90s))
   var cluster = Cluster(five)
-  cluster.run_to(27, second => only_if(second % 6 < 2, both_ways("d", "e")))
+  cluster.run_with(27, second => only_if(second % 6 < 2, both_ways("d", "e")))
   cluster.members[leaver].status = :leaving
-  cluster.run_to(29, _ => Set())
+  cluster.run_with(29, _ => Set())
   cluster.members[other].status = :leaving
-  cluster.run_to(40, second => only_if(second % 6 < 2, both_ways("d", "e")))
+  cluster.run_with(40, second => only_if(second % 6 < 2, both_ways("d", "e")))
   cluster.expect_takeover("a c", "e", due_at)
 }
 
 test "nor does a link that drops while one member is singled out and another is dead" {
   var cluster = Cluster("a b c d e f g", dead: "g")
-  cluster.run_to(42, second => flap_and_drop(second, both_ways("a", "b"), 30))
+  cluster.run_with(42, second => flap_and_drop(second, both_ways("a", "b"), 30))
   cluster.expect_takeover("a b c d f", "e g", 66s)
 }
 
@@ -232,7 +219,7 @@ test "a takeover loses its time if a second bad link at the other end may have s
   for end in 0..=120 {
     // With the link to c down, d is singled out in place of e. That settles for all but a.
     cluster.muffled = only_if(end is 20..=22, one_way("a", five))
-    cluster.run_to(end, second => {
+    cluster.run_with(end, second => {
       only_if(second % 6 < 2, both_ways("d", "e"))
         .union(only_if(second is 20..=30, both_ways("c", "d")))
     })
@@ -251,7 +238,7 @@ test "and if its member, which alone reported the bad link, is lost and may have
   for end in 0..=120 {
     // The flapping ends at 41 s, and e is cut off before its news gets out.
     cluster.muffled = only_if(end == 41, one_way(five, "e"))
-    cluster.run_to(end, second => {
+    cluster.run_with(end, second => {
       only_if(second < 26 and second % 6 < 2, one_way("e", "d"))
         .union(only_if(second >= 42, one_way(five, "e")))
         .union(only_if(second >= 42 and second % 6 < 2, one_way("e", five)))
@@ -274,7 +261,7 @@ type Delay = Int where 0 <= it <= 7
 // The late node gets no reports for the first `delay` seconds of every ten.
 fn Cluster.suffer(edit self, links: Links, late: Index, delay: Delay) {
   @down = links
-  @muffled = only_if(@second % 10 < delay, one_way(id_at(late), five))
+  @muffled = only_if(@now.seconds() % 10 < delay, one_way(id_at(late), five))
   @tick()
 }
 
