@@ -123,7 +123,7 @@ fn Cluster.expect_one_stop_at_most(edit self, links: Links, spells: [Spell]) {
   running = @running()
   for second in 0..130 {
     @down = only_if(is_down_at(second, spells), links)
-    @tick()
+    @run_for(1s)
   }
 
   expect running.difference(@running()).size <= 1
@@ -188,6 +188,6 @@ test "however links flap, two sides never both stay, and no work is taken from a
       if is_down_at(second, spells) { cluster.down.add_all(fault.links(all)) }
     }
 
-    cluster.tick()
+    cluster.run_for(1s)
   }
 }

@@ -83,7 +83,7 @@ test "a node whose new start hasn't got through takes up no work on old reports 
   // lost.
   cluster.delay(both_ways("a b c", "d e"), 6s)
   cluster.run_with(56, _ => bad_link)
-  cluster.delay(one_way("a b c d", "e"), 1h)
+  cluster.skips = one_way("a b c d", "e")
   cluster.run_with(61, _ => one_way("a b c d", "e"))
 
   // d hears it from 62 s, which the others only learn at 68 s.
@@ -118,7 +118,7 @@ test "no work is taken from a node that starts again, whenever that is and whoev
 
     var down = if second < 45 + heals_after { bad_link } else { Links() }
     if 0 <= second - 50 - mute.0 < mute.1 { down.add_all(one_way("a b c", "e")) }
-    if down.has_all(one_way("a b c d", "e")) { cluster.delay(one_way("a b c d", "e"), 1h) }
+    cluster.skips = only_if(down.has_all(one_way("a b c d", "e")), one_way("a b c d", "e"))
     cluster.run_with(second, _ => down)
   }
 }

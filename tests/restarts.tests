@@ -6,9 +6,9 @@ import ./support/links { both_ways, five, id_at, one_way }
 // The node crashes now, and starts again after `down_for`. It then runs for `up_for`.
 fn Cluster.bounce(edit self, id: Str, down_for: Duration, up_for: Duration) {
   @crash(id)
-  @run_until(@now + down_for)
+  @run_for(down_for)
   @start_again(id)
-  @run_until(@now + up_for)
+  @run_for(up_for)
 }
 
 // The others never stop, stay from `steady_from` on, and take over from e by `due_by`.
@@ -94,7 +94,7 @@ fn cluster_of(shape: Shape, id: Str, is_deaf: Bool, phases: [Phase]) -> Cluster 
 }
 
 fn Cluster.expect_no_other_stop(edit self, id: Str) {
-  @run_until(@now + 50s)
+  @run_for(50s)
   expect @calls.filter(call => call.verdict.action == :stop and call.id != id).is_empty()
 }
 

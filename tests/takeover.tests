@@ -51,7 +51,7 @@ test "a member that joins doesn't put it off, and times its own from when it sta
     cluster.expect_takeover("a b c d", "e", 60s)
     cluster.expect_takeover("x", "e", 80s)
     cluster.run_to(34)
-    cluster.members["x"].status = :up
+    cluster.mark("x", :up)
   }
 }
 
@@ -59,9 +59,9 @@ test "nor does one whose vote could have given the dead member a tie" {
   settings = Settings { tie_breaker: each(TieBreaker.all) }
   var cluster = Cluster("a b c", settings, dead: "a")
   cluster.run_to(19)
-  cluster.add_joiner("x", settings)
+  cluster.add_joiner("x")
   cluster.run_to(24)
-  cluster.members["x"].status = :up
+  cluster.mark("x", :up)
   cluster.run_to(35)
   cluster.expect_takeover("b c", "a", 60s)
 }
@@ -69,9 +69,9 @@ test "nor does one whose vote could have given the dead member a tie" {
 test "nor does a member that leaves" {
   var cluster = Cluster(five, dead: "e")
   cluster.run_to(19)
-  cluster.members["b"].status = :leaving
+  cluster.mark("b", :leaving)
   cluster.run_to(24)
-  cluster.members.swap_remove("b")
+  cluster.remove("b")
   cluster.run_to(35)
   cluster.expect_takeover("a c d", "e", 60s)
 }
@@ -107,7 +107,7 @@ test "so is one of fewer" {
   var cluster = Cluster(five, dead: "d e")
   cluster.run_to(19)
   cluster.expect_takeover("a b c", "d e", 60s)
-  cluster.members.swap_remove("d")
+  cluster.remove("d")
   cluster.run_to(30)
   cluster.expect_takeover("a b c", "e", 80s)
 }
@@ -201,9 +201,9 @@ test "nor do members that begin to leave, unless the bad link's other end was fi
   (leaver, other, due_at) = each(("b", "a", 66s), ("d", "e", 90s))
   var cluster = Cluster(five)
   cluster.run_with(27, second => only_if(second % 6 < 2, both_ways("d", "e")))
-  cluster.members[leaver].status = :leaving
+  cluster.mark(leaver, :leaving)
   cluster.run_with(29, _ => Set())
-  cluster.members[other].status = :leaving
+  cluster.mark(other, :leaving)
   cluster.run_with(40, second => only_if(second % 6 < 2, both_ways("d", "e")))
   cluster.expect_takeover("a c", "e", due_at)
 }
@@ -262,7 +262,7 @@ type Delay = Int where 0 <= it <= 7
 fn Cluster.suffer(edit self, links: Links, late: Index, delay: Delay) {
   @down = links
   @muffled = only_if(@now.seconds() % 10 < delay, one_way(id_at(late), five))
-  @tick()
+  @run_for(1s)
 }
 
 test "whatever the others' links do, a dead member's takeover keeps its time from stay to stay" (

@@ -1,9 +1,11 @@
-// A small cluster whose links can be broken, whose reports can be late, and whose nodes can crash
-// and start again under their old ids. Each node makes a report and is called once a second,
-// counting from when it started, and the referee checks every round of calls. Detectors notice a
-// node 3 s after it stops, and every node has the same list.
+// The simulated cluster to use for a new test. The test scripts what happens to it: links break,
+// reports are late or skipped, lists change, and nodes crash or start again. Each node makes a
+// report and is called once a second, counting from when it started, and the referee checks every
+// round.
+//
+// The only other is the World in timeline.tests, whose nodes manage their own lists.
 import splitbrain {
-  Action, Member, Members, Report, Reports, Resolver, Settings, Takeover, Verdict, Witness,
+  Action, Member, Members, Report, Reports, Resolver, Settings, Status, Takeover, Verdict, Witness,
 }
 import /src/helpers { all_up, at, names }
 import ./links { Links, both_ways, one_way, only_if }
@@ -11,6 +13,7 @@ import ./referee { Referee }
 
 pub data Node {
   resolver: Resolver,
+  members: Members,
   started_at: Duration,
   next_call: Duration,
   // A node that has started again only takes up its old work once it's told to stay.
@@ -26,31 +29,40 @@ pub data Node {
 type Numbers = Map<Text, Int>
 
 // How things were at a time when some node was called.
-type Round { time: Duration, down: Links, could_get: Map<Text, Numbers> }
+type Round { time: Duration, unheard: Links, could_get: Map<Text, Numbers> }
 
 pub data Call { time: Duration, id: Text, verdict: Verdict }
 
 pub data Cluster {
-  members: Members,
+  settings: Settings,
   nodes: Map<Text, Node> = Map(),
   witness: Witness = Witness.new(),
   // Every call before this time has been made.
   now: Duration,
+  // These links carry nothing.
   down: Links = Set(),
   // These carry heartbeats, but no reports.
   muffled: Links = Set(),
+  // These carry reports, but no heartbeats.
+  faint: Links = Set(),
   // Reports take a second to cross each of these.
   slow: Links = Set(),
   // How long the second node's reports take to get to the first, by whichever links are up.
   late: Map<(Text, Text), Duration> = Map(),
+  // The first node of each pair doesn't get the second's reports, by any links.
+  skips: Links = Set(),
   // How long each node's detector takes to notice a link.
   lags: Map<Text, Duration> = Map(),
+  // How long every detector takes to notice that a node has stopped.
+  time_to_notice: Duration = 3s,
   // How long a node that has just started hears nobody.
   warm_up: Duration = 0s,
   // How long a node goes on working after it's told to stop.
   time_to_stop: Duration = 0s,
   // These nodes start again that long after they've stopped as they were told to.
   restart_after: Map<Text, Duration> = Map(),
+  // If so, a node removes members from its own list when their takeover is due.
+  removes_taken_over: Bool = false,
   referee: Referee = Referee.new(),
   made: List<Report> = [],
   rounds: List<Round> = [],
@@ -66,13 +78,10 @@ pub fn Cluster.new(
   dead: Str = "",
   phases: [Duration] = [],
 ) -> Cluster {
-  var cluster = Cluster { members: all_up(ids), now: -10s - settings.settle_for }
+  var cluster = Cluster { settings, now: -10s - settings.settle_for }
   for i, id in names(ids).keys() {
-    cluster.nodes[id] = Node {
-      resolver: Resolver.new(id, settings),
-      started_at: cluster.now,
-      next_call: cluster.now + (phases.get(i) else 0s),
-    }
+    cluster.start(id, all_up(ids))
+    cluster.nodes[id].next_call += phases.get(i) else 0s
   }
 
   cluster.run_until(0s)
@@ -82,19 +91,36 @@ pub fn Cluster.new(
   cluster
 }
 
+pub fn Cluster.start(edit self, id: Str, members: Members) {
+  resolver = Resolver.new(id, @settings)
+  @nodes[id] = Node { resolver, members, started_at: @now, next_call: @now }
+}
+
 pub fn Cluster.crash(edit self, id: Str) {
   edit node = @nodes[id]
   node.stopped_at = min(node.stopped_at else @now, @now)
 }
 
+// The node has a new resolver, its old id and its old list.
 pub fn Cluster.start_again(edit self, id: Str) {
-  resolver = Resolver.new(id, @nodes[id].resolver.settings)
-  @nodes[id] = Node { resolver, started_at: @now, next_call: @now, has_work: false }
+  @start(id, copy @nodes[id].members)
+  @nodes[id].has_work = false
 }
 
-pub fn Cluster.add_joiner(edit self, id: Str, settings: Settings = Settings {}) {
-  @members[id] = Member { status: :joining }
-  @nodes[id] = Node { resolver: Resolver.new(id, settings), started_at: @now, next_call: @now }
+// Gives the member that status in every node's list, and lists it where it's missing.
+pub fn Cluster.mark(edit self, id: Str, status: Status) {
+  for _, edit node in @nodes { node.members.get_or_insert(id, Member {}).status = status }
+}
+
+// Takes the member out of every node's list.
+pub fn Cluster.remove(edit self, id: Str) {
+  for _, edit node in @nodes { node.members.swap_remove(id) }
+}
+
+// Every node lists the joiner, which starts with the first node's list.
+pub fn Cluster.add_joiner(edit self, id: Str) {
+  @mark(id, :joining)
+  @start(id, copy @nodes[@nodes.keys()[0]].members)
 }
 
 pub fn Cluster.delay(edit self, links: Links, lateness: Duration) {
@@ -115,8 +141,7 @@ pub fn Cluster.run_until(edit self, end: Duration) {
   @now = end
 }
 
-// Makes one second's calls.
-pub fn Cluster.tick(edit self) { @run_until(@now + 1s) }
+pub fn Cluster.run_for(edit self, time: Duration) { @run_until(@now + time) }
 
 // Makes the calls up to and including those of second `end`.
 pub fn Cluster.run_to(edit self, end: Int) { @run_until((end + 1) * 1s) }
@@ -177,7 +202,7 @@ fn Cluster.make_calls(edit self) {
   for id in due { @make_report(id) }
   @spread()
   could_get = Map.of(@nodes.keys(), id => (id, @nodes[id].could_get))
-  @rounds.push(Round { time: @now, down: @down, could_get })
+  @rounds.push(Round { time: @now, unheard: @down.union(@faint), could_get })
   for id in due {
     @deliver(id)
     @call(id)
@@ -187,19 +212,20 @@ fn Cluster.make_calls(edit self) {
 }
 
 fn Cluster.make_report(edit self, id: Str) {
-  down = if @lags.get(id) is some(lag) and lag > 0s {
-    @round_at(@now - lag)?.down else Links()
+  broken = if @lags.get(id) is some(lag) and lag > 0s {
+    @round_at(@now - lag)?.unheard else Links()
   } else {
-    @down
+    @down.union(@faint)
   }
 
   is_cold = @now < @nodes[id].started_at + @warm_up
-  unheard = Set.of(@members.keys()).filter(other => {
-    other != id and (is_cold or down.has((id, other)) or not @is_running(other, @now - 3s))
+  unheard = Set.of(@nodes[id].members.keys()).filter(other => {
+    other != id
+      and (is_cold or broken.has((id, other)) or not @is_running(other, @now - @time_to_notice))
   })
 
   edit node = @nodes[id]
-  report = node.resolver.report(@members, unheard, at(@now))
+  report = node.resolver.report(node.members, unheard, at(@now))
   expect not unheard.any(other => report.hears(other))
   node.could_get[id] = @made.size
   @made.push(report)
@@ -240,6 +266,7 @@ fn Node.could_learn(edit self, reports: Numbers) -> Bool {
 
 fn Cluster.deliver(edit self, id: Str) {
   for speaker in @nodes.keys() {
+    if @skips.has((id, speaker)) { continue }
     round = @round_at(@now - (@late.get((id, speaker)) else 0s)) else continue
     number = round.could_get.get(id)?.get(speaker) else continue
     edit node = @nodes[id]
@@ -252,12 +279,16 @@ fn Cluster.deliver(edit self, id: Str) {
 
 fn Cluster.call(edit self, id: Str) {
   edit node = @nodes[id]
-  verdict = node.resolver.observe(@members, node.reports, at(@now))
+  verdict = node.resolver.observe(node.members, node.reports, at(@now))
   match verdict.action {
     :stay => node.has_work = true
     :stop => node.stopped_at = @now + @time_to_stop
     :ask_witness(request) => node.resolver.hear_witness(@witness.answer(request))
     :wait => {}
+  }
+
+  if @removes_taken_over and verdict.takeover is some(takeover) and takeover.is_due {
+    node.members.retain((member, _) => not takeover.from.has(member))
   }
 
   node.next_call = @now + 1s
