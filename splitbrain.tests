@@ -897,3 +897,8 @@ test "a report from before it told of runs or of unlisted nodes loads, and vouch
   expect report.hears("a") and report.flapping == names("b") and report.has_not_heard_since("b", 1)
   expect report.has_not_heard_since("c", 3) and not report.has_not_heard_since("c", 2)
 }
+
+test "a report with every field loads, and is written back as the same text" {
+  text = `{"members":{"a":{"status":"up","zone":""},"c":{"status":"up","zone":""}},"unheard":["c"],"stamp":{"started":"100","changes":3},"flapping":["c"],"unheard_since":{"c":3},"unlisted_since":0,"timed_runs":{"c":""},"restless_runs":{"c":"200"}}`
+  expect json.encode(json.decode<Report>(text)) == text
+}

@@ -1,13 +1,14 @@
 // Follows clusters in which one node keeps starting again under its old id.
-import splitbrain { Settings, TieBreaker, Voters }
+import splitbrain { Action, Reports, Resolver, Settings, TieBreaker, Voters }
+import /src/helpers { all_up, at, names }
 import ./support/cluster { Cluster }
 import ./support/links { both_ways, five, id_at, one_way }
 
-// The node crashes now, and starts again after `down_for`. It then runs for `up_for`.
-fn Cluster.bounce(edit self, id: Str, down_for: Duration, up_for: Duration) {
-  @crash(id)
+// These nodes crash now, and start again after `down_for`. They then run for `up_for`.
+fn Cluster.bounce(edit self, ids: Str, down_for: Duration, up_for: Duration) {
+  for id in names(ids) { @crash(id) }
   @run_for(down_for)
-  @start_again(id)
+  for id in names(ids) { @start_again(id) }
   @run_for(up_for)
 }
 
@@ -74,6 +75,85 @@ test "a node that keeps running again is let back in" {
   expect cluster.calls.last_where(call => call.verdict.takeover is not none)?.time == 50s
   cluster.run_until(150s)
   expect cluster.times_told(five, :stop).is_empty() and cluster.first_takeover() is none
+}
+
+test "a takeover loses its time when a member whose reports were ignored is in touch again" {
+  var cluster = Cluster(five)
+  cluster.down = one_way("e", "a b c")
+  cluster.run_to(0)
+  for _ in 0..2 { cluster.bounce("e", 1s, 1s) }
+  cluster.run_to(15)
+  cluster.expect_line(
+    "a",
+    "stay: 4 members to 1 is a majority (together: a, b, c, d; lost: e; flapping: e)",
+  )
+  cluster.expect_takeover("a", "e", 65s)
+
+  cluster.run_to(29)
+  expect cluster.times_told("a", :wait).filter(time => time >= 15s)
+    == List.filled_by(10, i => (19 + i) * 1s)
+  cluster.expect_stopped("e", 29)
+  cluster.expect_takeover("a", "e", 79s)
+  expect cluster.verdict("a").reason is :voted(vote) and vote.sides.singled_out == names("e")
+}
+
+test "a node that runs a little longer than steady_for each time keeps the others waiting often" {
+  var cluster = Cluster(five)
+  while cluster.now < 600s { cluster.bounce("e", 2s, 20s) }
+  expect cluster.times_told(five, :stop).is_empty() and cluster.first_takeover() is none
+  for call in cluster.calls {
+    second = call.time.seconds()
+    is_staying = if call.id == "e" {
+      second is 12..=21 or (second >= 39 and (second - 39) % 22 < 5)
+    } else {
+      second < 25 or (second - 25) % 22 >= 10
+    }
+
+    expect call.verdict.action == if is_staying { Action.stay } else { Action.wait }
+  }
+}
+
+test "three nodes outlast two that are in the same crash loop, and take over from both" {
+  var cluster = Cluster(five)
+  while cluster.now < 300s { cluster.bounce("d e", 4s, 4s) }
+  expect cluster.times_told(five, :stop).is_empty() and cluster.times_told("d e", :stay).is_empty()
+  expect cluster.calls.first_where(call => call.id == "a" and call.time == 21s) is some(call)
+    and "{call.verdict}"
+      == "stay: 3 members to 2 is a majority (together: a, b, c; lost: d, e; flapping: d, e)"
+  expect cluster.first_takeover() == 71s
+  expect cluster.calls
+      .filter(call => call.time == 71s and call.verdict.takeover?.is_due == true)
+      .map(call => (call.id, call.verdict.takeover?.from))
+    == names("a b c").map(id => (id, some(names("d e"))))
+}
+
+test "a node whose crash loop ends with its staying down stops flapping, and keeps its takeover" {
+  var cluster = Cluster(five)
+  for _ in 0..4 { cluster.bounce("e", 4s, 4s) }
+  cluster.crash("e")
+  cluster.run_to(150)
+  for call in cluster.calls.filter(call => call.id == "a" and call.time >= 21s) {
+    expect call.verdict.action == :stay
+    expect call.verdict.takeover?.from == names("e") and call.verdict.takeover?.at == at(71s)
+    expect "{call.verdict}".ends_with(
+      if call.time < 50s { "lost: e; flapping: e)" } else { "lost: e)" }
+    )
+  }
+}
+
+test "a member's restarts are forgotten if it's missing from the list for one call" {
+  (list_at_6s, flapping) = each(("a b c", "c"), ("a b", ""))
+  var nodes = Map.of(names("a b c").keys(), id => (id, Resolver.new(id))), reports = Reports()
+  for second in -20..=9 {
+    now = at(second * 1s)
+    if second is 0 | 4 | 8 { nodes["c"] = Resolver.new("c") }
+    list = all_up(if second == 6 { list_at_6s } else { "a b c" })
+    reports["a"] = nodes["a"].report(list, Set(), now)
+    for id in ["b", "c"] { reports[id] = nodes[id].report(all_up("a b c"), Set(), now) }
+    _ = nodes["a"].observe(list, reports, now)
+  }
+
+  expect reports["a"].flapping == names(flapping)
 }
 
 type Shape = three | five | five_with_one_dead

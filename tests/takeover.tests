@@ -95,6 +95,24 @@ test "a side that has to ask the witness again keeps its takeover's time" {
   cluster.expect_due("a b c", "d e f", 60s)
 }
 
+test "a takeover that the witness granted keeps its time once a joiner makes its side a majority" {
+  var cluster = Cluster("a b c d", Settings { tie_breaker: :witness })
+  split = both_ways("a b x", "c d")
+  cluster.down = split
+  cluster.run_to(11)
+  cluster.expect_takeover("a b", "c d", 60s)
+  cluster.run_to(19)
+  cluster.add_joiner("x")
+  cluster.run_to(21)
+  cluster.mark("x", :up)
+  for end in [32, 46] {
+    cluster.run_with(end, second => split.union(only_if(second is 34..=35, both_ways("a", "b"))))
+    cluster.expect_line("a b", "stay: 3 members to 2 is a majority (together: a, b, x; lost: c, d)")
+    cluster.expect_takeover("a b", "c d", 60s)
+    cluster.expect_takeover("x", "c d", 82s)
+  }
+}
+
 test "a takeover of more members is timed from the latest change" {
   var cluster = Cluster(five, dead: "e")
   cluster.run_to(26)
