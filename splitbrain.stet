@@ -18,7 +18,8 @@ import ./src/quorum
 import ./src/reachability { find_in_touch, is_in_touch }
 import ./src/report as reporting { hears_a_stranger, is_overlooked }
 import ./src/runs { Runs, calm_runs, find_restless, follow_runs, starts_of, stay_calm }
-import ./src/takeover { Pending }
+import ./src/settings as configuration
+import ./src/takeover { Pending, takeover_delay, time_takeover }
 import ./src/verdict as verdicts
 import ./src/witness
 
@@ -31,6 +32,7 @@ pub type Report = reporting.Report
 pub type Reports = reporting.Reports
 pub type Stamp = reporting.Stamp
 
+pub type Settings = configuration.Settings
 pub type Voters = quorum.Voters
 pub type TieBreaker = decision.TieBreaker
 
@@ -46,23 +48,6 @@ pub type Tally = quorum.Tally
 pub type Witness = witness.Witness
 pub type Request = witness.Request
 pub type Answer = witness.Answer
-
-// Every node of a cluster needs the same settings.
-pub data Settings {
-  voters: Voters = :members,
-  tie_breaker: TieBreaker = :lowest_name,
-  // How long the picture has to be still before a node decides.
-  settle_for: Duration = 10s,
-  // How long a node may be undecided before it stops.
-  decide_within: Duration = 45s,
-  // At least twice the time that a report may take to get around, plus twice the gap between calls,
-  // plus how much later one detector may notice a fault than another, the time to stop, and drift.
-  stop_margin: Duration = 15s,
-  // A member flaps if it's lost again within this long of coming back, and until the detector has
-  // said the same of it for this long. So does one that keeps starting again, until it has kept
-  // running for this long. With zero, nobody flaps.
-  steady_for: Duration = 15s,
-}
 
 pub type SettingsError = negative_duration | no_time_to_decide
 
@@ -105,6 +90,7 @@ pub type Resolver {
   // The takeover in its last verdict to stay.
   internal readonly pending: Pending? = none,
 }
+  claim @settings.decide_within >= 0s and @settings.stop_margin >= 0s
 
 pub fn Resolver.new(me: Str, settings: Settings = Settings {}) -> Resolver fails SettingsError {
   claim if succeeds {
@@ -166,8 +152,7 @@ pub fn Resolver.report(
   claim identical(self, Resolver { ..old self, last_report: result, links: @links, runs: @runs })
 
   @links = follow(@links, @me, members, unheard, now, @settings.steady_for)
-  forget_after = @settings.decide_within + @settings.stop_margin
-  @runs = calm_runs(@runs, @links, now, @settings.steady_for, forget_after)
+  @runs = calm_runs(@runs, @links, now, @settings.steady_for, takeover_delay(@settings))
   restless = find_restless(@runs)
   flapping = find_flapping(@links, now, @settings.steady_for)
     .union(restless.filter(id => @links.get(id)?.is_heard == true))
@@ -348,11 +333,7 @@ pub fn Resolver.observe(
   @verdict = verdict
   if verdict.action is :stay {
     @has_stayed = true
-
-    // A report may be late on its way here, and another late on its way to a member that's taken
-    // over. The margin covers both, so changes that far apart are never seen in the other order.
-    is_recent = now < @changed_at + @settings.stop_margin
-    @pending = Pending.of(verdict, if is_recent { @pending.take() } else { none })
+    @pending = Pending.of(verdict, @pending.take(), @changed_at, now, @settings)
   }
 
   @deadline = match verdict.action {
@@ -450,7 +431,8 @@ fn Resolver.judge(self, picture: Picture, reports: Reports, now: MonotonicTime) 
     @me, picture.members, picture.cuts, reports, @settings.voters, @settings.tie_breaker, @answer,
   )
   if verdict.action is :stay and verdict.reason is :voted(vote) {
-    verdict.takeover = @takeover(vote, picture, now)
+    verdict.takeover =
+      time_takeover(@me, vote, picture, @pending, @runs, @changed_at, now, @settings)
   }
 
   // The links may yet steady. The winners lose nothing by it, since they wait out the deadline.
@@ -460,32 +442,6 @@ fn Resolver.judge(self, picture: Picture, reports: Reports, now: MonotonicTime) 
   }
 
   verdict
-}
-
-// The others may not settle when this side does, so only their deadline is sure to stop them. It's
-// counted from the latest change, which may be the one that cut them off, unless they're known to
-// have been out ever since the last takeover.
-fn Resolver.takeover(self, vote: Vote, picture: Picture, now: MonotonicTime) -> Takeover {
-  from = vote.sides.lost.union(vote.sides.singled_out)
-  var at = @time_from(@changed_at)
-  if @pending is some(last)
-      and last.from == from
-      and from.all(id => @had_started_for(last, id) or last.never_heard(@me, id, picture))
-      and last.kept_out(vote, picture, @settings.voters, @settings.tie_breaker) {
-    at = min(at, last.at)
-  }
-
-  Takeover { from, at, is_due: now >= at }
-}
-
-fn Resolver.time_from(self, change: MonotonicTime) -> MonotonicTime {
-  change + @settings.decide_within + @settings.stop_margin
-}
-
-// Whether the member's run is one whose deadline the takeover's time allows for. A later run may be
-// told that all is well just before that time, unless this node's own reports keep it from that.
-fn Resolver.had_started_for(self, pending: Pending, id: Id) -> Bool {
-  @runs.get(id).map(run => @time_from(run.seen_at) <= pending.at) else true
 }
 
 // The last call's picture differs from this one, in more than the reports that it ignored.

@@ -62,30 +62,30 @@ pub fn calm_runs(
   links: Links,
   now: MonotonicTime,
   steady_for: Duration,
-  forget_after: Duration,
+  takeover_delay: Duration,
 ) -> Runs {
   claim every id: Id {
-    result.get(id) == runs.get(id)?.calmed(links.get(id), now, steady_for, forget_after)
+    result.get(id) == runs.get(id)?.calmed(links.get(id), now, steady_for, takeover_delay)
   }
 
-  Map.of(runs.keys(), id => (id, runs[id].calmed(links.get(id), now, steady_for, forget_after)))
+  Map.of(runs.keys(), id => (id, runs[id].calmed(links.get(id), now, steady_for, takeover_delay)))
 }
 
 // A member that's let back in isn't steady yet, or it could begin its next loop with a clean record
-// before the picture had settled. One that's down stays as it is until `forget_after`, so that a
-// slow loop can't keep putting off its takeover.
+// before the picture had settled. One that's down stays as it is for as long as a takeover takes,
+// so that a slow loop can't keep putting off its own.
 pub fn Run.calmed(
   self,
   link: Link?,
   now: MonotonicTime,
   steady_for: Duration,
-  forget_after: Duration,
+  takeover_delay: Duration,
 ) -> Run {
   since = max(@seen_at, link?.changed_at else @seen_at)
   is_heard = link?.is_heard == true
   var run = self
   if is_heard and @habit == :restless and now >= since + steady_for { run.habit = :restarted }
-  if now >= since + if is_heard { 2 * steady_for } else { forget_after } { run.habit = :steady }
+  if now >= since + if is_heard { 2 * steady_for } else { takeover_delay } { run.habit = :steady }
   run
 }
 

@@ -1,16 +1,49 @@
-// Works out whether a takeover can keep the time that it had.
+// Works out when a takeover is due, and whether it can keep the time that it had.
 //
-// That time counts on the deadlines that its members had then. One that has been told to stay since
-// has a new deadline, and this node may have been waiting all the while. So the time is only kept
-// if no mix of the reports that were made in between could have let one of them stay. Reports can
-// be late for them too, so that mix may have some that this node saw replaced before it last
-// stayed.
+// That time counts on the deadlines that its members had then. One that has started again, or been
+// told to stay since, has a new deadline, and this node may have been waiting all the while. So the
+// time is only kept if no mix of the reports that were made in between could have let one of them
+// stay. Reports can be late for them too, so that mix may have some that this node saw replaced
+// before it last stayed.
 import ./cluster { Id, Members }
-import ./decision { TieBreaker, can_win, wins_outright }
+import ./decision { can_win, wins_outright }
 import ./picture { Picture }
-import ./quorum { Voters }
 import ./report { Report, Reports }
-import ./verdict { Verdict, Vote }
+import ./runs { Runs }
+import ./settings { Settings }
+import ./verdict { Takeover, Verdict, Vote }
+
+// How long after a change any member that it left out is sure to have stopped. Those members may
+// not settle when this side does, so only their deadline is sure to stop them.
+pub fn takeover_delay(settings: Settings) -> Duration {
+  settings.decide_within + settings.stop_margin
+}
+
+// The takeover for a node that stays by `vote`. It's timed from the latest change, which may be the
+// one that cut its members off, unless they're known to have been out ever since the pending one.
+pub fn time_takeover(
+  me: Id,
+  vote: Vote,
+  picture: Picture,
+  pending: Pending?,
+  runs: Runs,
+  changed_at: MonotonicTime,
+  now: MonotonicTime,
+  settings: Settings,
+) -> Takeover {
+  from = vote.sides.lost.union(vote.sides.singled_out)
+  var at = changed_at + takeover_delay(settings)
+  if pending is some(last)
+      and last.from == from
+      and from.all(
+        id => last.allows_for_run(id, runs, settings) or last.never_heard(me, id, picture)
+      )
+      and last.kept_out(vote, picture, settings) {
+    at = min(at, last.at)
+  }
+
+  Takeover { from, at, is_due: now >= at }
+}
 
 // The takeover in a node's last verdict to stay, and what has changed since, or shortly before.
 pub type Pending {
@@ -25,14 +58,27 @@ pub type Pending {
   unsure: Map<Id, Set<Id>> = Map(),
 }
 
-// `recent` is the one before, if the changes that it noted may still be mixed with later ones.
-pub fn Pending.of(verdict: Verdict, take recent: Pending?) -> Pending? {
+// What to remember of a verdict to stay. `before` is what was remembered of the last one.
+pub fn Pending.of(
+  verdict: Verdict,
+  take before: Pending?,
+  changed_at: MonotonicTime,
+  now: MonotonicTime,
+  settings: Settings,
+) -> Pending? {
   claim result?.at == verdict.takeover?.at and identical(result?.from, verdict.takeover?.from)
 
   takeover = try verdict.takeover
   was_granted = verdict.reason is :voted(vote) and vote.outcome == :witness_granted
   var pending = Pending { from: takeover.from, at: takeover.at, was_granted }
-  if edit recent is some(last) and last.from == pending.from and last.at == pending.at {
+
+  // A report may be late on its way here, and another late on its way to a member that's taken
+  // over. The margin covers both, so changes that far apart are never seen in the other order.
+  is_recent = now < changed_at + settings.stop_margin
+  if is_recent
+      and edit before is some(last)
+      and last.from == pending.from
+      and last.at == pending.at {
     pending.was_granted = was_granted or last.was_granted
     swap(edit pending.lists, edit last.lists)
     swap(edit pending.unsure, edit last.unsure)
@@ -84,23 +130,23 @@ fn is_next(report: Report, last: Int?) -> Bool {
   last is some(count) and 0 <= i128(report.stamp.changes) - i128(count) <= 1
 }
 
+// Whether the member's run is one whose deadline the takeover's time allows for. A later run may be
+// told that all is well just before that time, unless this node's own reports keep it from that.
+fn Pending.allows_for_run(self, id: Id, runs: Runs, settings: Settings) -> Bool {
+  runs.get(id).map(run => run.seen_at + takeover_delay(settings) <= @at) else true
+}
+
 // Whether none of this node's reports has heard the member, in all the time that's noted.
-pub fn Pending.never_heard(self, me: Id, id: Id, picture: Picture) -> Bool {
+fn Pending.never_heard(self, me: Id, id: Id, picture: Picture) -> Bool {
   picture.cuts.get(me)?.has(id) == true and @unsure.get(me)?.has(id) != true
 }
 
 // The node is staying by `vote`, with a takeover of the same members. Returns true only if none of
 // them can have been told to stay since it last was.
-pub fn Pending.kept_out(
-  self,
-  vote: Vote,
-  picture: Picture,
-  voters: Voters,
-  tie_breaker: TieBreaker,
-) -> Bool {
+fn Pending.kept_out(self, vote: Vote, picture: Picture, settings: Settings) -> Bool {
   if not @has_changed { return true }
   is_granted = @was_granted or vote.outcome == :witness_granted
-  interval = Interval { pending: self, picture, vote, voters, tie_breaker, is_granted }
+  interval = Interval { pending: self, picture, vote, settings, is_granted }
   interval.kept_out()
 }
 
@@ -109,8 +155,7 @@ type Interval {
   pending: read Pending,
   picture: read Picture,
   vote: read Vote,
-  voters: Voters,
-  tie_breaker: TieBreaker,
+  settings: Settings,
   // Whether the witness has ruled against the members that are taken over.
   is_granted: Bool,
 }
@@ -170,10 +215,10 @@ fn Interval.parted_from(self, id: Id) -> Set<Id> {
 
 // Whether no group outside this one could win by that list.
 fn Interval.prevails(self, group: Set<Id>, list: Members) -> Bool {
-  wins_outright(group, list, @voters, @tie_breaker)
+  wins_outright(group, list, @settings.voters, @settings.tie_breaker)
     or (@is_granted
       and list.all((id, _) => group.has(id) or @pending.from.has(id))
-      and can_win(group, list, @voters, @tie_breaker))
+      and can_win(group, list, @settings.voters, @settings.tie_breaker))
 }
 
 // Whether every first pick among these members left this one out. One of ours is sure to be picked
