@@ -317,6 +317,18 @@ test "so may one whose reports are from before they said since when a member is 
   ) == at(80s)
 }
 
+test "a report whose count jumps from the lowest Int to the highest counts as skipping some" {
+  expect due_after_skipping(
+    b => b.misses(""),
+    report => {
+      count = if report.stamp.changes == 0 { Int.min_value() } else { Int.max_value() }
+      text =
+        json.encode(report).replace("\"changes\":{report.stamp.changes}", "\"changes\":{count}")
+      json.decode<Report>(text)
+    },
+  ) == at(80s)
+}
+
 test "a takeover keeps its time over a skipped report from a node that has removed its member" {
   var a = running("a"), b = running("b"), reports = Reports()
   members = all_up("a b c")

@@ -126,7 +126,7 @@ pub fn find_sides(
   }
 }
 
-// Members that are up come first, since the side needs their votes.
+// The members in the order that a pick considers them.
 fn rank(in_touch: Set<Id>, members: Members, cuts: Cuts, favored: Set<Id>) -> List<Id> {
   claim every id: Id { result.has(id) == in_touch.has(id) }
   claim every j in 0..result.size {
@@ -137,9 +137,19 @@ fn rank(in_touch: Set<Id>, members: Members, cuts: Cuts, favored: Set<Id>) -> Li
   }
 
   broken = count_broken_links(in_touch, cuts)
-  in_touch.keys().sorted_by(
-    id => (members.get(id)?.status != :up, not favored.has(id), broken.get(id) else 0, id[..])
-  )
+  in_touch.keys().sorted_by(id => rank_key(id, members, favored.has(id), broken.get(id) else 0))
+}
+
+// A pick considers the lowest key first. Members that are up come first, since the side needs their
+// votes. takeover.stet uses this too, to tell who past picks left out, and counts on a member's
+// ranking no better for having more broken links.
+pub fn rank_key(
+  id: Str,
+  members: Members,
+  is_favored: Bool,
+  broken_links: Int,
+) -> (Bool, Bool, Int, Str) {
+  (members.get(id)?.status != :up, not is_favored, broken_links, id)
 }
 
 // Each direction of a link counts against both ends, since a report doesn't say which is at fault.

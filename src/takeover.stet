@@ -8,6 +8,7 @@
 import ./cluster { Id, Members }
 import ./decision { can_win, wins_outright }
 import ./picture { Picture }
+import ./reachability { rank_key }
 import ./report { Report, Reports }
 import ./runs { Runs }
 import ./settings { Settings }
@@ -49,14 +50,21 @@ pub fn time_takeover(
 pub type Pending {
   pub readonly from: Set<Id>,
   pub readonly at: MonotonicTime,
+  // Whether the witness granted that verdict, or an earlier one whose changes are remembered.
   was_granted: Bool,
-  // Whether the picture has changed since that verdict.
-  has_changed: Bool = false,
-  // The member lists that the node has had. There are none until the picture changes.
+  has_changed_since_verdict: Bool = false,
+  changes: Changes = Changes {},
+}
+
+// What the changes that are remembered add up to.
+type Changes {
+  // The member lists that the node had before and after each, oldest first.
   lists: List<Members> = [],
   // For each member, those that it may have begun or ceased to hear.
   unsure: Map<Id, Set<Id>> = Map(),
 }
+
+fn Changes.is_unsure(self, observer: Id, id: Id) -> Bool { @unsure.get(observer)?.has(id) == true }
 
 // What to remember of a verdict to stay. `before` is what was remembered of the last one.
 pub fn Pending.of(
@@ -80,8 +88,7 @@ pub fn Pending.of(
       and last.from == pending.from
       and last.at == pending.at {
     pending.was_granted = was_granted or last.was_granted
-    swap(edit pending.lists, edit last.lists)
-    swap(edit pending.unsure, edit last.unsure)
+    swap(edit pending.changes, edit last.changes)
   }
 
   pending
@@ -97,12 +104,16 @@ pub fn Pending.note_change(
 ) {
   claim identical(@from, old @from) and @at == old @at
 
-  @has_changed = true
-  if @lists.is_empty() { @lists.push(before.members) }
+  @has_changed_since_verdict = true
+  @changes.add(before, ignored, after, reports)
+}
+
+fn Changes.add(edit self, before: Picture, ignored: Set<Id>, after: Picture, reports: Reports) {
+  @lists.push_unique(before.members)
   @lists.push_unique(after.members)
   for observer, report in reports {
     unheard = after.cuts.get(observer) else continue
-    last = if ignored.has(observer) { none } else { @changes_known(observer, before, report) }
+    last = if ignored.has(observer) { none } else { @count_before(observer, before, report) }
     changed = if before.cuts.get(observer) is some(earlier) and is_next(report, last) {
       unheard.difference(earlier).union(earlier.difference(unheard))
     } else {
@@ -116,7 +127,7 @@ pub fn Pending.note_change(
 
 // How many of the changes in the report's run were made by the time of the picture before. It's
 // none if the observer may have had another run meanwhile, with reports that never came.
-fn Pending.changes_known(self, observer: Id, before: Picture, report: Report) -> Int? {
+fn Changes.count_before(self, observer: Id, before: Picture, report: Report) -> Int? {
   if before.stamps.get(observer) is some(last) {
     return if last.started == report.stamp.started { last.changes } else { none }
   }
@@ -125,7 +136,8 @@ fn Pending.changes_known(self, observer: Id, before: Picture, report: Report) ->
   if @lists.first()?.has(observer) == false { 0 } else { none }
 }
 
-// Whether no change was skipped between the report with that count and this one.
+// Whether no change was skipped between the report with that count and this one. The counts come
+// from another node's JSON and can be any Int, so their difference may not fit in one.
 fn is_next(report: Report, last: Int?) -> Bool {
   last is some(count) and 0 <= i128(report.stamp.changes) - i128(count) <= 1
 }
@@ -138,13 +150,13 @@ fn Pending.allows_for_run(self, id: Id, runs: Runs, settings: Settings) -> Bool 
 
 // Whether none of this node's reports has heard the member, in all the time that's noted.
 fn Pending.never_heard(self, me: Id, id: Id, picture: Picture) -> Bool {
-  picture.cuts.get(me)?.has(id) == true and @unsure.get(me)?.has(id) != true
+  picture.cuts.get(me)?.has(id) == true and not @changes.is_unsure(me, id)
 }
 
 // The node is staying by `vote`, with a takeover of the same members. Returns true only if none of
 // them can have been told to stay since it last was.
 fn Pending.kept_out(self, vote: Vote, picture: Picture, settings: Settings) -> Bool {
-  if not @has_changed { return true }
+  if not @has_changed_since_verdict { return true }
   is_granted = @was_granted or vote.outcome == :witness_granted
   interval = Interval { pending: self, picture, vote, settings, is_granted }
   interval.kept_out()
@@ -163,39 +175,37 @@ type Interval {
 fn Interval.kept_out(self) -> Bool {
   in_touch = @vote.sides.ours.union(@vote.sides.singled_out)
   var unheard = @vote.sides.lost
-  for observer, ids in @pending.unsure {
+  for observer, ids in @pending.changes.unsure {
     if in_touch.has(observer) { unheard = unheard.difference(ids) }
   }
 
   // Members that were glimpsed together are parted from the same group, which is counted once.
-  near = @pending.from.difference(unheard)
+  maybe_heard = @pending.from.difference(unheard)
   var parted = List<Set<Id>>()
-  for id in near { parted.push_unique(@parted_from(id)) }
+  for id in maybe_heard { parted.push_unique(@parted_from(id)) }
 
   // Nobody in touch has heard the rest all along, so one count does for them all.
-  @pending.lists.all(list => {
+  @pending.changes.lists.all(list => {
     (unheard.is_empty() or @prevails(in_touch, list))
-      and (parted.all(group => @prevails(group, list)) or @were_never_picked(near, list))
+      and (parted.all(group => @prevails(group, list)) or @were_never_picked(maybe_heard, list))
   })
 }
 
 // Whether every pick by that list left out these members, which may have been in touch.
-fn Interval.were_never_picked(self, near: Set<Id>, list: Members) -> Bool {
+fn Interval.were_never_picked(self, maybe_heard: Set<Id>, list: Members) -> Bool {
   // A member that's lost now may have been in touch with any of the others.
-  rivals = if near.has_any(@vote.sides.lost) { @pending.from } else { near }
-  among = @vote.sides.ours.union(rivals)
+  candidates = if maybe_heard.has_any(@vote.sides.lost) { @pending.from } else { maybe_heard }
+  among = @vote.sides.ours.union(candidates)
   list.size == @picture.members.size
     and list.all((id, _) => @picture.members.has(id))
-    and rivals.all(id => @is_outranked(id, among, list))
+    and candidates.all(id => @is_outranked(id, among, list))
     and @first_pick_prevails(list)
 }
 
 // Whether the observer heard that member all along, or never did. It's none if that's not known, as
 // of a lost observer, whose later reports haven't come.
 fn Interval.heard(self, observer: Id, id: Id) -> Bool? {
-  if @vote.sides.lost.has(observer) or @pending.unsure.get(observer)?.has(id) == true {
-    return none
-  }
+  if @vote.sides.lost.has(observer) or @pending.changes.is_unsure(observer, id) { return none }
 
   @picture.cuts.get(observer).map(unheard => not unheard.has(id))
 }
@@ -229,8 +239,9 @@ fn Interval.is_outranked(self, id: Id, among: Set<Id>, list: Members) -> Bool {
       and among.all(other => other == id or other == keeper or @stayed_sound(keeper, other))
   })
 
-  rank = (list.get(id)?.status != :up, keepers.size, id)
-  keepers.any(keeper => (list.get(keeper)?.status != :up, 1, keeper) < rank)
+  // A first pick favors nobody. This member has a broken link with each keeper at least.
+  best_case = rank_key(id, list, is_favored: false, broken_links: keepers.size)
+  keepers.any(keeper => rank_key(keeper, list, is_favored: false, broken_links: 1) < best_case)
 }
 
 // Whether every first pick won, so that no second pick favored those it left out. It had all of
@@ -238,14 +249,14 @@ fn Interval.is_outranked(self, id: Id, among: Set<Id>, list: Members) -> Bool {
 fn Interval.first_pick_prevails(self, list: Members) -> Bool {
   ours = @vote.sides.ours
   var shaken = Set<Id>()
-  for observer, ids in @pending.unsure {
+  for observer, ids in @pending.changes.unsure {
     if ours.has(observer) and ids.has_any(ours) {
       shaken.add(observer)
       shaken.add_all(ids.intersection(ours))
     }
   }
 
-  steady = ours.difference(shaken)
-  @prevails(steady, list)
-    or (not shaken.is_empty() and shaken.all(id => @prevails(Set.of([id]).union(steady), list)))
+  unshaken = ours.difference(shaken)
+  @prevails(unshaken, list)
+    or (not shaken.is_empty() and shaken.all(id => @prevails(Set.of([id]).union(unshaken), list)))
 }
