@@ -2,6 +2,7 @@
 part proofs/laws
 
 import ./splitbrain { Resolver, but_for_flapping }
+import ./src/all_reports { is_called_restless }
 import ./src/cluster { Cuts, Id, Members, are_same }
 import ./src/decision {
   alike_in_any_order, are_agreed, choice_is_a_pick, choices_match, has_cause, has_the_votes,
@@ -13,7 +14,7 @@ import ./src/quorum {
   votes_need_a_member_up,
 }
 import ./src/reachability { agree_on, cannot_hear, is_closed_among, is_cut_off, is_in_touch }
-import ./src/report { Report, Reports, is_called_restless }
+import ./src/report { Report, Reports }
 import ./src/verdict { Reason, Verdict }
 import ./src/witness { Answer, Request, Witness, are_rivals }
 

@@ -7,6 +7,7 @@ pub module
 
 must only panic explicitly
 
+import ./src/all_reports { hears_a_stranger, is_overlooked }
 import ./src/cluster
 import ./src/decision {
   are_named_in_touch, could_any_win, decide, has_cause, has_the_votes, is_kept_by_all, is_won,
@@ -16,7 +17,7 @@ import ./src/flapping { Links, find_flapping, follow, link_after }
 import ./src/picture { Picture, is_cut }
 import ./src/quorum
 import ./src/reachability { find_in_touch, is_in_touch }
-import ./src/report as reporting { hears_a_stranger, is_overlooked }
+import ./src/report as reporting
 import ./src/runs { Runs, calm_runs, find_restless, follow_runs, starts_of, stay_calm }
 import ./src/settings as configuration
 import ./src/takeover { Pending, takeover_delay, time_takeover }

@@ -1,6 +1,7 @@
 // Decides for one node from a picture that has settled.
 part decision_proofs, lists
 
+import ./all_reports { are_named_by, named_by }
 import ./cluster { Cuts, Id, Members, are_same }
 import ./quorum {
   Tally, Voters, are_apart, beats, count_is_unique, count_votes, counts_match, is_count,
@@ -10,7 +11,7 @@ import ./reachability {
   Sides, agree_on, are_linked, are_up_alike, cannot_hear, find_in_touch, find_sides,
   in_touch_is_the_side, is_cut_off, is_in_touch, is_pick, picks_match,
 }
-import ./report { Reports, are_named_by, named_by }
+import ./report { Reports }
 import ./verdict { Action, Outcome, Verdict, Vote }
 import ./witness { Answer, Request, are_rivals }
 

@@ -1,8 +1,9 @@
 // Follows the other members' reports over time, to tell when they start again, and which keep
 // doing so.
+import ./all_reports { is_called_restless }
 import ./cluster { Id, Members }
 import ./flapping { Link, Links }
-import ./report { Reports, is_called_restless }
+import ./report { Reports }
 
 // A member's latest run, which lasts until it starts again, and when this node first had a report
 // from it.
