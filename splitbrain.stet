@@ -18,7 +18,9 @@ import ./src/picture { Picture, is_cut }
 import ./src/quorum
 import ./src/reachability { find_in_touch, is_in_touch }
 import ./src/report as reporting
-import ./src/runs { Runs, calm_runs, find_restless, follow_runs, starts_of, stay_calm }
+import ./src/runs {
+  Runs, calm_runs, find_restless, follow_runs, known_runs, latest_runs, name_restless, stay_calm,
+}
 import ./src/settings as configuration
 import ./src/takeover { Pending, takeover_delay, time_takeover }
 import ./src/verdict as verdicts
@@ -155,18 +157,17 @@ pub fn Resolver.report(
   @links = follow(@links, @me, members, unheard, now, @settings.steady_for)
   @runs = calm_runs(@runs, @links, now, @settings.steady_for, takeover_delay(@settings))
   restless = find_restless(@runs)
-  flapping = find_flapping(@links, now, @settings.steady_for)
-    .union(restless.filter(id => @links.get(id)?.is_heard == true))
+  flapping = find_flapping(@links, now, @settings.steady_for).union(name_restless(restless, @links))
   var silent = unheard.filter(id => id != @me and members.has(id))
   if not @hears_flapping { silent.add_all(flapping) }
-  var report = if @last_report is some(last) {
-    last.next(members, silent, flapping)
+  timed_runs = latest_runs(@pending?.from.filter(id => members.has(id)) else Set<Id>(), @runs)
+  restless_runs = known_runs(restless, @runs)
+  report = if @last_report is some(last) {
+    last.next(members, silent, flapping, timed_runs, restless_runs)
   } else {
-    Report.first(members, silent, now, flapping)
+    Report.first(members, silent, now, flapping, timed_runs, restless_runs)
   }
 
-  timed = @pending?.from.filter(id => members.has(id)) else Set<Id>()
-  report.tell_of_runs(starts_of(timed, @runs), starts_of(restless, @runs))
   @last_report = report
   report
 }

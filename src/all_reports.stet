@@ -1,6 +1,6 @@
 // Answers questions about everyone's reports, taken together.
 import ./cluster { Id, Members }
-import ./report { Reports }
+import ./report { Reports, RunId }
 
 // Whether a member hears a node that isn't in this list.
 pub fn hears_a_stranger(members: Members, reports: Reports) -> Bool {
@@ -13,12 +13,12 @@ pub fn hears_a_stranger(members: Members, reports: Reports) -> Bool {
 pub fn is_overlooked(me: Str, members: Members, reports: Reports) -> Bool {
   own = reports.get(me) else return false
   reports.any((id, report) => {
-    members.has(id) and report.timed_runs.get(me) is some(started) and started != own.stamp.started
+    members.has(id) and report.timed_runs.get(me) is some(run) and run.id != own.stamp.started
   })
 }
 
 // Whether a member has found that this run of another came too soon after the last.
-pub fn is_called_restless(id: Id, started: Text, members: Members, reports: Reports) -> Bool {
+pub fn is_called_restless(id: Id, started: RunId, members: Members, reports: Reports) -> Bool {
   reports.any(
     (observer, report) => report.restless_runs.get(id) == started and members.has(observer)
   )

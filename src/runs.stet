@@ -3,11 +3,11 @@
 import ./all_reports { is_called_restless }
 import ./cluster { Id, Members }
 import ./flapping { Link, Links }
-import ./report { Reports }
+import ./report { Reports, RunId }
 
 // A member's latest run, which lasts until it starts again, and when this node first had a report
 // from it.
-pub data Run { started: Text, seen_at: MonotonicTime, habit: Habit = :steady }
+pub data Run { started: RunId, seen_at: MonotonicTime, habit: Habit = :steady }
 
 // A steady member that starts again has restarted. If it does so again before it's steady, it's
 // restless, and is treated as one that flaps.
@@ -46,7 +46,7 @@ pub fn follow_runs(
   next
 }
 
-fn Run.next(self, started: Text, now: MonotonicTime, steady_for: Duration) -> Run {
+fn Run.next(self, started: RunId, now: MonotonicTime, steady_for: Duration) -> Run {
   if started == @started { return self }
   habit: Habit = match @habit {
     _ if steady_for == 0s => :steady
@@ -96,9 +96,22 @@ pub fn find_restless(runs: Runs) -> Set<Id> {
   Set.of(runs.filter((_, run) => run.habit == :restless).keys())
 }
 
-// When each of these members started. That's empty for one that has never reported.
-pub fn starts_of(ids: Set<Id>, runs: Runs) -> Map<Id, Text> {
-  Map.of(ids.keys(), id => (id, runs.get(id)?.started else ""))
+// Of the members that keep starting again, those that a report names as flapping. One that the
+// detector doesn't hear is unheard anyway.
+pub fn name_restless(restless: Set<Id>, links: Links) -> Set<Id> {
+  restless.filter(id => links.get(id)?.is_heard == true)
+}
+
+// The latest run of each of these members. It's none for one that has never reported.
+pub fn latest_runs(ids: Set<Id>, runs: Runs) -> Map<Id, RunId?> {
+  Map.of(ids.keys(), id => (id, runs.get(id)?.started))
+}
+
+// The same, for members that have all reported.
+pub fn known_runs(ids: Set<Id>, runs: Runs) -> Map<Id, RunId> {
+  proved require every id in ids { runs.has(id) }
+
+  Map.of(ids.keys(), id => (id, runs[id].started))
 }
 
 // No member that was steady or unknown has become restless, but by another's word.
