@@ -8,6 +8,7 @@ import ./src/decision {
   alike_in_any_order, are_agreed, choice_is_a_pick, choices_match, has_cause, has_the_votes,
   is_choice, is_kept_by_all, is_up_to_witness, requests_are_rivals, whole_side_votes,
 }
+import ./src/doubts { is_doubted }
 import ./src/picture { Picture, is_cut }
 import ./src/quorum {
   are_apart, are_halves, counts_match, is_known_to, one_side_wins_at_least, one_side_wins_at_most,
@@ -222,12 +223,12 @@ pub fn a_glimpse_saves_nobody(
   spec is_new = node.picture is none
   spec until = first.now + node.settings.settle_for
   prove if is_new {
-    every id in winners { node.doubts(id, until) }
+    every id in winners { doubts_until(node, id, until) }
   }
 
   verdict = node.observe(first.members, first.reports, first.now)
   prove if is_new {
-    every id in winners { node.doubted_until.get(id) is some(end) and end >= until }
+    every id in winners { node.doubts.get(id) is some(end) and end >= until }
   }
 
   if is_all_well(verdict) {
@@ -237,7 +238,7 @@ pub fn a_glimpse_saves_nobody(
 
   for call in later {
     invariant node.verdict?.action == :stop
-      or every id in winners { node.doubts(id, first.now + node.settings.settle_for) }
+      or every id in winners { doubts_until(node, id, first.now + node.settings.settle_for) }
 
     match call {
       :report(survey) => _ = node.report(survey.members, survey.unheard, survey.now)
@@ -248,6 +249,10 @@ pub fn a_glimpse_saves_nobody(
   }
 
   true
+}
+
+spec fn doubts_until(node: Resolver, id: Id, until: MonotonicTime) -> Bool {
+  is_doubted(id, until, node.doubts, node.hearing(), node.settings.settle_for)
 }
 
 fn is_all_well(verdict: Verdict) -> Bool {

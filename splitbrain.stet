@@ -10,9 +10,9 @@ must only panic explicitly
 import ./src/all_reports { hears_a_stranger, is_overlooked }
 import ./src/cluster
 import ./src/decision {
-  are_named_in_touch, could_any_win, decide, has_cause, has_the_votes, is_kept_by_all, is_won,
-  wins_outright,
+  are_named_in_touch, could_any_win, decide, has_cause, is_kept_by_all, is_won,
 }
+import ./src/doubts { Doubts, Hearing, doubts_last, follow_doubts, may_trust, trusts_enough }
 import ./src/flapping { Links, find_flapping, follow, link_after }
 import ./src/picture { Picture, is_cut }
 import ./src/quorum
@@ -85,9 +85,8 @@ pub type Resolver {
   // The members whose reports could change at the last call without restarting the settling period.
   internal readonly ignored: Set<Id> = Set(),
   internal readonly changed_at: MonotonicTime = MonotonicTime.distant_past(),
-  // The members that it has lately been unable to hear, and when their reports count as current
-  // again. Heartbeats may get through before reports do.
-  internal readonly doubted_until: Map<Id, MonotonicTime> = Map(),
+  // The members whose reports may be old, since it has lately been unable to hear them.
+  internal readonly doubts: Doubts = Map(),
   // What the witness has said about the present picture.
   pub readonly answer: Answer? = none,
   // The takeover in its last verdict to stay.
@@ -269,8 +268,13 @@ pub fn Resolver.observe(
   }
 
   // Nor does any node go by the good news of members that it has only just begun to hear.
-  claim if was_running { (old self).doubts_last_in(@doubted_until, members, now) }
-  claim if result.action is :stay and result.reason is :all_reachable { @may_trust(members) }
+  claim if was_running {
+    doubts_last(old @doubts, @doubts, (old self).hearing(), members, now, @settings.settle_for)
+  }
+
+  claim if result.action is :stay and result.reason is :all_reachable {
+    may_trust(@doubts, members, @settings)
+  }
 
   // Only a node that stays takes over work, and only once the others' time has run out.
   claim if was_running and result.takeover is some(takeover) {
@@ -305,7 +309,7 @@ pub fn Resolver.observe(
 
   if @verdict is some(last) and last.action is :stop { return last }
 
-  @doubted_until = @doubts_at(members, now)
+  @doubts = follow_doubts(@doubts, @hearing(), members, now, @settings.settle_for)
   @runs = follow_runs(@runs, @me, members, reports, now, @settings.steady_for)
   picture = Picture.of(members, reports)
 
@@ -358,50 +362,8 @@ pub fn Resolver.hear_witness(edit self, answer: Answer) {
   }
 }
 
-// This goes by the last call's report, since a member may have been unheard until just now. A node
-// that had none, as when it has just started, is taken to have heard nobody.
-fn Resolver.doubts_at(self, members: Members, now: MonotonicTime) -> Map<Id, MonotonicTime> {
-  claim @doubts_last_in(result, members, now)
-
-  var doubts = @doubted_until
-  unheard = @picture?.cuts.get(@me)
-  for id, _ in members {
-    invariant every other: Id {
-      doubts.get(other)
-        == if members.has(other) and not _rest.has(other) and @did_not_hear(other) {
-          some(
-            max(
-              (@back_since(other) else now) + @settings.settle_for,
-              @doubted_until.get(other) else MonotonicTime.distant_past(),
-            )
-          )
-        } else {
-          @doubted_until.get(other)
-        }
-    }
-
-    if id == @me or unheard?.has(id) == false { continue }
-    end = (@back_since(id) else now) + @settings.settle_for
-    doubts[id] = max(end, doubts.get(id) else end)
-  }
-
-  doubts.filter((id, until) => members.has(id) and now < until)
-}
-
-// A member that the last call's report only left unheard for its flapping has been getting through
-// since the detector got it back.
-fn Resolver.back_since(self, id: Id) -> MonotonicTime? {
-  if @picture?.cuts.has(@me) == true { @links.get(id)?.back_since() } else { none }
-}
-
-// Any group that could be taking over this node's work has a member among those that it trusts, and
-// that member's reports would say so.
-fn Resolver.trusts_enough(self, members: Members) -> Bool {
-  claim if result { @may_trust(members) }
-
-  if @doubted_until.is_empty() { return true }
-  trusted = Set.of(members.keys()).filter(id => not @doubted_until.has(id))
-  wins_outright(trusted, members, @settings.voters, @settings.tie_breaker)
+internal fn Resolver.hearing(self) -> Hearing {
+  Hearing { me: @me, picture: @picture, links: @links }
 }
 
 fn Resolver.judge(self, picture: Picture, reports: Reports, now: MonotonicTime) -> Verdict {
@@ -420,7 +382,7 @@ fn Resolver.judge(self, picture: Picture, reports: Reports, now: MonotonicTime) 
   if picture.is_healthy(@me)
       and (@has_stayed or picture.is_complete())
       and (@has_stayed or now >= settled_at or not is_overlooked(@me, picture.members, reports))
-      and @trusts_enough(picture.members)
+      and trusts_enough(@doubts, picture.members, @settings)
       and not hears_a_stranger(picture.members, reports) {
     return Verdict { action: :stay, reason: :all_reachable }
   }
@@ -449,43 +411,6 @@ fn Resolver.judge(self, picture: Picture, reports: Reports, now: MonotonicTime) 
 // The last call's picture differs from this one, in more than the reports that it ignored.
 internal spec fn Resolver.has_changed_from(self, before: Picture?) -> Bool {
   not (before is some(earlier) and @picture is some(seen) and earlier.is_like(seen, @ignored))
-}
-
-// The members that it doubts have no group among them that could win.
-internal spec fn Resolver.may_trust(self, members: Members) -> Bool {
-  every group: Set<Id> {
-    if every id in group { @doubted_until.has(id) } {
-      not has_the_votes(group, members, @settings.voters, @settings.tie_breaker)
-    }
-  }
-}
-
-// The node will doubt this member until that time at least, or didn't hear it at the last call. If
-// that was only for its flapping, the detector can't have got it back too long before.
-internal spec fn Resolver.doubts(self, id: Id, until: MonotonicTime) -> Bool {
-  (@did_not_hear(id) and if @back_since(id) is some(back) { until <= back + @settings.settle_for })
-    or (@doubted_until.get(id) is some(end) and end >= until)
-}
-
-spec fn Resolver.did_not_hear(self, id: Id) -> Bool {
-  id != @me
-    and if @picture is some(seen) and seen.cuts.get(@me) is some(unheard) { unheard.has(id) }
-}
-
-// No doubt about a member is dropped before its settling period has run.
-spec fn Resolver.doubts_last_in(
-  self,
-  later: Map<Id, MonotonicTime>,
-  members: Members,
-  now: MonotonicTime,
-) -> Bool {
-  every id: Id {
-    every until: MonotonicTime {
-      if members.has(id) and now < until <= now + @settings.settle_for and @doubts(id, until) {
-        later.get(id) is some(end) and end >= until
-      }
-    }
-  }
 }
 
 internal spec fn Resolver.may_stay(
