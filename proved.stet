@@ -419,7 +419,7 @@ pub fn a_second_loss_is_flapping(
       and change >= lost_again.now
 
     report = node.report(survey.members, survey.unheard, survey.now)
-    if not report.flapping.has(id) or (report.hears(id) and not node.hears_flapping) {
+    if not report.flapping.has(id) or (report.hears(id) and not node.nobody_could_win) {
       return false
     }
   }

@@ -16,10 +16,11 @@ import ./src/doubts { Doubts, Hearing, doubts_last, follow_doubts, may_trust, tr
 import ./src/flapping { Links, find_flapping, follow, link_after }
 import ./src/picture { Picture, is_cut }
 import ./src/quorum
-import ./src/reachability { find_in_touch, is_in_touch }
+import ./src/reachability { is_in_touch }
 import ./src/report as reporting
 import ./src/runs {
-  Runs, calm_runs, find_restless, follow_runs, known_runs, latest_runs, name_restless, stay_calm,
+  Runs, calm_runs, find_ignored, find_restless, follow_runs, known_runs, latest_runs, name_restless,
+  stay_calm,
 }
 import ./src/settings as configuration
 import ./src/takeover { Pending, takeover_delay, time_takeover }
@@ -77,8 +78,9 @@ pub type Resolver {
   internal readonly links: Links = Map(),
   // What their reports have said of when they started.
   internal readonly runs: Runs = Map(),
-  // Whether its last call found that nobody could win if flapping members went unheard.
-  internal readonly hears_flapping: Bool = false,
+  // Whether its last call found that nobody could win if flapping members went unheard. If so, its
+  // reports go by the detector alone.
+  internal readonly nobody_could_win: Bool = false,
   // Whether it has ever been told to stay.
   has_stayed: Bool = false,
   internal readonly picture: Picture? = none,
@@ -126,7 +128,7 @@ pub fn Resolver.report(
     result.hears(id)
       == (members.has(id)
         and (id == @me or not unheard.has(id))
-        and (@hears_flapping or not result.flapping.has(id)))
+        and (@nobody_could_win or not result.flapping.has(id)))
   }
 
   // Whatever flaps, it never hears a member that the detector doesn't.
@@ -158,7 +160,7 @@ pub fn Resolver.report(
   restless = find_restless(@runs)
   flapping = find_flapping(@links, now, @settings.steady_for).union(name_restless(restless, @links))
   var silent = unheard.filter(id => id != @me and members.has(id))
-  if not @hears_flapping { silent.add_all(flapping) }
+  if not @nobody_could_win { silent.add_all(flapping) }
   timed_runs = latest_runs(@pending?.from.filter(id => members.has(id)) else Set<Id>(), @runs)
   restless_runs = known_runs(restless, @runs)
   report = if @last_report is some(last) {
@@ -312,41 +314,12 @@ pub fn Resolver.observe(
   @doubts = follow_doubts(@doubts, @hearing(), members, now, @settings.settle_for)
   @runs = follow_runs(@runs, @me, members, reports, now, @settings.steady_for)
   picture = Picture.of(members, reports)
-
-  // The picks only bear on the next report if a member already flaps, since no report names one
-  // before then.
-  @hears_flapping = @last_report is some(own)
-    and not own.flapping.is_empty()
-    and not could_any_win(members, picture.cuts, reports, @settings.voters, @settings.tie_breaker)
-
-  // A lost member's report has no say, so its restarts needn't keep the others from deciding.
-  var ignored = find_restless(@runs)
-  if not ignored.is_empty() {
-    ignored = ignored.difference(find_in_touch(@me, members, picture.cuts))
-  }
-
-  if @picture?.is_like(picture, ignored) != true {
-    @changed_at = now
-    @answer = none
-    if edit @pending is some(pending) and @picture is some(before) {
-      pending.note_change(before, @ignored, picture, reports)
-    }
-  }
+  @nobody_could_win = @finds_no_winner(picture, reports)
+  @follow_picture(picture, reports, now)
 
   verdict = @judge(picture, reports, now)
   @picture = picture
-  @ignored = ignored
-  @verdict = verdict
-  if verdict.action is :stay {
-    @has_stayed = true
-    @pending = Pending.of(verdict, @pending.take(), @changed_at, now, @settings)
-  }
-
-  @deadline = match verdict.action {
-    :stay | :stop => none
-    :wait | :ask_witness(_) => @deadline else (now + @settings.decide_within)
-  }
-
+  @remember(verdict, now)
   verdict
 }
 
@@ -366,6 +339,30 @@ internal fn Resolver.hearing(self) -> Hearing {
   Hearing { me: @me, picture: @picture, links: @links }
 }
 
+// Whether nobody could win if flapping members went unheard. A node whose last report names nobody
+// skips the picks, which are costly, so its next report leaves out any member that begins to flap.
+fn Resolver.finds_no_winner(self, picture: Picture, reports: Reports) -> Bool {
+  @last_report is some(own)
+    and not own.flapping.is_empty()
+    and not could_any_win(
+      picture.members, picture.cuts, reports, @settings.voters, @settings.tie_breaker,
+    )
+}
+
+// Restarts the settling period if this picture differs from the last call's.
+fn Resolver.follow_picture(edit self, picture: Picture, reports: Reports, now: MonotonicTime) {
+  ignored = find_ignored(@runs, @me, picture)
+  if @picture?.is_like(picture, ignored) != true {
+    @changed_at = now
+    @answer = none
+    if edit @pending is some(pending) and @picture is some(before) {
+      pending.note_change(before, @ignored, picture, reports)
+    }
+  }
+
+  @ignored = ignored
+}
+
 fn Resolver.judge(self, picture: Picture, reports: Reports, now: MonotonicTime) -> Verdict {
   proved require every id, _ in picture.cuts { reports.has(id) }
 
@@ -376,14 +373,8 @@ fn Resolver.judge(self, picture: Picture, reports: Reports, now: MonotonicTime) 
 
   if not picture.members.has(@me) { return Verdict { action: :stop, reason: :not_a_member } }
 
-  // A node that has just started, or just begun to hear the others again, may be cut off all the
-  // same, with its work about to be taken over.
   settled_at = @changed_at + @settings.settle_for
-  if picture.is_healthy(@me)
-      and (@has_stayed or picture.is_complete())
-      and (@has_stayed or now >= settled_at or not is_overlooked(@me, picture.members, reports))
-      and trusts_enough(@doubts, picture.members, @settings)
-      and not hears_a_stranger(picture.members, reports) {
+  if @is_all_well(picture, reports, is_settled: now >= settled_at) {
     return Verdict { action: :stay, reason: :all_reachable }
   }
 
@@ -406,6 +397,36 @@ fn Resolver.judge(self, picture: Picture, reports: Reports, now: MonotonicTime) 
   }
 
   verdict
+}
+
+// Whether the node can stay with no vote. No link may be reported broken, but that isn't enough for
+// a node that has just started, or just begun to hear the others again. It may be cut off all the
+// same, with its work about to be taken over.
+fn Resolver.is_all_well(self, picture: Picture, reports: Reports, is_settled: Bool) -> Bool {
+  picture.is_healthy(@me)
+    and (@has_stayed or @may_take_up_work(picture, reports, is_settled))
+    and trusts_enough(@doubts, picture.members, @settings)
+    and not hears_a_stranger(picture.members, reports)
+}
+
+// A new node needs every member's report. It lets even good news settle while a member may be about
+// to take work from its earlier run.
+fn Resolver.may_take_up_work(self, picture: Picture, reports: Reports, is_settled: Bool) -> Bool {
+  picture.is_complete() and (is_settled or not is_overlooked(@me, picture.members, reports))
+}
+
+// Keeps what later calls need of this verdict: the takeover of a stay, or the deadline of a wait.
+fn Resolver.remember(edit self, verdict: Verdict, now: MonotonicTime) {
+  @verdict = verdict
+  if verdict.action is :stay {
+    @has_stayed = true
+    @pending = Pending.of(verdict, @pending.take(), @changed_at, now, @settings)
+  }
+
+  @deadline = match verdict.action {
+    :stay | :stop => none
+    :wait | :ask_witness(_) => @deadline else (now + @settings.decide_within)
+  }
 }
 
 // The last call's picture differs from this one, in more than the reports that it ignored.

@@ -76,7 +76,7 @@ pub fn decide(
 
   tally = count_votes(voters, members, sides.ours)
   request = request_for(sides.ours, members)
-  outcome = judge(tally, tie_breaker, request, answer)
+  outcome = outcome_of(tally, tie_breaker, request, answer)
   action: Action = match outcome {
     :majority | :has_lowest_name | :witness_granted => :stay
     :minority | :lacks_lowest_name | :witness_refused => :stop
@@ -195,7 +195,7 @@ pub fn wins_outright(
   }
 }
 
-fn judge(tally: Tally, tie_breaker: TieBreaker, request: Request, answer: Answer?) -> Outcome {
+fn outcome_of(tally: Tally, tie_breaker: TieBreaker, request: Request, answer: Answer?) -> Outcome {
   if tally.is_majority() { return :majority }
   if not tally.is_tie() { return :minority }
 

@@ -3,6 +3,8 @@
 import ./all_reports { is_called_restless }
 import ./cluster { Id, Members }
 import ./flapping { Link, Links }
+import ./picture { Picture }
+import ./reachability { find_in_touch }
 import ./report { Reports, RunId }
 
 // A member's latest run, which lasts until it starts again, and when this node first had a report
@@ -94,6 +96,15 @@ pub fn find_restless(runs: Runs) -> Set<Id> {
   claim every id: Id { result.has(id) == (runs.get(id)?.habit == :restless) }
 
   Set.of(runs.filter((_, run) => run.habit == :restless).keys())
+}
+
+// The members whose reports can change without restarting the settling period: those that keep
+// starting again, and that nobody in touch hears. A lost member's report has no say, so its
+// restarts needn't keep the others from deciding.
+pub fn find_ignored(runs: Runs, me: Str, picture: Picture) -> Set<Id> {
+  restless = find_restless(runs)
+  if restless.is_empty() { return restless }
+  restless.difference(find_in_touch(me, picture.members, picture.cuts))
 }
 
 // Of the members that keep starting again, those that a report names as flapping. One that the
