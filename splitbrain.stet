@@ -7,6 +7,8 @@ pub module
 
 must only panic explicitly
 
+part splitbrain_claims
+
 import ./src/all_reports { hears_a_stranger, is_overlooked }
 import ./src/cluster
 import ./src/decision {
@@ -180,134 +182,24 @@ pub fn Resolver.observe(
   reports: Reports,
   now: MonotonicTime,
 ) -> Verdict {
-  spec was_running = old @verdict?.action != :stop
-  spec is_late = old @deadline is some(deadline) and now >= deadline
+  // splitbrain_claims.stet says what each of these means.
+  spec call = Observation { before: old self, members, reports, now }
 
   claim @me == old @me and @settings == old @settings and identical(@verdict, some(result))
   claim identical(@last_report, old @last_report) and identical(@links, old @links)
-
-  // A stop is final.
-  claim was_running or identical(self, old self)
-
-  // The deadline is set when the node is first undecided, never moves, and is always kept.
-  claim if result.action is :wait | :ask_witness(_) {
-    @deadline == ((old @deadline) else (now + @settings.decide_within))
-  }
-
-  claim if is_late { result.action is :stop }
-  claim if result.action is :stay { @deadline is none }
-
-  // Any change restarts the settling period, and nothing is decided from the reports until it ends.
-  claim if was_running { @picture is some(seen) and seen.shows(members, reports) }
-  claim if was_running {
-    @changed_at == if @has_changed_from(old @picture) { now } else { old @changed_at }
-  }
-
-  claim if was_running and result.reason is :voted(_) | :singled_out(_) | :left_out(_) {
-    now >= @changed_at + @settings.settle_for
-  }
-
-  // So the period only runs on while the list is the same, and each member hears whom it did.
-  claim if was_running and @changed_at != now {
-    old @picture is some(before) and before.members == members and every observer: Id {
-      every id: Id {
-        @ignored.has(observer)
-          or not members.has(observer)
-          or (before.cuts.get(observer)?.has(id) == true) == is_cut(members, reports, observer, id)
-      }
-    }
-  }
-
-  // The one exception is a member that keeps starting again, and that nobody in touch hears.
-  claim if was_running {
-    @picture is some(seen) and every id in @ignored {
-      @runs.get(id)?.habit == :restless and any in_touch: Set<Id> {
-        is_in_touch(in_touch, @me, members, seen.cuts) and not in_touch.has(id)
-      }
-    }
-  }
-
-  // A steady member has to start again twice for that, unless another member says that it has.
-  claim if was_running { stay_calm(old @runs, @runs, members, reports) }
-
-  // The witness's answer lasts exactly as long as the picture that it was about.
-  claim if was_running {
-    identical(@answer, if @has_changed_from(old @picture) { none } else { old @answer })
-  }
-
-  // A node only stays if nothing is wrong, or its side has won.
-  claim if result.action is :stay { @may_stay(result.reason, members, reports) }
-
-  // A member that's in time stays, unless it's settling or the reports give it cause not to.
-  claim if was_running and not is_late and members.has(@me) and result.action is not :stay {
-    if now < @changed_at + @settings.settle_for {
-      result.action is :wait
-    } else {
-      @may_not_stay(result, members, reports)
-    }
-  }
-
-  // A verdict says who flaps, and while anyone does, a node that's left out waits.
-  claim if was_running and result.reason is :voted(_) | :singled_out(_) | :left_out(_) {
-    @picture is some(seen)
-      and are_named_in_touch(result.reason.flapping(), @me, members, seen.cuts, reports)
-  }
-
-  claim if was_running and result.action is :stop { result.reason.flapping().is_empty() }
-  claim if was_running and result.reason is :left_out(ids) {
-    result.action is :wait and not ids.is_empty()
-  }
-
-  // A node that has just started doesn't take silence for good news.
-  claim @has_stayed == (old @has_stayed or result.action is :stay)
-  claim if result.action is :stay and result.reason is :all_reachable and not old @has_stayed {
-    every id, _ in members { reports.has(id) }
-  }
-
-  // Nor is it quick to take up work that a member may be about to take from its earlier run.
-  claim if result.action is :stay and not old @has_stayed and is_overlooked(@me, members, reports) {
-    now >= @changed_at + @settings.settle_for
-  }
-
-  // Nor does any node go by the good news of members that it has only just begun to hear.
-  claim if was_running {
-    doubts_last(old @doubts, @doubts, (old self).hearing(), members, now, @settings.settle_for)
-  }
-
-  claim if result.action is :stay and result.reason is :all_reachable {
-    may_trust(@doubts, members, @settings)
-  }
-
-  // Only a node that stays takes over work, and only once the others' time has run out.
-  claim if was_running and result.takeover is some(takeover) {
-    result.action is :stay
-      and takeover.at <= @changed_at + @settings.decide_within + @settings.stop_margin
-      and takeover.is_due == (now >= takeover.at)
-  }
-
-  // A takeover is timed from the latest change, or keeps the time of the last one.
-  claim if was_running and result.takeover is some(takeover) {
-    takeover.at == @changed_at + @settings.decide_within + @settings.stop_margin
-      or (old @pending is some(last) and last.from == takeover.from and last.at == takeover.at)
-  }
-
-  // The last one is that of the last verdict to stay, whatever the node has been told since.
-  claim if was_running {
-    if result.action is :stay {
-      @pending?.at == result.takeover?.at and identical(@pending?.from, result.takeover?.from)
-    } else {
-      @pending?.at == old @pending?.at and identical(@pending?.from, old @pending?.from)
-    }
-  }
-
-  // The winners take over from every member outside their group, and from nobody in it.
-  claim if result.action is :stay and result.reason is :voted(vote) {
-    result.takeover is some(takeover) and every id: Id {
-      takeover.from.has(id) == (members.has(id) and not vote.sides.ours.has(id))
-    }
-  }
-
-  claim if was_running and result.takeover is not none { result.reason is :voted(_) }
+  claim call.was_running() or identical(self, old self)  // A stop is final.
+  claim call.keeps_the_deadline(self, result)
+  claim call.only_stays_with_cause(self, result)
+  claim call.is_wary_while_new(self, result)
+  claim call.is_wary_of_doubted_members(self, result)
+  claim call.takes_over_from_the_rest(result)
+  claim if call.was_running() { call.settles_after_a_change(self, result) }
+  claim if call.was_running() { call.misses_no_change(self) }
+  claim if call.was_running() { call.only_ignores_restless_members(self) }
+  claim if call.was_running() { call.only_waits_or_stops_with_cause(self, result) }
+  claim if call.was_running() { call.says_who_flaps(self, result) }
+  claim if call.was_running() { call.times_the_takeover(self, result) }
+  claim if call.was_running() { call.remembers_the_takeover(self, result) }
 
   if @verdict is some(last) and last.action is :stop { return last }
 
@@ -427,52 +319,4 @@ fn Resolver.remember(edit self, verdict: Verdict, now: MonotonicTime) {
     :stay | :stop => none
     :wait | :ask_witness(_) => @deadline else (now + @settings.decide_within)
   }
-}
-
-// The last call's picture differs from this one, in more than the reports that it ignored.
-internal spec fn Resolver.has_changed_from(self, before: Picture?) -> Bool {
-  not (before is some(earlier) and @picture is some(seen) and earlier.is_like(seen, @ignored))
-}
-
-internal spec fn Resolver.may_stay(
-  self,
-  reason: Reason,
-  members: Members,
-  reports: Reports,
-) -> Bool {
-  members.has(@me) and match reason {
-    :all_reachable => reports.has(@me)
-      and (every observer: Id {
-        every id: Id { not is_cut(members, reports, observer, id) }
-      })
-      and every id, report in reports { not members.has(id) or report.is_within(members) }
-    :voted(vote) => (every id in vote.sides.ours { members.has(id) })
-      and @picture is some(seen)
-      and seen.shows(members, reports)
-      and is_won(vote, @me, members, seen.cuts, @settings.voters, @settings.tie_breaker, @answer)
-      and is_kept_by_all(
-        vote.sides.ours, @me, members, seen.cuts, reports, @settings.voters, @settings.tie_breaker,
-      )
-    else => false
-  }
-}
-
-internal spec fn Resolver.may_not_stay(
-  self,
-  verdict: Verdict,
-  members: Members,
-  reports: Reports,
-) -> Bool {
-  @picture is some(seen) and seen.shows(members, reports) and any decided: Verdict {
-    decided.action == but_for_flapping(verdict)
-      and (verdict.reason is :left_out(_) or identical(decided, verdict))
-      and has_cause(
-        decided, @me, members, seen.cuts, reports, @settings.voters, @settings.tie_breaker, @answer,
-      )
-  }
-}
-
-// A node only waits with `:left_out` where it would otherwise stop.
-internal spec fn but_for_flapping(verdict: Verdict) -> Action {
-  if verdict.reason is :left_out(_) { :stop } else { verdict.action }
 }
