@@ -120,7 +120,7 @@ test "a report survives being written as JSON" (members: Members, unheard: [Set<
   }
 }
 
-test "a new order, or news of strangers, is not a change" {
+test "a list in a new order, or news of strangers, doesn't restart the settling period" {
   var node = Resolver.new("a")
   _ = node.sees(c_is_lost, 0s)
   expect node.sees_in(all_up("c b a"), "x: a, b: x c, a: a c", 10s).action == :stay
@@ -166,7 +166,7 @@ test "a node that has heard a majority all along stays as soon as a split heals"
   expect node.sees(healthy, 1s).action == :stay and node.deadline is none
 }
 
-test "half of the cluster is only enough for that if it has the lowest name" {
+test "half of a cluster only stays as soon as a split heals if it has the lowest name" {
   (me, cut, tie_breaker, action) = each(
     ("a", "a: b", TieBreaker.lowest_name, Action.stay),
     ("b", "b: a", TieBreaker.lowest_name, Action.wait),
@@ -233,7 +233,7 @@ test "a grant is forgotten when the picture changes, even if the same tie comes 
   expect node.sees_tie(33s).action == :ask_witness(request)
 }
 
-test "an answer that arrives while a new picture settles is ignored" {
+test "a witness's answer that arrives while a new picture settles is ignored" {
   (tied, request) = tied_node()
   var node = tied
   _ = node.sees_in(all_up("a b"), "a: b, b: a", 11s)
@@ -306,18 +306,18 @@ test "a takeover keeps its time over skipped reports, unless one of them heard i
   ) == at(due_at)
 }
 
-test "a node that has started again may have heard it" {
+test "a takeover loses its time if a node has started again, and so may have heard its member" {
   expect due_after_skipping(b => b = Resolver.new("b"), report => report) == at(80s)
 }
 
-test "so may one whose reports are from before they said since when a member is unheard" {
+test "a takeover loses its time over skipped reports that don't say since when its member is unheard" {
   expect due_after_skipping(
     b => b.misses("a c"),
     report => json.decode<Report>(json.encode(report).replace("unheard_since", "ignored")),
   ) == at(80s)
 }
 
-test "a report whose count jumps from the lowest Int to the highest counts as skipping some" {
+test "a takeover loses its time if a report's count jumps from the lowest Int to the highest" {
   expect due_after_skipping(
     b => b.misses(""),
     report => {
@@ -432,18 +432,18 @@ test "a takeover loses its time if a second pick may have favored its member" {
   expect due_after(scene, (scene.0, passing), scene, Settings { voters: :zones }) == due
 }
 
-test "or if its member may have ranked ahead by its id" {
+test "a takeover loses its time if its member may have ranked ahead by its id" {
   scene = (all_up("e d c b a"), "a:, b: a, c: a, d:, e:")
   (passing, due) = each(("a:, b: a, c: a, d: e, e:", 60s), ("a:, b: a, c:, d:, e:", 90s))
   expect due_after(scene, (scene.0, passing), scene) == due
 }
 
-test "or by a bad link between the other end and a member that came and went" {
+test "a takeover loses its time if its bad link's other end had one with a member that came and went" {
   scene = (all_up("a b c d e"), "a:, b:, c:, d: e, e: d")
   expect due_after(scene, (all_up("a b c d e x"), "a:, b:, c:, d: e x, e: d, x: d"), scene) == 90s
 }
 
-test "or if its members had the votes by a list in between" {
+test "a takeover loses its time if its members had the votes by a list in between" {
   first = (all_up("a b c d e"), "a: d e, b: d e, c: d e")
   expect due_after(
     first,
@@ -452,7 +452,7 @@ test "or if its members had the votes by a list in between" {
   ) == 90s
 }
 
-test "or a tie, which the witness may have granted them" {
+test "a takeover loses its time if a list in between gave its members a tie at the witness" {
   (tie_breaker, due) = each((TieBreaker.lowest_name, 60s), (TieBreaker.witness, 90s))
   first = (all_up("a b c d e"), "a: d e, b: d e, c: d e")
   var tie = copy first, last = (all_up("a b c d e x"), "a: d e, b: d e, c: d e, x: d e")
@@ -461,7 +461,7 @@ test "or a tie, which the witness may have granted them" {
   expect due_after(first, tie, last, Settings { tie_breaker }) == due
 }
 
-test "a grant only saves its time while the whole granted side stays parted from its members" {
+test "a grant only saves a takeover's time while the whole granted side is parted from its members" {
   scene = (all_up("a1 a2 a3 b"), "a1: b, a2: b, a3: b")
   (passing, due) = each(("a1: a2 b, a2: b, a3: b", 60s), ("a1: a3 b, a2: a3 b, a3: a1 a2", 90s))
   settings = Settings { voters: :zones, tie_breaker: :witness }
@@ -530,16 +530,18 @@ test "a member that's singled out may have been saved by listing a joiner before
   expect winner.verdict?.takeover == Takeover { from: names("e"), at: at(73s), is_due: false }
 }
 
+const pictures: List<Text> = [
+  "a:, b:, c:, d:", "a: d, b: d, c: d", "a: b d, b: d, c: d", "a:, b:, c: d, d: c",
+  "a: c d, b: c d", "a: c, b: c, d: c",
+]
+
+type PictureIndex = Int where 0 <= it <= 5
 type Pause = Int where 1 <= it <= 20
 
 test "a verdict only differs from one that keeps no time by an earlier takeover" (
   tie_breaker: TieBreaker,
-  spells: [(Seconds, Pause); 8],
+  spells: [(PictureIndex, Pause); 8],
 ) {
-  pictures = [
-    "a:, b:, c:, d:", "a: d, b: d, c: d", "a: b d, b: d, c: d", "a:, b:, c: d, d: c",
-    "a: c d, b: c d", "a: c, b: c, d: c",
-  ]
   var node = Resolver.new("a", Settings { tie_breaker }), forgetful = copy node, second = 0
   for (picture, pause) in spells {
     for _ in 0..pause {
@@ -580,7 +582,7 @@ test "a node that only hears the winners for a moment at a time stops before the
   expect loser.verdict?.action == :stop
 }
 
-test "a node that starts again during such a moment isn't told to take up its work" {
+test "a node that starts again while it briefly hears the winners isn't told to take up its work" {
   // Its reports of a and b come from d, which is cut off too, and date from before.
   var node = Resolver.new("c")
   expect node.sees_in(all_up("a b c d"), "a:, b:, c:, d:", 0s).action == :wait
@@ -664,7 +666,7 @@ test "a member flaps if it's lost again less than steady_for after it came back"
   expect flapping_after([(0s, ""), (1s, "c"), (1h, ""), (1h + 15s, "b c")]).is_empty()
 }
 
-test "not having heard a member yet is no loss" {
+test "not having heard a member yet doesn't count toward its flapping" {
   expect flapping_after([(0s, "c"), (1s, ""), (2s, "c")]).is_empty()
   expect flapping_after([(0s, "c"), (1s, ""), (2s, "c"), (3s, ""), (4s, "c")]) == names("c")
 }
@@ -677,13 +679,13 @@ test "flapping ends once the detector has said the same for steady_for, heard or
   expect flapping_after(surveys + [(19s, next)]).is_empty()
 }
 
-test "a node doesn't name itself or a stranger, nor anyone if steady_for is zero" {
+test "a node doesn't name itself or a stranger as flapping, nor anyone if steady_for is zero" {
   surveys: List<(Duration, Str)> = [(0s, ""), (0s, "a c x"), (0s, ""), (0s, "a c x")]
   expect flapping_after(surveys) == names("c")
   expect flapping_after(surveys, Settings { steady_for: 0s }).is_empty()
 }
 
-test "a member that leaves the list is forgotten" {
+test "a member's flapping is forgotten when it leaves the list" {
   var node = Resolver.new("a")
   for unheard in ["", "c", "", "c"] { _ = node.report(all_up("a c"), names(unheard), at(0s)) }
   expect node.report(all_up("a"), names("c"), at(1s)).flapping.is_empty()
@@ -728,7 +730,7 @@ test "a report names a member just when its whole history says that it flaps" (
   }
 }
 
-test "a report's names survive JSON, and one from before there were any names nobody" {
+test "a report's flapping names survive JSON, and one from before there were any names nobody" {
   report = reports_at([(0s, ""), (1s, "c"), (2s, ""), (3s, "c")])[3]
   expect json.decode<Report>(json.encode(report)).flapping == names("c")
 
@@ -753,25 +755,25 @@ fn settled(me: Str, reports: Str, flapping: Str) -> Verdict {
 // d is singled out, and e is lost.
 const d_and_e_are_out = "a: e, b: e, c: d e, d: c e, e: a b c d"
 
-test "a verdict says whom the members in touch name, whether they're kept or singled out" {
+test "a verdict says who flaps for the members in touch, whether they're kept or singled out" {
   verdict = settled("a", d_and_e_are_out, "a: e, c: d, d: c")
   expect verdict.reason is :voted(vote) and vote.sides.flapping == names("c d e")
   expect "{verdict}"
     == "stay: 3 members to 2 is a majority (together: a, b, c; singled out: d; lost: e; flapping: c, d, e)"
 }
 
-test "names count for nothing if they're a lost member's, a stranger's, or the namer's own" {
+test "flapping names count for nothing if they're a lost member's, a stranger's or the namer's own" {
   expect "{settled("a", d_and_e_are_out, each("e: a b", "b: x", "b: b"))}"
     == "stay: 3 members to 2 is a majority (together: a, b, c; singled out: d; lost: e)"
 }
 
-test "a change in the names alone restarts nothing" {
+test "a change only in whom the reports name as flapping restarts nothing" {
   var node = Resolver.new("a")
   _ = node.sees_flaps(d_and_e_are_out, "a: e", 0s)
   expect node.sees_flaps(d_and_e_are_out, "c: d", 10s).takeover?.at == at(60s)
 }
 
-test "a node that's singled out or outvoted waits while a member in touch names any, until its deadline" {
+test "a node that's singled out or outvoted waits while anyone flaps, until its deadline" {
   (me, flapping) = each(("d", "d: c"), ("d", "a: c"), ("e", "e: c"))
   var node = Resolver.new(me)
   _ = node.sees_flaps(d_and_e_are_out, flapping, 0s)
@@ -782,7 +784,7 @@ test "a node that's singled out or outvoted waits while a member in touch names 
   expect node.sees_flaps(d_and_e_are_out, flapping, 45s).reason == :deadline_passed
 }
 
-test "it stops if the only names are those that count for nothing" {
+test "a node that's left out stops if the only flapping names are those that count for nothing" {
   expect settled("d", d_and_e_are_out, each("e: a b", "b: x", "d: d")).reason is :singled_out(_)
   expect settled("e", d_and_e_are_out, each("a: e", "e: x", "e: e")).action == :stop
 }
@@ -826,14 +828,14 @@ test "a member that flapped is doubted for a settling period after the detector 
   expect node.detects("", 13s) == Verdict { action: :stay, reason: :all_reachable }
 }
 
-test "that goes for a recovery between two calls too" {
+test "a member that flapped is doubted from its last recovery, even one between two calls" {
   var node = stuttered_node()
   for unheard in ["a b", ""] { _ = node.report(all_up("a b c"), names(unheard), at(5s)) }
   for second in 9..15 { expect node.detects("", second * 1s).action == :wait }
   expect node.detects("", 15s).action == :stay
 }
 
-test "it doesn't shorten the doubts of a node that had no report of its own" {
+test "an early recovery doesn't shorten the doubts of a node that had no report of its own" {
   var node = stuttered_node()
   _ = node.sees("a:, b:", 4s)
   for second in 5..15 { expect node.detects("", second * 1s).action == :wait }
@@ -869,7 +871,7 @@ test "a report hears its flapping members again only if nobody could win without
   expect unheard_next("a b c d e", "b:, c:, d:", "b: c, c: d e, d: e") == names("d")
 }
 
-test "a tie counts as a chance to win if it has the lowest name, or could go to the witness" {
+test "a tie is a chance to win without the flapping links if it has the lowest name or a witness" {
   // Only c and d hear each other.
   reports = "b: a c d"
   expect unheard_next("a b c d", reports, "b:") == names("c")
@@ -877,7 +879,7 @@ test "a tie counts as a chance to win if it has the lowest name, or could go to 
   expect unheard_next("a b c d", "b: c d, c: d", "b:") == names("c d")
 }
 
-test "so does a second pick" {
+test "a second pick counts as a chance to win without the flapping links" {
   // The first pick is zone a, and the second has the other two zones.
   reports = "a2: b c, a3: b c"
   expect unheard_next("a a2 a3 b c", reports, "a2:", Settings { voters: :zones }) == names("b c")

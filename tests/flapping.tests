@@ -17,7 +17,7 @@ test "five nodes outlast a sixth that flaps, while a seventh is dead" {
   history[120].expect_stopped("f", 45)
 }
 
-test "they all stop if steady_for is zero" {
+test "with a steady_for of zero, one node that flaps while another is dead stops them all" {
   history = Cluster("a b c d e f g", Settings { steady_for: 0s }, dead: "g")
     .flap(both_ways("f", "a b c d e g"), 45, second => second % 16 < 8)
   history[45].expect_stopped("a b c d e f", 45)
@@ -60,7 +60,7 @@ test "a second loss that comes steady_for after the recovery is no flapping" {
   expect history[18].told_to(:stay) == names("a b c")
 }
 
-test "one that comes a second sooner is" {
+test "a second loss that comes a second short of steady_for after the recovery is flapping" {
   history = Cluster("a b c").flap(one_way("a", "c"), 32, second => second is 0..=1 | 16)
   for cluster in history[16..26] { expect cluster.told_to(:wait) == names("a b c") }
   for cluster in history[26..32] {
@@ -144,7 +144,7 @@ test "one flapping link or node stops one node at most, whatever the rhythm, and
   cluster.expect_one_stop_at_most(fault.links(), spells)
 }
 
-test "that holds for the rhythms that keep the picture moving longest, with a second for each hop" {
+test "the rhythms that keep the picture moving longest stop one node at most, with slow reports" {
   var cluster = Cluster(five, dead: "a")
   cluster.slow = one_way(five, five)
   spells: List<Spell> = each(

@@ -199,7 +199,7 @@ test "two nodes whose lists would each keep their own end of a broken link don't
   }
 }
 
-test "they wait, say whose lists differ, and keep their deadlines" {
+test "nodes whose lists would keep different groups wait, say whose differ, and keep their deadlines" {
   var cluster = disputed_cluster()
   cluster.run_to(44)
   expect cluster.verdict("b") == Verdict { action: :wait, reason: :lists_differ(names("a c")) }
@@ -208,7 +208,7 @@ test "they wait, say whose lists differ, and keep their deadlines" {
   expect cluster.told_to(:stop) == names("a b c")
 }
 
-test "they decide once their lists match" {
+test "nodes whose lists would keep different groups decide once the lists match" {
   var cluster = disputed_cluster()
   cluster.run_to(4)
   cluster.nodes["b"].members["a"].status = :up

@@ -85,7 +85,7 @@ test "no mix of the reports in between lets a member stay, if its takeover keeps
   _ = check(voters, lasting, brief, do_they_stop)
 }
 
-test "nor after any one brief fault, while the link between two members is broken" {
+test "no brief fault lets a member with a broken link stay, if its takeover keeps its time" {
   lasting = Fault {
     kind: each(FaultKind.deaf_to_peer, FaultKind.parted_from_peer),
     node: 3,

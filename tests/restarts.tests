@@ -29,7 +29,7 @@ test "four nodes outlast a fifth in a crash loop, and take over its work" {
   cluster.expect_e_is_outlasted()
 }
 
-test "and one that's deaf, and is started again whenever it stops" {
+test "four nodes outlast a fifth that's deaf, and is started again whenever it stops" {
   var cluster = Cluster(five)
   cluster.down = one_way("e", five)
   cluster.restart_after["e"] = each(100ms, 1s, 2s)
@@ -203,7 +203,7 @@ test "one node that keeps starting again stops no other, whatever the rhythm" (
 
 // d is called half a second before b and c, so only d finds that a's first run here was too short
 // to be steady. That leaves d at one end of the only bad link.
-test "nor if the others disagree about whether it started again too soon" {
+test "a node stops no other if they disagree about whether it started again too soon" {
   var cluster = cluster_of(:five_with_one_dead, "a", false, [0, 5, 5, 0, 0])
   cluster.run_until(15200ms)
   cluster.bounce("a", 100ms, 27s + each(0..10) * 100ms)

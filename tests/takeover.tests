@@ -30,7 +30,7 @@ test "a link that drops now and then doesn't put off a dead member's takeover" {
   history[130].expect_due("a b c d", "e", 60s)
 }
 
-test "nor does one that keeps the reports of it from getting around" {
+test "a dead member's takeover isn't put off by a drop that keeps the others' reports apart" {
   (ids, dead, links) = each(("a b c", "c", both_ways("a", "b")), (five, "e", both_ways("a", five)))
   history = Cluster(ids, dead: dead).flap(links, 60, second => second is 30..=31)
   for id in history[60].running() { history[60].expect_due(id, dead, 60s) }
@@ -42,7 +42,7 @@ test "a takeover whose time goes by during a wait is due with the next verdict t
   history[67].expect_due("a b c d", "e", 60s)
 }
 
-test "a member that joins doesn't put it off, and times its own from when it started" {
+test "a joiner doesn't put off a takeover, and times its own from when it started" {
   var cluster = Cluster(five, dead: "e")
   cluster.run_to(19)
   cluster.add_joiner("x")
@@ -55,7 +55,7 @@ test "a member that joins doesn't put it off, and times its own from when it sta
   }
 }
 
-test "nor does one whose vote could have given the dead member a tie" {
+test "a takeover isn't put off by a joiner whose vote could have given the dead member a tie" {
   settings = Settings { tie_breaker: each(TieBreaker.all) }
   var cluster = Cluster("a b c", settings, dead: "a")
   cluster.run_to(19)
@@ -66,7 +66,7 @@ test "nor does one whose vote could have given the dead member a tie" {
   cluster.expect_takeover("b c", "a", 60s)
 }
 
-test "nor does a member that leaves" {
+test "a member that leaves doesn't put off a dead member's takeover" {
   var cluster = Cluster(five, dead: "e")
   cluster.run_to(19)
   cluster.mark("b", :leaving)
@@ -121,7 +121,7 @@ test "a takeover of more members is timed from the latest change" {
   cluster.expect_takeover("a b c", "d e", 90s)
 }
 
-test "so is one of fewer" {
+test "a takeover of fewer members is timed from the latest change" {
   var cluster = Cluster(five, dead: "d e")
   cluster.run_to(19)
   cluster.expect_takeover("a b c", "d e", 60s)
@@ -130,7 +130,7 @@ test "so is one of fewer" {
   cluster.expect_takeover("a b c", "e", 80s)
 }
 
-test "so is the first after a stay with no takeover" {
+test "the first takeover after a stay with none is timed from the latest change" {
   history =
     Cluster(five).flap(both_ways("e", five), 50, second => second is 0..=1 | 6..=7 or second >= 40)
   history[18].expect_takeover("a b c d", "e", 68s)
@@ -138,7 +138,7 @@ test "so is the first after a stay with no takeover" {
   history[50].expect_takeover("a b c d", "e", 100s)
 }
 
-test "a glimpse of a lost member by too few to save it puts off nothing" {
+test "a glimpse of a lost member by too few to save it doesn't put off its takeover" {
   var cluster = Cluster(five)
   cluster.run_with(42, second => both_ways("e", if second is 30..=31 { "b c d" } else { five }))
   cluster.expect_takeover("a b c d", "e", 60s)
@@ -166,7 +166,7 @@ test "a takeover loses its time if its member was told to stay while this node w
   cluster.expect_stopped("e", 82)
 }
 
-test "and if that happened between two of the reports that this node got" {
+test "a takeover loses its time if its member was told to stay between two reports that this node got" {
   var cluster = Cluster(five)
   for end in 0..=120 {
     cluster.muffled = only_if(end is 23..=30, one_way("a", five))
@@ -193,7 +193,7 @@ test "a member that's singled out doesn't put off its takeover by stopping" {
   history[60].expect_due("a b c d", "e", 60s)
 }
 
-test "nor does one that's left out for a flapping link, and stops at its deadline" {
+test "a member that's left out for a flapping link doesn't put off its takeover by stopping" {
   history = Cluster(five).flap(both_ways("d", "e"), 66, second => second % 6 < 2)
   history[16].expect_takeover("a b c d", "e", 66s)
   history[51].expect_stopped("e", 51)
@@ -207,14 +207,14 @@ fn flap_and_drop(second: Int, links: Links, start: Int) -> Links {
   only_if(second % 6 < 2, both_ways("d", "e")).union(only_if(start <= second < start + 2, links))
 }
 
-test "a link that drops elsewhere doesn't put that off, before or while the member stops" {
+test "a link that drops elsewhere doesn't put off the takeover of a member whose link flaps" {
   var cluster = Cluster(five)
   start = each(30, 50)
   cluster.run_with(66, second => flap_and_drop(second, both_ways("a", "b"), start))
   cluster.expect_due("a b c d", "e", 66s)
 }
 
-test "nor do members that begin to leave, unless the bad link's other end was first" {
+test "members that begin to leave only put off a takeover if the bad link's other end was first" {
   // While d is leaving and e isn't, it's d that would be singled out.
   (leaver, other, due_at) = each(("b", "a", 66s), ("d", "e", 90s))
   var cluster = Cluster(five)
@@ -226,7 +226,7 @@ test "nor do members that begin to leave, unless the bad link's other end was fi
   cluster.expect_takeover("a c", "e", due_at)
 }
 
-test "nor does a link that drops while one member is singled out and another is dead" {
+test "a link that drops doesn't put off a takeover of one singled-out member and one dead one" {
   var cluster = Cluster("a b c d e f g", dead: "g")
   cluster.run_with(42, second => flap_and_drop(second, both_ways("a", "b"), 30))
   cluster.expect_takeover("a b c d f", "e g", 66s)
@@ -251,7 +251,7 @@ test "a takeover loses its time if a second bad link at the other end may have s
   cluster.expect_stopped("e", 76)
 }
 
-test "and if its member, which alone reported the bad link, is lost and may have got it back" {
+test "a takeover loses its time if its member alone reported the bad link, and may have got it back" {
   var cluster = Cluster(five)
   for end in 0..=120 {
     // The flapping ends at 41 s, and e is cut off before its news gets out.

@@ -273,7 +273,7 @@ test "no work is taken from a node that's still doing it, and one group at most 
   expect world.all_running(node => node.is_up())
 }
 
-test "the same holds while members join and leave, and come back under new ids" (
+test "work has one owner and one group is left, while members join, leave and come back with new ids" (
   voters: Voters,
   tie_breaker: TieBreaker,
   lags: [Lag; 6],
@@ -290,7 +290,7 @@ test "the same holds while members join and leave, and come back under new ids" 
   world.expect_one_group_at_most()
 }
 
-test "the same holds in a fixed list, whose members come back under their old ids" (
+test "work has one owner and one group is left, in a fixed list whose members come back with old ids" (
   voters: Voters,
   tie_breaker: TieBreaker,
   lags: [Lag; 6],
@@ -342,7 +342,7 @@ fn World.flap(
   }
 }
 
-test "the same holds while links flap, and heartbeats get through before reports do" (
+test "work has one owner and one group is left, while links flap and heartbeats outrun reports" (
   voters: Voters,
   tie_breaker: TieBreaker,
   lags: [Lag; 6],
@@ -371,7 +371,7 @@ test "the same holds while links flap, and heartbeats get through before reports
   }
 }
 
-test "the same holds while reports are skipped, a link flaps, and takeovers aren't passed on" (
+test "work has one owner and one group is left, with skipped reports and takeovers not passed on" (
   voters: Voters,
   tie_breaker: TieBreaker,
   lags: [Lag; 6],

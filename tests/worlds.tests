@@ -128,7 +128,7 @@ test "whichever links among four nodes break, in either direction, those that st
   expect_survivors_hear_each_other(all_up("a1 a2 b1 c1"), each_strategy())
 }
 
-test "the same holds while one of the four is joining and another is leaving" {
+test "of four nodes, those that stay hear each other while one is joining and another is leaving" {
   set_time_limit(120s)
   var members = all_up("a1 a2 b1 c1")
   members["a1"].status = :joining
@@ -136,7 +136,7 @@ test "the same holds while one of the four is joining and another is leaving" {
   expect_survivors_hear_each_other(members, each_strategy())
 }
 
-test "the same holds for three nodes, whichever of them are joining or leaving" {
+test "of three nodes, those that stay hear each other, whichever are joining or leaving" {
   var members = all_up("a1 a2 b1")
   for id in members.keys() { members[id].status = each(Status.all) }
   expect_survivors_hear_each_other(members, each_strategy())
@@ -145,7 +145,7 @@ test "the same holds for three nodes, whichever of them are joining or leaving" 
 type Index = Int where 0 <= it <= 8
 type Zone = Int where 0 <= it <= 3
 
-test "the same holds for nine nodes, with a few links broken and a few members joining or leaving" (
+test "of nine nodes, those that stay hear each other, with a few bad links, joiners and leavers" (
   zones: [Zone; 9],
   changing: [(Index, Status); 3],
   cuts: [(Index, Index); 10],
