@@ -1,6 +1,10 @@
-// Runs a whole cluster second by second while its network and its members change. Nodes notice
-// faults at different speeds, news spreads one hop a second, and a node goes on working for a while
-// after it's told to stop.
+// Runs a World, which is a cluster whose nodes manage their own lists as README.md tells them to.
+// The lists spread with the reports, one hop a second, and the nodes finish joins and leaves by
+// themselves. They notice faults at different speeds, and go on working for a while after they're
+// told to stop.
+//
+// Use it to test that a whole deployment ends up well. For a test that scripts the lists, or needs
+// exact times, use the Cluster in support/cluster.tests. The same referee checks both.
 import splitbrain {
   Answer, Member, Members, Reports, Resolver, Settings, TieBreaker, Voters, Witness,
 }
@@ -262,6 +266,7 @@ test "no work is taken from a node that's still doing it, and one group at most 
   lags: [Lag; 6],
   mishaps: [(Mishap, Pause); 6],
 ) {
+  set_time_limit(120s)
   var world = World.new(Settings { voters, tie_breaker }, lags)
   for (mishap, pause) in mishaps {
     world.suffer(mishap)
